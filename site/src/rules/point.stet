@@ -1,0 +1,31 @@
+// A place or a direction, measured in holes. As in SVG, y grows downward.
+pub data Point { x: F64, y: F64 }
+
+// The direction of a clock's hand that has turned this far from twelve o'clock.
+pub fn heading(degrees: F64) -> Point {
+  Point { x: degrees.to_radians().sin(), y: -degrees.to_radians().cos() }
+}
+
+pub fn Point.moved(self, direction: Point, distance: F64) -> Point {
+  Point { x: @x + direction.x * distance, y: @y + direction.y * distance }
+}
+
+pub fn Point.distance(self, other: Point) -> F64 {
+  (across, down) = (other.x - @x, other.y - @y)
+  (across * across + down * down).sqrt()
+}
+
+// A point has no direction to itself, so that's taken to be straight down.
+pub fn Point.direction_to(self, other: Point) -> Point {
+  distance = @distance(other)
+  if distance == 0.0 { return Point { x: 0.0, y: 1.0 } }
+  Point { x: (other.x - @x) / distance, y: (other.y - @y) / distance }
+}
+
+// The inverse of `heading`.
+pub fn Point.degrees_to(self, other: Point) -> F64 {
+  (other.x - @x).atan2(@y - other.y).to_degrees().floor_mod(360.0)
+}
+
+// This direction after a quarter turn clockwise.
+pub fn Point.turned_right(self) -> Point { Point { x: -@y, y: @x } }
