@@ -8,7 +8,7 @@
 
 pub const last_column = 10
 pub const last_row = 5
-pub const longest_rod = 9
+pub const longest_rod = 12
 
 pub type Column = Int where 0 <= it <= last_column
 pub type Row = Int where 0 <= it <= last_row
