@@ -1,0 +1,56 @@
+// The rack of numbered hats. A hat's number is its seed, so it's the same for everyone.
+import random { Rng }
+import ./hat { Hat }
+import ./judge
+import ./linkage { Linkage, Pivot, Rod }
+import ./milliner
+import ./part { Part }
+
+pub const hats_per_shelf = 4
+pub const hat_count = 20
+
+pub type HatNumber = Int where 1 <= it <= hat_count
+
+// How many parts of each kind are missing from the inventor's notes.
+pub table Shelf | title: Str   | pivots: Size | rods: Size | hides_bend: Bool {
+  broth         | "Broth"      | 0            | 2          | false
+  bisque        | "Bisque"     | 1            | 1          | false
+  chowder       | "Chowder"    | 1            | 3          | false
+  gumbo         | "Gumbo"      | 2            | 3          | false
+  pea_souper    | "Pea-souper" | 2            | 4          | true
+}
+
+// `start` is what's on the pegboard at first. It's right in every part but the secret ones.
+pub data Puzzle { hat: Hat, secrets: List<Part>, start: Linkage }
+
+// With this seed, no two hats on the rack are alike. Saved games depend on its staying the same.
+const rack_seed = 1
+
+pub fn shelf_of(number: HatNumber) -> Shelf { Shelf.all[(number - 1) / hats_per_shelf] }
+
+pub fn deal(number: HatNumber) -> Puzzle {
+  var rng = random.stream(rack_seed, number)
+  dealt = milliner.invent_hat(edit rng)
+  secrets = choose_secrets(shelf_of(number), edit rng)
+  start = scramble(dealt, secrets, edit rng)
+  Puzzle { hat: dealt, secrets, start }
+}
+
+fn choose_secrets(shelf: Shelf, edit rng: Rng) -> List<Part> {
+  var secrets = List<Part>()
+  for pivot in rng.sample(Pivot.all, shelf.pivots) { secrets.push(:pivot(pivot)) }
+  for rod in rng.sample(Rod.all, shelf.rods) { secrets.push(:rod(rod)) }
+  if shelf.hides_bend { secrets.push(:bend) }
+  secrets
+}
+
+// A wrong guess at the secret parts, which still turns and keeps its spoon in sight.
+fn scramble(dealt: Hat, secrets: [Part], edit rng: Rng) -> Linkage {
+  loop {
+    spares = milliner.random_linkage(edit rng)
+    var guess = dealt.linkage
+    for secret in secrets { guess = secret.copied(spares, guess) }
+    if not milliner.is_wearable(guess) { continue }
+    if judge.compare(guess, dealt.linkage) != :matched { return guess }
+  }
+}
