@@ -3,6 +3,10 @@ import ./linkage { Linkage, Pivot, Rod }
 
 pub type Part = pivot(Pivot) | rod(Rod) | bend
 
+pub const all_parts: List<Part> = [
+  :pivot(:crank), :pivot(:rocker), :rod(:crank), :rod(:link), :rod(:rocker), :rod(:handle), :bend,
+]
+
 pub fn Part.is_same_in(self, a: Linkage, b: Linkage) -> Bool {
   match self {
     :pivot(pivot) => a.hole(pivot) == b.hole(pivot)

@@ -1,0 +1,123 @@
+// One player's progress with one hat, and the moves that they may make.
+import ./dealer { Puzzle }
+import ./hat { Hat, feeds, mouth }
+import ./judge { Verdict }
+import ./linkage { Hole, Linkage, Pivot }
+import ./motion { Angle }
+import ./part { Part, all_parts }
+
+pub const most_marks = 8
+
+pub type Stage = matching | repairing | served
+pub type Rating = Int where 1 <= it <= 3
+
+pub type Game {
+  pub readonly hat: Hat,
+  pub readonly board: Linkage,
+  pub readonly secrets: List<Part>,
+  pub readonly peeked: List<Part> = [],
+  pub readonly marks: List<Angle> = [],
+  pub readonly stage: Stage = :matching,
+  pub readonly is_repair_shown: Bool = false,
+}
+  claim @marks.size <= 8
+  // A part that the player can't change is never wrong, so the hat can always still be matched.
+  claim if @stage == :matching {
+    every part: Part {
+      (@secrets.has(part) and not @peeked.has(part)) or part.is_same_in(@board, @hat.linkage)
+    }
+  }
+  claim if @stage != :matching { differs_by_one_pivot_at_most(@board, @hat.linkage) }
+  claim if @stage == :served { feeds(@board, mouth) }
+
+pub fn Game.new(puzzle: Puzzle) -> Game {
+  var game = Game { hat: puzzle.hat, board: puzzle.hat.linkage, secrets: puzzle.secrets }
+  _ = game.rebuild(puzzle.start)
+  game
+}
+
+fn differs_by_one_pivot_at_most(board: Linkage, original: Linkage) -> Bool {
+  board.with_pivot(:crank, original.crank_pivot) == original
+    or board.with_pivot(:rocker, original.rocker_pivot) == original
+}
+
+pub fn Game.can_change(self, part: Part) -> Bool {
+  match @stage {
+    :matching => @secrets.has(part) and not @peeked.has(part)
+    :repairing => part is :pivot(_)
+    :served => false
+  }
+}
+
+// Puts another linkage on the pegboard. Returns false if that isn't allowed.
+pub fn Game.rebuild(edit self, board: Linkage) -> Bool {
+  claim identical(self, if result { Game { ..old self, board } } else { old self })
+
+  is_allowed = match @stage {
+    :matching => all_parts.all(part => @can_change(part) or part.is_same_in(board, @hat.linkage))
+    :repairing => differs_by_one_pivot_at_most(board, @hat.linkage)
+    :served => false
+  }
+
+  if is_allowed { @board = board }
+  is_allowed
+}
+
+// What the pegboard would be with a pivot in this hole. A repair may move only one pivot, so moving
+// either puts the other back.
+pub fn Game.board_with_pivot(self, pivot: Pivot, hole: Hole) -> Linkage {
+  if hole == @board.hole(pivot) { return @board }
+  base = if @stage == :matching { @board } else { @hat.linkage }
+  base.with_pivot(pivot, hole)
+}
+
+pub fn Game.can_mark(self, angle: Angle) -> Bool {
+  @marks.size < most_marks and not @marks.has(angle)
+}
+
+// The marks are kept in the order of the turn.
+pub fn Game.mark(edit self, angle: Angle) {
+  if @can_mark(angle) { @marks.insert(@marks.count(other => other < angle), angle) }
+}
+
+pub fn Game.unmark(edit self, angle: Angle) { @marks.retain(other => other != angle) }
+
+// Gives away one secret part, and fixes it on the pegboard.
+pub fn Game.peek(edit self, part: Part) {
+  if @stage != :matching or not @can_change(part) { return }
+  @board = part.copied(@hat.linkage, @board)
+  @peeked.push(part)
+}
+
+pub fn Game.show_repair(edit self) {
+  if @stage == :repairing { @is_repair_shown = true }
+}
+
+// A match may be made of other rods than the hat's. The repair is done on the hat's own, since
+// those are the ones that are known to have one.
+pub fn Game.try_match(edit self) -> Verdict {
+  claim result == judge.compare(old @board, @hat.linkage)
+  claim @stage
+    == if old @stage == :matching and result == :matched { :repairing } else { old @stage }
+
+  verdict = judge.compare(@board, @hat.linkage)
+  if @stage == :matching and verdict == :matched {
+    @board = @hat.linkage
+    @stage = :repairing
+  }
+
+  verdict
+}
+
+pub fn Game.try_serving(edit self) {
+  claim @stage
+    == if old @stage == :repairing and feeds(@board, mouth) { :served } else { old @stage }
+
+  if @stage == :repairing and feeds(@board, mouth) { @stage = :served }
+}
+
+// Each hint costs one of three stars, but every dinner earns one.
+pub fn Game.rating(self) -> Rating {
+  hints = @peeked.size + if @is_repair_shown { 1 } else { 0 }
+  max(1, 3 - hints)
+}

@@ -1,0 +1,79 @@
+import ./dealer { deal }
+
+// Every part of this one is secret.
+const hardest = deal(17)
+
+fn matched_game() -> Game {
+  var game = Game(hardest)
+  expect game.rebuild(hardest.hat.linkage)
+  expect game.try_match() == :matched
+  game
+}
+
+test "every hat on the rack can be matched, repaired and served" {
+  puzzle = deal(each(1..=20))
+  var game = Game(puzzle)
+  expect game.board == puzzle.start
+  expect game.try_match() is :strayed(_) and game.stage == :matching
+
+  expect game.rebuild(puzzle.hat.linkage)
+  expect game.try_match() == :matched
+  game.try_serving()
+  expect game.stage == :repairing
+
+  expect game.rebuild(game.board_with_pivot(puzzle.hat.repair.pivot, puzzle.hat.repair.hole))
+  game.try_serving()
+  expect game.stage == :served and game.rating() == 3
+  expect not game.rebuild(puzzle.hat.linkage)
+}
+
+test "the repair can't be served before the hat is matched" {
+  var game = Game(hardest)
+  repair = hardest.hat.repair
+  expect game.rebuild(hardest.hat.linkage.with_pivot(repair.pivot, repair.hole))
+  game.try_serving()
+  expect game.stage == :matching
+}
+
+test "marks stay in order, and there's at most one at an angle and eight in all" {
+  var game = Game(hardest)
+  for angle in [200, 10, 200, 359, 0, 90, 91, 45, 300, 5] { game.mark(angle) }
+  expect game.marks == [0, 10, 45, 90, 91, 200, 300, 359]
+  game.unmark(90)
+  game.mark(5)
+  expect game.marks == [0, 5, 10, 45, 91, 200, 300, 359]
+}
+
+test "a peek fixes a part, and costs a star only once" {
+  var game = Game(hardest)
+  game.peek(:rod(:link))
+  game.peek(:rod(:link))
+  expect game.board == hardest.start.with_length(:link, hardest.hat.linkage.link)
+  expect not game.rebuild(game.board.with_length(:link, 12))
+  expect game.rating() == 2
+  for part in all_parts { game.peek(part) }
+  expect game.board == hardest.hat.linkage and game.rating() == 1
+}
+
+test "a repair moves one pivot, and no rod" {
+  var game = matched_game()
+  original = hardest.hat.linkage
+  corner = Hole { column: 0, row: 5 }
+  expect not game.rebuild(original.with_length(:handle, 12))
+  expect not game.rebuild(original.flipped())
+  expect not game.rebuild(original.with_pivot(:crank, corner).with_pivot(:rocker, corner))
+
+  expect game.rebuild(game.board_with_pivot(:crank, corner))
+
+  // Picking up the other pivot, and dropping it where it was, doesn't undo that.
+  expect game.board_with_pivot(:rocker, original.rocker_pivot) == game.board
+  expect game.rebuild(game.board_with_pivot(:rocker, corner))
+  expect game.board == original.with_pivot(:rocker, corner)
+}
+
+test "being shown the repair costs a star" {
+  var game = matched_game()
+  game.show_repair()
+  game.show_repair()
+  expect game.rating() == 2
+}
