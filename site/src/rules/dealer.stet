@@ -4,6 +4,7 @@ import ./hat { Hat }
 import ./judge
 import ./linkage { Linkage, Pivot, Rod }
 import ./milliner
+import ./motion { path }
 import ./part { Part }
 
 pub const hats_per_shelf = 4
@@ -44,13 +45,17 @@ fn choose_secrets(shelf: Shelf, edit rng: Rng) -> List<Part> {
   secrets
 }
 
-// A wrong guess at the secret parts, which still turns and keeps its spoon in sight.
+// A guess that has every secret rod and pivot wrong, but still turns and keeps its spoon in sight.
 fn scramble(dealt: Hat, secrets: [Part], edit rng: Rng) -> Linkage {
   loop {
     spares = milliner.random_linkage(edit rng)
     var guess = dealt.linkage
     for secret in secrets { guess = secret.copied(spares, guess) }
-    if not milliner.is_wearable(guess) { continue }
-    if judge.compare(guess, dealt.linkage) != :matched { return guess }
+    if secrets.any(secret => secret != :bend and secret.is_same_in(guess, dealt.linkage)) {
+      continue
+    }
+
+    if not path(guess).all(spot => -4.5 < spot.x < 14.5 and 6.0 < spot.y < 19.0) { continue }
+    if judge.compare(guess, dealt.linkage) is :strayed(_) { return guess }
   }
 }

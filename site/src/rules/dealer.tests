@@ -12,6 +12,7 @@ test "every pegboard starts wrong, and can be put right by its secret parts alon
   Puzzle { hat: dealt, secrets, start } = deal(number)
   expect Set.of(secrets).size == [2, 2, 4, 5, 7][(number - 1) / 4]
   expect judge.compare(start, dealt.linkage) is :strayed(_)
+  expect secrets.all(secret => secret == :bend or not secret.is_same_in(start, dealt.linkage))
 
   var board = start
   for secret in secrets { board = secret.copied(dealt.linkage, board) }
