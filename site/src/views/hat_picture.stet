@@ -1,0 +1,86 @@
+// The guest at the table, wearing the hat.
+import ../rules/hat { closest_angle, ear }
+import ../rules/motion { nearest_angle, pose_at }
+import ../rules/point { Point }
+import ../state/bench
+import ../state/crank
+import ./guest { Mood, Portrait, wearer_of }
+import ./scenery { Brim, Felt, Tablecloth, Tureen, Wallpaper }
+import ./sketch { pointer_place, translate, view_box }
+import ./spoon { Spoon }
+
+const wheel = Point { x: -3.2, y: 3.2 }
+const wheel_reach = 2.4
+
+// How far the crank turns while a spoonful is being splashed or swallowed.
+const delivery_degrees = 80.0
+
+live delivery_angle = closest_angle(bench.current.hat.linkage, ear)
+live since_delivery = (crank.degrees - F64(@delivery_angle)).floor_mod(360.0)
+live is_delivering = @since_delivery < delivery_degrees
+live mood: Mood = if @is_delivering { :splashed } else { :wary }
+
+pub view HatPicture() {
+  var is_winding = false
+
+  fn grab_wheel(event: PointerEvent) {
+    @is_winding = event.button == 0 and pointer_place(event).distance(wheel) < wheel_reach
+    wind(event)
+  }
+
+  fn wind(event: PointerEvent) {
+    if @is_winding {
+      crank.stop_at(nearest_angle(wheel.degrees_to(pointer_place(event))))
+    }
+  }
+
+  wearer = wearer_of(bench.number)
+  pose = pose_at(bench.current.hat.linkage, crank.degrees)
+
+  <svg
+    id="hat"
+    viewBox={view_box}
+    role="img"
+    aria-label="{wearer.title}, wearing the soup hat"
+    on.pointerdown={grab_wheel(event)}
+    on.pointermove={wind(event)}
+    on.pointerup={@is_winding = false}
+    on.pointercancel={@is_winding = false}
+  >
+    <Wallpaper/>
+    <Portrait guest={wearer} mood={@mood} spoon={pose.spoon}/>
+    <Tablecloth/>
+    <Wheel/>
+    <Spoon elbow={pose.elbow} bowl={pose.spoon} is_full={not @is_delivering}/>
+    <Felt number={bench.number}/>
+    <Brim/>
+    <Tureen/>
+    if @mood == :splashed { <Splash progress={@since_delivery / delivery_degrees}/> }
+  </svg>
+}
+
+view Wheel() {
+  <g class="wheel" transform={translate(wheel)}>
+    <path class="bracket" d="M0 -0.3L1.8 -0.7L1.95 0.7L0 0.3Z"/>
+    <circle class="grip" r={wheel_reach}/>
+    <g transform="rotate({crank.degrees})">
+      <circle class="teeth" r="1.38" pathLength="28"/>
+      <circle class="disc" r="1.25"/>
+      <path d="M0 -1.2V1.2M-1.04 -0.6L1.04 0.6M-1.04 0.6L1.04 -0.6"/>
+      <circle class="disc" r="0.3"/>
+      <circle class="knob" cy="-1.1" r="0.48"/>
+    </g>
+  </g>
+}
+
+// Drops fly out of the ear and fall, as `progress` goes from 0 to 1.
+view Splash(progress: F64) {
+  <g class="splash" transform={translate(ear)} opacity={min(1.0, 3.0 * (1.0 - progress))}>
+    <path d="M0 0v{2.2 * progress}"/>
+    <circle r="0.4"/>
+    for drop in 0..6 {
+      (across, up) = (0.8 * F64(drop) - 2.8, 2.0 + F64(drop * 2 % 3) * 1.3)
+      <circle cx={across * progress} cy={(6.0 * progress - up) * progress} r="0.2"/>
+    }
+  </g>
+}
