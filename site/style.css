@@ -21,12 +21,15 @@
   --handle: #dfe4e8;
 }
 
-body { background: var(--paper); color: var(--ink) }
+html, body { background: var(--paper); color: var(--ink) }
 main { background: none; color: inherit; max-width: 92rem; margin: 0 auto; padding: 0.9rem 1.5rem 1.5rem }
 
 h1 { font-size: 1.9rem; line-height: 1.1; white-space: nowrap }
 h1 em { color: var(--primary-text) }
 h2 { font: 700 1.25rem/1.2 var(--font-heading) }
+
+button:not(.primary, .ghost, .plain) { background: var(--card-paper); border: 1px solid #a8966f }
+button:not(.primary, .ghost, .plain):enabled:hover { background: #fff; border-color: var(--ink) }
 
 .workshop {
   /* The pictures shrink on a short screen, so that the controls below them stay in sight. */
@@ -39,8 +42,17 @@ h2 { font: 700 1.25rem/1.2 var(--font-heading) }
 }
 
 .workshop > section { display: grid; grid-template-columns: minmax(0, 1fr); gap: 0.6rem }
+.workshop header { display: flex; align-items: center }
+.workshop hgroup { flex: 1 }
 .workshop hgroup p { margin: 0; font: italic 0.95rem/1.3 var(--font-heading) }
 
-.frame { border: 2px solid var(--ink); border-radius: 14px; overflow: hidden; box-shadow: 0 4px 0 #2e222626 }
+.frame {
+  position: relative;
+  border: 2px solid var(--ink);
+  border-radius: 14px;
+  overflow: hidden;
+  box-shadow: 0 4px 0 #2e222626;
+}
+
 .frame > svg { display: block; width: 100%; stroke-linecap: round; stroke-linejoin: round; user-select: none }
 .frame text { text-rendering: geometricPrecision }

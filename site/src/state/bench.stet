@@ -1,6 +1,75 @@
 // The hat that's on the workbench, and what the player has done with it.
+import router
+import extra/undo { History }
 import ../rules/dealer { HatNumber, deal }
 import ../rules/game { Game }
+import ../rules/linkage { Hole, Length, Linkage, Pivot, Rod }
+import ../rules/motion
 
-pub var number: HatNumber = 1
+// A pivot that's being dragged. The game doesn't hear of it until it's dropped.
+pub data Drag { pivot: Pivot, hole: Hole, pointer: Int }
+
+pub var number: HatNumber = number_in_address() else 1
 pub var current = Game(deal(@number))
+pub var drag: Drag? = none
+pub var history = History<Linkage>.new()
+
+// The linkage that's shown on the pegboard, which follows a drag.
+pub live board = if @drag is some(drag) {
+  @current.board_with_pivot(drag.pivot, drag.hole)
+} else {
+  @current.board
+}
+
+pub live board_path = motion.path(@board)
+
+fn number_in_address() -> HatNumber? {
+  asked = try router.query("hat")
+  HatNumber.of(try asked.to_int())
+}
+
+pub fn resize(rod: Rod, change: Int) {
+  length = Length.of(@current.board.length(rod) + change) else return
+  rebuild(@current.board.with_length(rod, length))
+}
+
+pub fn flip() { rebuild(@current.board.flipped()) }
+
+pub fn move_pivot(pivot: Pivot, hole: Hole) { rebuild(@current.board_with_pivot(pivot, hole)) }
+
+pub fn pick_up(pivot: Pivot, pointer: Int) {
+  if @drag is none {
+    @drag = Drag { pivot, hole: @current.board.hole(pivot), pointer }
+  }
+}
+
+pub fn drag_to(hole: Hole, pointer: Int) {
+  if @drag is some(drag) and drag.pointer == pointer { @drag = Drag { ..drag, hole } }
+}
+
+pub fn drop(pointer: Int) {
+  if @drag is some(drag) and drag.pointer == pointer { move_pivot(drag.pivot, drag.hole) }
+}
+
+pub fn cancel_drag() { @drag = none }
+
+pub fn undo() {
+  var earlier = copy @current.board
+  if @history.undo(edit earlier) { _ = put_on_board(earlier) }
+}
+
+pub fn redo() {
+  var later = copy @current.board
+  if @history.redo(edit later) { _ = put_on_board(later) }
+}
+
+fn rebuild(changed: Linkage) {
+  cancel_drag()
+  before = @current.board
+  if changed != before and put_on_board(changed) { @history.record(before) }
+}
+
+fn put_on_board(changed: Linkage) -> Bool {
+  cancel_drag()
+  @current.rebuild(changed)
+}

@@ -60,7 +60,7 @@ pub view HatPicture() {
 }
 
 view Wheel() {
-  <g class="wheel" transform={translate(wheel)}>
+  <g class="wheel" transform={translate(wheel)} on.touchstart.prevent={}>
     <path class="bracket" d="M0 -0.3L1.8 -0.7L1.95 0.7L0 0.3Z"/>
     <circle class="grip" r={wheel_reach}/>
     <g transform="rotate({crank.degrees})">

@@ -23,3 +23,7 @@ pub fn line_through(spots: [Point]) -> Text {
   if spots.is_empty() { return "" }
   "M" + spots.map(coordinates).join("L")
 }
+
+pub fn loop_through(spots: [Point]) -> Text {
+  if spots.is_empty() { "" } else { line_through(spots) + "Z" }
+}

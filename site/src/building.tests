@@ -1,0 +1,94 @@
+// Changing the linkage on the pegboard. The coordinates were worked out apart from this program, by
+// the law of cosines.
+import test_tabs { css, open_tab, role }
+import ./helpers { open_stopped, peg, shape }
+
+with test_tabs
+
+test "only the parts that the notes leave out can be changed" {
+  tab = open_stopped()
+  expect tab.texts(css(".parts .setting")) == ["F3", "A1", "2", "6", "8", "6", "left"]
+  expect tab.texts(css(".parts .open .name")) == ["Crank", "Link"]
+  expect tab.count(css("#pegboard .grip")) == 0
+}
+
+test "the pegboard draws the player's rods, and the hat its own spoon" {
+  tab = open_stopped()
+  tab.click("Crank shorter")
+  tab.type("Crank angle", "90")
+  expect shape(tab, "#pegboard .bar-crank") == "M5.00 2.00L6.00 2.00"
+  expect shape(tab, "#pegboard .bar-link") == "M6.00 2.00L3.23 7.32"
+  expect shape(tab, "#pegboard .bar-rocker") == "M0.00 0.00L3.23 7.32"
+  expect shape(tab, "#pegboard .handle") == "M3.23 7.32L0.45 12.64"
+  expect shape(tab, "#pegboard .own-path").starts_with("M3.03 12.84L")
+  expect shape(tab, "#hat .handle") == "M4.34 6.72L2.36 12.38"
+  expect tab.count(css("#hat .bar")) == 0
+}
+
+test "a linkage that jams says why, and isn't driven" {
+  tab = open_stopped()
+  for _ in 0..2 { tab.click("Link shorter") }
+  expect tab.has_text(role(:alert), "would fold flat")
+  expect shape(tab, "#pegboard .own-path") == ""
+  stuck = shape(tab, "#pegboard .bar-crank")
+  tab.type("Crank angle", "90")
+  expect shape(tab, "#pegboard .bar-crank") == stuck
+  tab.click("Link longer")
+  expect tab.count(css(".jam")) == 0
+}
+
+test "a rod is from 1 to 12 long" {
+  tab = open_stopped()
+  tab.click("Crank shorter")
+  for _ in 0..6 { tab.click("Link longer") }
+  expect tab.texts(css(".parts .open .setting")) == ["1", "12"]
+  expect tab.is_disabled("Crank shorter") and tab.is_disabled("Link longer")
+}
+
+test "a drag is shown as it goes, stays on the board, and is one step to undo" {
+  tab = open_tab("/?hat=5")
+  tab.point_at(css("#pegboard"), 2.0, 4.0)
+  tab.pointer_down()
+  tab.point_at(css("#pegboard"), 3.2, 1.9)
+  expect peg(tab, "rocker") == "3 2"
+  tab.point_at(css("#pegboard"), -4.0, 15.0)
+  tab.pointer_up()
+  tab.point_at(css("#pegboard"), 6.0, 1.0)
+  expect peg(tab, "rocker") == "0 5" and tab.has_text(role(:alert), "can't reach")
+  expect (tab.value("Rocker pivot column"), tab.value("Rocker pivot row")) == ("0", "5")
+  tab.click("Undo")
+  expect peg(tab, "rocker") == "2 4" and tab.is_disabled("Undo")
+  tab.click("Redo")
+  expect peg(tab, "rocker") == "0 5"
+}
+
+test "a second finger doesn't disturb a drag, and an interrupted drag is forgotten" {
+  tab = open_tab("/?hat=5")
+  tab.finger_down(css("#pegboard"), 2.0, 4.0)
+  tab.finger_move(css("#pegboard"), 4.0, 1.0)
+  tab.finger_down(css("#pegboard"), 9.0, 5.0, finger: 2)
+  tab.finger_up(finger: 2)
+  expect peg(tab, "rocker") == "4 1"
+  tab.cancel_touch()
+  expect peg(tab, "rocker") == "2 4" and tab.is_disabled("Undo")
+}
+
+test "a pivot can be moved without a pointer" {
+  tab = open_tab("/?hat=5")
+  tab.press_in(css(".grip-rocker"), "right")
+  for _ in 0..3 { tab.press("down") }
+  expect peg(tab, "rocker") == "3 5"
+  tab.type("Rocker pivot column", "E")
+  tab.type("Rocker pivot row", "2")
+  expect peg(tab, "rocker") == "4 1" and peg(tab, "crank") == "8 2"
+}
+
+test "flipping the elbow twice puts it back" {
+  tab = open_tab("/?hat=17")
+  tab.type("Crank angle", "0")
+  before = shape(tab, "#pegboard .bar-link")
+  tab.click("Flip the elbow")
+  expect shape(tab, "#pegboard .bar-link") != before
+  tab.click("Flip the elbow")
+  expect shape(tab, "#pegboard .bar-link") == before
+}

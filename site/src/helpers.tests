@@ -1,0 +1,21 @@
+import test_tabs { BrowserTab, css, open_tab }
+
+// Opens the first hat, with its crank stopped at 0 degrees. Its pivots are at F3 and A1, its crank
+// is 1, its link 5, its rocker 8 and its spoon 6.
+pub fn open_stopped() -> BrowserTab {
+  tab = open_tab("/")
+  tab.set_frame_rate(10)
+  tab.type("Crank angle", "0")
+  tab
+}
+
+// The SVG path of the one element that the selector finds.
+pub fn shape(tab: BrowserTab, selector: Str) -> Text {
+  tab.attribute(css(selector), "d") else panic("it isn't a path")
+}
+
+// The column and the row in which the pegboard draws a pivot, counting from 0.
+pub fn peg(tab: BrowserTab, pivot: Str) -> Text {
+  target = css("#pegboard .peg-{pivot}")
+  "{tab.attribute(target, "cx") else ""} {tab.attribute(target, "cy") else ""}"
+}

@@ -1,0 +1,36 @@
+.parts {
+  margin: 0;
+  padding: 0;
+  list-style: none;
+  border: 1px solid var(--faint-line);
+  border-radius: 12px;
+  overflow: hidden;
+  outline: none;
+}
+
+li {
+  display: grid;
+  grid-template-columns: 1.4rem 1fr 7.4rem 2rem;
+  align-items: center;
+  gap: 0.5rem;
+  min-height: 1.8rem;
+  margin: 0;
+  padding: 0 0.4rem 0 0.7rem;
+  color: #65565a;
+}
+
+li + li { border-top: 1px solid var(--faint-line) }
+li.open { padding-block: 0.2rem; background: var(--card-paper); color: var(--ink); font-weight: 600 }
+
+.control { display: flex; align-items: center; justify-content: center; gap: 0.3rem }
+.setting { flex: 1; text-align: center; font-variant-numeric: tabular-nums }
+select { flex: 1; min-width: 0; min-height: 0; height: 1.8rem; padding-block: 0 }
+.lock { display: flex; justify-content: center; opacity: 0.5 }
+
+.swatch { justify-self: center; width: 1.4rem; height: 0.6rem; border: 2px solid var(--ink); border-radius: 1rem }
+.round { width: 1rem; height: 1rem }
+.corner { width: 0.7rem; height: 0.7rem; border-width: 0 3px 3px 0; border-radius: 2px; rotate: 45deg }
+.of-crank { background: var(--crank) }
+.of-link { background: var(--link) }
+.of-rocker { background: var(--rocker) }
+.of-handle { background: var(--handle) }

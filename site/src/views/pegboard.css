@@ -1,0 +1,23 @@
+.paper { fill: var(--card-paper) }
+.wood { fill: #e2c292; stroke: #9c7743; stroke-width: 0.12 }
+.hole { fill: #6d4f2a }
+text { fill: #5c4120; font: 600 0.6px var(--font-sans); text-anchor: middle }
+.face { fill: none; stroke: #cdbd9b; stroke-width: 0.1 }
+.own-path { fill: none; stroke: var(--pencil); stroke-width: 0.11 }
+
+.grip { cursor: grab; outline: none }
+.grip:active { cursor: grabbing }
+.reach { fill: transparent }
+.ring { fill: none; stroke: var(--ink); stroke-width: 0.1; stroke-dasharray: 1 }
+.grip:hover .ring { fill: #fff5 }
+.grip:focus-visible .ring { stroke: var(--soup); stroke-width: 0.2; stroke-dasharray: none }
+
+.jam {
+  position: absolute;
+  inset: auto 0.6rem 0.6rem;
+  padding: 0.6rem 0.8rem;
+  border-radius: var(--radius);
+  background: var(--ink);
+  color: var(--card-paper);
+  pointer-events: none;
+}
