@@ -1,6 +1,8 @@
 import icons { Icon }
 import ./state/bench
-import ./views/crank_controls { CrankControls }
+import ./views/close_up { CloseUp }
+import ./views/marks_list { MarksList }
+import ./views/crank_controls { CrankControls, MarkButton }
 import ./views/guest { wearer_of }
 import ./views/hat_picture { HatPicture }
 import ./views/parts_list { PartsList }
@@ -24,6 +26,7 @@ view HatColumn() {
     <hgroup><h2>{wearer.title}</h2><p>"“{wearer.complaint}”"</p></hgroup>
     <div class="frame"><HatPicture/></div>
     <CrankControls/>
+    <MarkButton/>
   </section>
 }
 
@@ -49,6 +52,7 @@ view BoardColumn() {
       </button>
     </header>
     <div class="frame"><Pegboard/></div>
+    <MarksList/>
   </section>
 }
 
@@ -58,5 +62,6 @@ view PartsColumn() {
       <h2>"The inventor's notes"</h2><p>"What's legible is locked. The rest is soup stains."</p>
     </hgroup>
     <PartsList/>
+    <CloseUp/>
   </section>
 }

@@ -85,7 +85,7 @@ test "a pivot can be moved without a pointer" {
 
 test "flipping the elbow twice puts it back" {
   tab = open_tab("/?hat=17")
-  tab.type("Crank angle", "0")
+  tab.click("Stop")
   before = shape(tab, "#pegboard .bar-link")
   tab.click("Flip the elbow")
   expect shape(tab, "#pegboard .bar-link") != before

@@ -5,6 +5,7 @@ import test_tabs { BrowserTab, css, open_tab }
 pub fn open_stopped() -> BrowserTab {
   tab = open_tab("/")
   tab.set_frame_rate(10)
+  tab.click("Stop")
   tab.type("Crank angle", "0")
   tab
 }
@@ -18,4 +19,11 @@ pub fn shape(tab: BrowserTab, selector: Str) -> Text {
 pub fn peg(tab: BrowserTab, pivot: Str) -> Text {
   target = css("#pegboard .peg-{pivot}")
   "{tab.attribute(target, "cx") else ""} {tab.attribute(target, "cy") else ""}"
+}
+
+pub fn mark_at(tab: BrowserTab, angles: [Int]) {
+  for angle in angles {
+    tab.type("Crank angle", "{angle}")
+    tab.click(css(".mark"))
+  }
 }

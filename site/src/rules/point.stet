@@ -6,8 +6,15 @@ pub fn heading(degrees: F64) -> Point {
   Point { x: degrees.to_radians().sin(), y: -degrees.to_radians().cos() }
 }
 
+pub fn Point.minus(self, other: Point) -> Point { Point { x: @x - other.x, y: @y - other.y } }
+
 pub fn Point.moved(self, direction: Point, distance: F64) -> Point {
   Point { x: @x + direction.x * distance, y: @y + direction.y * distance }
+}
+
+// The point that's this share of the way to the other.
+pub fn Point.toward(self, other: Point, share: F64) -> Point {
+  Point { x: @x + (other.x - @x) * share, y: @y + (other.y - @y) * share }
 }
 
 pub fn Point.distance(self, other: Point) -> F64 {

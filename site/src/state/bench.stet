@@ -4,7 +4,9 @@ import extra/undo { History }
 import ../rules/dealer { HatNumber, deal }
 import ../rules/game { Game }
 import ../rules/linkage { Hole, Length, Linkage, Pivot, Rod }
-import ../rules/motion
+import ../rules/motion { Angle }
+import ../rules/survey
+import ./crank
 
 // A pivot that's being dragged. The game doesn't hear of it until it's dropped.
 pub data Drag { pivot: Pivot, hole: Hole, pointer: Int }
@@ -22,11 +24,20 @@ pub live board = if @drag is some(drag) {
 }
 
 pub live board_path = motion.path(@board)
+pub live readings = survey.read_marks(@current.marks, @board, @current.hat.linkage)
+pub live guessed_path = survey.guessed_path(@readings)
 
 fn number_in_address() -> HatNumber? {
   asked = try router.query("hat")
   HatNumber.of(try asked.to_int())
 }
+
+pub fn mark() {
+  crank.stop()
+  @current.mark(crank.angle)
+}
+
+pub fn unmark(angle: Angle) { @current.unmark(angle) }
 
 pub fn resize(rod: Rod, change: Int) {
   length = Length.of(@current.board.length(rod) + change) else return

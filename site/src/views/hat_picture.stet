@@ -4,6 +4,7 @@ import ../rules/motion { nearest_angle, pose_at }
 import ../rules/point { Point }
 import ../state/bench
 import ../state/crank
+import ./comparison { Pins }
 import ./guest { Mood, Portrait, wearer_of }
 import ./scenery { Brim, Felt, Tablecloth, Tureen, Wallpaper }
 import ./sketch { pointer_place, translate, view_box }
@@ -56,6 +57,7 @@ pub view HatPicture() {
     <Brim/>
     <Tureen/>
     if @mood == :splashed { <Splash progress={@since_delivery / delivery_degrees}/> }
+    <Pins radius={0.36}/>
   </svg>
 }
 

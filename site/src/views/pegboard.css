@@ -3,7 +3,6 @@
 .hole { fill: #6d4f2a }
 text { fill: #5c4120; font: 600 0.6px var(--font-sans); text-anchor: middle }
 .face { fill: none; stroke: #cdbd9b; stroke-width: 0.1 }
-.own-path { fill: none; stroke: var(--pencil); stroke-width: 0.11 }
 
 .grip { cursor: grab; outline: none }
 .grip:active { cursor: grabbing }

@@ -5,8 +5,9 @@ import ../rules/motion { center }
 import ../rules/point { Point }
 import ../state/bench
 import ../state/crank
+import ./comparison { Comparison }
 import ./mechanism { Mechanism }
-import ./sketch { loop_through, pointer_place, translate, view_box }
+import ./sketch { pointer_place, translate, view_box }
 import ./words { column_name, hole_name, jam_advice, part_name }
 
 const holes = all_holes()
@@ -29,7 +30,7 @@ pub view Pegboard() {
     on.pointercancel={bench.cancel_drag()}
   >
     <Backboard/>
-    <path class="own-path" d={loop_through(bench.board_path)}/>
+    <Comparison pin_radius={0.36}/>
     <Mechanism linkage={bench.board} degrees={crank.degrees}/>
     for pivot in Pivot.all {
       if bench.current.can_change(:pivot(pivot)) { <Grip pivot={pivot}/> }

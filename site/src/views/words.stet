@@ -9,6 +9,8 @@ pub fn hole_name(hole: Hole) -> Text { "{column_name(hole.column)}{hole.row + 1}
 expect hole_name(Hole { column: 0, row: 0 }) == "A1"
 expect hole_name(Hole { column: 10, row: 5 }) == "K6"
 
+pub fn gap_text(hundredths: Int) -> Text { "{hundredths / 100}.{(hundredths % 100).zero_pad(2)}" }
+
 pub table part_name(part: Part) -> Str {
   :pivot(:crank)  => "Crank pivot"
   :pivot(:rocker) => "Rocker pivot"

@@ -1,0 +1,22 @@
+// The hat's marks and the pegboard's path, drawn over one another.
+import ../state/bench
+import ./sketch { line_through, loop_through, translate }
+
+pub view Comparison(pin_radius: F64) {
+  <path class="guessed-path" d={loop_through(bench.guessed_path)}/>
+  <path class="own-path" d={loop_through(bench.board_path)}/>
+  for reading in bench.readings {
+    own = reading.own_spot else continue
+    <path class="string" d={line_through([reading.spot, own])}/>
+    <circle class="own-spot" cx={own.x} cy={own.y} r={pin_radius * 0.45}/>
+  }
+  <Pins radius={pin_radius}/>
+}
+
+pub view Pins(radius: F64) {
+  for index, reading in bench.readings {
+    <g class="pin" transform={translate(reading.spot)}>
+      <g transform="scale({radius / 10.0})"><circle r="10"/><text y="4.6">"{index + 1}"</text></g>
+    </g>
+  }
+}

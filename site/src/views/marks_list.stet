@@ -1,0 +1,42 @@
+// The marks, each with how far the pegboard's spoon is from it.
+import icons { Icon }
+import ../rules/judge { tolerance }
+import ../rules/survey { Reading, average_gap }
+import ../state/bench
+import ../state/crank
+import ./words { gap_text }
+
+pub view MarksList() {
+  if average_gap(bench.readings) is some(average) {
+    <p class="average">"Average gap: " <strong>{gap_text(average)}</strong> " holes"</p>
+  }
+  <ol class="marks" aria-label="Marks" tabindex="-1">
+    for index, reading in bench.readings { <Mark number={index + 1} reading={reading}/> }
+  </ol>
+  if bench.readings.is_empty() {
+    <p class="no-marks">
+      "No marks yet. Each one that you make on the hat is copied here, with its gap from your spoon."
+    </p>
+  }
+}
+
+view Mark(number: Int, reading: Reading) {
+  <li class.hit={reading.gap() is some(gap) and gap <= tolerance}>
+    <button
+      class="plain visit"
+      title="Turn the crank to this mark"
+      on.click={crank.stop_at(reading.angle)}
+    >
+      <span class="pin">"{number}"</span>
+      <span class="degrees">"{reading.angle}°"</span>
+      <strong class="gap">{reading.gap().map(gap_text) else "–"}</strong>
+    </button>
+    <button
+      class="plain remove"
+      aria-label="Remove the mark at {reading.angle}°"
+      on.click={bench.unmark(reading.angle)}
+    >
+      <Icon name={icons.x}/>
+    </button>
+  </li>
+}
