@@ -6,6 +6,7 @@ import ./views/crank_controls { CrankControls, MarkButton }
 import ./views/guest { wearer_of }
 import ./views/hat_picture { HatPicture }
 import ./views/parts_list { PartsList }
+import ./views/trial { Trial }
 import ./views/pegboard { Pegboard }
 
 view Page() {
@@ -63,5 +64,6 @@ view PartsColumn() {
     </hgroup>
     <PartsList/>
     <CloseUp/>
+    <Trial/>
   </section>
 }

@@ -1,4 +1,4 @@
-import test_tabs { BrowserTab, css, open_tab }
+import test_tabs { BrowserTab, css, open_tab, wait }
 
 // Opens the first hat, with its crank stopped at 0 degrees. Its pivots are at F3 and A1, its crank
 // is 1, its link 5, its rocker 8 and its spoon 6.
@@ -27,3 +27,15 @@ pub fn mark_at(tab: BrowserTab, angles: [Int]) {
     tab.click(css(".mark"))
   }
 }
+
+pub fn copy_first_hat(tab: BrowserTab) {
+  tab.click("Crank shorter")
+  tab.click("Link shorter")
+}
+
+pub fn run_trial(tab: BrowserTab, button: Str) {
+  tab.click(button)
+  wait(5s)
+}
+
+pub fn report(tab: BrowserTab) -> Text { tab.texts(css(".report")).join("") }

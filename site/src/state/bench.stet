@@ -3,6 +3,7 @@ import router
 import extra/undo { History }
 import ../rules/dealer { HatNumber, deal }
 import ../rules/game { Game }
+import ../rules/judge
 import ../rules/linkage { Hole, Length, Linkage, Pivot, Rod }
 import ../rules/motion { Angle }
 import ../rules/survey
@@ -11,9 +12,13 @@ import ./crank
 // A pivot that's being dragged. The game doesn't hear of it until it's dropped.
 pub data Drag { pivot: Pivot, hole: Hole, pointer: Int }
 
+// Where a trial went wrong, and by how many hundredths of a hole.
+pub data Miss { angle: Angle, gap: Int }
+
 pub var number: HatNumber = number_in_address() else 1
 pub var current = Game(deal(@number))
 pub var drag: Drag? = none
+pub var miss: Miss? = none
 pub var history = History<Linkage>.new()
 
 // The linkage that's shown on the pegboard, which follows a drag.
@@ -24,6 +29,7 @@ pub live board = if @drag is some(drag) {
 }
 
 pub live board_path = motion.path(@board)
+pub live hat_path = motion.path(@current.hat.linkage)
 pub live readings = survey.read_marks(@current.marks, @board, @current.hat.linkage)
 pub live guessed_path = survey.guessed_path(@readings)
 
@@ -39,6 +45,17 @@ pub fn mark() {
 
 pub fn unmark(angle: Angle) { @current.unmark(angle) }
 
+// Runs one whole turn, and then judges it.
+pub action run_trial() {
+  restart if running
+
+  interrupt()
+  if not await crank.turn_once() { return }
+  :strayed(angle) = @current.try_match() else return crank.show_off()
+  @miss = Miss { angle, gap: judge.gap(@board_path[angle], @hat_path[angle]) }
+  crank.stop_at(angle)
+}
+
 pub fn resize(rod: Rod, change: Int) {
   length = Length.of(@current.board.length(rod) + change) else return
   rebuild(@current.board.with_length(rod, length))
@@ -49,9 +66,9 @@ pub fn flip() { rebuild(@current.board.flipped()) }
 pub fn move_pivot(pivot: Pivot, hole: Hole) { rebuild(@current.board_with_pivot(pivot, hole)) }
 
 pub fn pick_up(pivot: Pivot, pointer: Int) {
-  if @drag is none {
-    @drag = Drag { pivot, hole: @current.board.hole(pivot), pointer }
-  }
+  if @drag is not none { return }
+  interrupt()
+  @drag = Drag { pivot, hole: @current.board.hole(pivot), pointer }
 }
 
 pub fn drag_to(hole: Hole, pointer: Int) {
@@ -81,6 +98,12 @@ fn rebuild(changed: Linkage) {
 }
 
 fn put_on_board(changed: Linkage) -> Bool {
-  cancel_drag()
+  interrupt()
   @current.rebuild(changed)
+}
+
+// A trial only speaks for the linkage that it started with.
+fn interrupt() {
+  crank.cancel_trial()
+  (@drag, @miss) = (none, none)
 }

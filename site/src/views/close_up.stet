@@ -1,6 +1,7 @@
 // A magnified view of the two paths, which closes in as they come together.
 import ../rules/point { Point }
 import ../state/bench
+import ../state/crank
 import ./comparison { Comparison }
 
 const aspect_ratio = 2.0
@@ -33,7 +34,13 @@ fn grid_lines(viewport: Viewport) -> Text {
 }
 
 pub view CloseUp() {
-  viewport = viewport_around(bench.board_path + bench.readings.map(reading => reading.spot))
+  live hat_spots = if crank.is_on_trial {
+    bench.hat_path
+  } else {
+    bench.readings.map(reading => reading.spot)
+  }
+
+  viewport = viewport_around(bench.board_path + @hat_spots)
 
   <figure>
     <div class="frame">

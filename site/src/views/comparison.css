@@ -2,6 +2,7 @@
 path { fill: none; vector-effect: non-scaling-stroke }
 .own-path { stroke: var(--pencil); stroke-width: 2 }
 .guessed-path { stroke: var(--soup); stroke-width: 2; stroke-dasharray: 4 5 }
+.trail { stroke: var(--soup); stroke-width: 5; opacity: 0.65 }
 .string { stroke: var(--ink); stroke-width: 1; opacity: 0.45 }
 .own-spot { fill: var(--pencil) }
 

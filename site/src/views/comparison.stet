@@ -1,10 +1,14 @@
 // The hat's marks and the pegboard's path, drawn over one another.
 import ../state/bench
+import ../state/crank
 import ./sketch { line_through, loop_through, translate }
 
 pub view Comparison(pin_radius: F64) {
   <path class="guessed-path" d={loop_through(bench.guessed_path)}/>
   <path class="own-path" d={loop_through(bench.board_path)}/>
+  if crank.is_on_trial {
+    <path class="trail" d={line_through(bench.hat_path[..crank.degrees.to_int_clamped(0, 360)])}/>
+  }
   for reading in bench.readings {
     own = reading.own_spot else continue
     <path class="string" d={line_through([reading.spot, own])}/>

@@ -1,0 +1,55 @@
+import test_tabs { css, wait }
+import ./helpers { copy_first_hat, mark_at, open_stopped, report, run_trial, shape }
+
+with test_tabs
+
+test "hitting every mark isn't enough, and the crank stops where the gap is widest" {
+  tab = open_stopped()
+  mark_at(tab, [0])
+  expect tab.count(css(".marks .hit")) == 1
+  run_trial(tab, "Compare a full turn")
+  expect report(tab) == "No match. The spoons are 5.27 holes apart at 226°."
+  expect tab.value("Crank angle") == "226"
+  tab.click("Crank shorter")
+  expect report(tab).starts_with("To match")
+}
+
+test "a true copy matches once the turn is over, even after a double click" {
+  tab = open_stopped()
+  copy_first_hat(tab)
+  tab.double_click("Compare a full turn")
+  wait(3s)
+  expect report(tab) == "Turning…"
+  wait(2s)
+  expect report(tab).starts_with("It's a match!")
+}
+
+test "the hat's own path is drawn as the trial goes round" {
+  tab = open_stopped()
+  tab.click("Compare a full turn")
+  wait(1500ms)
+  trail = shape(tab, "#pegboard .trail")
+  expect trail.starts_with("M5.66 11.98") and trail.contains("L2.36 12.38")
+  expect not trail.contains("L0.32 13.05")
+}
+
+test "a trial that's interrupted has no verdict" {
+  tab = open_stopped()
+  copy_first_hat(tab)
+  tab.click("Compare a full turn")
+  wait(2s)
+  match each(0, 1, 2) {
+    0 => tab.type("Crank angle", "359")
+    1 => tab.double_click("Stop")
+    else => for button in ["Undo", "Redo"] { tab.click(button) }
+  }
+
+  wait(5s)
+  expect report(tab).starts_with("To match")
+}
+
+test "a jammed linkage can't be tried" {
+  tab = open_stopped()
+  for _ in 0..2 { tab.click("Link shorter") }
+  expect tab.is_disabled("Compare a full turn") and report(tab) == "Free the jam first."
+}
