@@ -39,8 +39,11 @@ button:not(.primary, .ghost, .plain):enabled:hover { background: #fff; border-co
   grid-template-columns: var(--picture) var(--picture) minmax(19rem, 23rem);
   justify-content: center;
   align-items: start;
-  gap: 1.5rem;
+  gap: 0.7rem 1.5rem;
 }
+
+.masthead, .guide { grid-column: 1 / -1 }
+.tip { padding: 0.7rem 0.9rem; border: 1px dashed #a8966f; border-radius: var(--radius); color: #65565a }
 
 .workshop > section { display: grid; grid-template-columns: minmax(0, 1fr); gap: 0.6rem }
 .workshop header { display: flex; align-items: center }

@@ -7,27 +7,28 @@ import ./views/guest { wearer_of }
 import ./views/hat_picture { HatPicture }
 import ./views/parts_list { PartsList }
 import ./views/trial { Trial }
+import ./views/steps { Steps }
 import ./views/pegboard { Pegboard }
 
 view Page() {
-  <main class="light">
-    <header><h1>"Inside the " <em>"Soup Hat"</em></h1></header>
-    <div class="workshop">
-      <HatColumn/>
-      <BoardColumn/>
-      <PartsColumn/>
-    </div>
+  <main class="workshop light">
+    <header class="masthead"><h1>"Inside the " <em>"Soup Hat"</em></h1></header>
+    <div class="guide"><Steps/></div>
+    <HatColumn/>
+    <BoardColumn/>
+    <PartsColumn/>
   </main>
 }
 
 view HatColumn() {
   wearer = wearer_of(bench.number)
+  remark = if bench.current.stage == :served { wearer.thanks } else { wearer.complaint }
 
   <section>
-    <hgroup><h2>{wearer.title}</h2><p>"“{wearer.complaint}”"</p></hgroup>
+    <hgroup><h2>{wearer.title}</h2><p>"“{remark}”"</p></hgroup>
     <div class="frame"><HatPicture/></div>
     <CrankControls/>
-    <MarkButton/>
+    if bench.is_matching { <MarkButton/> }
   </section>
 }
 
@@ -53,14 +54,27 @@ view BoardColumn() {
       </button>
     </header>
     <div class="frame"><Pegboard/></div>
-    <MarksList/>
+    match bench.current.stage {
+      :matching => <MarksList/>
+      :repairing => <p class="tip">
+        "Drag either ringed pivot to another hole. If you move one, the other goes back."
+      </p>
+      :served => {}
+    }
   </section>
 }
 
 view PartsColumn() {
   <section>
     <hgroup>
-      <h2>"The inventor's notes"</h2><p>"What's legible is locked. The rest is soup stains."</p>
+      <h2>"The inventor's notes"</h2>
+      <p>
+        if bench.is_matching {
+          "Soup has smudged some parts. Work them out."
+        } else {
+          "With the felt off, every part is known."
+        }
+      </p>
     </hgroup>
     <PartsList/>
     <CloseUp/>

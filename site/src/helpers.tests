@@ -39,3 +39,15 @@ pub fn run_trial(tab: BrowserTab, button: Str) {
 }
 
 pub fn report(tab: BrowserTab) -> Text { tab.texts(css(".report")).join("") }
+
+pub fn open_matched() -> BrowserTab {
+  tab = open_stopped()
+  copy_first_hat(tab)
+  run_trial(tab, "Compare a full turn")
+  tab
+}
+
+pub fn serve_first_hat(tab: BrowserTab) {
+  tab.type("Rocker pivot row", "3")
+  run_trial(tab, "Serve dinner")
+}

@@ -19,7 +19,7 @@ test "a mark is where the hat's spoon landed, in all three pictures" {
 
 test "the gaps follow the pegboard" {
   tab = open_stopped()
-  expect tab.has_text(css(".no-marks"), "No marks yet")
+  expect tab.has_text(css(".tip"), "No marks yet")
   mark_at(tab, [200, 0, 90])
   expect tab.texts(css(".marks .degrees")) == ["0°", "90°", "200°"]
   expect tab.texts(css(".marks .gap")) == ["0.06", "1.84", "4.82"]

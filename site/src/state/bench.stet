@@ -3,10 +3,11 @@ import router
 import extra/undo { History }
 import ../rules/dealer { HatNumber, deal }
 import ../rules/game { Game }
+import ../rules/hat { closest_angle, mouth, reach }
 import ../rules/judge
 import ../rules/linkage { Hole, Length, Linkage, Pivot, Rod }
 import ../rules/motion { Angle }
-import ../rules/survey
+import ../rules/survey { Reading }
 import ./crank
 
 // A pivot that's being dragged. The game doesn't hear of it until it's dropped.
@@ -30,7 +31,15 @@ pub live board = if @drag is some(drag) {
 
 pub live board_path = motion.path(@board)
 pub live hat_path = motion.path(@current.hat.linkage)
-pub live readings = survey.read_marks(@current.marks, @board, @current.hat.linkage)
+pub live is_matching = @current.stage == :matching
+
+// The marks are put away once they've done their job.
+pub live readings: List<Reading> = if @is_matching {
+  survey.read_marks(@current.marks, @board, @current.hat.linkage)
+} else {
+  []
+}
+
 pub live guessed_path = survey.guessed_path(@readings)
 
 fn number_in_address() -> HatNumber? {
@@ -51,9 +60,34 @@ pub action run_trial() {
 
   interrupt()
   if not await crank.turn_once() { return }
-  :strayed(angle) = @current.try_match() else return crank.show_off()
+  match @current.stage {
+    :matching => judge_match()
+    :repairing => judge_dinner()
+    :served => {}
+  }
+
+  if @miss is some(miss) {
+    crank.stop_at(miss.angle)
+  } else {
+    @history.clear()
+    crank.show_off()
+  }
+}
+
+fn judge_match() {
+  :strayed(angle) = @current.try_match() else return
   @miss = Miss { angle, gap: judge.gap(@board_path[angle], @hat_path[angle]) }
-  crank.stop_at(angle)
+}
+
+fn judge_dinner() {
+  @current.try_serving()
+  tried = @current.board
+  if @current.stage == :served or not tried.turns_fully() { return }
+  angle = closest_angle(tried, mouth)
+  shortfall = @board_path[angle].distance(mouth) - reach
+
+  // This rounds up, so that no miss is reported as 0.00.
+  @miss = Miss { angle, gap: (shortfall * 100.0).ceil().to_int_clamped() }
 }
 
 pub fn resize(rod: Rod, change: Int) {

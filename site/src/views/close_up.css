@@ -5,5 +5,6 @@ svg { aspect-ratio: 2; background: var(--card-paper) }
 figcaption { display: flex; gap: 0.9rem; margin-top: 0.45rem; font-size: 0.8rem }
 .hat-key { color: var(--primary-text) }
 .own-key { color: var(--pencil) }
-.hat-key::before, .own-key::before { content: "● " }
+.mouth-key { color: var(--good) }
+.hat-key::before, .mouth-key::before, .own-key::before { content: "● " }
 .scale { margin-left: auto }

@@ -1,5 +1,6 @@
 // A magnified view of the two paths, which closes in as they come together.
-import ../rules/point { Point }
+import ../rules/hat { mouth, reach }
+import ../rules/point { Point, heading }
 import ../state/bench
 import ../state/crank
 import ./comparison { Comparison }
@@ -33,14 +34,18 @@ fn grid_lines(viewport: Viewport) -> Text {
   lines
 }
 
-pub view CloseUp() {
-  live hat_spots = if crank.is_on_trial {
-    bench.hat_path
-  } else {
-    bench.readings.map(reading => reading.spot)
-  }
+live goal: List<Point> = if not bench.is_matching {
+  [mouth.moved(heading(0.0), reach), mouth.moved(heading(180.0), reach)]
+} else if crank.is_on_trial {
+  bench.hat_path
+} else {
+  bench.readings.map(reading => reading.spot) + bench.guessed_path
+}
 
-  viewport = viewport_around(bench.board_path + @hat_spots)
+live framing = viewport_around(bench.board_path + @goal)
+
+pub view CloseUp() {
+  viewport = @framing
 
   <figure>
     <div class="frame">
@@ -48,14 +53,18 @@ pub view CloseUp() {
         id="close-up"
         viewBox="{viewport.left} {viewport.top} {viewport.width} {viewport.height}"
         role="img"
-        aria-label="A close-up of your spoon's path and the hat's marks"
+        aria-label="A close-up of your spoon's path"
       >
         <path class="grid" d={grid_lines(viewport)}/>
         <Comparison pin_radius={viewport.width / 44.0}/>
       </svg>
     </div>
     <figcaption>
-      <span class="hat-key">"The hat"</span>
+      if bench.is_matching {
+        <span class="hat-key">"The hat"</span>
+      } else {
+        <span class="mouth-key">"The mouth"</span>
+      }
       <span class="own-key">"Yours"</span>
       <span class="scale">"A square is one hole wide"</span>
     </figcaption>

@@ -1,12 +1,14 @@
 // The guest at the table, wearing the hat.
-import ../rules/hat { closest_angle, ear }
-import ../rules/motion { nearest_angle, pose_at }
+import ../rules/hat { closest_angle, ear, feeds, mouth }
+import ../rules/linkage { Linkage }
+import ../rules/motion { Angle, nearest_angle }
 import ../rules/point { Point }
 import ../state/bench
 import ../state/crank
 import ./comparison { Pins }
 import ./guest { Mood, Portrait, wearer_of }
-import ./scenery { Brim, Felt, Tablecloth, Tureen, Wallpaper }
+import ./mechanism { Mechanism, joints_at }
+import ./scenery { Brim, Felt, Lining, Tablecloth, Tureen, Wallpaper }
 import ./sketch { pointer_place, translate, view_box }
 import ./spoon { Spoon }
 
@@ -16,10 +18,34 @@ const wheel_reach = 2.4
 // How far the crank turns while a spoonful is being splashed or swallowed.
 const delivery_degrees = 80.0
 
-live delivery_angle = closest_angle(bench.current.hat.linkage, ear)
-live since_delivery = (crank.degrees - F64(@delivery_angle)).floor_mod(360.0)
-live is_delivering = @since_delivery < delivery_degrees
-live mood: Mood = if @is_delivering { :splashed } else { :wary }
+data Delivery { target: Point, angle: Angle }
+
+fn delivery_of(linkage: Linkage) -> Delivery? {
+  for target in [mouth, ear] {
+    if feeds(linkage, target) {
+      return Delivery { target, angle: closest_angle(linkage, target) }
+    }
+  }
+
+  none
+}
+
+// Once the felt is off, the hat follows what's done on the pegboard.
+live worn = if bench.is_matching { bench.current.hat.linkage } else { bench.board }
+live delivery = delivery_of(@worn)
+
+// The soup is turned off while the hat is being repaired.
+live has_soup = bench.current.stage != :repairing or crank.is_on_trial
+live since_delivery = (crank.degrees - F64(@delivery?.angle else 0)).floor_mod(360.0)
+live is_delivering = @has_soup and @delivery is not none and @since_delivery < delivery_degrees
+
+live mood: Mood = if @has_soup and @delivery?.target == mouth {
+  if 15.0 < @since_delivery < 280.0 { :content } else { :eager }
+} else if @is_delivering {
+  :splashed
+} else {
+  :wary
+}
 
 pub view HatPicture() {
   var is_winding = false
@@ -36,7 +62,8 @@ pub view HatPicture() {
   }
 
   wearer = wearer_of(bench.number)
-  pose = pose_at(bench.current.hat.linkage, crank.degrees)
+  joints = joints_at(@worn, crank.degrees)
+  is_spoon_full = @has_soup and not @is_delivering
 
   <svg
     id="hat"
@@ -49,13 +76,20 @@ pub view HatPicture() {
     on.pointercancel={@is_winding = false}
   >
     <Wallpaper/>
-    <Portrait guest={wearer} mood={@mood} spoon={pose.spoon}/>
+    <Portrait guest={wearer} mood={@mood} spoon={joints.spoon}/>
     <Tablecloth/>
     <Wheel/>
-    <Spoon elbow={pose.elbow} bowl={pose.spoon} is_full={not @is_delivering}/>
-    <Felt number={bench.number}/>
-    <Brim/>
+    <Lining/>
+    if bench.is_matching {
+      <Spoon elbow={joints.link_end} bowl={joints.spoon} is_full={is_spoon_full}/>
+      <Brim/>
+    } else {
+      <Brim/>
+      <Mechanism linkage={@worn} degrees={crank.degrees} is_spoon_full={is_spoon_full}/>
+    }
+    <Felt number={bench.number} is_lifted={not bench.is_matching}/>
     <Tureen/>
+    if bench.current.stage == :served { <Hearts/> }
     if @mood == :splashed { <Splash progress={@since_delivery / delivery_degrees}/> }
     <Pins radius={0.36}/>
   </svg>
@@ -85,4 +119,17 @@ view Splash(progress: F64) {
       <circle cx={across * progress} cy={(6.0 * progress - up) * progress} r="0.2"/>
     }
   </g>
+}
+
+view Hearts() {
+  for index, (x, y) in [(11.2, 13.6), (12.9, 11.8), (-1.4, 13.0), (-3.1, 15.0), (13.0, 15.8)]
+      key index {
+    <g transform="translate({x} {y})">
+      <path
+        class="heart"
+        style.animation-delay="{index * -600}ms"
+        d="M0 0.7C-1.5 -0.3 -0.5 -1.2 0 -0.4C0.5 -1.2 1.5 -0.3 0 0.7Z"
+      />
+    </g>
+  }
 }

@@ -18,5 +18,3 @@ li.hit { border-color: var(--good); background: #e3f1dc; color: var(--good) }
 .degrees { font-size: 0.75rem }
 .remove { display: grid; place-items: center; width: 1.5rem; opacity: 0.55 }
 .remove:hover { opacity: 1 }
-
-.no-marks { padding: 0.7rem 0.9rem; border: 1px dashed #a8966f; border-radius: var(--radius); color: #65565a }

@@ -14,7 +14,7 @@ pub view MarksList() {
     for index, reading in bench.readings { <Mark number={index + 1} reading={reading}/> }
   </ol>
   if bench.readings.is_empty() {
-    <p class="no-marks">
+    <p class="tip">
       "No marks yet. Each one that you make on the hat is copied here, with its gap from your spoon."
     </p>
   }

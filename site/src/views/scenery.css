@@ -16,3 +16,13 @@ text { fill: var(--ink); stroke: none; font: italic 0.8px var(--font-heading); t
 .soup { fill: var(--soup) }
 .glaze { fill: none; stroke: #3a6ea5; stroke-width: 0.18; stroke-dasharray: 0 0.38 }
 .steam { fill: none; stroke: #fff; stroke-width: 0.14 }
+
+.lining { fill: #efdcb8 }
+.hole { fill: #a58759 }
+
+/* Only lifting is gradual, so that the next hat is covered from its first frame. */
+.lifted { translate: 0 -13px; visibility: hidden }
+
+@media (prefers-reduced-motion: no-preference) {
+  .lifted { transition: translate 1.2s ease-in, visibility 1.2s }
+}

@@ -1,4 +1,6 @@
 // The parts of the hat's picture that don't move with the crank.
+import ../rules/linkage { all_holes }
+
 const crown = "M-1.3 8.1C-1.1 5 -1.4 1 -1.9 -1.4Q5 -2.5 11.9 -1.4C11.4 1 11.1 5 11.3 8.1Z"
 
 pub view Wallpaper() {
@@ -14,8 +16,15 @@ pub view Tablecloth() {
   <path class="check" d="M-5 19.7H15" stroke-width="0.6"/>
 }
 
-pub view Felt(number: Int) {
-  <g class="outlined">
+pub view Lining() {
+  <path class="outlined lining" d={crown}/>
+  for hole in all_holes() key (hole.column, hole.row) {
+    <circle class="hole" cx={hole.column} cy={hole.row} r="0.11"/>
+  }
+}
+
+pub view Felt(number: Int, is_lifted: Bool) {
+  <g class="outlined cover" class.lifted={is_lifted}>
     <path class="felt" d={crown}/>
     <path class="sheen" d="M-0.3 5.2C-0.3 3 -0.5 1 -0.8 -0.7L0.4 -0.85C0.6 1 0.7 3 0.7 5.2Z"/>
     <path class="band" d="M-1.25 5.9Q5 6.5 11.25 5.9L11.3 8.1H-1.3Z"/>

@@ -1,3 +1,4 @@
 .primary { min-height: 2.5rem; font-size: 1rem }
 .report { min-height: 2.6rem; color: #65565a }
+.matched { color: var(--good); font-weight: 600 }
 .missed { color: var(--primary-text); font-weight: 600 }

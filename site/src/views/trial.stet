@@ -5,26 +5,42 @@ import ../state/bench
 import ../state/crank
 import ./words { gap_text }
 
-live report = if crank.is_on_trial {
-  "Turning…"
-} else if not bench.board.turns_fully() {
-  "Free the jam first."
-} else if bench.miss is some(miss) {
-  "No match. The spoons are {gap_text(miss.gap)} holes apart at {miss.angle}°."
-} else if bench.current.stage == :matching {
-  "To match, the spoons must stay within {gap_text(tolerance)} of a hole all the way round."
-} else {
-  "It's a match!"
+fn report() -> Text {
+  if crank.is_on_trial { return "Turning…" }
+  if not bench.board.turns_fully() { return "Free the jam first." }
+  match (bench.current.stage, bench.miss) {
+    (:matching, none) =>
+      "To match, the spoons must stay within {gap_text(tolerance)} of a hole all the way round."
+    (:matching, some(miss)) =>
+      "No match. The spoons are {gap_text(miss.gap)} holes apart at {miss.angle}°."
+    (:repairing, none) =>
+      "It's a match! Now move one pivot until the blue path touches the green mouth."
+    (:repairing, some(miss)) =>
+      "Still hungry. The spoon misses the mouth by {gap_text(miss.gap)} holes."
+    (:served, _) => "The soup has reached the mouth."
+  }
 }
 
 pub view Trial() {
-  <button
-    class="primary"
-    disabled={not bench.board.turns_fully()}
-    on.click={if not crank.is_on_trial { bench.run_trial() }}
+  if bench.current.stage != :served {
+    <button
+      class="primary"
+      disabled={not bench.board.turns_fully()}
+      on.click={if not crank.is_on_trial { bench.run_trial() }}
+    >
+      if bench.is_matching {
+        <Icon name={icons.rotate_cw}/> "Compare a full turn"
+      } else {
+        <Icon name={icons.soup}/> "Serve dinner"
+      }
+    </button>
+  }
+  <p
+    class="report"
+    class.matched={not bench.is_matching}
+    class.missed={bench.miss is not none}
+    role="status"
   >
-    <Icon name={icons.rotate_cw}/>
-    "Compare a full turn"
-  </button>
-  <p class="report" class.missed={bench.miss is not none} role="status">{@report}</p>
+    {report()}
+  </p>
 }

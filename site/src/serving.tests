@@ -1,0 +1,57 @@
+import test_tabs { css, wait }
+import ./helpers { open_matched, open_stopped, peg, report, run_trial, serve_first_hat, shape }
+
+with test_tabs
+
+test "the broken hat splashes the ear as its spoon gets there" {
+  tab = open_stopped()
+  tab.type("Crank angle", "100")
+  expect tab.count(css(".splash")) == 0 and tab.count(css("#hat .spoonful")) == 1
+  tab.type("Crank angle", "110")
+  expect tab.count(css(".splash")) == 1 and tab.count(css("#hat .spoonful")) == 0
+}
+
+test "a match lifts the felt, locks the rods and frees both pivots" {
+  tab = open_matched()
+  expect tab.count(css(".cover.lifted")) == 1 and tab.count(css("#hat .bar")) == 3
+  expect tab.texts(css(".parts .open .name")) == ["Crank pivot", "Rocker pivot"]
+  expect tab.texts(css("[aria-current=step] strong")) == ["Repair"]
+  expect tab.is_disabled("Undo")
+}
+
+test "moving the second pivot puts the first one back" {
+  tab = open_matched()
+  tab.type("Crank pivot column", "G")
+  expect (peg(tab, "crank"), peg(tab, "rocker")) == ("6 2", "0 0")
+  tab.type("Rocker pivot column", "B")
+  expect (peg(tab, "crank"), peg(tab, "rocker")) == ("5 2", "1 0")
+  tab.click("Undo")
+  expect (peg(tab, "crank"), peg(tab, "rocker")) == ("6 2", "0 0")
+}
+
+test "a wrong repair says how near it came" {
+  tab = open_matched()
+  tab.type("Rocker pivot row", "2")
+  run_trial(tab, "Serve dinner")
+  expect report(tab) == "Still hungry. The spoon misses the mouth by 0.59 holes."
+  expect tab.value("Crank angle") == "248"
+}
+
+test "the right repair feeds the guest" {
+  tab = open_matched()
+  serve_first_hat(tab)
+  expect tab.is_visible("“A direct hit. Capital!”")
+  expect tab.count(css(".parts .open")) == 0 and tab.is_disabled("Undo")
+  tab.type("Crank angle", "200")
+  expect shape(tab, "#hat .handle") == "M5.42 7.88L6.34 13.81"
+  expect tab.count(css(".mood-eager")) == 1 and tab.count(css(".splash")) == 0
+}
+
+test "a repair made halfway through serving doesn't count until it's served" {
+  tab = open_matched()
+  tab.click("Serve dinner")
+  wait(2s)
+  tab.type("Rocker pivot row", "3")
+  wait(5s)
+  expect tab.is_visible("Serve dinner")
+}
