@@ -1,4 +1,7 @@
 import icons { Icon }
+import widgets/dialog
+import widgets/tooltips
+import ./views/hints { RepairAdvice }
 import ./state/bench
 import ./views/close_up { CloseUp }
 import ./views/marks_list { MarksList }
@@ -17,6 +20,8 @@ view Page() {
     <HatColumn/>
     <BoardColumn/>
     <PartsColumn/>
+    <dialog.ConfirmDialog/>
+    <tooltips.Tooltips/>
   </main>
 }
 
@@ -56,9 +61,7 @@ view BoardColumn() {
     <div class="frame"><Pegboard/></div>
     match bench.current.stage {
       :matching => <MarksList/>
-      :repairing => <p class="tip">
-        "Drag either ringed pivot to another hole. If you move one, the other goes back."
-      </p>
+      :repairing => <RepairAdvice/>
       :served => {}
     }
   </section>

@@ -1,21 +1,26 @@
 // What the player's marks say about the hat, and about how near the pegboard has come to it.
 import ./judge
 import ./linkage { Linkage }
-import ./motion { Angle, spoon_at }
+import ./motion { Angle, pose_at, spoon_at }
 import ./point { Point, heading }
 
-// `own_spot` is where the pegboard's spoon is at the same angle. It's none if the pegboard jams.
-pub data Reading { key angle: Angle, spot: Point, own_spot: Point? }
+// `lean` points from the hat's spoon up its handle. `own_spot` is where the pegboard's spoon is at
+// the same angle, and is none if the pegboard jams.
+pub data Reading { key angle: Angle, spot: Point, lean: Point, own_spot: Point? }
 
 pub fn Reading.gap(self) -> Int? { judge.gap(try @own_spot, @spot) }
 
 pub fn read_marks(marks: [Angle], built: Linkage, hidden: Linkage) -> List<Reading> {
   proved require hidden.turns_fully()
 
-  marks.map(angle => Reading {
-    angle,
-    spot: spoon_at(hidden, angle),
-    own_spot: if built.turns_fully() { spoon_at(built, angle) } else { none },
+  marks.map(angle => {
+    pose = pose_at(hidden, F64(angle))
+    Reading {
+      angle,
+      spot: pose.spoon,
+      lean: pose.spoon.direction_to(pose.elbow),
+      own_spot: if built.turns_fully() { spoon_at(built, angle) } else { none },
+    }
   })
 }
 

@@ -7,6 +7,7 @@ import ../rules/hat { closest_angle, mouth, reach }
 import ../rules/judge
 import ../rules/linkage { Hole, Length, Linkage, Pivot, Rod }
 import ../rules/motion { Angle }
+import ../rules/part { Part }
 import ../rules/survey { Reading }
 import ./crank
 
@@ -53,6 +54,16 @@ pub fn mark() {
 }
 
 pub fn unmark(angle: Angle) { @current.unmark(angle) }
+
+pub fn peek(part: Part) {
+  interrupt()
+  @current.peek(part)
+
+  // The earlier boards may have had this part wrong, and it can't be changed now.
+  @history.clear()
+}
+
+pub fn show_repair() { @current.show_repair() }
 
 // Runs one whole turn, and then judges it.
 pub action run_trial() {

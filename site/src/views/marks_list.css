@@ -1,3 +1,5 @@
+.summary { display: flex; align-items: center; justify-content: space-between; min-height: 2rem }
+
 .marks {
   display: grid;
   grid-template-columns: repeat(auto-fill, minmax(5.2rem, 1fr));

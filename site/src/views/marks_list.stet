@@ -4,11 +4,17 @@ import ../rules/judge { tolerance }
 import ../rules/survey { Reading, average_gap }
 import ../state/bench
 import ../state/crank
+import ./sight_lines { SightLinesSwitch }
 import ./words { gap_text }
 
 pub view MarksList() {
-  if average_gap(bench.readings) is some(average) {
-    <p class="average">"Average gap: " <strong>{gap_text(average)}</strong> " holes"</p>
+  if not bench.readings.is_empty() {
+    <div class="summary">
+      <SightLinesSwitch/>
+      if average_gap(bench.readings) is some(average) {
+        <p class="average">"Average gap: " <strong>{gap_text(average)}</strong> " holes"</p>
+      }
+    </div>
   }
   <ol class="marks" aria-label="Marks" tabindex="-1">
     for index, reading in bench.readings { <Mark number={index + 1} reading={reading}/> }
@@ -24,7 +30,7 @@ view Mark(number: Int, reading: Reading) {
   <li class.hit={reading.gap() is some(gap) and gap <= tolerance}>
     <button
       class="plain visit"
-      title="Turn the crank to this mark"
+      data-tip="Turn the crank to this mark"
       on.click={crank.stop_at(reading.angle)}
     >
       <span class="pin">"{number}"</span>

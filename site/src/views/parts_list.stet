@@ -3,6 +3,7 @@ import icons { Icon }
 import ../rules/linkage { Hole, Pivot, Rod, last_column, last_row, longest_rod }
 import ../rules/part { Part, all_parts }
 import ../state/bench
+import ./hints { PeekButton }
 import ./words { column_name, hole_name, part_name }
 
 fn setting(part: Part) -> Text {
@@ -21,6 +22,7 @@ pub view PartsList() {
         <span class="name">{part_name(part)}</span>
         if bench.current.can_change(part) {
           <Control part={part}/>
+          if bench.is_matching { <PeekButton part={part}/> }
         } else {
           <span class="control setting">{setting(part)}</span>
           <span class="lock"><Icon name={icons.lock}/></span>

@@ -6,6 +6,8 @@ import ../rules/point { Point }
 import ../state/bench
 import ../state/crank
 import ./comparison { Comparison }
+import ./hints { RepairMarkers }
+import ./sight_lines { SightLines }
 import ./mechanism { Mechanism }
 import ./sketch { pointer_place, translate, view_box }
 import ./words { column_name, hole_name, jam_advice, part_name }
@@ -32,6 +34,8 @@ pub view Pegboard() {
     <Backboard/>
     <Comparison pin_radius={0.36}/>
     <Mechanism linkage={bench.board} degrees={crank.degrees}/>
+    <SightLines/>
+    <RepairMarkers/>
     for pivot in Pivot.all {
       if bench.current.can_change(:pivot(pivot)) { <Grip pivot={pivot}/> }
     }

@@ -1,0 +1,72 @@
+// The help that costs a star: a peek at one part, or the inventor's own repair.
+import icons { Icon }
+import widgets/dialog
+import ../rules/linkage { Pivot }
+import ../rules/part { Part }
+import ../state/bench
+import ./words { hole_name, part_name }
+
+fn agrees_to_pay(question: Str) -> Bool {
+  asked_about = bench.number
+  price = if bench.current.rating() > 1 {
+    "It costs one of this dinner's stars."
+  } else {
+    "It's free, since you always keep your last star."
+  }
+
+  is_accepted = await dialog.confirm(question, detail: price, accept: "Show me")
+  is_accepted and bench.number == asked_about
+}
+
+action peek(part: Part) {
+  skip if running
+
+  if await agrees_to_pay("Peek at the hat's {part_name(part).lower_ascii()}?") { bench.peek(part) }
+}
+
+action ask_inventor() {
+  skip if running
+
+  if await agrees_to_pay("Ask the inventor for the repair?") { bench.show_repair() }
+}
+
+pub view PeekButton(part: Part) {
+  <button
+    class="icon small ghost"
+    aria-label="Peek at the {part_name(part).lower_ascii()}"
+    data-tip="Peek under the felt"
+    on.click={peek(part)}
+  >
+    <Icon name={icons.eye}/>
+  </button>
+}
+
+pub view RepairAdvice() {
+  repair = bench.current.hat.repair
+
+  if bench.current.is_repair_shown {
+    <p class="tip">
+      "The inventor says: “Try the {repair.pivot.name} pivot in {hole_name(repair.hole)}.”"
+    </p>
+  } else {
+    <p class="tip">
+      "Drag either ringed pivot to another hole. If you move one, the other goes back."
+    </p>
+    <button on.click={ask_inventor()}><Icon name={icons.lightbulb}/>"Ask the inventor"</button>
+  }
+}
+
+// Rings on the pegboard, for the hole that a pivot has left and the one that the inventor suggests.
+pub view RepairMarkers() {
+  if bench.is_matching { return }
+  for pivot in Pivot.all {
+    home = bench.current.hat.linkage.hole(pivot)
+    if home != bench.board.hole(pivot) {
+      <circle class="vacated" cx={home.column} cy={home.row} r="0.4"/>
+    }
+  }
+  if bench.current.is_repair_shown and bench.current.stage == :repairing {
+    hole = bench.current.hat.repair.hole
+    <circle class="suggested" cx={hole.column} cy={hole.row} r="0.5"/>
+  }
+}
