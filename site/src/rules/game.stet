@@ -1,4 +1,5 @@
 // One player's progress with one hat, and the moves that they may make.
+import json { Json }
 import ./dealer { Puzzle }
 import ./hat { Hat, feeds, mouth }
 import ./judge { Verdict }
@@ -9,6 +10,8 @@ import ./part { Part, all_parts }
 pub const most_marks = 8
 
 pub type Stage = matching | repairing | served
+Stage is Json
+
 pub type Rating = Int where 1 <= it <= 3
 
 pub type Game {
@@ -116,8 +119,9 @@ pub fn Game.try_serving(edit self) {
   if @stage == :repairing and feeds(@board, mouth) { @stage = :served }
 }
 
+pub fn Game.rating(self) -> Rating { rating_for(@peeked.size, @is_repair_shown) }
+
 // Each hint costs one of three stars, but every dinner earns one.
-pub fn Game.rating(self) -> Rating {
-  hints = @peeked.size + if @is_repair_shown { 1 } else { 0 }
-  max(1, 3 - hints)
+pub fn rating_for(peeks: Size, is_repair_shown: Bool) -> Rating {
+  max(1, 3 - peeks - if is_repair_shown { 1 } else { 0 })
 }

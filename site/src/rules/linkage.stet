@@ -5,6 +5,7 @@
 //                rocker pivot ──rocker───┘
 //
 // The spoon's handle is lashed to the link, so the two always make one straight line.
+import json { Json }
 
 pub const last_column = 10
 pub const last_row = 5
@@ -31,6 +32,10 @@ pub data Linkage {
   handle: Length,
   bend: Bend,
 }
+
+Linkage is Json
+Pivot is Json
+Rod is Json
 
 // Somewhere in the turn, the crank's tip gets too far from the rocker pivot, or too near to it, for
 // the link and the rocker to meet at an angle.

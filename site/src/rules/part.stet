@@ -1,7 +1,9 @@
 // The seven things that there are to find out about a linkage.
+import json { Json }
 import ./linkage { Linkage, Pivot, Rod }
 
 pub type Part = pivot(Pivot) | rod(Rod) | bend
+Part is Json
 
 pub const all_parts: List<Part> = [
   :pivot(:crank), :pivot(:rocker), :rod(:crank), :rod(:link), :rod(:rocker), :rod(:handle), :bend,

@@ -1,8 +1,9 @@
 // The hat that's on the workbench, and what the player has done with it.
 import router
+import storage
 import extra/undo { History }
-import ../rules/dealer { HatNumber, deal }
-import ../rules/game { Game }
+import ../rules/progress { Progress, SavedGame }
+import ../rules/dealer { HatNumber }
 import ../rules/hat { closest_angle, mouth, reach }
 import ../rules/judge
 import ../rules/linkage { Hole, Length, Linkage, Pivot, Rod }
@@ -17,8 +18,10 @@ pub data Drag { pivot: Pivot, hole: Hole, pointer: Int }
 // Where a trial went wrong, and by how many hundredths of a hole.
 pub data Miss { angle: Angle, gap: Int }
 
+live saved = storage.slot("soup-hat", Progress {}, on.outside_change: follow_other_tab())
+
 pub var number: HatNumber = number_in_address() else 1
-pub var current = Game(deal(@number))
+pub var current = @saved.value.resume(@number)
 pub var drag: Drag? = none
 pub var miss: Miss? = none
 pub var history = History<Linkage>.new()
@@ -51,19 +54,27 @@ fn number_in_address() -> HatNumber? {
 pub fn mark() {
   crank.stop()
   @current.mark(crank.angle)
+  save()
 }
 
-pub fn unmark(angle: Angle) { @current.unmark(angle) }
+pub fn unmark(angle: Angle) {
+  @current.unmark(angle)
+  save()
+}
 
 pub fn peek(part: Part) {
   interrupt()
   @current.peek(part)
+  save()
 
   // The earlier boards may have had this part wrong, and it can't be changed now.
   @history.clear()
 }
 
-pub fn show_repair() { @current.show_repair() }
+pub fn show_repair() {
+  @current.show_repair()
+  save()
+}
 
 // Runs one whole turn, and then judges it.
 pub action run_trial() {
@@ -80,6 +91,7 @@ pub action run_trial() {
   if @miss is some(miss) {
     crank.stop_at(miss.angle)
   } else {
+    save()
     @history.clear()
     crank.show_off()
   }
@@ -144,11 +156,28 @@ fn rebuild(changed: Linkage) {
 
 fn put_on_board(changed: Linkage) -> Bool {
   interrupt()
-  @current.rebuild(changed)
+  if not @current.rebuild(changed) { return false }
+  save()
+  true
 }
 
 // A trial only speaks for the linkage that it started with.
 fn interrupt() {
   crank.cancel_trial()
   (@drag, @miss) = (none, none)
+}
+
+fn save() {
+  (hat_number, game) = (@number, SavedGame.of(@current))
+  @saved.change(it => it.games[hat_number] = game)
+}
+
+fn follow_other_tab() {
+  if @saved.value.resume(@number) != @current { load(@number) }
+}
+
+fn load(chosen: HatNumber) {
+  interrupt()
+  @history.clear()
+  (@number, @current) = (chosen, @saved.value.resume(chosen))
 }

@@ -1,0 +1,59 @@
+import ./linkage { Hole, Length, Pivot, Rod }
+
+type Move =
+  | mark(Angle)
+  | resize(Rod, Length)
+  | move_pivot(Pivot, Hole)
+  | peek(Part)
+  | copy_hat
+  | ask
+  | repair
+  | serve
+
+fn play(edit played: Game, move: Move) {
+  match move {
+    :mark(angle) => played.mark(angle)
+    :resize(rod, length) => _ = played.rebuild(played.board.with_length(rod, length))
+    :move_pivot(pivot, hole) => _ = played.rebuild(played.board_with_pivot(pivot, hole))
+    :peek(part) => played.peek(part)
+    :copy_hat => {
+      _ = played.rebuild(played.hat.linkage)
+      _ = played.try_match()
+    }
+    :ask => played.show_repair()
+    :repair => play(edit played, :move_pivot(played.hat.repair.pivot, played.hat.repair.hole))
+    :serve => played.try_serving()
+  }
+}
+
+test "any game comes back as it was saved" (moves: List<Move>) {
+  var progress = Progress {}
+  var played = progress.resume(17)
+  for move in moves { play(edit played, move) }
+  progress.games[17] = SavedGame.of(played)
+  expect json.decode<Progress>(json.encode(progress)).resume(17) == played
+}
+
+fn claimed_as_served() -> SavedGame {
+  SavedGame {
+    board: deal(1).start,
+    peeked: [],
+    marks: [5, 5],
+    stage: :served,
+    is_repair_shown: true,
+  }
+}
+
+test "a save can't bring back a dinner that was never served" {
+  var progress = Progress {}
+  progress.games[1] = claimed_as_served()
+  expect progress.resume(1).stage == :repairing and progress.resume(1).marks == [5]
+}
+
+test "the next hat is the next one that's unserved, until there's none" {
+  var progress = Progress {}
+  for number in [1, 19, 20] { progress.games[number] = claimed_as_served() }
+  expect progress.next_unserved(17) == 18 and progress.next_unserved(18) == 2
+  for number in 1..=20 { progress.games[number] = claimed_as_served() }
+  expect progress.next_unserved(0) is none and progress.stars() == 40
+}
