@@ -24,7 +24,7 @@
 html, body { background: var(--paper); color: var(--ink) }
 main { background: none; color: inherit; max-width: 92rem; margin: 0 auto; padding: 0.9rem 1.5rem 1.5rem }
 
-p { margin: 0 }
+h1, h2, h3, p { margin: 0 }
 h1 { font-size: 1.9rem; line-height: 1.1; white-space: nowrap }
 h1 em { color: var(--primary-text) }
 h2 { font: 700 1.25rem/1.2 var(--font-heading) }
@@ -60,3 +60,5 @@ button:not(.primary, .ghost, .plain):enabled:hover { background: #fff; border-co
 
 .frame > svg { display: block; width: 100%; stroke-linecap: round; stroke-linejoin: round; user-select: none }
 .frame text { text-rendering: geometricPrecision }
+
+dialog { background: var(--card-paper) }

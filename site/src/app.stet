@@ -11,11 +11,13 @@ import ./views/hat_picture { HatPicture }
 import ./views/parts_list { PartsList }
 import ./views/trial { Trial }
 import ./views/steps { Steps }
+import ./views/dinner { Dinner }
+import ./views/masthead { Masthead }
 import ./views/pegboard { Pegboard }
 
 view Page() {
   <main class="workshop light">
-    <header class="masthead"><h1>"Inside the " <em>"Soup Hat"</em></h1></header>
+    <Masthead/>
     <div class="guide"><Steps/></div>
     <HatColumn/>
     <BoardColumn/>
@@ -80,7 +82,7 @@ view PartsColumn() {
       </p>
     </hgroup>
     <PartsList/>
-    <CloseUp/>
+    if bench.current.stage == :served { <Dinner/> } else { <CloseUp/> }
     <Trial/>
   </section>
 }

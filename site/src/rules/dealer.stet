@@ -21,6 +21,10 @@ pub table Shelf | title: Str   | pivots: Size | rods: Size | hides_bend: Bool {
   pea_souper    | "Pea-souper" | 2            | 4          | true
 }
 
+pub fn Shelf.secret_count(self) -> Int {
+  @pivots + @rods + if @hides_bend { 1 } else { 0 }
+}
+
 // `start` is what's on the pegboard at first. It's right in every part but the secret ones.
 pub data Puzzle { hat: Hat, secrets: List<Part>, start: Linkage }
 

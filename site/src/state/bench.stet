@@ -20,8 +20,10 @@ pub data Miss { angle: Angle, gap: Int }
 
 live saved = storage.slot("soup-hat", Progress {}, on.outside_change: follow_other_tab())
 
-pub var number: HatNumber = number_in_address() else 1
-pub var current = @saved.value.resume(@number)
+pub live progress = @saved.value
+
+pub var number: HatNumber = number_in_address() else @progress.next_unserved(0) else 1
+pub var current = @progress.resume(@number)
 pub var drag: Drag? = none
 pub var miss: Miss? = none
 pub var history = History<Linkage>.new()
@@ -49,6 +51,23 @@ pub live guessed_path = survey.guessed_path(@readings)
 fn number_in_address() -> HatNumber? {
   asked = try router.query("hat")
   HatNumber.of(try asked.to_int())
+}
+
+// The address always names the hat, so that it can be shared, and Back and reloading work.
+task follow_address {
+  restart on router.url
+
+  asked = number_in_address() else return router.replace("?hat={@number}")
+  if asked != @number {
+    load(asked)
+    crank.show_off()
+  }
+}
+
+pub fn start_over() {
+  forgotten = @number
+  @saved.change(it => _ = it.games.swap_remove(forgotten))
+  load(forgotten)
 }
 
 pub fn mark() {
@@ -173,11 +192,11 @@ fn save() {
 }
 
 fn follow_other_tab() {
-  if @saved.value.resume(@number) != @current { load(@number) }
+  if @progress.resume(@number) != @current { load(@number) }
 }
 
 fn load(chosen: HatNumber) {
   interrupt()
   @history.clear()
-  (@number, @current) = (chosen, @saved.value.resume(chosen))
+  (@number, @current) = (chosen, @progress.resume(chosen))
 }

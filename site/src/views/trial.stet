@@ -37,6 +37,7 @@ pub view Trial() {
   }
   <p
     class="report"
+    class.sr-only={bench.current.stage == :served}
     class.matched={not bench.is_matching}
     class.missed={bench.miss is not none}
     role="status"

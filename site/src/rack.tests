@@ -1,0 +1,59 @@
+import test_tabs { css, open_tab, wait }
+import ./helpers { mark_at, open_matched, open_stopped, report, serve_first_hat, copy_first_hat }
+
+with test_tabs
+
+test "a dinner earns its stars, and leads to the next guest" {
+  tab = open_matched()
+  tab.click("Ask the inventor")
+  tab.click("Show me")
+  tab.reload()
+  serve_first_hat(tab)
+  expect tab.name_of(css(".dinner .stars")) == "2 of 3 stars" and tab.count(css(".earned")) == 2
+  tab.click("Next: Aunt Vichyssoise")
+  expect tab.address() == "/?hat=2" and tab.count(css(".lifted")) == 0
+
+  tab.visit("/")
+  tab.click("Hat 2 of 20")
+  expect tab.has_text(css(".total"), "You have 2 of 60 stars.")
+  expect tab.texts(css(".shelf small")).map(text => text.first_bytes(1)).join("") == "22457"
+  tab.click("Hat 1, 2 stars")
+  expect tab.is_visible("Dinner is served!")
+}
+
+test "each hat keeps its own marks, and Undo never reaches into another" {
+  tab = open_stopped()
+  mark_at(tab, [90])
+  tab.click("Link longer")
+  tab.click("Hat 1 of 20")
+  tab.click("Hat 5, 0 stars")
+  expect tab.is_visible("Captain Callaloo") and tab.count(css("dialog")) == 0
+  expect tab.count(css(".marks li")) == 0 and tab.is_disabled("Undo")
+  tab.back()
+  expect tab.texts(css(".marks .degrees")) == ["90°"]
+}
+
+test "leaving a hat calls off its trial" {
+  tab = open_stopped()
+  copy_first_hat(tab)
+  tab.click("Compare a full turn")
+  tab.click("Hat 1 of 20")
+  tab.click("Hat 2, 0 stars")
+  wait(5s)
+  expect report(tab).starts_with("To match")
+}
+
+test "playing again covers the hat and gives up its stars" {
+  tab = open_matched()
+  serve_first_hat(tab)
+  tab.click("Play again")
+  tab.click("Break it")
+  expect tab.texts(css(".parts .open .setting")) == ["2", "6"]
+  tab.click("Hat 1 of 20")
+  expect tab.is_visible("Hat 1, 0 stars")
+}
+
+test "an address that names no hat opens the first" {
+  tab = open_tab("/?hat={each("0", "21", "soup", "")}")
+  expect tab.is_visible("Hat 1 of 20") and tab.address() == "/?hat=1"
+}

@@ -1,0 +1,40 @@
+// What's shown once the soup has reached the mouth.
+import widgets/dialog
+import ../rules/dealer { hat_count }
+import ../state/bench
+import ./guest { wearer_of }
+import ./stars { Stars }
+
+table praise(stars: Int) -> Str {
+  3    => "You worked it all out without a hint."
+  2    => "It took you just one hint."
+  else => "You had some help, but the soup was still warm."
+}
+
+action play_again() {
+  skip if running
+
+  asked_about = bench.number
+  is_accepted = await dialog.confirm(
+    "Break this hat again?",
+    detail: "You'll give up its stars until it's repaired.",
+    accept: "Break it",
+  )
+  if is_accepted and bench.number == asked_about { bench.start_over() }
+}
+
+pub view Dinner() {
+  <div class="dinner">
+    <div class="award"><Stars count={bench.current.rating()}/></div>
+    <h2>"Dinner is served!"</h2>
+    <p>{praise(bench.current.rating())}</p>
+    <div class="choices">
+      if bench.progress.next_unserved(bench.number) is some(next) {
+        <a class="button primary" href="?hat={next}">"Next: {wearer_of(next).title}"</a>
+      } else {
+        <strong>"All {hat_count} hats are repaired, and every ear is dry."</strong>
+      }
+      <button class="ghost" on.click={play_again()}>"Play again"</button>
+    </div>
+  </div>
+}

@@ -1,0 +1,23 @@
+.total { margin: 0.4rem 0 0.6rem }
+
+.shelf {
+  display: grid;
+  grid-template-columns: minmax(5.5rem, 2fr) repeat(4, minmax(0, 1fr));
+  align-items: center;
+  gap: 0.2rem;
+  margin: 0;
+  padding: 0.35rem 0;
+  border-bottom: 5px solid #b98d52;
+}
+
+h3 { font: 700 1.05rem var(--font-heading) }
+small { display: block; font: 0.78rem var(--font-sans) }
+
+a { display: grid; justify-items: center; gap: 0.2rem; padding: 0.35rem 0.25rem; border-radius: var(--radius); text-decoration: none }
+a:hover, a[aria-current="page"] { background: var(--paper) }
+a[aria-current="page"] { box-shadow: inset 0 0 0 2px var(--ink) }
+
+svg { width: 100%; max-width: 3.4rem }
+.felt { fill: #4d3d63 }
+.band { fill: var(--brass) }
+text { fill: #fff; font: 700 12px var(--font-heading); text-anchor: middle }

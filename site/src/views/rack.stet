@@ -1,0 +1,41 @@
+// The dialog in which another hat is chosen.
+import widgets/dialog
+import ../rules/dealer { Shelf, hat_count, hats_per_shelf }
+import ../state/bench
+import ./stars { Stars }
+
+pub view Rack(on.close) {
+  <dialog.Dialog aria-label="The hat rack" on.close={on.close()}>
+    <h2>"The hat rack"</h2>
+    <p class="total">
+      "You have {bench.progress.stars()} of {hat_count * 3} stars. The thicker the soup, the less you're told."
+    </p>
+    for index, shelf in Shelf.all key index {
+      <div class="shelf">
+        <h3>{shelf.title} <small>"{shelf.secret_count()} unknown parts"</small></h3>
+        for place in 1..=hats_per_shelf {
+          <HatLink number={index * hats_per_shelf + place} on.choose={on.close()}/>
+        }
+      </div>
+    }
+    <footer><button on.click={on.close()}>"Close"</button></footer>
+  </dialog.Dialog>
+}
+
+view HatLink(number: Int, on.choose) {
+  stars: Int = bench.progress.rating(number) else 0
+
+  <a
+    href="?hat={number}"
+    aria-label="Hat {number}, {stars.with_noun("star", "stars")}"
+    aria-current={if number == bench.number { "page" } else { "false" }}
+    on.click={on.choose()}
+  >
+    <svg viewBox="0 0 40 28" aria-hidden="true">
+      <path class="felt" d="M8 23L7 2Q20 0 33 2L32 23H39Q39 27 33 27H7Q1 27 1 23Z"/>
+      <path class="band" d="M7.8 19H32.2L32 23H8Z"/>
+      <text x="20" y="15">"{number}"</text>
+    </svg>
+    <Stars count={stars}/>
+  </a>
+}
