@@ -3,6 +3,7 @@ import widgets/dialog
 import widgets/tooltips
 import ./views/hints { RepairAdvice }
 import ./state/bench
+import ./state/keys
 import ./views/close_up { CloseUp }
 import ./views/marks_list { MarksList }
 import ./views/crank_controls { CrankControls, MarkButton }
@@ -16,7 +17,7 @@ import ./views/masthead { Masthead }
 import ./views/pegboard { Pegboard }
 
 view Page() {
-  <main class="workshop light">
+  <main class="workshop light" on.keydown={keys.press(event)}>
     <Masthead/>
     <div class="guide"><Steps/></div>
     <HatColumn/>

@@ -1,4 +1,5 @@
-import test_tabs { css, open_tab, wait }
+import test_tabs { css, open_blank_tab, open_tab, wait }
+import ./helpers { open_stopped, peg }
 
 with test_tabs
 
@@ -24,4 +25,39 @@ test "the wheel on the hat follows the pointer only while it's held" {
   tab.pointer_up()
   tab.point_at(css("#hat"), 10.0, 3.2)
   expect tab.value("Crank angle") == "180"
+}
+
+test "the keys do what the help says" {
+  tab = open_stopped()
+  tab.click("How to play")
+  expect tab.has_text(css("dialog"), "Turn or stop the crank")
+  tab.click("To the workbench")
+
+  tab.press("m")
+  expect tab.texts(css(".marks .degrees")) == ["0°"]
+  tab.press("t")
+  expect tab.is_visible("Stop")
+  tab.click("Link longer")
+  tab.press("ctrl+z")
+  expect tab.texts(css(".parts .open .setting")) == ["2", "6"]
+  tab.press("ctrl+shift+z")
+  expect tab.texts(css(".parts .open .setting")) == ["2", "7"]
+}
+
+test "Escape puts back a pivot that's being dragged" {
+  tab = open_tab("/?hat=5")
+  tab.point_at(css("#pegboard"), 2.0, 4.0)
+  tab.pointer_down()
+  tab.point_at(css("#pegboard"), 5.0, 1.0)
+  tab.press("escape")
+  tab.pointer_up()
+  expect peg(tab, "rocker") == "2 4"
+}
+
+test "the crank waits to be turned, for someone who prefers less motion" {
+  tab = open_blank_tab()
+  tab.set_reduced_motion(true)
+  tab.visit("/")
+  wait(1s)
+  expect tab.value("Crank angle") == "0"
 }

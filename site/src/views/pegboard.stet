@@ -89,7 +89,6 @@ view Grip(pivot: Pivot) {
     on.keydown.right.prevent={nudge(1.0, 0.0)}
     on.keydown.up.prevent={nudge(0.0, -1.0)}
     on.keydown.down.prevent={nudge(0.0, 1.0)}
-    on.keydown.escape={bench.cancel_drag()}
   >
     <circle class="reach" r="1.25"/>
     <circle class="ring" r="0.85" pathLength="24"/>
