@@ -62,3 +62,21 @@ button:not(.primary, .ghost, .plain):enabled:hover { background: #fff; border-co
 .frame text { text-rendering: geometricPrecision }
 
 dialog { background: var(--card-paper) }
+
+/* On a tablet, the notes go below the two pictures, with the close-up beside them. */
+@media (40rem < width <= 60rem) {
+  .workshop { grid-template-columns: repeat(2, minmax(0, 1fr)) }
+  .workshop > .notes { grid-column: 1 / -1; grid-template-columns: subgrid; column-gap: normal; align-items: start }
+  .notes > * { grid-column: 2 }
+  .notes > hgroup { grid-column: 1 / -1 }
+  .notes > .parts { grid-column: 1; grid-row: 2 / span 3 }
+}
+
+@media (width <= 40rem) {
+  main { padding-inline: 0.8rem }
+  .workshop { grid-template-columns: minmax(0, 28rem); row-gap: 1rem }
+
+  /* The stars follow straight after the happy guest. */
+  .workshop:has(.dinner) > .board { order: 1 }
+  .dinner { order: -1 }
+}

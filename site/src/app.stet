@@ -29,10 +29,21 @@ view Page() {
 }
 
 view HatColumn() {
-  wearer = wearer_of(bench.number)
-  remark = if bench.current.stage == :served { wearer.thanks } else { wearer.complaint }
+  var has_appeared = false
+  live is_served = bench.current.stage == :served
 
-  <section>
+  // On a phone, the guest is far above the buttons that serve dinner and fetch the next hat.
+  task show_guest {
+    restart on @is_served
+
+    if @has_appeared { Window.scroll_into_view("guest") }
+    @has_appeared = true
+  }
+
+  wearer = wearer_of(bench.number)
+  remark = if @is_served { wearer.thanks } else { wearer.complaint }
+
+  <section id="guest">
     <hgroup><h2>{wearer.title}</h2><p>"“{remark}”"</p></hgroup>
     <div class="frame"><HatPicture/></div>
     <CrankControls/>
@@ -41,7 +52,7 @@ view HatColumn() {
 }
 
 view BoardColumn() {
-  <section>
+  <section class="board">
     <header>
       <hgroup><h2>"Your pegboard"</h2><p>"The same crank turns them both."</p></hgroup>
       <button
@@ -71,7 +82,7 @@ view BoardColumn() {
 }
 
 view PartsColumn() {
-  <section>
+  <section class="notes">
     <hgroup>
       <h2>"The inventor's notes"</h2>
       <p>

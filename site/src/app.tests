@@ -1,5 +1,5 @@
 import test_tabs { css, open_blank_tab, open_tab, wait }
-import ./helpers { open_stopped, peg }
+import ./helpers { mark_at, open_matched, open_stopped, peg, serve_first_hat }
 
 with test_tabs
 
@@ -60,4 +60,26 @@ test "the crank waits to be turned, for someone who prefers less motion" {
   tab.visit("/")
   wait(1s)
   expect tab.value("Crank angle") == "0"
+}
+
+test "the page fits a narrow screen" {
+  tab = open_tab("/?hat=17")
+  mark_at(tab, [10, 100, 200, 250, 300])
+  for width in [320, 390, 700, 1000] {
+    tab.resize(width, 800)
+    expect not tab.overflows_horizontally(css("html"))
+  }
+}
+
+test "on a phone, serving dinner brings the guest into view" {
+  tab = open_matched()
+  tab.resize(390, 700)
+  serve_first_hat(tab)
+  picture = tab.bounding_box(css("#hat"))
+  expect picture.y >= 0.0 and picture.y + picture.height <= 700.0
+}
+
+test "nothing that's clicked at random breaks the page" {
+  set_time_limit(120s)
+  open_tab("/?hat={each(1, 17)}").run_random_steps(60)
 }

@@ -15,7 +15,7 @@ test "a match lifts the felt, locks the rods and frees both pivots" {
   tab = open_matched()
   expect tab.count(css(".cover.lifted")) == 1 and tab.count(css("#hat .bar")) == 3
   expect tab.texts(css(".parts .open .name")) == ["Crank pivot", "Rocker pivot"]
-  expect tab.texts(css("[aria-current=step] strong")) == ["Repair"]
+  expect tab.texts(css("[aria-current=step] strong")) == ["3. Repair"]
   expect tab.is_disabled("Undo")
 }
 

@@ -1,4 +1,4 @@
-.steps { display: flex; gap: 0.3rem; margin: 0; padding: 0; list-style: none; counter-reset: step }
+.steps { display: flex; gap: 0.3rem; margin: 0; padding: 0; list-style: none }
 
 li {
   flex: auto;
@@ -7,8 +7,14 @@ li {
   border-radius: 1rem;
   background: #ebdfc4;
   color: #5c4d50;
-  counter-increment: step;
 }
 
-li::before { content: counter(step) ". "; font-weight: 700 }
 li[aria-current="step"] { background: var(--ink); color: var(--card-paper) }
+
+@media (width <= 60rem) {
+  li:not([aria-current="step"]) span { display: none }
+}
+
+@media (width <= 40rem) {
+  li:not([aria-current="step"]) { display: none }
+}

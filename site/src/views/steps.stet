@@ -21,7 +21,7 @@ pub view Steps() {
   <ol class="steps">
     for step in Step.all {
       <li aria-current={if step == @next_step { "step" } else { "false" }}>
-        <strong>{step.title}</strong> <span>" {step.detail}"</span>
+        <strong>"{Int(step) + 1}. {step.title}"</strong> <span>" {step.detail}"</span>
       </li>
     }
   </ol>
