@@ -27,3 +27,35 @@ test "no hat's rods ever show outside its felt" {
     expect pose.spoon.y > 8.7
   }
 }
+
+fn summary(linkage: Linkage) -> Text {
+  holes = Pivot.all.map(pivot => "{linkage.hole(pivot).column},{linkage.hole(pivot).row}")
+  lengths = Rod.all.map(rod => "{linkage.length(rod)}")
+  "{holes.join(" ")} {lengths.join(" ")} {linkage.bend.name}"
+}
+
+// A saved game or a shared link has only a hat's number, so a change here would spoil them.
+test "the rack is the one that was first published" {
+  expect List.filled_by(hat_count, index => summary(deal(index + 1).hat.linkage)) == [
+    "5,2 0,0 1 5 8 6 left",
+    "9,2 5,0 1 5 6 8 left",
+    "5,0 2,2 1 6 4 7 left",
+    "9,4 1,1 1 3 8 9 left",
+    "8,2 3,4 2 5 3 9 left",
+    "9,2 3,0 2 6 7 8 left",
+    "9,0 9,5 1 6 3 8 right",
+    "9,1 4,1 2 5 5 7 left",
+    "9,1 2,0 2 6 7 9 left",
+    "7,5 4,4 1 3 3 7 left",
+    "9,1 4,2 2 6 4 7 left",
+    "3,2 8,4 1 3 5 7 right",
+    "8,0 4,2 1 6 4 8 left",
+    "9,2 1,0 2 5 8 6 left",
+    "1,1 6,3 2 4 5 6 right",
+    "9,0 3,3 1 8 4 7 left",
+    "2,2 9,2 1 3 7 7 right",
+    "1,2 5,2 2 4 4 7 right",
+    "2,0 7,4 1 3 5 10 right",
+    "7,1 2,4 2 6 3 8 left",
+  ]
+}

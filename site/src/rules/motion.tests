@@ -1,4 +1,4 @@
-import ./linkage { Column, Length, Row }
+import ./dealer { deal }
 import ./samples { level_linkage }
 
 fn is_at(point: Point, x: F64, y: F64) -> Bool { point.distance(Point { x, y }) < 1e-9 }
@@ -30,6 +30,16 @@ fn expect_rigid_turn(linkage: Linkage) {
 
 test "no rod stretches, and the elbow keeps to its side" (linkage: Linkage) {
   if linkage.turns_fully() { expect_rigid_turn(linkage) } else { expect path(linkage) == [] }
+}
+
+test "every hat on the rack turns rigidly and without a jump, before and after its repair" {
+  dealt = deal(each(1..=20)).hat
+  for linkage in [dealt.linkage, dealt.linkage.with_pivot(dealt.repair.pivot, dealt.repair.hole)] {
+    expect_rigid_turn(linkage)
+    for angle in 0..360 {
+      expect spoon_at(linkage, angle).distance(spoon_at(linkage, angle + 1)) < 0.5
+    }
+  }
 }
 
 // The slow way to find a jam is to turn the crank a little at a time, and measure.
