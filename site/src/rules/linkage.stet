@@ -126,7 +126,11 @@ pub proof fn elbow_never_flattens(linkage: Linkage, x: Int, y: Int, scale: Int) 
   spec middle = linkage.ground_squared() + square(linkage.crank)
   spec room_to_open = square(linkage.link + linkage.rocker) - middle
   spec room_to_fold = middle - square(linkage.link - linkage.rocker)
+
+  // This is the law of cosines. Only its last term changes as the crank turns.
   prove span_squared == middle * square(scale) - 2 * (across * x + down * y) * scale
+
+  // The test for jams has left room for that term to swing both ways.
   prove square(room_to_open) > 4 * square(linkage.crank) * linkage.ground_squared()
   prove square(room_to_fold) > 4 * square(linkage.crank) * linkage.ground_squared()
   prove linkage.ground_squared() == square(across) + square(down)
@@ -147,8 +151,6 @@ proof fn swing_fits(room: Int, crank: Int, across: Int, down: Int, x: Int, y: In
   prove square(swing) <= 4 * square(crank) * ground_squared * square(scale)
   scaling_keeps_order(4 * square(crank) * ground_squared, square(room), square(scale))
   smaller_square_is_nearer_zero(swing, room * scale)
-  scaling_keeps_order(swing, room * scale, scale)
-  scaling_keeps_order(-room * scale, swing, scale)
 }
 
 proof fn scaling_keeps_order(low: Int, high: Int, scale: Int) {

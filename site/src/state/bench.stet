@@ -2,13 +2,13 @@
 import router
 import storage
 import extra/undo { History }
-import ../rules/progress { Progress, SavedGame }
 import ../rules/dealer { HatNumber }
 import ../rules/hat { closest_angle, mouth, reach }
 import ../rules/judge
 import ../rules/linkage { Hole, Length, Linkage, Pivot, Rod }
 import ../rules/motion { Angle }
 import ../rules/part { Part }
+import ../rules/progress { Progress, SavedGame }
 import ../rules/survey { Reading }
 import ./crank
 
