@@ -27,6 +27,15 @@ test "the wheel on the hat follows the pointer only while it's held" {
   expect tab.value("Crank angle") == "180"
 }
 
+test "a finger turns the wheel, and doesn't scroll the page" {
+  tab = open_stopped()
+  tab.resize(390, 700)
+  tab.finger_down(css("#hat"), -2.0, 3.2)
+  tab.finger_move(css("#hat"), -3.2, 8.0)
+  tab.finger_up()
+  expect tab.value("Crank angle") == "180"
+}
+
 test "the keys do what the help says" {
   tab = open_stopped()
   tab.click("How to play")

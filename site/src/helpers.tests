@@ -51,3 +51,11 @@ pub fn serve_first_hat(tab: BrowserTab) {
   tab.type("Rocker pivot row", "3")
   run_trial(tab, "Serve dinner")
 }
+
+// Whether the circle that the selector finds is centered here, to a hundredth of a hole.
+pub fn is_centered(tab: BrowserTab, selector: Str, x: F64, y: F64) -> Bool {
+  [("cx", x), ("cy", y)].all(((name, expected)) => {
+    written = tab.attribute(css(selector), name) else return false
+    written.to_float() is some(actual) and actual.is_near(expected, 0.01)
+  })
+}

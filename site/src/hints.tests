@@ -29,6 +29,7 @@ test "sight lines find the hat's joints only when the player's lengths are right
   mark_at(tab, [90])
   expect tab.count(css(".tip-dot")) == 0
   tab.click("Sight lines")
+  expect tab.attribute(css(".arc"), "r") == "8"
   expect tab.attribute(css(".elbow-dot"), "transform") == "translate(4.34 6.72)"
   expect tab.attribute(css(".tip-dot"), "transform") == "translate(6.33 1.06)"
   tab.click("Link shorter")

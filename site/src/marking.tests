@@ -1,6 +1,6 @@
 // Marking the spoon. The places and gaps were worked out apart from this program.
 import test_tabs { css, wait }
-import ./helpers { mark_at, open_stopped, shape }
+import ./helpers { is_centered, mark_at, open_stopped, shape }
 
 with test_tabs
 
@@ -13,6 +13,7 @@ test "a mark is where the hat's spoon landed, in all three pictures" {
   }
 
   expect shape(tab, "#close-up .string") == "M2.36 12.38L0.54 12.11"
+  expect is_centered(tab, "#close-up .own-spot", 0.54, 12.11)
   tab.click(css(".marks .visit"))
   expect tab.value("Crank angle") == "90"
 }
@@ -24,6 +25,7 @@ test "the gaps follow the pegboard" {
   expect tab.texts(css(".marks .degrees")) == ["0°", "90°", "200°"]
   expect tab.texts(css(".marks .gap")) == ["0.06", "1.84", "4.82"]
   expect tab.texts(css(".marks .hit .degrees")) == ["0°"]
+  expect tab.texts(css("[aria-current=step] strong")) == ["2. Build"]
   expect tab.texts(css(".average strong")) == ["2.24"]
   expect shape(tab, "#pegboard .guessed-path").starts_with("M5.66 11.98L")
 
@@ -54,4 +56,13 @@ test "when the pins run out, removing a mark frees one" {
   expect tab.texts(css(".mark")) == ["Mark the spoon (1 pin left)"]
   tab.click(css(".mark"))
   expect tab.texts(css(".marks .degrees")).join(" ") == "0° 10° 20° 40° 50° 60° 70° 80°"
+}
+
+test "the close-up takes in the player's path" {
+  tab = open_stopped()
+  mark_at(tab, [90])
+  view_box = tab.attribute(css("#close-up"), "viewBox") else ""
+  numbers = view_box.split(' ').list().filter_map(word => word.to_float())
+  [left, top, width, height] = numbers else panic("it has no viewBox")
+  expect left < -4.41 and left + width > 5.6 and top < 11.98 and top + height > 12.12
 }

@@ -1,5 +1,7 @@
 import test_tabs { css, wait }
-import ./helpers { open_matched, open_stopped, peg, report, run_trial, serve_first_hat, shape }
+import ./helpers {
+  is_centered, open_matched, open_stopped, peg, report, run_trial, serve_first_hat, shape,
+}
 
 with test_tabs
 
@@ -16,6 +18,7 @@ test "a match lifts the felt, locks the rods and frees both pivots" {
   expect tab.count(css(".cover.lifted")) == 1 and tab.count(css("#hat .bar")) == 3
   expect tab.texts(css(".parts .open .name")) == ["Crank pivot", "Rocker pivot"]
   expect tab.texts(css("[aria-current=step] strong")) == ["3. Repair"]
+  expect is_centered(tab, "#pegboard .target", 6.4, 14.2)
   expect tab.is_disabled("Undo")
 }
 
