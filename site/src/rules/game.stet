@@ -24,6 +24,9 @@ pub type Game {
   pub readonly is_repair_shown: Bool = false,
 }
   claim @marks.size <= 8
+  claim every later in 0..@marks.size {
+    every earlier in 0..later { @marks[earlier] < @marks[later] }
+  }
   // A part that the player can't change is never wrong, so the hat can always still be matched.
   claim if @stage == :matching {
     every part: Part {
@@ -32,8 +35,16 @@ pub type Game {
   }
   claim if @stage != :matching { differs_by_one_pivot_at_most(@board, @hat.linkage) }
   claim if @stage == :served { feeds(@board, mouth) }
+  // These cover every move, including one that's added later.
+  claim every method { @hat == old @hat and @secrets == old @secrets }
+  claim every method except [try_match] { (@stage == :matching) == (old @stage == :matching) }
+  claim every method except [try_serving] { (@stage == :served) == (old @stage == :served) }
 
 pub fn Game.new(puzzle: Puzzle) -> Game {
+  claim result.hat == puzzle.hat and result.secrets == puzzle.secrets
+  claim result.stage == :matching and result.marks.is_empty()
+  claim result.peeked.is_empty() and not result.is_repair_shown
+
   var game = Game { hat: puzzle.hat, board: puzzle.hat.linkage, secrets: puzzle.secrets }
   _ = game.rebuild(puzzle.start)
   game
@@ -80,19 +91,44 @@ pub fn Game.can_mark(self, angle: Angle) -> Bool {
 
 // The marks are kept in the order of the turn.
 pub fn Game.mark(edit self, angle: Angle) {
+  claim identical(self, Game { ..old self, marks: @marks })
+  claim every other: Angle {
+    @marks.has(other) == ((old @marks).has(other) or (other == angle and old @marks.size < 8))
+  }
+
   if @can_mark(angle) { @marks.insert(@marks.count(other => other < angle), angle) }
 }
 
-pub fn Game.unmark(edit self, angle: Angle) { @marks.retain(other => other != angle) }
+pub fn Game.unmark(edit self, angle: Angle) {
+  claim identical(self, Game { ..old self, marks: @marks })
+  claim every other: Angle {
+    @marks.has(other) == ((old @marks).has(other) and other != angle)
+  }
+
+  @marks.retain(other => other != angle)
+}
 
 // Gives away one secret part, and fixes it on the pegboard.
 pub fn Game.peek(edit self, part: Part) {
+  spec is_hint = old @stage == :matching and old @secrets.has(part) and not old @peeked.has(part)
+  claim if not is_hint { identical(self, old self) }
+  claim if is_hint {
+    identical(self, Game { ..old self, board: @board, peeked: @peeked })
+      and @peeked == old @peeked + [part]
+      and part.is_same_in(@board, @hat.linkage)
+  }
+
+  claim every other: Part { other == part or other.is_same_in(@board, old @board) }
+
   if @stage != :matching or not @can_change(part) { return }
   @board = part.copied(@hat.linkage, @board)
   @peeked.push(part)
 }
 
 pub fn Game.show_repair(edit self) {
+  claim identical(self, Game { ..old self, is_repair_shown: @is_repair_shown })
+  claim @is_repair_shown == (old @is_repair_shown or old @stage == :repairing)
+
   if @stage == :repairing { @is_repair_shown = true }
 }
 
@@ -102,6 +138,8 @@ pub fn Game.try_match(edit self) -> Verdict {
   claim result == judge.compare(old @board, @hat.linkage)
   claim @stage
     == if old @stage == :matching and result == :matched { :repairing } else { old @stage }
+  claim identical(self, Game { ..old self, board: @board, stage: @stage })
+  claim @board == if @stage == old @stage { old @board } else { @hat.linkage }
 
   verdict = judge.compare(@board, @hat.linkage)
   if @stage == :matching and verdict == :matched {
@@ -115,6 +153,7 @@ pub fn Game.try_match(edit self) -> Verdict {
 pub fn Game.try_serving(edit self) {
   claim @stage
     == if old @stage == :repairing and feeds(@board, mouth) { :served } else { old @stage }
+  claim identical(self, Game { ..old self, stage: @stage })
 
   if @stage == :repairing and feeds(@board, mouth) { @stage = :served }
 }

@@ -55,6 +55,12 @@ test "a peek fixes a part, and costs a star only once" {
   expect game.board == hardest.hat.linkage and game.rating() == 1
 }
 
+test "peeks that put the whole pegboard right still leave the felt on" {
+  var game = Game(hardest)
+  for part in all_parts { game.peek(part) }
+  expect game.board == hardest.hat.linkage and game.stage == :matching
+}
+
 test "a repair moves one pivot, and no rod" {
   var game = matched_game()
   original = hardest.hat.linkage
