@@ -56,6 +56,13 @@ fn differs_by_one_pivot_at_most(board: Linkage, original: Linkage) -> Bool {
 }
 
 pub fn Game.can_change(self, part: Part) -> Bool {
+  claim if @stage == :matching { result == (@secrets.has(part) and not @peeked.has(part)) }
+  claim if @stage == :repairing {
+    result == (part == :pivot(:crank) or part == :pivot(:rocker))
+  }
+
+  claim if @stage == :served { not result }
+
   match @stage {
     :matching => @secrets.has(part) and not @peeked.has(part)
     :repairing => part is :pivot(_)
@@ -63,8 +70,24 @@ pub fn Game.can_change(self, part: Part) -> Bool {
   }
 }
 
+// The rules for what may go on the pegboard, worded apart from the code that enforces them.
+pub spec fn Game.is_lawful(self, board: Linkage) -> Bool {
+  match @stage {
+    :matching => every part: Part {
+      (@secrets.has(part) and not @peeked.has(part)) or part.is_same_in(board, @board)
+    }
+    :repairing => any pivot: Pivot {
+      every part: Part {
+        part == :pivot(pivot) or part.is_same_in(board, @hat.linkage)
+      }
+    }
+    :served => false
+  }
+}
+
 // Puts another linkage on the pegboard. Returns false if that isn't allowed.
 pub fn Game.rebuild(edit self, board: Linkage) -> Bool {
+  claim result == (old self).is_lawful(board)
   claim identical(self, if result { Game { ..old self, board } } else { old self })
 
   is_allowed = match @stage {
@@ -80,6 +103,16 @@ pub fn Game.rebuild(edit self, board: Linkage) -> Bool {
 // What the pegboard would be with a pivot in this hole. A repair may move only one pivot, so moving
 // either puts the other back.
 pub fn Game.board_with_pivot(self, pivot: Pivot, hole: Hole) -> Linkage {
+  claim result.hole(pivot) == hole
+  claim if @can_change(:pivot(pivot)) { @is_lawful(result) }
+  claim if @stage == :matching or hole == @board.hole(pivot) {
+    every part: Part { part == :pivot(pivot) or part.is_same_in(result, @board) }
+  } else {
+    every part: Part {
+      part == :pivot(pivot) or part.is_same_in(result, @hat.linkage)
+    }
+  }
+
   if hole == @board.hole(pivot) { return @board }
   base = if @stage == :matching { @board } else { @hat.linkage }
   base.with_pivot(pivot, hole)

@@ -61,6 +61,20 @@ test "peeks that put the whole pegboard right still leave the felt on" {
   expect game.board == hardest.hat.linkage and game.stage == :matching
 }
 
+test "any linkage can be built on a hat whose parts are all secret" (board: Linkage) {
+  var game = Game(hardest)
+  expect game.rebuild(board) and game.board == board
+}
+
+test "either pivot can be tried in every hole" {
+  var game = matched_game()
+  for pivot in Pivot.all {
+    for hole in linkage.all_holes() {
+      expect game.rebuild(game.board_with_pivot(pivot, hole)) and game.board.hole(pivot) == hole
+    }
+  }
+}
+
 test "a repair moves one pivot, and no rod" {
   var game = matched_game()
   original = hardest.hat.linkage
