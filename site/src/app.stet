@@ -2,7 +2,10 @@ import icons { Icon }
 import widgets/dialog
 import widgets/tooltips
 import ./views/hints { RepairAdvice }
+import ./rules/game { Game }
+import ./rules/progress { Progress }
 import ./state/bench
+import ./state/crank
 import ./state/keys
 import ./views/close_up { CloseUp }
 import ./views/marks_list { MarksList }
@@ -15,6 +18,19 @@ import ./views/steps { Steps }
 import ./views/dinner { Dinner }
 import ./views/masthead { Masthead }
 import ./views/pegboard { Pegboard }
+
+// A star is spent, or a dinner's stars given up, only after the player has agreed.
+claim before bench.peek(_) { dialog.confirm returned true }
+claim before bench.show_repair() { dialog.confirm returned true }
+claim before bench.start_over() { dialog.confirm returned true }
+claim never uses Game.peek except [bench.peek, Progress.resume]
+claim never uses Game.show_repair except [bench.show_repair, Progress.resume]
+
+// A verdict comes only at the end of a whole turn.
+claim before bench.judge_match() { crank.turn_once returned true }
+claim before bench.judge_dinner() { crank.turn_once returned true }
+claim never uses Game.try_match except [bench.judge_match, Progress.resume]
+claim never uses Game.try_serving except [bench.judge_dinner, Progress.resume]
 
 view Page() {
   <main class="workshop light" on.keydown={keys.press(event)}>

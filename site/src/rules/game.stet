@@ -35,15 +35,25 @@ pub type Game {
   }
   claim if @stage != :matching { differs_by_one_pivot_at_most(@board, @hat.linkage) }
   claim if @stage == :served { feeds(@board, mouth) }
+  // Only a hint that tells the player something is paid for, and only once.
+  claim every part in @peeked { @secrets.has(part) }
+  claim every later in 0..@peeked.size {
+    every earlier in 0..later { @peeked[earlier] != @peeked[later] }
+  }
+  claim if @is_repair_shown { @stage != :matching }
   // These cover every move, including one that's added later.
   claim every method { @hat == old @hat and @secrets == old @secrets }
   claim every method except [try_match] { (@stage == :matching) == (old @stage == :matching) }
   claim every method except [try_serving] { (@stage == :served) == (old @stage == :served) }
+  claim every method except [peek, show_repair] { @rating() == old @rating() }
+  claim every method {
+    if old @stage == :served { @rating() == old @rating() }
+  }
 
 pub fn Game.new(puzzle: Puzzle) -> Game {
   claim result.hat == puzzle.hat and result.secrets == puzzle.secrets
   claim result.stage == :matching and result.marks.is_empty()
-  claim result.peeked.is_empty() and not result.is_repair_shown
+  claim result.peeked.is_empty() and not result.is_repair_shown and result.rating() == 3
 
   var game = Game { hat: puzzle.hat, board: puzzle.hat.linkage, secrets: puzzle.secrets }
   _ = game.rebuild(puzzle.start)
@@ -152,6 +162,7 @@ pub fn Game.peek(edit self, part: Part) {
   }
 
   claim every other: Part { other == part or other.is_same_in(@board, old @board) }
+  claim @rating() == if is_hint { max(1, old @rating() - 1) } else { old @rating() }
 
   if @stage != :matching or not @can_change(part) { return }
   @board = part.copied(@hat.linkage, @board)
@@ -159,8 +170,9 @@ pub fn Game.peek(edit self, part: Part) {
 }
 
 pub fn Game.show_repair(edit self) {
-  claim identical(self, Game { ..old self, is_repair_shown: @is_repair_shown })
-  claim @is_repair_shown == (old @is_repair_shown or old @stage == :repairing)
+  spec is_hint = old @stage == :repairing and not old @is_repair_shown
+  claim identical(self, if is_hint { Game { ..old self, is_repair_shown: true } } else { old self })
+  claim @rating() == if is_hint { max(1, old @rating() - 1) } else { old @rating() }
 
   if @stage == :repairing { @is_repair_shown = true }
 }
@@ -191,7 +203,12 @@ pub fn Game.try_serving(edit self) {
   if @stage == :repairing and feeds(@board, mouth) { @stage = :served }
 }
 
-pub fn Game.rating(self) -> Rating { rating_for(@peeked.size, @is_repair_shown) }
+pub fn Game.rating(self) -> Rating {
+  spec hints = @peeked.size + if @is_repair_shown { 1 } else { 0 }
+  claim (result == 3) == (hints == 0) and (result == 2) == (hints == 1)
+
+  rating_for(@peeked.size, @is_repair_shown)
+}
 
 // Each hint costs one of three stars, but every dinner earns one.
 pub fn rating_for(peeks: Size, is_repair_shown: Bool) -> Rating {

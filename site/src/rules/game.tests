@@ -97,3 +97,16 @@ test "being shown the repair costs a star" {
   game.show_repair()
   expect game.rating() == 2
 }
+
+test "a hint that comes too early or too late is refused, and costs nothing" {
+  var fresh = Game(hardest)
+  fresh.show_repair()
+  expect fresh == Game(hardest)
+
+  var game = matched_game()
+  game.peek(:pivot(:crank))
+  expect game.rebuild(game.board_with_pivot(hardest.hat.repair.pivot, hardest.hat.repair.hole))
+  game.try_serving()
+  game.show_repair()
+  expect game.stage == :served and game.rating() == 3
+}
