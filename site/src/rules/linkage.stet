@@ -87,7 +87,7 @@ pub fn Linkage.flipped(self) -> Linkage {
 }
 
 // The square of the distance between the two pivots.
-fn Linkage.ground_squared(self) -> Int {
+pub fn Linkage.ground_squared(self) -> Int {
   across: Int = @rocker_pivot.column - @crank_pivot.column
   down: Int = @rocker_pivot.row - @crank_pivot.row
   across * across + down * down
@@ -108,6 +108,22 @@ pub fn Linkage.jam(self) -> Jam? {
 }
 
 pub fn Linkage.turns_fully(self) -> Bool { @jam() is none }
+
+// What the test for jams guarantees, for the proofs about where the joints are.
+pub proof fn turning_leaves_room(linkage: Linkage) {
+  require linkage.turns_fully()
+
+  spec across = linkage.rocker_pivot.column - linkage.crank_pivot.column
+  spec down = linkage.rocker_pivot.row - linkage.crank_pivot.row
+  spec ground_squared = linkage.ground_squared()
+  spec middle = ground_squared + linkage.crank * linkage.crank
+  spec room_to_open = (linkage.link + linkage.rocker) * (linkage.link + linkage.rocker) - middle
+  spec room_to_fold = middle - (linkage.link - linkage.rocker) * (linkage.link - linkage.rocker)
+  spec swing_squared = 4 * linkage.crank * linkage.crank * ground_squared
+  claim ground_squared == across * across + down * down
+  claim 1 <= room_to_open <= 600 and room_to_open * room_to_open > swing_squared
+  claim 1 <= room_to_fold <= 600 and room_to_fold * room_to_fold > swing_squared
+}
 
 // Wherever the crank points, the link and the rocker make a real triangle with the line from the
 // tip to the rocker pivot. So they needn't stretch to meet, and never pass through the flat

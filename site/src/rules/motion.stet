@@ -1,6 +1,8 @@
 // Where a linkage's joints are as its crank turns.
-import ./linkage { Hole, Linkage }
-import ./point { Point, heading }
+import ./linkage { Hole, Length, Linkage, turning_leaves_room }
+import ./point { Point, are_apart_by, heading, rightness, squared_distance }
+
+part proofs/motion
 
 // The crank stops only at whole degrees, which are counted clockwise from straight up.
 pub type Angle = Int where 0 <= it < 360
@@ -12,16 +14,57 @@ pub fn nearest_angle(degrees: F64) -> Angle { degrees.round().to_int_clamped().f
 pub fn center(hole: Hole) -> Point { Point { x: F64(hole.column), y: F64(hole.row) } }
 
 pub fn tip_at(linkage: Linkage, degrees: F64) -> Point {
-  center(linkage.crank_pivot).moved(heading(degrees), F64(linkage.crank))
+  spec crank = F64(linkage.crank)
+  claim result.is_within(23.0)
+  claim (squared_distance(center(linkage.crank_pivot), result) - crank * crank).abs() <= 1e-11
+
+  direction = heading(degrees)
+  proof moving_measures(center(linkage.crank_pivot), direction, crank)
+  center(linkage.crank_pivot).moved(direction, F64(linkage.crank))
+}
+
+// No rod is stretched, and the handle goes straight on from the link.
+pub spec fn Pose.is_rigid(self, linkage: Linkage) -> Bool {
+  are_apart_by(center(linkage.crank_pivot), @tip, linkage.crank)
+    and are_apart_by(@tip, @elbow, linkage.link)
+    and are_apart_by(center(linkage.rocker_pivot), @elbow, linkage.rocker)
+    and are_apart_by(@elbow, @spoon, linkage.handle)
+    and are_apart_by(@tip, @spoon, linkage.link + linkage.handle)
+}
+
+// The elbow is on the side that the linkage says, and clear of the line that it would flip across.
+pub spec fn keeps_bend(linkage: Linkage, tip: Point, elbow: Point) -> Bool {
+  side = rightness(elbow, tip, center(linkage.rocker_pivot))
+  if linkage.bend == :right { side > 1e-7 } else { side < -1e-7 }
+}
+
+pub fn pose_at(linkage: Linkage, degrees: F64) -> Pose {
+  proved require linkage.turns_fully()
+  claim result.is_rigid(linkage)
+  claim keeps_bend(linkage, result.tip, result.elbow)
+  claim result.spoon.is_within(61.0)  // So it's never a NaN, from which no gap could be measured.
+
+  tip = tip_at(linkage, degrees)
+  proof rounded_tip_leaves_room(linkage, tip)
+  elbow = elbow_for(linkage, tip)
+  proof spoon_measures(tip, elbow, F64(linkage.link), F64(linkage.handle))
+  Pose { tip, elbow, spoon: elbow.moved(tip.direction_to(elbow), F64(linkage.handle)) }
 }
 
 // The link and the rocker could meet in two places. The linkage's bend chooses between them, and
 // the last pose plays no part, so no way of turning the crank can make the elbow change sides.
-pub fn pose_at(linkage: Linkage, degrees: F64) -> Pose {
-  proved require linkage.turns_fully()
+fn elbow_for(linkage: Linkage, tip: Point) -> Point {
+  proved require tip.is_within(23.0)
+  proved require is_triangle(
+    F64(linkage.link),
+    F64(linkage.rocker),
+    tip.distance(center(linkage.rocker_pivot)),
+  )
+  claim result.is_within(48.0) and keeps_bend(linkage, tip, result)
+  claim (squared_distance(tip, result) - F64(linkage.link) * F64(linkage.link)).abs() <= 2e-9
+  claim are_apart_by(center(linkage.rocker_pivot), result, linkage.rocker)
 
   (link, rocker) = (F64(linkage.link), F64(linkage.rocker))
-  tip = tip_at(linkage, degrees)
   pivot = center(linkage.rocker_pivot)
   span = tip.distance(pivot)
   forward = tip.direction_to(pivot)
@@ -29,8 +72,13 @@ pub fn pose_at(linkage: Linkage, degrees: F64) -> Pose {
   along = (link * link - rocker * rocker + span * span) / (2.0 * span)
   aside = (link * link - along * along).sqrt()
   rightward = if linkage.bend == :right { aside } else { -aside }
-  elbow = tip.moved(forward, along).moved(forward.turned_right(), rightward)
-  Pose { tip, elbow, spoon: elbow.moved(tip.direction_to(elbow), F64(linkage.handle)) }
+  proof {
+    either_side_is_an_apex(link, rocker, span)
+    direction_leads_there(tip, pivot)
+    elbow_measures(tip, pivot, forward, link, rocker, span, along, rightward)
+  }
+
+  tip.moved(forward, along).moved(forward.turned_right(), rightward)
 }
 
 pub fn spoon_at(linkage: Linkage, angle: Int) -> Point {

@@ -13,6 +13,19 @@ test "the joints of a 3-4-5 triangle are where a ruler would put them" {
   expect is_at(tip_at(linkage, 0.0), 0.0, -1.0)
 }
 
+// The proofs rest on this, and a running crank passes through fractions of a degree.
+test "every heading is one hole long, and points where a clock's hand would" {
+  for hundredths in -36_000..72_000 {
+    degrees = F64(hundredths) / 100.0
+    direction = heading(degrees)
+    expect direction.is_direction()
+    error = Point { x: 0.0, y: 0.0 }.degrees_to(direction) - degrees
+    expect (error + 180.0).floor_mod(360.0).is_near(180.0, 1e-9)
+  }
+
+  expect is_at(heading(30.0), 0.5, -F64(0.75).sqrt()) and is_at(heading(270.0), -1.0, 0.0)
+}
+
 fn expect_rigid_turn(linkage: Linkage) {
   pivot = center(linkage.rocker_pivot)
   for angle in 0..360 {

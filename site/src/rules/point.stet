@@ -1,8 +1,18 @@
 // A place or a direction, measured in holes. As in SVG, y grows downward.
 pub data Point { x: F64, y: F64 }
 
-// The direction of a clock's hand that has turned this far from twelve o'clock.
-pub fn heading(degrees: F64) -> Point {
+// Whether this is one hole from the origin, give or take its rounding.
+pub fn Point.is_direction(self) -> Bool {
+  @is_within(1.001) and (@x * @x + @y * @y - 1.0).abs() <= 1e-14
+}
+
+pub fn Point.is_within(self, limit: F64) -> Bool { @x.abs() <= limit and @y.abs() <= limit }
+
+pub type Direction = Point where it.is_direction()
+
+// The direction of a clock's hand that has turned this far from twelve o'clock. The prover can't
+// follow a sine or a cosine, so the result is checked on every call.
+pub fn heading(degrees: F64) -> Direction {
   Point { x: degrees.to_radians().sin(), y: -degrees.to_radians().cos() }
 }
 
@@ -36,3 +46,18 @@ pub fn Point.degrees_to(self, other: Point) -> F64 {
 
 // This direction after a quarter turn clockwise.
 pub fn Point.turned_right(self) -> Point { Point { x: -@y, y: @x } }
+
+// The words below are for claims. They call none of the code above, so they can't share its slips.
+pub spec fn squared_distance(a: Point, b: Point) -> F64 {
+  (b.x - a.x) * (b.x - a.x) + (b.y - a.y) * (b.y - a.y)
+}
+
+// The length is right to within a millionth of a hole.
+pub spec fn are_apart_by(a: Point, b: Point, length: Int) -> Bool {
+  (squared_distance(a, b) - F64(length) * F64(length)).abs() <= 1e-6
+}
+
+// This is positive if `spot` is to the right of someone at `from` who faces `to`.
+pub spec fn rightness(spot: Point, from: Point, to: Point) -> F64 {
+  (to.x - from.x) * (spot.y - from.y) - (to.y - from.y) * (spot.x - from.x)
+}
