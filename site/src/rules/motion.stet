@@ -13,14 +13,25 @@ pub fn nearest_angle(degrees: F64) -> Angle { degrees.round().to_int_clamped().f
 
 pub fn center(hole: Hole) -> Point { Point { x: F64(hole.column), y: F64(hole.row) } }
 
-pub fn tip_at(linkage: Linkage, degrees: F64) -> Point {
-  spec crank = F64(linkage.crank)
-  claim result.is_within(23.0)
-  claim (squared_distance(center(linkage.crank_pivot), result) - crank * crank).abs() <= 1e-11
+// The far end of a rod that starts here, and points this way.
+pub fn rod_end(start: Point, degrees: F64, length: Length) -> Point {
+  proved require start.is_within(40.0)
+  claim if start.is_within(10.0) { result.is_within(23.0) }
+  claim if start.is_within(23.0) { result.is_within(40.0) }
+  claim (squared_distance(start, result) - F64(length) * F64(length)).abs() <= 1e-11
 
   direction = heading(degrees)
-  proof moving_measures(center(linkage.crank_pivot), direction, crank)
-  center(linkage.crank_pivot).moved(direction, F64(linkage.crank))
+  proof moving_measures(start, direction, F64(length))
+  start.moved(direction, F64(length))
+}
+
+pub fn tip_at(linkage: Linkage, degrees: F64) -> Point {
+  claim result.is_within(23.0)
+  claim (
+    squared_distance(center(linkage.crank_pivot), result) - F64(linkage.crank) * F64(linkage.crank)
+  ).abs() <= 1e-11
+
+  rod_end(center(linkage.crank_pivot), degrees, linkage.crank)
 }
 
 // No rod is stretched, and the handle goes straight on from the link.
@@ -83,12 +94,18 @@ fn elbow_for(linkage: Linkage, tip: Point) -> Point {
 
 pub fn spoon_at(linkage: Linkage, angle: Int) -> Point {
   proved require linkage.turns_fully()
+  claim identical(result, pose_at(linkage, F64(angle)).spoon)
 
   pose_at(linkage, F64(angle)).spoon
 }
 
 // The spoon's place at each whole degree. A linkage that jams is never driven, so it has no path.
 pub fn path(linkage: Linkage) -> List<Point> {
+  claim result.size == if linkage.turns_fully() { 360 } else { 0 }
+  claim if linkage.turns_fully() {
+    every angle, spot in result { identical(spot, spoon_at(linkage, angle)) }
+  }
+
   if not linkage.turns_fully() { return [] }
   List.filled_by(360, angle => spoon_at(linkage, angle))
 }

@@ -1,4 +1,4 @@
-import ./linkage { Column, Hole, Length, Linkage }
+import ./linkage { Column, Hole, Length, Linkage, all_holes }
 
 // A linkage whose pivots are level with each other, so that it's easy to work out by hand.
 pub fn level_linkage(ground: Column, crank: Length, link: Length, rocker: Length) -> Linkage {
@@ -11,4 +11,20 @@ pub fn level_linkage(ground: Column, crank: Length, link: Length, rocker: Length
     handle: 6,
     bend: :right,
   }
+}
+
+// Every linkage is one of these, once it's been moved, mirrored and given another handle.
+pub fn every_shape() -> List<Linkage> {
+  var shapes = List<Linkage>()
+  for hole in all_holes() {
+    for crank in 1..=12 {
+      for link in 1..=12 {
+        for rocker in 1..=12 {
+          shapes.push(level_linkage(ground: 0, crank, link, rocker).with_pivot(:rocker, hole))
+        }
+      }
+    }
+  }
+
+  shapes
 }

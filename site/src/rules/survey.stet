@@ -12,6 +12,16 @@ pub fn Reading.gap(self) -> Int? { judge.gap(try @own_spot, @spot) }
 
 pub fn read_marks(marks: [Angle], built: Linkage, hidden: Linkage) -> List<Reading> {
   proved require hidden.turns_fully()
+  claim result.size == marks.size
+  claim every index, reading in result {
+    reading.angle == marks[index]
+      and identical(reading.spot, spoon_at(hidden, reading.angle))
+      and if built.turns_fully() {
+        identical(reading.own_spot, some(spoon_at(built, reading.angle)))
+      } else {
+        reading.own_spot is none
+      }
+  }
 
   marks.map(angle => {
     pose = pose_at(hidden, F64(angle))

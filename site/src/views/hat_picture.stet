@@ -1,5 +1,6 @@
 // The guest at the table, wearing the hat.
 import ../rules/hat { closest_angle, ear, feeds, mouth }
+import ../rules/joints { joints_at }
 import ../rules/linkage { Linkage }
 import ../rules/motion { Angle, nearest_angle }
 import ../rules/point { Point }
@@ -7,7 +8,7 @@ import ../state/bench
 import ../state/crank
 import ./comparison { Pins }
 import ./guest { Mood, Portrait, wearer_of }
-import ./mechanism { Mechanism, joints_at }
+import ./mechanism { Mechanism }
 import ./scenery { Brim, Felt, Lining, Tablecloth, Tureen, Wallpaper }
 import ./sketch { pointer_place, translate, view_box }
 import ./spoon { Spoon }

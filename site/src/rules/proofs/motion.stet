@@ -3,8 +3,10 @@
 part of motion
 
 proof fn moving_measures(from: Point, direction: Point, length: F64) {
-  require from.is_within(10.0), direction.is_direction(), 1.0 <= length <= 12.0
+  require from.is_within(40.0), direction.is_direction(), 1.0 <= length <= 12.0
   claim (squared_distance(from, from.moved(direction, length)) - length * length).abs() <= 1e-11
+  claim if from.is_within(10.0) { from.moved(direction, length).is_within(23.0) }
+  claim if from.is_within(23.0) { from.moved(direction, length).is_within(40.0) }
 }
 
 // This is `elbow_never_flattens` for a tip that's been rounded. The test for jams compares whole
