@@ -214,3 +214,18 @@ pub fn Game.rating(self) -> Rating {
 pub fn rating_for(peeks: Size, is_repair_shown: Bool) -> Rating {
   max(1, 3 - peeks - if is_repair_shown { 1 } else { 0 })
 }
+
+// No game is a dead end. Whatever has been done so far, these moves serve dinner at no more cost.
+pub fn can_be_finished(take game: Game) -> Bool {
+  claim result
+
+  stars = game.rating()
+  if game.stage == :matching {
+    _ = game.rebuild(game.hat.linkage)
+    _ = game.try_match()
+  }
+
+  _ = game.rebuild(game.board_with_pivot(game.hat.repair.pivot, game.hat.repair.hole))
+  game.try_serving()
+  game.stage == :served and game.rating() == stars
+}

@@ -93,14 +93,39 @@ pub fn Linkage.ground_squared(self) -> Int {
   across * across + down * down
 }
 
+// The tip is farthest from the rocker pivot when it points straight away from it, at the distance
+// between the pivots plus the crank. This says that the link and the rocker together are longer.
+pub spec fn Linkage.always_reaches(self) -> Bool {
+  longest_ground = @link + @rocker - @crank
+  longest_ground > 0 and @ground_squared() < square(longest_ground)
+}
+
+// It's nearest when it points straight at it, and either falls short of it or goes past. This says
+// that the link and the rocker differ by less than what's left.
+pub spec fn Linkage.never_folds(self) -> Bool {
+  difference = (@link - @rocker).abs()
+  @ground_squared() > square(@crank + difference)
+    or (@crank > difference and @ground_squared() < square(@crank - difference))
+}
+
 // Lying exactly flat counts as a jam, because the elbow could then come out on either side.
 pub fn Linkage.jam(self) -> Jam? {
+  claim (result == :too_far) == not @always_reaches()
+  claim (result is none) == (@always_reaches() and @never_folds())
+
   // The squared distance from the tip to the rocker pivot swings to each side of `middle`. The size
   // of that swing is a square root, so squares are compared, and nothing is rounded.
   middle = @ground_squared() + @crank * @crank
   swing_squared = 4 * @crank * @crank * @ground_squared()
   room_to_open = (@link + @rocker) * (@link + @rocker) - middle
   room_to_fold = middle - (@link - @rocker) * (@link - @rocker)
+
+  proof {
+    room_has_factors(@link + @rocker, @crank, @ground_squared())
+    room_has_factors((@link - @rocker).abs(), @crank, @ground_squared())
+    prove room_to_fold == middle - square((@link - @rocker).abs())
+    prove (room_to_fold > 0 and room_to_fold * room_to_fold > swing_squared) == @never_folds()
+  }
 
   if room_to_open <= 0 or room_to_open * room_to_open <= swing_squared { return :too_far }
   if room_to_fold <= 0 or room_to_fold * room_to_fold <= swing_squared { return :too_near }
@@ -167,6 +192,19 @@ proof fn swing_fits(room: Int, crank: Int, across: Int, down: Int, x: Int, y: In
   prove square(swing) <= 4 * square(crank) * ground_squared * square(scale)
   scaling_keeps_order(4 * square(crank) * ground_squared, square(room), square(scale))
   smaller_square_is_nearer_zero(swing, room * scale)
+}
+
+proof fn room_has_factors(span: Int, crank: Int, ground_squared: Int) {
+  require 0 <= span <= 24 and 1 <= crank <= 12 and 0 <= ground_squared <= 125
+
+  spec room = span * span - (ground_squared + crank * crank)
+  spec swing_squared = 4 * crank * crank * ground_squared
+  spec (near, far) = (square(span - crank), square(span + crank))
+  claim (room > 0 and room * room > swing_squared) == (span > crank and ground_squared < near)
+  claim (room < 0 and room * room > swing_squared)
+    == (ground_squared > far or (span < crank and ground_squared < near))
+
+  prove room * room - swing_squared == (near - ground_squared) * (far - ground_squared)
 }
 
 proof fn scaling_keeps_order(low: Int, high: Int, scale: Int) {

@@ -94,7 +94,7 @@ fn elbow_for(linkage: Linkage, tip: Point) -> Point {
 
 pub fn spoon_at(linkage: Linkage, angle: Int) -> Point {
   proved require linkage.turns_fully()
-  claim identical(result, pose_at(linkage, F64(angle)).spoon)
+  claim identical(result, pose_at(linkage, F64(angle)).spoon) and result.is_within(61.0)
 
   pose_at(linkage, F64(angle)).spoon
 }
