@@ -51,13 +51,17 @@ pub type Game {
   }
 
 pub fn Game.new(puzzle: Puzzle) -> Game {
-  claim result.hat == puzzle.hat and result.secrets == puzzle.secrets
+  claim result.is_of(puzzle)
   claim result.stage == :matching and result.marks.is_empty()
   claim result.peeked.is_empty() and not result.is_repair_shown and result.rating() == 3
 
   var game = Game { hat: puzzle.hat, board: puzzle.hat.linkage, secrets: puzzle.secrets }
   _ = game.rebuild(puzzle.start)
   game
+}
+
+pub spec fn Game.is_of(self, puzzle: Puzzle) -> Bool {
+  @hat == puzzle.hat and @secrets == puzzle.secrets
 }
 
 fn differs_by_one_pivot_at_most(board: Linkage, original: Linkage) -> Bool {

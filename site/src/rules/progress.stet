@@ -1,7 +1,7 @@
 // What's kept between visits. The hats themselves aren't, since each is dealt again from its
 // number.
 import json { Json }
-import ./dealer { HatNumber, deal, hat_count }
+import ./dealer { HatNumber, Puzzle, deal, hat_count }
 import ./game { Game, Rating, Stage, rating_for }
 import ./linkage { Linkage }
 import ./motion { Angle }
@@ -29,20 +29,77 @@ pub fn SavedGame.of(played: Game) -> SavedGame {
 }
 
 // The saved moves are made again, so even a save that's been tampered with gives a lawful game.
-pub fn Progress.resume(self, number: HatNumber) -> Game {
-  var resumed = Game(deal(number))
-  saved = @games.get(number) else return resumed
-  for angle in saved.marks { resumed.mark(angle) }
-  for part in saved.peeked { resumed.peek(part) }
-  if saved.stage != :matching {
+fn SavedGame.replay(self, puzzle: Puzzle) -> Game {
+  claim result.is_of(puzzle)
+  claim every left: Game {
+    if left.is_of(puzzle) and SavedGame.of(left) == self { result == left }
+  }
+
+  spec is_honest = any left: Game { left.is_of(puzzle) and SavedGame.of(left) == self }
+  var resumed = Game(puzzle)
+  for done, angle in @marks {
+    invariant resumed.is_of(puzzle) and resumed.stage == :matching and resumed.peeked.is_empty()
+    invariant if is_honest { resumed.marks == @marks[..done] }
+
+    resumed.mark(angle)
+  }
+
+  for done, part in @peeked {
+    invariant resumed.is_of(puzzle) and resumed.stage == :matching
+    invariant if is_honest {
+      resumed.marks == @marks and resumed.peeked == @peeked[..done]
+    }
+
+    resumed.peek(part)
+  }
+
+  if @stage != :matching {
     _ = resumed.rebuild(resumed.hat.linkage)
     _ = resumed.try_match()
   }
 
-  _ = resumed.rebuild(saved.board)
-  if saved.is_repair_shown { resumed.show_repair() }
-  if saved.stage == :served { resumed.try_serving() }
+  _ = resumed.rebuild(@board)
+  if @is_repair_shown { resumed.show_repair() }
+  if @stage == :served { resumed.try_serving() }
   resumed
+}
+
+// Keeps this game in place of the hat's last one.
+pub fn Progress.keep(edit self, number: HatNumber, played: Game) {
+  claim @games.get(number) == SavedGame.of(played)
+  claim every other: Int {
+    other == number or @games.get(other) == (old @games).get(other)
+  }
+
+  claim @rating(number) == if played.stage == :served { some(played.rating()) } else { none }
+
+  @games[number] = SavedGame.of(played)
+}
+
+pub fn Progress.forget(edit self, number: HatNumber) {
+  claim not @games.has(number)
+  claim every other: Int {
+    other == number or @games.get(other) == (old @games).get(other)
+  }
+
+  _ = @games.swap_remove(number)
+}
+
+pub fn Progress.resume(self, number: HatNumber) -> Game {
+  claim result.is_of(deal(number))
+  claim if not @games.has(number) { result == Game(deal(number)) }
+
+  // A game comes back exactly as it was left.
+  claim every left: Game {
+    if left.is_of(deal(number)) and @games.get(number) == SavedGame.of(left) { result == left }
+  }
+
+  saved = @games.get(number) else return Game(deal(number))
+  saved.replay(deal(number))
+}
+
+pub proof fn progress_reads_back(progress: Progress) {
+  claim json.try_decode<Progress>(json.encode(progress)) == progress
 }
 
 // It's none until that hat's dinner has been served.
@@ -53,6 +110,8 @@ pub fn Progress.rating(self, number: Int) -> Rating? {
 }
 
 pub fn Progress.stars(self) -> Int {
+  claim result == range_list(1, 21).sum(number => @rating(number) else 0)
+
   var total = 0
   for number in 1..=hat_count { total += @rating(number) else continue }
   total
@@ -60,7 +119,14 @@ pub fn Progress.stars(self) -> Int {
 
 // The first hat after this number whose guest is still hungry, going round to the start if need be.
 pub fn Progress.next_unserved(self, after: Size) -> HatNumber? {
+  claim (result is none) == every number in 1..=20 { @rating(number) is not none }
+  claim if result is some(next) { @rating(next) is none }
+
   for step in 0..hat_count {
+    invariant every passed in 1..=20 {
+      (passed - 1 - after).floor_mod(20) >= step or @rating(passed) is not none
+    }
+
     number = (after + step) % hat_count + 1
     if @rating(number) is none { return number }
   }

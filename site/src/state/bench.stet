@@ -8,7 +8,7 @@ import ../rules/judge
 import ../rules/linkage { Hole, Length, Linkage, Pivot, Rod }
 import ../rules/motion { Angle }
 import ../rules/part { Part }
-import ../rules/progress { Progress, SavedGame }
+import ../rules/progress { Progress }
 import ../rules/survey { Reading }
 import ./crank
 
@@ -66,7 +66,7 @@ task follow_address {
 
 pub fn start_over() {
   forgotten = @number
-  @saved.change(it => _ = it.games.swap_remove(forgotten))
+  @saved.change(it => it.forget(forgotten))
   load(forgotten)
 }
 
@@ -187,8 +187,8 @@ fn interrupt() {
 }
 
 fn save() {
-  (hat_number, game) = (@number, SavedGame.of(@current))
-  @saved.change(it => it.games[hat_number] = game)
+  (hat_number, game) = (@number, @current)
+  @saved.change(it => it.keep(hat_number, game))
 }
 
 fn follow_other_tab() {
