@@ -1,0 +1,245 @@
+// Plays the page and the plain model side by side, and compares them after every step.
+import random { Rng }
+import test_tabs { BrowserTab, css, open_tab }
+import ./helpers { peg, run_trial }
+import ./model { Model, gap, hidden, hole_of, jams, length_of, with_rod }
+import ./rules/game { Stage }
+import ./rules/linkage { Column, Hole, Length, Linkage, Pivot, Rod, Row }
+import ./rules/motion { Angle }
+import ./rules/part { Part, all_parts }
+
+with test_tabs
+
+type Step =
+  | resize(Rod, Length)
+  | choose_column(Pivot, Column)
+  | choose_row(Pivot, Row)
+  | flip
+  | turn_to(Angle)
+  | mark
+  | unmark_first
+  | peek(Part)
+  | ask
+  | undo
+  | redo
+  | trial
+  | reload
+
+table name_of(part: Part) -> Str {
+  :pivot(:crank)  => "Crank pivot"
+  :pivot(:rocker) => "Rocker pivot"
+  :rod(:crank)    => "Crank"
+  :rod(:link)     => "Link"
+  :rod(:rocker)   => "Rocker"
+  :rod(:handle)   => "Spoon"
+  :bend           => "Elbow"
+}
+
+const letters = ["A", "B", "C", "D", "E", "F", "G", "H", "I", "J", "K"]
+
+// A step that the rules forbid is skipped, since `expect_controls` shows that it has no control.
+fn take_step(tab: BrowserTab, edit model: Model, step: Step) {
+  match step {
+    :resize(rod, wanted) if model.is_open(:rod(rod)) => while length_of(model.board, rod)
+        != wanted {
+      length = length_of(model.board, rod)
+      tab.click("{name_of(:rod(rod))} {if length < wanted { "longer" } else { "shorter" }}")
+      model.build(with_rod(model.board, rod, if length < wanted { length + 1 } else { length - 1 }))
+    }
+    :choose_column(pivot, column) if model.is_open(:pivot(pivot)) => {
+      tab.type("{name_of(:pivot(pivot))} column", letters[column])
+      model.move(pivot, Hole { ..hole_of(model.board, pivot), column })
+    }
+    :choose_row(pivot, row) if model.is_open(:pivot(pivot)) => {
+      tab.type("{name_of(:pivot(pivot))} row", "{row + 1}")
+      model.move(pivot, Hole { ..hole_of(model.board, pivot), row })
+    }
+    :flip if model.is_open(:bend) => {
+      tab.click("Flip the elbow")
+      model.build(Linkage {
+        ..model.board,
+        bend: if model.board.bend == :left { :right } else { :left },
+      })
+    }
+    :turn_to(angle) => tab.type("Crank angle", "{angle}")
+    :mark if model.stage == :matching => {
+      tab.click(css(".mark"))
+      model.mark(angle_on(tab))
+    }
+    :unmark_first if model.stage == :matching and not model.marks.is_empty() =>
+      tab.click("Remove the mark at {model.marks.remove(0)}°")
+    :peek(part) if model.stage == :matching and model.is_open(part) => {
+      pay_for(tab, "Peek at the {name_of(part).lower_ascii()}", model.stars())
+      model.peek(part)
+    }
+    :ask if model.stage == :repairing and not model.has_asked => {
+      pay_for(tab, "Ask the inventor", model.stars())
+      model.has_asked = true
+    }
+    :undo if not model.earlier.is_empty() => {
+      tab.click("Undo")
+      model.undo()
+    }
+    :redo if not model.later.is_empty() => {
+      tab.click("Redo")
+      model.redo()
+    }
+    :trial if model.stage != :served and not jams(model.board) => {
+      run_trial(tab, if model.stage == :matching { "Compare a full turn" } else { "Serve dinner" })
+      model.judge()
+    }
+    :reload => {
+      tab.reload()
+      model.forget_history()
+    }
+    else => {}
+  }
+}
+
+fn angle_on(tab: BrowserTab) -> Int { tab.value("Crank angle").to_int() else panic("no angle") }
+
+fn pay_for(tab: BrowserTab, hint: Str, stars: Int) {
+  tab.click(hint)
+  expect tab.has_text(css("dialog"), if stars > 1 { "It costs one" } else { "It's free" })
+  tab.click("Show me")
+}
+
+fn count_if(condition: Bool) -> Int {
+  if condition { 1 } else { 0 }
+}
+
+fn expect_controls(tab: BrowserTab, model: Model) {
+  open_parts = all_parts.filter(part => model.is_open(part))
+  expect tab.texts(css(".parts .open .name")) == open_parts.map(part => "{name_of(part)}")
+  expect tab.count(css("[aria-label^=Peek]"))
+    == open_parts.size * count_if(model.stage == :matching)
+  expect tab.count(css("#pegboard .grip")) == open_parts.count(part => part is :pivot(_))
+  expect tab.count(css(".mark")) == count_if(model.stage == :matching)
+  expect tab.is_visible("Ask the inventor") == (model.stage == :repairing and not model.has_asked)
+  expect tab.is_disabled("Undo") == model.earlier.is_empty()
+  expect tab.is_disabled("Redo") == model.later.is_empty()
+}
+
+fn expect_figures(tab: BrowserTab, model: Model) {
+  var settings = List<Text>()
+  for pivot in Pivot.all {
+    hole = hole_of(model.board, pivot)
+    expect peg(tab, pivot.name) == "{hole.column} {hole.row}"
+    if not model.is_open(:pivot(pivot)) { settings.push("{letters[hole.column]}{hole.row + 1}") }
+  }
+
+  for rod in Rod.all { settings.push("{length_of(model.board, rod)}") }
+  if not model.is_open(:bend) { settings.push(model.board.bend.name) }
+  expect tab.texts(css(".parts .setting")) == settings
+  expect tab.count(css(".jam")) == count_if(jams(model.board))
+
+  var rows = List<Text>(), hits = List<Text>()
+  for index, angle in if model.stage == :matching { model.marks } else { [] } {
+    hundredths = if jams(model.board) { none } else { some(gap(model.board, angle)) }
+    rows.extend([
+      "{index + 1}",
+      "{angle}°",
+      hundredths.map(n => (F64(n) / 100.0).to_fixed(2)) else "–",
+    ])
+    if hundredths is some(n) and n <= 10 { hits.push("{angle}°") }
+  }
+
+  expect tab.texts(css(".marks .visit > *")) == rows
+  expect tab.texts(css(".marks .hit .degrees")) == hits
+}
+
+fn expect_stage(tab: BrowserTab, model: Model) {
+  next_step = match model.stage {
+    :matching => if model.marks.size < 3 { "1. Mark" } else { "2. Build" }
+    :repairing => "3. Repair"
+    :served => "4. Serve"
+  }
+
+  expect tab.texts(css("[aria-current=step] strong")) == [next_step]
+  expect tab.count(css(".heart")) == 5 * count_if(model.stage == :served)
+  expect tab.count(css(".dinner .earned")) == model.stars() * count_if(model.stage == :served)
+  if model.stage == :served {
+    praise = ["You had some help", "just one hint", "without a hint"][model.stars() - 1]
+    expect tab.has_text(css(".dinner"), praise)
+  }
+}
+
+fn play(steps: [Step]) -> Model {
+  tab = open_tab("/?hat=17")
+  tab.set_frame_rate(4)
+  var model = Model {}
+  for step in steps {
+    take_step(tab, edit model, step)
+    if tab.is_visible("Stop") { tab.click("Stop") }
+    expect_controls(tab, model)
+    expect_figures(tab, model)
+    expect_stage(tab, model)
+  }
+
+  model
+}
+
+const copying: List<Step> = [
+  :choose_column(:crank, 2), :choose_row(:rocker, 2), :resize(:crank, 1), :resize(:link, 3),
+  :resize(:rocker, 7), :resize(:handle, 7),
+]
+
+const repairing: List<Step> = [:choose_column(:crank, 3), :choose_row(:crank, 4)]
+
+fn random_step(edit rng: Rng) -> Step {
+  pivot = Pivot.all[rng.below(2)]
+  match rng.below(16) {
+    0 | 1 => :resize(Rod.all[rng.below(4)], 1 + rng.below(12))
+    2 => :choose_column(pivot, rng.below(11))
+    3 => :choose_row(pivot, rng.below(6))
+    4 => :flip
+    5 | 6 => :turn_to(rng.below(360))
+    7 => :mark
+    8 => :unmark_first
+    9 => :peek(all_parts[rng.below(7)])
+    10 => :ask
+    11 | 12 => :undo
+    13 => :redo
+    14 => :trial
+    else => :reload
+  }
+}
+
+// Random steps would never find the hat, so they start from each point on the way to dinner. They
+// come from a few seeds, since a page is too slow for the hundreds of runs that parameters get.
+test "the page agrees with the model, whatever is done" {
+  set_time_limit(120s)
+  seed = each(0..12)
+  var rng = random.new(seed)
+  lead: List<Step> = match seed % 4 {
+    0 => [:turn_to(40), :mark]
+    1 => copying
+    2 => copying + [:trial]
+    else => copying + [:trial] + repairing
+  }
+
+  steps = List.filled_by(25, _ => random_step(edit rng))
+  _ = play(lead + steps + [:trial, :reload])
+}
+
+test "every rod can be given every length" {
+  rod = each(Rod.all)
+  _ = play([:resize(rod, 1)] + List.filled_by(12, index => Step.resize(rod, index + 1)))
+}
+
+test "every pivot can be put in every column and row" {
+  pivot = each(Pivot.all)
+  columns = List.filled_by(11, column => Step.choose_column(pivot, column))
+  _ = play(columns + List.filled_by(6, row => Step.choose_row(pivot, row)))
+}
+
+test "each hint costs a star until there's one left, and the felt stays on for all of them" {
+  peeks = each(0, 1, 2, 7)
+  has_asked = each(false, true)
+  peeking = all_parts[..peeks].map(part => Step.peek(part))
+  marking: List<Step> = [:turn_to(300), :mark, :turn_to(20), :mark, :turn_to(150), :mark]
+  asking: List<Step> = if has_asked { [:choose_row(:rocker, 1), :trial, :ask, :reload] } else { [] }
+  model =
+    play(marking + peeking + copying + [:reload, :trial] + asking + repairing + [:trial, :reload])
+  expect model.stage == :served and model.board.rocker_pivot == hidden.rocker_pivot
+}
