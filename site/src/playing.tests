@@ -3,6 +3,7 @@ import random { Rng }
 import test_tabs { BrowserTab, css, open_tab }
 import ./helpers { peg, run_trial }
 import ./model { Model, gap, hidden, hole_of, jams, length_of, with_rod }
+import ./pictures { expect_pictures }
 import ./rules/game { Stage }
 import ./rules/linkage { Column, Hole, Length, Linkage, Pivot, Rod, Row }
 import ./rules/motion { Angle }
@@ -174,6 +175,7 @@ fn play(steps: [Step]) -> Model {
     expect_controls(tab, model)
     expect_figures(tab, model)
     expect_stage(tab, model)
+    expect_pictures(tab, model, angle_on(tab))
   }
 
   model
@@ -234,6 +236,7 @@ test "every pivot can be put in every column and row" {
 }
 
 test "each hint costs a star until there's one left, and the felt stays on for all of them" {
+  set_time_limit(120s)
   peeks = each(0, 1, 2, 7)
   has_asked = each(false, true)
   peeking = all_parts[..peeks].map(part => Step.peek(part))
