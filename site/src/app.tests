@@ -27,6 +27,19 @@ test "the wheel on the hat follows the pointer only while it's held" {
   expect tab.value("Crank angle") == "180"
 }
 
+test "the wheel shows the crank's angle, and isn't turned from afar or by a lost touch" {
+  tab = open_stopped()
+  tab.point_at(css("#hat"), 5.0, 3.2)
+  tab.pointer_down()
+  tab.pointer_up()
+  expect tab.value("Crank angle") == "0"
+  tab.finger_down(css("#hat"), -2.0, 3.2)
+  tab.cancel_touch()
+  tab.point_at(css("#hat"), -3.2, 15.0)
+  expect tab.value("Crank angle") == "90"
+  expect tab.attribute(css(".wheel > g"), "transform") == "rotate(90)"
+}
+
 test "a finger turns the wheel, and doesn't scroll the page" {
   tab = open_stopped()
   tab.resize(390, 700)
@@ -53,6 +66,13 @@ test "the keys do what the help says" {
   expect tab.texts(css(".parts .open .setting")) == ["2", "7"]
 }
 
+test "the key for a mark does nothing once the felt is off" {
+  tab = open_matched()
+  saved = tab.stored(:local, "soup-hat")
+  tab.press("m")
+  expect tab.is_visible("Stop") and tab.stored(:local, "soup-hat") == saved
+}
+
 test "Escape puts back a pivot that's being dragged" {
   tab = open_tab("/?hat=5")
   tab.point_at(css("#pegboard"), 2.0, 4.0)
@@ -69,6 +89,10 @@ test "the crank waits to be turned, for someone who prefers less motion" {
   tab.visit("/")
   wait(1s)
   expect tab.value("Crank angle") == "0"
+  tab.click("Hat 1 of 20")
+  tab.click("Hat 2, 0 stars")
+  wait(1s)
+  expect tab.is_visible("No. 2") and tab.value("Crank angle") == "0"
 }
 
 test "the page fits a narrow screen" {

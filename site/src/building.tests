@@ -83,6 +83,31 @@ test "a pivot can be moved without a pointer" {
   expect peg(tab, "rocker") == "4 1" and peg(tab, "crank") == "8 2"
 }
 
+test "a pivot can be dragged into each corner, and moved back by the keys" {
+  tab = open_tab("/?hat=5")
+  tab.point_at(css("#pegboard"), 2.0, 4.0)
+  tab.pointer_down()
+  for (column, row) in [(0, 0), (0, 5), (10, 0), (10, 5)] {
+    tab.point_at(css("#pegboard"), F64(column), F64(row))
+    expect peg(tab, "rocker") == "{column} {row}"
+  }
+
+  tab.pointer_up()
+  tab.press_in(css(".grip-rocker"), "left")
+  tab.press("up")
+  expect peg(tab, "rocker") == "9 4"
+}
+
+test "the pegboard's holes, labels and graph paper are one hole apart" {
+  tab = open_stopped()
+  expect tab.texts(css("#pegboard text")).join("") == "ABCDEFGHIJK123456"
+  expect tab.count(css("#pegboard .hole")) == 66
+  expect tab.count(css("#pegboard .hole[cx='10'][cy='5']")) == 1
+  lines = shape(tab, "#close-up .grid").split('M').list().filter(line => line.has('v'))
+  lefts = lines.filter_map(line => line.cut(' ').0.to_int())
+  expect lefts.size > 6 and lefts == List.filled_by(lines.size, step => lefts[0] + step)
+}
+
 test "flipping the elbow twice puts it back" {
   tab = open_tab("/?hat=17")
   tab.click("Stop")

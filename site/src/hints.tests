@@ -1,5 +1,7 @@
-import test_tabs { css }
-import ./helpers { mark_at, open_matched, open_stopped }
+import test_tabs { css, open_tab, wait }
+import ./helpers { mark_at, open_matched, open_stopped, report }
+import ./model { along_link, hidden }
+import ./pictures { expect_centered, expect_line, expect_moved_to }
 
 with test_tabs
 
@@ -34,4 +36,39 @@ test "sight lines find the hat's joints only when the player's lengths are right
   expect tab.attribute(css(".tip-dot"), "transform") == "translate(6.33 1.06)"
   tab.click("Link shorter")
   expect tab.attribute(css(".tip-dot"), "transform") == "translate(6.00 2.00)"
+}
+
+// Hat 17 has a link of 3 and a spoon of 7. Its pegboard starts with 6 and 8, and a rocker of 6 in
+// J5.
+test "sight lines measure with the player's parts, and so don't give away the hat's" {
+  tab = open_tab("/?hat=17")
+  mark_at(tab, [90])
+  tab.click("Sight lines")
+  expect_centered(tab, ".arc", (9.0, 4.0))
+  expect tab.attribute(css(".arc"), "r") == "6"
+  expect_moved_to(tab, ".elbow-dot", along_link(hidden, 90, 2))
+  expect_line(tab, ".sight-lines path", [along_link(hidden, 90, 10), along_link(hidden, 90, -4)])
+}
+
+test "going back to another hat drops the question, and spends no star on either" {
+  tab = open_tab("/?hat=17")
+  tab.click("Hat 17 of 20")
+  tab.click("Hat 18, 0 stars")
+  tab.click("Peek at the link")
+  tab.back()
+  expect tab.count(css("dialog")) == 0
+  expect tab.address() == "/?hat=17" and tab.count(css(".parts .open")) == 7
+  tab.forward()
+  expect tab.address() == "/?hat=18" and tab.count(css(".parts .open")) == 7
+}
+
+test "a peek calls off a trial, so a match is always of the linkage that went round" {
+  tab = open_stopped()
+  tab.click("Crank shorter")
+  tab.click("Compare a full turn")
+  wait(1s)
+  tab.click("Peek at the link")
+  tab.click("Show me")
+  wait(5s)
+  expect report(tab).starts_with("To match")
 }

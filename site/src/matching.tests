@@ -1,5 +1,7 @@
-import test_tabs { css, wait }
+import test_tabs { css, open_tab, wait }
 import ./helpers { copy_first_hat, mark_at, open_stopped, report, run_trial, shape }
+import ./model { hidden, start }
+import ./pictures { expect_framed, path_of }
 
 with test_tabs
 
@@ -11,7 +13,7 @@ test "hitting every mark isn't enough, and the crank stops where the gap is wide
   expect report(tab) == "No match. The spoons are 5.27 holes apart at 226°."
   expect tab.value("Crank angle") == "226"
   tab.click("Crank shorter")
-  expect report(tab).starts_with("To match")
+  expect report(tab) == "To match, the spoons must stay within 0.10 of a hole all the way round."
 }
 
 test "a true copy matches once the turn is over, even after a double click" {
@@ -52,4 +54,30 @@ test "a jammed linkage can't be tried" {
   tab = open_stopped()
   for _ in 0..2 { tab.click("Link shorter") }
   expect tab.is_disabled("Compare a full turn") and report(tab) == "Free the jam first."
+}
+
+test "a trial goes all the way round from the top, wherever the crank was" {
+  tab = open_stopped()
+  copy_first_hat(tab)
+  tab.type("Crank angle", "300")
+  tab.click("Compare a full turn")
+  var angles = List<Int>()
+  while report(tab) == "Turning…" {
+    angles.push(tab.value("Crank angle").to_int() else panic("no angle"))
+    wait(100ms)
+  }
+
+  expect angles.first() == 0 and angles == angles.sorted() and angles[angles.size - 1] >= 345
+  expect report(tab).starts_with("It's a match!")
+}
+
+test "the hat's own path shows only during a trial" {
+  tab = open_tab("/?hat=17")
+  wait(1s)
+  expect tab.is_visible("Stop") and tab.count(css(".trail")) == 0
+  expect_framed(tab, path_of(start))
+  tab.click("Compare a full turn")
+  wait(1s)
+  expect tab.count(css(".trail")) == 2
+  expect_framed(tab, path_of(start) + path_of(hidden))
 }

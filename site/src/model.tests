@@ -18,7 +18,7 @@ pub const hidden = Linkage {
   bend: :right,
 }
 
-const start = Linkage {
+pub const start = Linkage {
   crank_pivot: Hole { column: 4, row: 2 },
   rocker_pivot: Hole { column: 9, row: 4 },
   crank: 3,

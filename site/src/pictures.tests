@@ -24,7 +24,7 @@ fn expect_spots(drawn: [Spot], wanted: [Spot]) {
   for index, spot in drawn { expect distance(spot, wanted[index]) < rounding }
 }
 
-fn expect_line(tab: BrowserTab, selector: Str, wanted: [Spot]) {
+pub fn expect_line(tab: BrowserTab, selector: Str, wanted: [Spot]) {
   expect_spots(spots_in(shape(tab, selector)), wanted)
 }
 
@@ -32,7 +32,7 @@ pub fn expect_moved_to(tab: BrowserTab, selector: Str, wanted: Spot) {
   expect_spots(spots_in(tab.attribute(css(selector), "transform") else ""), [wanted])
 }
 
-fn expect_centered(tab: BrowserTab, selector: Str, wanted: Spot) {
+pub fn expect_centered(tab: BrowserTab, selector: Str, wanted: Spot) {
   expect_spots([(number(tab, selector, "cx"), number(tab, selector, "cy"))], [wanted])
 }
 
@@ -75,7 +75,7 @@ fn expect_spoon(tab: BrowserTab, picture: Str, linkage: Linkage, angle: Int) {
   expect_moved_to(tab, "{picture} .bowl", spoon(linkage, angle))
 }
 
-fn path_of(linkage: Linkage) -> List<Spot> {
+pub fn path_of(linkage: Linkage) -> List<Spot> {
   if jams(linkage) { [] } else { List.filled_by(360, angle => spoon(linkage, angle)) }
 }
 

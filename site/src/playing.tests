@@ -162,6 +162,7 @@ fn expect_stage(tab: BrowserTab, model: Model) {
   if model.stage == :served {
     praise = ["You had some help", "just one hint", "without a hint"][model.stars() - 1]
     expect tab.has_text(css(".dinner"), praise)
+    expect tab.attribute(css(".dinner a"), "href") == "?hat=18"
   }
 }
 

@@ -17,6 +17,8 @@ test "a dinner earns its stars, and leads to the next guest" {
   tab.click("Hat 2 of 20")
   expect tab.has_text(css(".total"), "You have 2 of 60 stars.")
   expect tab.texts(css(".shelf small")).map(text => text.first_bytes(1)).join("") == "22457"
+  expect tab.count(css(".shelf .earned")) == 2
+  expect tab.name_of(css(".shelf [aria-current=page]")) == "Hat 2, 0 stars"
   tab.click("Hat 1, 2 stars")
   expect tab.is_visible("Dinner is served!")
 }
@@ -51,6 +53,35 @@ test "playing again covers the hat and gives up its stars" {
   expect tab.texts(css(".parts .open .setting")) == ["2", "6"]
   tab.click("Hat 1 of 20")
   expect tab.is_visible("Hat 1, 0 stars")
+}
+
+test "playing again needs a yes, and leaves the other hats alone" {
+  tab = open_matched()
+  serve_first_hat(tab)
+  tab.visit("/?hat=2")
+  mark_at(tab, [90])
+  tab.visit("/?hat=1")
+  tab.click("Play again")
+  tab.press("escape")
+  expect tab.is_visible("Dinner is served!")
+  tab.click("Play again")
+  tab.click("Break it")
+  tab.visit("/?hat=2")
+  expect tab.texts(css(".marks .degrees")) == ["90°"]
+}
+
+test "going back to another hat drops the question of playing again, and breaks neither" {
+  tab = open_matched()
+  serve_first_hat(tab)
+  tab.visit("/?hat=2")
+  mark_at(tab, [90])
+  tab.click("Hat 2 of 20")
+  tab.click("Hat 1, 3 stars")
+  tab.click("Play again")
+  tab.back()
+  expect tab.count(css("dialog")) == 0 and tab.texts(css(".marks .degrees")) == ["90°"]
+  tab.forward()
+  expect tab.is_visible("Dinner is served!")
 }
 
 test "an address that names no hat opens the first" {

@@ -1,5 +1,7 @@
-import test_tabs { css, open_blank_tab }
-import ./helpers { mark_at, open_matched, open_stopped, peg, serve_first_hat }
+import test_tabs { css, open_blank_tab, open_tab, wait }
+import ./helpers {
+  copy_first_hat, mark_at, open_matched, open_stopped, peg, report, run_trial, serve_first_hat,
+}
 
 with test_tabs
 
@@ -38,5 +40,42 @@ test "a save that can't be read gives a fresh game" {
   tab = open_blank_tab()
   tab.store(:local, "soup-hat", `{"games": [[1, {"marks": [999]}]]}`)
   tab.visit("/")
+  expect tab.texts(css(".parts .open .setting")) == ["2", "6"]
+}
+
+test "work on another hat in another tab doesn't disturb a trial, and both are kept" {
+  (first, second) = (open_stopped(), open_tab("/?hat=2"))
+  copy_first_hat(first)
+  first.click("Compare a full turn")
+  wait(1s)
+  mark_at(second, [90])
+  wait(4s)
+  for tab in [first, second] { tab.reload() }
+  expect report(first).starts_with("It's a match!")
+  expect second.texts(css(".marks .degrees")) == ["90°"]
+}
+
+test "a change in another tab calls off a trial of the same hat" {
+  (first, second) = (open_stopped(), open_stopped())
+  first.click("Crank shorter")
+  first.click("Compare a full turn")
+  wait(1s)
+  second.click("Link shorter")
+  wait(5s)
+  for tab in [first, second] {
+    expect report(tab).starts_with("To match")
+      and tab.texts(css(".parts .open .setting")) == ["1", "5"]
+  }
+}
+
+test "a hat can be played to the end when nothing can be saved" {
+  tab = open_stopped()
+  tab.set_storage_full(true)
+  copy_first_hat(tab)
+  run_trial(tab, "Compare a full turn")
+  serve_first_hat(tab)
+  expect tab.is_visible("Dinner is served!")
+  tab.click("Play again")
+  tab.click("Break it")
   expect tab.texts(css(".parts .open .setting")) == ["2", "6"]
 }

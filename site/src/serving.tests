@@ -1,6 +1,7 @@
 import test_tabs { css, wait }
 import ./helpers {
-  is_centered, open_matched, open_stopped, peg, report, run_trial, serve_first_hat, shape,
+  copy_first_hat, is_centered, open_matched, open_stopped, peg, report, run_trial, serve_first_hat,
+  shape,
 }
 
 with test_tabs
@@ -11,6 +12,41 @@ test "the broken hat splashes the ear as its spoon gets there" {
   expect tab.count(css(".splash")) == 0 and tab.count(css("#hat .spoonful")) == 1
   tab.type("Crank angle", "110")
   expect tab.count(css(".splash")) == 1 and tab.count(css("#hat .spoonful")) == 0
+}
+
+test "the ear and the mouth are drawn where the soup is judged to land" {
+  tab = open_stopped()
+  for picture in ["#hat .guest", "#pegboard .face"] {
+    for place in ["1.80 12.20", "6.40 14.20"] {
+      expect tab.count(css("{picture} > [transform='translate({place})']")) == 1
+    }
+  }
+}
+
+test "the felt is in sight until there's a match" {
+  tab = open_stopped()
+  expect tab.is_visible("No. 1")
+  copy_first_hat(tab)
+  run_trial(tab, "Compare a full turn")
+  expect not tab.is_visible("No. 1")
+}
+
+test "there's no soup during the repair, until dinner is tried" {
+  tab = open_matched()
+  expect tab.is_visible("Stop") and tab.count(css("#hat .spoonful, .splash")) == 0
+  tab.click("Serve dinner")
+  expect tab.count(css("#hat .spoonful")) == 1
+}
+
+test "the hat follows a pivot that's being dragged, and picking one up calls off dinner" {
+  tab = open_matched()
+  tab.type("Rocker pivot row", "3")
+  tab.click("Serve dinner")
+  tab.point_at(css("#pegboard"), 0.0, 2.0)
+  tab.pointer_down()
+  tab.point_at(css("#pegboard"), 1.0, 1.0)
+  wait(5s)
+  expect is_centered(tab, "#hat .peg-rocker", 1.0, 1.0) and tab.is_visible("Serve dinner")
 }
 
 test "a match lifts the felt, locks the rods and frees both pivots" {
