@@ -66,8 +66,6 @@ proof fn rounded_swing_fits(
 proof fn smaller_square_leaves_gap(small: F64, large: F64) {
   require 0.0 <= small <= 2000.0, 1.0 <= large <= 600.0, small * small <= large * large - 0.8
   claim small <= large - 0.0005
-
-  prove (large - 0.0005) * (large - 0.0005) >= large * large - 0.7
 }
 
 // These three sides make a triangle that's clearly not flat.
