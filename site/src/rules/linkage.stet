@@ -194,6 +194,8 @@ proof fn swing_fits(room: Int, crank: Int, across: Int, down: Int, x: Int, y: In
   smaller_square_is_nearer_zero(swing, room * scale)
 }
 
+// `jam` compares squares, where `always_reaches` and `never_folds` compare the distance between the
+// pivots. The two agree because the difference of those squares has these factors.
 proof fn room_has_factors(span: Int, crank: Int, ground_squared: Int) {
   require 0 <= span <= 24 and 1 <= crank <= 12 and 0 <= ground_squared <= 125
 
