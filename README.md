@@ -29,18 +29,18 @@ from 1 to 12. These are proved of the floating-point code itself, rounding inclu
   farthest or nearest point. Lying flat counts as a jam. One that jams is never driven.
 - In any other, wherever the crank points, each rod keeps its length to a millionth of a hole, the
   handle goes straight on from the link, and the elbow stays on its own side, clear of lying flat.
-- The joints that the pictures are given are those same ones, and so are the paths and the marks.
-  A linkage that jams is given joints that keep still, and its rods keep their lengths too.
+- The joints that the pictures are given are those same ones, and so are the paths and the marks. A
+  linkage that jams is given joints that keep still, and its rods keep their lengths too.
 
 The prover can't follow a sine or a cosine. So these proofs rest on a check, made on every call,
-that a direction worked out from an angle is one hole long. That it passes, and that the crank points
-at the angle that's shown, are only tested, at every hundredth of a degree.
+that a direction worked out from an angle is one hole long. That it passes, and that the direction
+is the right one, are only tested, at every hundredth of a degree.
 
 **Every hat dealt can complete a turn, and has a one-pivot repair.** The dealer tries linkages at
 random, and checks each one. It's proved that no hat can exist unless it turns fully, feeds the ear,
-misses the mouth, and feeds the mouth once one pivot is moved. To feed is to come within half a
-hole at some whole degree. That the search finds a hat, that its pegboard starts wrong and that its
-rods stay under the felt are only tested, on all twenty.
+misses the mouth, and feeds the mouth once one pivot is moved. To feed is to come within half a hole
+at some whole degree. That the search finds a hat, that its pegboard starts wrong and that its rods
+stay under the felt are only tested, on all twenty.
 
 **Matches are judged by the spoon's position around the whole turn.** It's proved that a linkage
 matches exactly when it turns fully and its gap from the hat's spoon is at most 0.10 at all 360
@@ -52,7 +52,8 @@ match names the angle with the widest gap. Nothing is judged between whole degre
 - Only a comparison lifts the felt, and it does so exactly when it's a match. Only serving ends the
   game, and it does so exactly when the felt is off and the spoon reaches the mouth.
 - The pegboard accepts every lawful change, and no other. Under the felt, that's any change to the
-  secret parts that haven't been peeked at. After a match, it's the hat with at most one pivot moved.
+  secret parts that haven't been peeked at. After a match, it's the hat with at most one pivot
+  moved.
 - A locked part is never wrong, and any game can still be played to dinner without another hint.
 - Marking, peeking and asking the inventor each change only what they're for.
 
@@ -61,21 +62,21 @@ costs one star, as does first asking the inventor during the repair, down to the
 move changes the stars, and none does after dinner. Playing a hat again starts a new game.
 
 The claims about what only one move may do cover any method that's added to `Game`. It's also proved
-that every handler on the page gets a yes from a dialog before it takes a hint or breaks a hat again,
-and waits for a trial's turn to finish before it judges. What the dialog asks, that the turn is a
-whole one, and that a change to the pegboard calls it off are only tested.
+that every handler on the page gets a yes from a dialog before it takes a hint or breaks a hat
+again, and waits for a trial's turn to finish before it judges. What the dialog asks, that the turn
+is a whole one, and that a change to the pegboard calls it off are only tested.
 
-**A saved game comes back as it was left.** It's proved that any game of a hat on the rack, once it's
-kept, resumes with the same pegboard, marks, hints and stage, that the rack gives it the same stars,
-that the other hats' games are untouched, and that the save's JSON reads back the same. Even a save
-that's been tampered with resumes as a lawful game, but the rack takes its stars on trust. Undo and
-the crank's angle aren't saved. That the page saves after each move, that two tabs keep in step and
-that a hat's number always deals the same hat are only tested.
+**A saved game comes back as it was left.** It's proved that any game of a hat on the rack, once
+it's kept, resumes with the same pegboard, marks, hints and stage, that the rack gives it the same
+stars, that the other hats' games are untouched, and that the save's JSON reads back the same. Even
+a save that's been tampered with resumes as a lawful game, but the rack takes its stars on trust.
+Undo and the crank's angle aren't saved. That the page saves after each move, that two tabs keep in
+step and that a hat's number always deals the same hat are only tested.
 
-**Everything on the screen is only tested:** the drawings, the figures, the controls, dragging, undo,
-and that the felt hides the rods. playing.tests plays hat 17 beside a plain model that has its own
-rules and geometry, and after each step reads back the controls, the gaps, and the rods, pins and
-rings in the pictures. The other page tests' figures were worked out separately, by the law of
+**Everything on the screen is only tested:** the drawings, the figures, the controls, dragging,
+undo, and that the felt hides the rods. playing.tests plays hat 17 beside a plain model that has its
+own rules and geometry, and after each step reads back the controls, the gaps, and the rods, pins
+and rings in the pictures. The other page tests' figures were worked out separately, by the law of
 cosines. The faces, scenery and colors are hardly tested at all.
 
 A proof covers the calls that return, and those about handlers assume that Stet's pages behave as

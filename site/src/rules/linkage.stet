@@ -88,6 +88,10 @@ pub fn Linkage.flipped(self) -> Linkage {
 
 // The square of the distance between the two pivots.
 pub fn Linkage.ground_squared(self) -> Int {
+  claim result
+    == square(@rocker_pivot.column - @crank_pivot.column)
+      + square(@rocker_pivot.row - @crank_pivot.row)
+
   across: Int = @rocker_pivot.column - @crank_pivot.column
   down: Int = @rocker_pivot.row - @crank_pivot.row
   across * across + down * down

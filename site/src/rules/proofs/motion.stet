@@ -1,6 +1,7 @@
 // Why rounding can't stretch a rod or flip the elbow. Each lemma follows one step of `pose_at`, and
 // allows a little more error than it was given. Rounding grows with a number's size, so each joint
-// also has a loose bound: 10 holes for a pivot, 23 for the tip, 48 for the elbow and 61 for the spoon.
+// also has a loose bound: 10 holes for a pivot, 23 for the tip, 48 for the elbow and 61 for the
+// spoon.
 part of motion
 
 proof fn moving_measures(from: Point, direction: Point, length: F64) {
