@@ -33,10 +33,33 @@ proof fn rounded_tip_leaves_room(linkage: Linkage, tip: Point) {
   rounded_swing_fits(room_to_open, linkage.crank, ground, across, down, x, y)
   rounded_swing_fits(room_to_fold, linkage.crank, ground, across, down, x, y)
 
-  // This is the law of cosines. Only its last term changes as the crank turns.
   spec swing = 2.0 * (F64(across) * x + F64(down) * y)
-  prove (squared_distance(tip, pivot) - (F64(middle) - swing)).abs() <= 1e-9
+  law_of_cosines(hub, pivot, tip, linkage.crank, ground, across, down)
   root_makes_triangle(linkage.link, linkage.rocker, middle, swing, squared_distance(tip, pivot))
+}
+
+// Only the last term changes as the crank turns.
+proof fn law_of_cosines(
+  hub: Point,
+  pivot: Point,
+  tip: Point,
+  crank: Length,
+  ground: Int,
+  across: Int,
+  down: Int,
+) {
+  require hub.is_within(10.0), pivot.is_within(10.0), tip.is_within(23.0)
+  require -10 <= across <= 10, -10 <= down <= 10, ground == across * across + down * down
+  require (pivot.x - hub.x - F64(across)).abs() <= 1e-13,
+    (pivot.y - hub.y - F64(down)).abs() <= 1e-13
+  require (squared_distance(hub, tip) - F64(crank) * F64(crank)).abs() <= 1e-11
+
+  spec (x, y) = (tip.x - hub.x, tip.y - hub.y)
+  spec swing = 2.0 * (F64(across) * x + F64(down) * y)
+  claim (squared_distance(tip, pivot) - (F64(ground + crank * crank) - swing)).abs() <= 1e-9
+
+  product_is_near(pivot.x - tip.x, F64(across) - x, pivot.x - tip.x, F64(across) - x)
+  product_is_near(pivot.y - tip.y, F64(down) - y, pivot.y - tip.y, F64(down) - y)
 }
 
 proof fn rounded_swing_fits(
