@@ -1,4 +1,6 @@
+import ./hat { Repair }
 import ./motion { pose_at }
+import ./part { all_parts }
 
 expect shelf_of(4) == :broth and shelf_of(5) == :bisque and shelf_of(20) == :pea_souper
 
@@ -57,5 +59,38 @@ test "the rack is the one that was first published" {
     "1,2 5,2 2 4 4 7 right",
     "2,0 7,4 1 3 5 10 right",
     "7,1 2,4 2 6 3 8 left",
+  ]
+}
+
+fn puzzle_summary(puzzle: Puzzle) -> Text {
+  secrets = all_parts.map(part => if puzzle.secrets.has(part) { "?" } else { "-" }).join("")
+  Repair { pivot, hole } = puzzle.hat.repair
+  "{secrets} {summary(puzzle.start)}, {pivot.name} to {hole.column},{hole.row}"
+}
+
+// A saved pegboard or peek is refused if its part is no longer secret, so these can't change
+// either.
+test "each hat's secrets, first pegboard and repair are the ones that were first published" {
+  expect List.filled_by(hat_count, index => puzzle_summary(deal(index + 1))) == [
+    "--??--- 5,2 0,0 2 6 8 6 left, rocker to 0,2",
+    "--??--- 9,2 5,0 2 4 6 8 left, rocker to 5,1",
+    "---?-?- 5,0 2,2 1 4 4 8 left, rocker to 3,4",
+    "---?-?- 9,4 1,1 1 4 8 5 left, crank to 9,3",
+    "-??---- 8,2 2,4 1 5 3 9 left, rocker to 4,4",
+    "-??---- 9,2 0,0 1 6 7 8 left, crank to 9,1",
+    "?-?---- 5,0 9,5 2 6 3 8 right, rocker to 10,5",
+    "?---?-- 9,2 4,1 2 5 7 7 left, rocker to 4,3",
+    "-??-??- 9,1 5,1 1 6 5 7 left, crank to 9,0",
+    "-????-- 7,5 2,5 2 4 6 7 left, rocker to 5,5",
+    "-????-- 9,1 2,5 1 9 9 7 left, rocker to 4,4",
+    "?-???-- 2,1 8,4 2 6 3 7 right, crank to 3,4",
+    "????-?- 9,1 4,4 2 7 4 11 left, rocker to 4,3",
+    "?????-- 8,4 1,5 1 7 7 6 left, rocker to 3,1",
+    "?????-- 1,2 9,1 1 8 6 6 right, crank to 2,4",
+    "???-??- 6,0 5,5 2 8 5 5 left, rocker to 5,4",
+    "??????? 4,2 9,4 3 6 6 8 right, crank to 3,4",
+    "??????? 4,3 10,4 1 6 8 5 right, rocker to 5,4",
+    "??????? 0,2 10,5 2 8 7 8 right, crank to 1,1",
+    "??????? 2,0 9,4 1 7 5 11 right, rocker to 3,5",
   ]
 }
