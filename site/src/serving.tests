@@ -1,4 +1,4 @@
-import test_tabs { css, wait }
+import test_tabs { css, open_tab, wait }
 import ./helpers {
   copy_first_hat, is_centered, open_matched, open_stopped, peg, report, run_trial, serve_first_hat,
   shape,
@@ -84,6 +84,19 @@ test "the right repair feeds the guest" {
   tab.type("Crank angle", "200")
   expect shape(tab, "#hat .handle") == "M5.42 7.88L6.34 13.81"
   expect tab.count(css(".mood-eager")) == 1 and tab.count(css(".splash")) == 0
+}
+
+// This spoon is 0.58 from the middle of the mouth at 240 degrees, but 0.22 at 239.6.
+test "a spoon that sweeps through the mouth between two whole degrees feeds the guest" {
+  tab = open_tab("/?hat=8")
+  tab.set_frame_rate(10)
+  tab.type("Crank pivot row", "2")
+  for _ in 0..2 { tab.click("Rocker shorter") }
+  run_trial(tab, "Compare a full turn")
+  tab.type("Rocker pivot column", "H")
+  tab.type("Rocker pivot row", "3")
+  run_trial(tab, "Serve dinner")
+  expect report(tab) == "The soup has reached the mouth."
 }
 
 test "a repair made halfway through serving doesn't count until it's served" {
