@@ -1,4 +1,5 @@
 import ./dealer { deal }
+import ./samples { nearest_approach }
 
 // Every part of this one is secret.
 const hardest = deal(17)
@@ -71,6 +72,21 @@ test "either pivot can be tried in every hole" {
   for pivot in Pivot.all {
     for hole in linkage.all_holes() {
       expect game.rebuild(game.board_with_pivot(pivot, hole)) and game.board.hole(pivot) == hole
+    }
+  }
+}
+
+test "every repair of every hat is served exactly when its spoon really gets to the mouth" {
+  set_time_limit(120s)
+  var matched = Game(deal(each(1..=20)))
+  expect matched.rebuild(matched.hat.linkage) and matched.try_match() == :matched
+  for pivot in Pivot.all {
+    for hole in linkage.all_holes() {
+      var game = copy matched
+      expect game.rebuild(game.board_with_pivot(pivot, hole))
+      game.try_serving()
+      gets_there = game.board.turns_fully() and nearest_approach(game.board, mouth) <= 0.5
+      expect (pivot, hole, game.stage == :served) == (pivot, hole, gets_there)
     }
   }
 }

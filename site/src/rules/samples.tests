@@ -1,4 +1,6 @@
 import ./linkage { Column, Hole, Length, Linkage, all_holes }
+import ./motion { pose_at }
+import ./point { Point }
 
 // A linkage whose pivots are level with each other, so that it's easy to work out by hand.
 pub fn level_linkage(ground: Column, crank: Length, link: Length, rocker: Length) -> Linkage {
@@ -27,4 +29,14 @@ pub fn every_shape() -> List<Linkage> {
   }
 
   shapes
+}
+
+// How near the spoon comes to the target, if it's followed through every tenth of a degree.
+pub fn nearest_approach(linkage: Linkage, target: Point) -> F64 {
+  var least = F64.infinity()
+  for tenths in 0..3600 {
+    least = min(least, pose_at(linkage, F64(tenths) / 10.0).spoon.distance(target))
+  }
+
+  least
 }
