@@ -38,8 +38,9 @@ is the right one, are only tested, at every hundredth of a degree.
 
 **Every hat dealt can complete a turn, and has a one-pivot repair.** The dealer tries linkages at
 random, and checks each one. It's proved that no hat can exist unless it turns fully, feeds the ear,
-misses the mouth, and feeds the mouth once one pivot is moved. To feed is to come within half a hole
-at some whole degree. That the search finds a hat, that its pegboard starts wrong and that its rods
+misses the mouth, and feeds the mouth once one pivot is moved. To feed is to come within half a hole,
+anywhere on the path as it's drawn, with a straight line from each whole degree to the next. That
+this agrees with the spoon's real curve is only tested, for every repair of every hat. That the search finds a hat, that its pegboard starts wrong and that its rods
 stay under the felt are only tested, on all twenty.
 
 **Matches are judged by the spoon's position around the whole turn.** It's proved that a linkage

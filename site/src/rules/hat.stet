@@ -1,6 +1,6 @@
 // What makes a hat a fair puzzle.
 import ./linkage { Hole, Linkage, Pivot }
-import ./motion { Angle, spoon_at }
+import ./motion { Angle, path, spoon_at }
 import ./point { Point }
 
 // Every guest's head is in the same place, below the pegboard's holes.
@@ -24,28 +24,46 @@ pub fn Hat.of(linkage: Linkage, repair: Repair) -> Hat? {
   Hat { linkage, repair }
 }
 
+// A fast spoon can pass right through the target between two whole degrees. So what's judged is the
+// path as it's drawn, with a straight line from each degree to the next.
 pub fn feeds(linkage: Linkage, target: Point) -> Bool {
   claim result
-    == (linkage.turns_fully()
-      and any angle in 0..360 { spoon_at(linkage, angle).distance(target) <= 0.5 })
+    == (linkage.turns_fully() and any angle in 0..360 {
+      target.distance_to_line(spoon_at(linkage, angle), spoon_at(linkage, (angle + 1) % 360)) <= 0.5
+    })
+
+  // A spoon that can be stopped within reach always counts.
+  claim if linkage.turns_fully() and target.is_within(61.0) {
+    every angle in 0..360 {
+      if spoon_at(linkage, angle).distance(target) <= 0.5 { result }
+    }
+  }
 
   if not linkage.turns_fully() { return false }
+  spots = path(linkage)
   for angle in 0..360 {
-    if spoon_at(linkage, angle).distance(target) <= reach { return true }
+    if target.distance_to_line(spots[angle], spots[(angle + 1) % 360]) <= reach { return true }
   }
 
   false
 }
 
-// The angle at which the spoon comes nearest to the target.
-pub fn closest_angle(linkage: Linkage, target: Point) -> Angle {
+// How near the spoon's path comes to a target, and the whole degree that's nearest to that place.
+pub data Approach { angle: Angle, distance: F64 }
+
+pub fn closest_approach(linkage: Linkage, target: Point) -> Approach {
   proved require linkage.turns_fully()
 
-  var best: Angle = 0, least = F64.infinity()
+  spots = path(linkage)
+  var closest = Approach { angle: 0, distance: F64.infinity() }
   for angle in 0..360 {
-    distance = spoon_at(linkage, angle).distance(target)
-    if distance < least { (best, least) = (angle, distance) }
+    next = (angle + 1) % 360
+    distance = target.distance_to_line(spots[angle], spots[next])
+    if distance < closest.distance {
+      is_next_nearer = spots[next].distance(target) < spots[angle].distance(target)
+      closest = Approach { angle: if is_next_nearer { next } else { angle }, distance }
+    }
   }
 
-  best
+  closest
 }

@@ -32,6 +32,19 @@ pub fn Point.distance(self, other: Point) -> F64 {
   (across * across + down * down).sqrt()
 }
 
+// How near this point is to the straight line that runs between the other two.
+pub fn Point.distance_to_line(self, from: Point, to: Point) -> F64 {
+  claim if @is_within(61.0) and from.is_within(61.0) and to.is_within(61.0) {
+    result <= from.distance(self)
+  }
+
+  (line, offset) = (to.minus(from), @minus(from))
+  ahead = offset.x * line.x + offset.y * line.y
+  if ahead <= 0.0 { return from.distance(self) }
+  share = min(1.0, ahead / (line.x * line.x + line.y * line.y))
+  min(from.distance(self), from.toward(to, share).distance(self))
+}
+
 // A point has no direction to itself, so that's taken to be straight down.
 pub fn Point.direction_to(self, other: Point) -> Point {
   distance = @distance(other)

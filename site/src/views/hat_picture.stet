@@ -1,5 +1,5 @@
 // The guest at the table, wearing the hat.
-import ../rules/hat { closest_angle, ear, feeds, mouth }
+import ../rules/hat { closest_approach, ear, feeds, mouth }
 import ../rules/joints { joints_at }
 import ../rules/linkage { Linkage }
 import ../rules/motion { Angle, nearest_angle }
@@ -24,7 +24,7 @@ data Delivery { target: Point, angle: Angle }
 fn delivery_of(linkage: Linkage) -> Delivery? {
   for target in [mouth, ear] {
     if feeds(linkage, target) {
-      return Delivery { target, angle: closest_angle(linkage, target) }
+      return Delivery { target, angle: closest_approach(linkage, target).angle }
     }
   }
 
