@@ -68,6 +68,17 @@ test "a change in another tab calls off a trial of the same hat" {
   }
 }
 
+// A tab that's frozen, or waiting behind the Back button, doesn't hear what the others save.
+test "a tab that missed a dinner doesn't wipe out its stars" {
+  elsewhere = open_matched()
+  serve_first_hat(elsewhere)
+  tab = open_tab("/?hat=1", browser: "sleepy")
+  tab.store(:local, "soup-hat", elsewhere.stored(:local, "soup-hat"), is_heard: false)
+  tab.click(css(".mark"))
+  tab.reload()
+  expect report(tab) == "The soup has reached the mouth."
+}
+
 test "a hat can be played to the end when nothing can be saved" {
   tab = open_stopped()
   tab.set_storage_full(true)
