@@ -1,0 +1,82 @@
+// Each move that's saved, made in a tab whose game may be out of date.
+import test_tabs { BrowserTab, css, open_tab }
+import ./helpers { copy_first_hat, mark_at, peg, report, run_trial, serve_first_hat }
+
+with test_tabs
+
+type Move = mark | unmark | resize | undo | peek | compare | move_pivot | ask | serve | play_again
+
+// Opens the first hat, and plays it until this move can be made.
+fn open_before(move: Move, browser: Str) -> BrowserTab {
+  tab = open_tab("/?hat=1", browser: browser)
+  tab.set_frame_rate(4)
+  mark_at(tab, [90])
+  tab.click("Link longer")
+  if move is :mark | :unmark | :resize | :undo | :peek { return tab }
+  tab.click("Link shorter")
+  copy_first_hat(tab)
+  if move == :compare { return tab }
+  run_trial(tab, "Compare a full turn")
+  if move == :serve { tab.type("Rocker pivot row", "3") }
+  if move == :play_again { serve_first_hat(tab) }
+  tab
+}
+
+// This stops at the question, if the move has one.
+fn begin(tab: BrowserTab, move: Move) {
+  match move {
+    :mark => mark_at(tab, [200])
+    :unmark => tab.click("Remove the mark at 90°")
+    :resize => tab.click("Crank shorter")
+    :undo => tab.click("Undo")
+    :peek => tab.click("Peek at the link")
+    :compare => run_trial(tab, "Compare a full turn")
+    :move_pivot => tab.type("Rocker pivot row", "2")
+    :ask => tab.click("Ask the inventor")
+    :serve => run_trial(tab, "Serve dinner")
+    :play_again => tab.click("Play again")
+  }
+}
+
+fn agree(tab: BrowserTab, move: Move) {
+  if move is :peek | :ask { tab.click("Show me") }
+  if move == :play_again { tab.click("Break it") }
+}
+
+fn saved_by(tab: BrowserTab) -> Text {
+  tab.stored(:local, "soup-hat") else panic("there's no save")
+}
+
+fn game_shown(tab: BrowserTab) -> List<Text> {
+  tab.texts(css(".marks li, .parts li, .tip, .dinner")) + [peg(tab, "rocker"), report(tab)]
+}
+
+test "no move overwrites a game that its tab hasn't seen, and the tab takes up that game" {
+  move = each(Move.all)
+  newer = open_tab("/?hat=1", browser: "newer")
+  mark_at(newer, [33])
+  tab = open_before(move, "sleepy")
+  tab.store(:local, "soup-hat", saved_by(newer), is_heard: false)
+
+  begin(tab, move)
+  agree(tab, move)
+  expect saved_by(tab) == saved_by(newer)
+  expect game_shown(tab) == game_shown(newer) and tab.is_disabled("Undo")
+}
+
+test "a move is neither lost nor hidden because its tab missed the work on another hat" {
+  move = each(Move.all)
+  (sleepy, awake) = (open_before(move, "sleepy"), open_before(move, "awake"))
+  mark_at(open_tab("/?hat=2", browser: "awake"), [33])
+  sleepy.store(:local, "soup-hat", saved_by(awake), is_heard: false)
+  before = saved_by(awake)
+
+  for tab in [sleepy, awake] {
+    begin(tab, move)
+    agree(tab, move)
+  }
+
+  expect saved_by(sleepy) == saved_by(awake) and saved_by(awake) != before
+  expect game_shown(sleepy) == game_shown(awake)
+  expect sleepy.is_disabled("Undo") == awake.is_disabled("Undo")
+}
