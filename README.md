@@ -69,7 +69,9 @@ is a whole one, and that a change to the pegboard calls it off are only tested.
 
 **A saved game comes back as it was left.** It's proved that any game of a hat on the rack, once
 it's kept, resumes with the same pegboard, marks, hints and stage, that the rack gives it the same
-stars, that the other hats' games are untouched, and that the save's JSON reads back the same. Even
+stars, that the other hats' games are untouched, and that the save's JSON reads back the same. It's
+also proved that a save is refused exactly when the hat's saved game isn't the one that the tab last
+saw. That tab's move is then dropped, and it shows the newer game. Even
 a save that's been tampered with resumes as a lawful game, but the rack takes its stars on trust.
 Undo and the crank's angle aren't saved. That the page saves after each move, that two tabs keep in
 step and that a hat's number always deals the same hat are only tested.

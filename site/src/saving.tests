@@ -90,3 +90,24 @@ test "a hat can be played to the end when nothing can be saved" {
   tab.click("Break it")
   expect tab.texts(css(".parts .open .setting")) == ["2", "6"]
 }
+
+test "moves that couldn't be saved are saved with the next one that can be" {
+  tab = open_stopped()
+  mark_at(tab, [10])
+  tab.set_storage_full(true)
+  mark_at(tab, [20, 30])
+  tab.set_storage_full(false)
+  mark_at(tab, [40])
+  tab.reload()
+  expect tab.texts(css(".marks .degrees")) == ["10°", "20°", "30°", "40°"]
+}
+
+test "a tab goes on saving after its save has been erased or spoiled behind its back" {
+  tab = open_stopped()
+  mark_at(tab, [10])
+  tab.store(:local, "soup-hat", each(none, some("soup")), is_heard: false)
+  mark_at(tab, [20, 30])
+  shown = tab.texts(css(".marks .degrees"))
+  tab.reload()
+  expect shown.has("30°") and tab.texts(css(".marks .degrees")) == shown
+}

@@ -64,25 +64,37 @@ fn SavedGame.replay(self, puzzle: Puzzle) -> Game {
   resumed
 }
 
-// Keeps this game in place of the hat's last one.
-pub fn Progress.keep(edit self, number: HatNumber, played: Game) {
-  claim @games.get(number) == SavedGame.of(played)
+// Keeps this game in place of `seen`, which is what the caller takes to be saved for the hat.
+// Returns false if that's out of date, so that no tab can overwrite a game that it hasn't seen.
+pub fn Progress.keep(edit self, number: HatNumber, seen: SavedGame?, played: Game) -> Bool {
+  claim result == ((old @games).get(number) == seen)
+  claim if result { @games.get(number) == SavedGame.of(played) } else { identical(self, old self) }
   claim every other: Int {
     other == number or @games.get(other) == (old @games).get(other)
   }
 
-  claim @rating(number) == if played.stage == :served { some(played.rating()) } else { none }
+  claim if result {
+    @rating(number) == if played.stage == :served { some(played.rating()) } else { none }
+  }
 
+  if @games.get(number) != seen { return false }
   @games[number] = SavedGame.of(played)
+  true
 }
 
-pub fn Progress.forget(edit self, number: HatNumber) {
-  claim not @games.has(number)
+// Forgets the hat's game, unless it's no longer the one that was seen.
+pub fn Progress.forget(edit self, number: HatNumber, seen: SavedGame?) {
+  claim if (old @games).get(number) == seen {
+    not @games.has(number)
+  } else {
+    identical(self, old self)
+  }
+
   claim every other: Int {
     other == number or @games.get(other) == (old @games).get(other)
   }
 
-  _ = @games.swap_remove(number)
+  if @games.get(number) == seen { _ = @games.swap_remove(number) }
 }
 
 pub fn Progress.resume(self, number: HatNumber) -> Game {

@@ -30,7 +30,7 @@ test "any game comes back as it was saved" (moves: List<Move>) {
   var progress = Progress {}
   var played = progress.resume(17)
   for move in moves { play(edit played, move) }
-  progress.keep(17, played)
+  expect progress.keep(17, none, played)
   expect json.decode<Progress>(json.encode(progress)).resume(17) == played
 }
 
@@ -41,14 +41,15 @@ test "a game with every kind of hint comes back at each stage, with its stars" {
   var stages = List<Stage>()
   for move in [Move.mark(90), :peek(:bend), :mark(5), :copy_hat, :ask, :repair, :serve] {
     play(edit played, move)
-    progress.keep(17, played)
+    seen = progress.games.get(17)
+    expect progress.keep(17, seen, played)
     expect json.decode<Progress>(json.encode(progress)).resume(17) == played
     expect progress.stars() == if move == :serve { 1 } else { 0 }
     stages.push(played.stage)
   }
 
   expect stages[2..] == [:matching, :repairing, :repairing, :repairing, :served]
-  progress.forget(17)
+  progress.forget(17, SavedGame.of(played))
   expect progress == Progress {}
 }
 

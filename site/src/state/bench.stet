@@ -8,7 +8,7 @@ import ../rules/judge
 import ../rules/linkage { Hole, Length, Linkage, Pivot, Rod }
 import ../rules/motion { Angle }
 import ../rules/part { Part }
-import ../rules/progress { Progress }
+import ../rules/progress { Progress, SavedGame }
 import ../rules/survey { Reading }
 import ./crank
 
@@ -27,6 +27,9 @@ pub var current = @progress.resume(@number)
 pub var drag: Drag? = none
 pub var miss: Miss? = none
 pub var history = History<Linkage>.new()
+
+// This hat's save, as it was when this tab last read or wrote it.
+var last_seen: SavedGame? = @progress.games.get(@number)
 
 // The linkage that's shown on the pegboard, which follows a drag.
 pub live board = if @drag is some(drag) {
@@ -65,8 +68,8 @@ task follow_address {
 }
 
 pub fn start_over() {
-  forgotten = @number
-  @saved.change(it => it.forget(forgotten))
+  (forgotten, seen) = (@number, @last_seen)
+  @saved.change(it => it.forget(forgotten, seen))
   load(forgotten)
 }
 
@@ -175,9 +178,7 @@ fn rebuild(changed: Linkage) {
 
 fn put_on_board(changed: Linkage) -> Bool {
   interrupt()
-  if not @current.rebuild(changed) { return false }
-  save()
-  true
+  @current.rebuild(changed) and save()
 }
 
 // A trial only speaks for the linkage that it started with.
@@ -186,17 +187,22 @@ fn interrupt() {
   (@drag, @miss) = (none, none)
 }
 
-fn save() {
-  (hat_number, game) = (@number, @current)
-  @saved.change(it => it.keep(hat_number, game))
+// Returns false if another tab has changed this hat without being heard. That tab's game then takes
+// the place of this one.
+fn save() -> ignorable Bool {
+  (hat_number, seen, game) = (@number, @last_seen, @current)
+  is_kept = @saved.change(it => it.keep(hat_number, seen, game))
+  if is_kept { @last_seen = SavedGame.of(game) } else { follow_other_tab() }
+  is_kept
 }
 
 fn follow_other_tab() {
-  if @progress.resume(@number) != @current { load(@number) }
+  if @progress.games.get(@number) != @last_seen { load(@number) }
 }
 
 fn load(chosen: HatNumber) {
   interrupt()
   @history.clear()
   (@number, @current) = (chosen, @progress.resume(chosen))
+  @last_seen = @progress.games.get(chosen)
 }
