@@ -79,6 +79,17 @@ test "a tab that missed a dinner doesn't wipe out its stars" {
   expect report(tab) == "The soup has reached the mouth."
 }
 
+test "a yes to playing again doesn't erase a game that another tab has begun since" {
+  first = open_matched()
+  serve_first_hat(first)
+  second = open_tab("/?hat=1")
+  for tab in [first, second] { tab.click("Play again") }
+  second.click("Break it")
+  mark_at(second, [10, 20])
+  first.click("Break it")
+  expect second.texts(css(".marks .degrees")) == ["10°", "20°"]
+}
+
 test "a hat can be played to the end when nothing can be saved" {
   tab = open_stopped()
   tab.set_storage_full(true)
