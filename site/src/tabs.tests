@@ -7,10 +7,10 @@ with test_tabs
 type Move = mark | unmark | resize | undo | peek | compare | move_pivot | ask | serve | play_again
 
 // Opens the first hat, and plays it until this move can be made.
-fn open_before(move: Move, browser: Str) -> BrowserTab {
+fn open_before(move: Move, browser: Str, mark: Int = 90) -> BrowserTab {
   tab = open_tab("/?hat=1", browser: browser)
   tab.set_frame_rate(4)
-  mark_at(tab, [90])
+  mark_at(tab, [mark])
   tab.click("Link longer")
   if move is :mark | :unmark | :resize | :undo | :peek { return tab }
   tab.click("Link shorter")
@@ -79,4 +79,16 @@ test "a move is neither lost nor hidden because its tab missed the work on anoth
   expect saved_by(sleepy) == saved_by(awake) and saved_by(awake) != before
   expect game_shown(sleepy) == game_shown(awake)
   expect sleepy.is_disabled("Undo") == awake.is_disabled("Undo")
+}
+
+// The other tab stops where the same move could be made again, so only the question is out of date.
+test "a yes does nothing to a game that has changed since the question was asked" {
+  move = each(Move.peek, Move.ask, Move.play_again)
+  tab = open_before(move, "asking")
+  other = open_before(move, "other", mark: 33)
+  begin(tab, move)
+  tab.store(:local, "soup-hat", saved_by(other), is_heard: each(true, false))
+
+  agree(tab, move)
+  expect saved_by(tab) == saved_by(other) and game_shown(tab) == game_shown(other)
 }
