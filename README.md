@@ -64,8 +64,8 @@ move changes the stars, and none does after dinner. Playing a hat again starts a
 
 The claims about what only one move may do cover any method that's added to `Game`. It's also proved
 that every handler on the page gets a yes from a dialog before it takes a hint or breaks a hat
-again, and waits for a trial's turn to finish before it judges. What the dialog asks, that the turn
-is a whole one, and that a change to the pegboard calls it off are only tested.
+again, and waits for a trial's turn to finish before it judges. What the dialog asks, that a yes is
+ignored if the game has changed since, that the turn is a whole one, and that a change to the pegboard calls it off are only tested.
 
 **A saved game comes back as it was left.** It's proved that any game of a hat on the rack, once
 it's kept, resumes with the same pegboard, marks, hints and stage, that the rack gives it the same

@@ -5,6 +5,7 @@ import ./views/hints { RepairAdvice }
 import ./rules/game { Game }
 import ./rules/progress { Progress }
 import ./state/bench
+import ./state/consent
 import ./state/crank
 import ./state/keys
 import ./views/close_up { CloseUp }
@@ -19,10 +20,19 @@ import ./views/dinner { Dinner }
 import ./views/masthead { Masthead }
 import ./views/pegboard { Pegboard }
 
-// A star is spent, or a dinner's stars given up, only after the player has agreed.
-claim before bench.peek(_) { dialog.confirm returned true }
-claim before bench.show_repair() { dialog.confirm returned true }
-claim before bench.start_over() { dialog.confirm returned true }
+// A star is spent, or a dinner's stars given up, only after the player has agreed, for that game.
+claim before bench.peek(_) {
+  dialog.confirm returned true and consent.agrees returned true
+}
+
+claim before bench.show_repair() {
+  dialog.confirm returned true and consent.agrees returned true
+}
+
+claim before bench.start_over() {
+  dialog.confirm returned true and consent.agrees returned true
+}
+
 claim never uses Game.peek except [bench.peek, Progress.resume]
 claim never uses Game.show_repair except [bench.show_repair, Progress.resume]
 claim never uses Progress.forget except [bench.start_over]

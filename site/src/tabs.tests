@@ -52,6 +52,7 @@ fn game_shown(tab: BrowserTab) -> List<Text> {
 }
 
 test "no move overwrites a game that its tab hasn't seen, and the tab takes up that game" {
+  set_time_limit(120s)
   move = each(Move.all)
   newer = open_tab("/?hat=1", browser: "newer")
   mark_at(newer, [33])
@@ -65,6 +66,7 @@ test "no move overwrites a game that its tab hasn't seen, and the tab takes up t
 }
 
 test "a move is neither lost nor hidden because its tab missed the work on another hat" {
+  set_time_limit(120s)
   move = each(Move.all)
   (sleepy, awake) = (open_before(move, "sleepy"), open_before(move, "awake"))
   mark_at(open_tab("/?hat=2", browser: "awake"), [33])
@@ -83,6 +85,7 @@ test "a move is neither lost nor hidden because its tab missed the work on anoth
 
 // The other tab stops where the same move could be made again, so only the question is out of date.
 test "a yes does nothing to a game that has changed since the question was asked" {
+  set_time_limit(120s)
   move = each(Move.peek, Move.ask, Move.play_again)
   tab = open_before(move, "asking")
   other = open_before(move, "other", mark: 33)

@@ -1,7 +1,7 @@
 // What's shown once the soup has reached the mouth.
-import widgets/dialog
 import ../rules/dealer { hat_count }
 import ../state/bench
+import ../state/consent
 import ./guest { wearer_of }
 import ./stars { Stars }
 
@@ -14,13 +14,12 @@ table praise(stars: Int) -> Str {
 action play_again() {
   skip if running
 
-  asked_about = bench.number
-  is_accepted = await dialog.confirm(
+  is_accepted = await consent.agrees(
     "Break this hat again?",
     detail: "You'll give up its stars until it's repaired.",
     accept: "Break it",
   )
-  if is_accepted and bench.number == asked_about { bench.start_over() }
+  if is_accepted { bench.start_over() }
 }
 
 pub view Dinner() {

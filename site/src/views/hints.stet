@@ -1,21 +1,19 @@
 // The help that costs a star: a peek at one part, or the inventor's own repair.
 import icons { Icon }
-import widgets/dialog
 import ../rules/linkage { Pivot }
 import ../rules/part { Part }
 import ../state/bench
+import ../state/consent
 import ./words { hole_name, part_name }
 
 fn agrees_to_pay(question: Str) -> Bool {
-  asked_about = bench.number
   price = if bench.current.rating() > 1 {
     "It costs one of this dinner's stars."
   } else {
     "It's free, since you always keep your last star."
   }
 
-  is_accepted = await dialog.confirm(question, detail: price, accept: "Show me")
-  is_accepted and bench.number == asked_about
+  await consent.agrees(question, detail: price, accept: "Show me")
 }
 
 action peek(part: Part) {
