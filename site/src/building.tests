@@ -62,6 +62,17 @@ test "a drag is shown as it goes, stays on the board, and is one step to undo" {
   expect peg(tab, "rocker") == "0 5"
 }
 
+test "the crank pivot can be dragged away from the hole beside the rocker pivot" {
+  tab = open_tab("/?hat=17")
+  tab.type("Rocker pivot column", "F")
+  tab.type("Rocker pivot row", "3")
+  tab.point_at(css("#pegboard"), 4.0, 2.0)
+  tab.pointer_down()
+  tab.point_at(css("#pegboard"), 1.0, 1.0)
+  tab.pointer_up()
+  expect (peg(tab, "crank"), peg(tab, "rocker")) == ("1 1", "5 2")
+}
+
 test "a second finger doesn't disturb a drag, and an interrupted drag is forgotten" {
   tab = open_tab("/?hat=5")
   tab.finger_down(css("#pegboard"), 2.0, 4.0)
