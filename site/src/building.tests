@@ -2,6 +2,7 @@
 // the law of cosines.
 import test_tabs { css, open_tab, role }
 import ./helpers { open_stopped, peg, shape }
+import ./views/words { column_name }
 
 with test_tabs
 
@@ -71,6 +72,26 @@ test "the crank pivot can be dragged away from the hole beside the rocker pivot"
   tab.point_at(css("#pegboard"), 1.0, 1.0)
   tab.pointer_up()
   expect (peg(tab, "crank"), peg(tab, "rocker")) == ("1 1", "5 2")
+}
+
+// Hat 17's crank pivot starts in E3. Each press is on a peg, on the side that faces the other.
+test "a press picks up the pivot that it's on, however near the other is" {
+  set_time_limit(120s)
+  tab = open_tab("/?hat=17")
+  tab.click("Stop")
+  for (across, down) in [(1, 0), (-1, 0), (0, 1), (0, -1), (1, 1), (-1, 1), (2, 0), (-2, -1)] {
+    tab.type("Rocker pivot column", column_name(4 + across))
+    tab.type("Rocker pivot row", "{3 + down}")
+    apart = F64(across).hypot(F64(down))
+    for (pivot, share) in [("crank", 0.4 / apart), ("rocker", 1.0 - 0.4 / apart)] {
+      tab.point_at(css("#pegboard"), 4.0 + F64(across) * share, 2.0 + F64(down) * share)
+      tab.pointer_down()
+      tab.point_at(css("#pegboard"), 10.0, 5.0)
+      expect peg(tab, pivot) == "10 5"
+      tab.press("escape")
+      tab.pointer_up()
+    }
+  }
 }
 
 test "a second finger doesn't disturb a drag, and an interrupted drag is forgotten" {
