@@ -7,7 +7,7 @@ text { fill: #5c4120; font: 600 0.6px var(--font-sans); text-anchor: middle }
 .grip { cursor: grab; outline: none }
 .grip:active { cursor: grabbing }
 .reach { fill: transparent }
-.ring { fill: none; stroke: var(--ink); stroke-width: 0.1; stroke-dasharray: 1 }
+.ring { fill: none; stroke: var(--ink); stroke-width: 0.1; stroke-dasharray: 1; pointer-events: none }
 .grip:hover .ring { fill: #fff5 }
 .grip:focus-visible .ring { stroke: var(--soup); stroke-width: 0.2; stroke-dasharray: none }
 

@@ -13,6 +13,7 @@ import ./sketch { pointer_place, translate, view_box }
 import ./words { column_name, hole_name, jam_advice, part_name }
 
 const holes = all_holes()
+const grip_reach = 1.25
 
 fn nearest_hole(spot: Point) -> Hole {
   Hole {
@@ -66,6 +67,21 @@ view Backboard() {
   </g>
 }
 
+// Where a press picks up this pivot. It stops halfway to the other, so as not to take its presses.
+view Reach(pivot: Pivot) {
+  own = center(bench.board.hole(pivot))
+  other = center(bench.board.hole(if pivot == :crank { :rocker } else { :crank }))
+  overlap = if own == other { 0.0 } else { max(0.0, grip_reach - own.distance(other) / 2.0) }
+  away = other.direction_to(own)
+
+  <circle
+    class="reach"
+    cx={away.x * overlap / 2.0}
+    cy={away.y * overlap / 2.0}
+    r={grip_reach - overlap / 2.0}
+  />
+}
+
 // The ring by which a pivot is dragged, or moved with the arrow keys. Browsers ignore
 // `touch-action` inside an <svg>, so the ring stops a touch from scrolling the page itself.
 view Grip(pivot: Pivot) {
@@ -90,7 +106,7 @@ view Grip(pivot: Pivot) {
     on.keydown.up.prevent={nudge(0.0, -1.0)}
     on.keydown.down.prevent={nudge(0.0, 1.0)}
   >
-    <circle class="reach" r="1.25"/>
+    <Reach pivot={pivot}/>
     <circle class="ring" r="0.85" pathLength="24"/>
   </g>
 }
