@@ -68,6 +68,13 @@ test "moving the second pivot puts the first one back" {
   expect (peg(tab, "crank"), peg(tab, "rocker")) == ("6 2", "0 0")
 }
 
+test "a repair that jams is told how to move the pivots, since the rods are locked" {
+  tab = open_matched()
+  tab.type("Rocker pivot column", "D")
+  expect tab.texts(css(".jam"))
+    == ["Jammed. The link and rocker would fold flat. Try pivots farther apart."]
+}
+
 test "a wrong repair says how near it came" {
   tab = open_matched()
   tab.type("Rocker pivot row", "2")
