@@ -149,6 +149,35 @@ fn expect_figures(tab: BrowserTab, model: Model) {
   expect tab.texts(css(".marks .hit .degrees")) == hits
 }
 
+fn can_follow(model: Model, advice: Str) -> Bool {
+  board = model.board
+  can_lengthen = Rod.all.filter(rod => model.is_open(:rod(rod)) and length_of(board, rod) < 12)
+  match advice {
+    "a longer link" => can_lengthen.has(:link)
+    "a longer rocker" => can_lengthen.has(:rocker)
+    "longer ones" => can_lengthen.has(:link) and can_lengthen.has(:rocker)
+    "a shorter crank" => model.is_open(:rod(:crank)) and board.crank > 1
+    "more equal lengths" =>
+      board.link != board.rocker and (model.is_open(:rod(:link)) or model.is_open(:rod(:rocker)))
+    "closer pivots" | "pivots farther apart" => Pivot.all.any(pivot => model.is_open(:pivot(pivot)))
+    else => false
+  }
+}
+
+// A jam comes with some advice, and the controls allow all of it.
+fn expect_advice(tab: BrowserTab, model: Model) {
+  for message in tab.texts(css(".jam")) {
+    advice = message.cut_text("Try ").1?.strip_suffix(".") else panic("there's no advice")
+    pieces = advice
+      .replace(", or ", ", ")
+      .replace(" or ", ", ")
+      .split_text(", ")
+      .list()
+      .map(piece => "{piece}")
+    expect pieces.filter(piece => not can_follow(model, piece)) == []
+  }
+}
+
 fn expect_stage(tab: BrowserTab, model: Model) {
   next_step = match model.stage {
     :matching => if model.marks.size < 3 { "1. Mark" } else { "2. Build" }
@@ -175,6 +204,7 @@ fn play(steps: [Step]) -> Model {
     if tab.is_visible("Stop") { tab.click("Stop") }
     expect_controls(tab, model)
     expect_figures(tab, model)
+    expect_advice(tab, model)
     expect_stage(tab, model)
     expect_pictures(tab, model, angle_on(tab))
   }
@@ -234,6 +264,22 @@ test "every pivot can be put in every column and row" {
   pivot = each(Pivot.all)
   columns = List.filled_by(11, column => Step.choose_column(pivot, column))
   _ = play(columns + List.filled_by(6, row => Step.choose_row(pivot, row)))
+}
+
+test "either kind of jam is given advice that can be followed, whichever parts are locked" {
+  set_time_limit(120s)
+  locked: List<Part> = match each(0..4) {
+    0 => []
+    1 => [:pivot(:crank), :pivot(:rocker), :rod(:link)]
+    2 => [:pivot(:crank), :pivot(:rocker), :rod(:link), :rod(:rocker)]
+    else => [:rod(:crank), :rod(:link), :rod(:rocker)]
+  }
+
+  jamming: List<Step> = [
+    :resize(:rocker, 1), :resize(:rocker, 12), :resize(:crank, 5), :choose_column(:crank, 8),
+    :choose_column(:crank, 0), :choose_column(:rocker, 10),
+  ]
+  expect jams(play(locked.map(part => Step.peek(part)) + jamming).board)
 }
 
 test "each hint costs a star until there's one left, and the felt stays on for all of them" {
