@@ -155,7 +155,6 @@ fn can_follow(model: Model, advice: Str) -> Bool {
   match advice {
     "a longer link" => can_lengthen.has(:link)
     "a longer rocker" => can_lengthen.has(:rocker)
-    "longer ones" => can_lengthen.has(:link) and can_lengthen.has(:rocker)
     "a shorter crank" => model.is_open(:rod(:crank)) and board.crank > 1
     "more equal lengths" =>
       board.link != board.rocker and (model.is_open(:rod(:link)) or model.is_open(:rod(:rocker)))
@@ -168,12 +167,7 @@ fn can_follow(model: Model, advice: Str) -> Bool {
 fn expect_advice(tab: BrowserTab, model: Model) {
   for message in tab.texts(css(".jam")) {
     advice = message.cut_text("Try ").1?.strip_suffix(".") else panic("there's no advice")
-    pieces = advice
-      .replace(", or ", ", ")
-      .replace(" or ", ", ")
-      .split_text(", ")
-      .list()
-      .map(piece => "{piece}")
+    pieces = advice.replace(" or ", ", ").split_text(", ").list().map(piece => "{piece}")
     expect pieces.filter(piece => not can_follow(model, piece)) == []
   }
 }

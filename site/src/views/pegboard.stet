@@ -3,6 +3,7 @@ import ../rules/hat { ear, mouth }
 import ../rules/linkage { Hole, Pivot, all_holes, last_column, last_row }
 import ../rules/motion { center }
 import ../rules/point { Point }
+import ../rules/remedy { remedies }
 import ../state/bench
 import ../state/crank
 import ./comparison { Comparison }
@@ -10,7 +11,7 @@ import ./hints { RepairMarkers }
 import ./sight_lines { SightLines }
 import ./mechanism { Mechanism }
 import ./sketch { pointer_place, translate, view_box }
-import ./words { column_name, hole_name, jam_advice, part_name }
+import ./words { advice, column_name, hole_name, jam_text, part_name }
 
 const holes = all_holes()
 const grip_reach = 1.25
@@ -42,7 +43,10 @@ pub view Pegboard() {
     }
   </svg>
   if bench.board.jam() is some(jam) {
-    <p class="jam" role="alert"><strong>"Jammed. "</strong> {jam_advice(jam)}</p>
+    <p class="jam" role="alert">
+      <strong>"Jammed. "</strong>
+      "{jam_text(jam)} {advice(remedies(bench.current, bench.board))}"
+    </p>
   }
 }
 

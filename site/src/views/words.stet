@@ -1,6 +1,7 @@
 // What things are called on the page.
 import ../rules/linkage { Column, Hole, Jam }
 import ../rules/part { Part }
+import ../rules/remedy { Remedy }
 
 pub fn column_name(column: Column) -> Text { "{Char(u8(Int('A') + column))}" }
 
@@ -21,7 +22,29 @@ pub table part_name(part: Part) -> Str {
   :bend           => "Elbow"
 }
 
-pub table jam_advice(jam: Jam) -> Str {
-  :too_far  => "The link and rocker can't reach all the way round. Try longer ones, or closer pivots."
-  :too_near => "The link and rocker would fold flat. Try more equal lengths, or a shorter crank."
+pub table jam_text(jam: Jam) -> Str {
+  :too_far  => "The link and rocker can't reach all the way round."
+  :too_near => "The link and rocker would fold flat."
 }
+
+table remedy_name(remedy: Remedy) -> Str {
+  :longer_link        => "a longer link"
+  :longer_rocker      => "a longer rocker"
+  :closer_pivots      => "closer pivots"
+  :more_equal_lengths => "more equal lengths"
+  :farther_pivots     => "pivots farther apart"
+  :shorter_crank      => "a shorter crank"
+}
+
+pub fn advice(remedies: [Remedy]) -> Text {
+  last = remedies.last() else return ""
+  others = remedies[..remedies.size - 1].map(remedy => remedy_name(remedy)).join(", ")
+  if others.is_empty() {
+    "Try {remedy_name(last)}."
+  } else {
+    "Try {others} or {remedy_name(last)}."
+  }
+}
+
+expect advice([:longer_link, :longer_rocker, :closer_pivots])
+  == "Try a longer link, a longer rocker or closer pivots."
