@@ -81,3 +81,16 @@ test "the hat's own path shows only during a trial" {
   expect tab.count(css(".trail")) == 2
   expect_framed(tab, path_of(start) + path_of(hidden))
 }
+
+test "a trial that's asked for in the middle of dragging a jam free doesn't erase Undo" {
+  tab = open_tab("/?hat=5")
+  tab.set_frame_rate(10)
+  tab.type("Rocker pivot column", "A")
+  tab.point_at(css("#pegboard"), 0.0, 4.0)
+  tab.pointer_down()
+  tab.point_at(css("#pegboard"), 3.0, 4.0)
+  tab.press_in("Compare a full turn", "enter")
+  tab.pointer_up()
+  wait(5s)
+  expect report(tab) == "Free the jam first." and tab.is_enabled("Undo")
+}
