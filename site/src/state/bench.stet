@@ -51,6 +51,9 @@ pub live readings: List<Reading> = if @is_matching {
 
 pub live guessed_path = survey.guessed_path(@readings)
 
+// A trial is always of the board that's shown, and never of one that jams.
+tested claim if crank.is_on_trial { @board == @current.board and @board.turns_fully() }
+
 fn number_in_address() -> HatNumber? {
   asked = try router.query("hat")
   HatNumber.of(try asked.to_int())
