@@ -105,7 +105,9 @@ pub fn show_repair() {
 pub action run_trial() {
   restart if running
 
+  // This drops any drag, which may put a jammed linkage back on the pegboard.
   interrupt()
+  if not @board.turns_fully() { return }
   if not await crank.turn_once() { return }
   match @current.stage {
     :matching => judge_match()
