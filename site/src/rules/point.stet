@@ -38,6 +38,13 @@ pub fn Point.distance_to_line(self, from: Point, to: Point) -> F64 {
     result <= from.distance(self)
   }
 
+  // No place on the line is made out to be nearer than it is.
+  claim if @is_within(61.0) and from.is_within(61.0) and to.is_within(61.0) {
+    result >= from.distance(self) or any part: F64 {
+      0.0 <= part <= 1.0 and result >= from.toward(to, part).distance(self)
+    }
+  }
+
   (line, offset) = (to.minus(from), @minus(from))
   ahead = offset.x * line.x + offset.y * line.y
   if ahead <= 0.0 { return from.distance(self) }
