@@ -18,6 +18,23 @@ It's written in Stet, whose pages are experimental. It has been tried only in Ch
     stet test --thorough --scripts
     stet release                      # writes the site to site/dist
 
+## Questions for the owner
+
+The spec doesn't settle these.
+
+- **May a repair still feed the ear?** Today it may, so long as it reaches the mouth too. The
+  inventor's own repair does that on hats 5, 6, 11, 15 and 20. Hat 20 has no other, so forbidding it
+  would change the rack.
+- **Should a linkage that nearly folds count as a jam?** Today it turns, and its elbow keeps its
+  side, but it can whip round so fast that it looks like a flip. With pivots in A1 and K2, a crank
+  of 10 and a link and rocker of 11, the spoon swings over 100° in one degree. No dealt hat does.
+- **Should the rack check a save's stars?** Today a save that's edited by hand can show stars for a
+  dinner that was never served. Checking would mean dealing every saved hat as the page opens.
+- **Should one unreadable game cost only that hat?** Today the whole rack starts afresh without a
+  word, and the old save is set aside in the browser. The page never writes such a game itself.
+- **Should a dragged pivot keep its distance from the pointer?** Today it goes to the hole that's
+  nearest the pointer, so a press on its ring that slips a little moves it by a hole.
+
 ## The rules, and how they're kept
 
 Distances are measured in holes of the pegboard. The crank stops only at whole degrees.
@@ -38,15 +55,17 @@ is the right one, are only tested, at every hundredth of a degree.
 
 **Every hat dealt can complete a turn, and has a one-pivot repair.** The dealer tries linkages at
 random, and checks each one. It's proved that no hat can exist unless it turns fully, feeds the ear,
-misses the mouth, and feeds the mouth once one pivot is moved. To feed is to come within half a hole,
-anywhere on the path as it's drawn, with a straight line from each whole degree to the next. That
-this agrees with the spoon's real curve is only tested, for every repair of every hat. That the search finds a hat, that its pegboard starts wrong and that its rods
-stay under the felt are only tested, on all twenty.
+misses the mouth, and feeds the mouth once one pivot is moved. To feed is to come within half a
+hole, anywhere on the path as it's drawn, with a straight line from each whole degree to the next.
+It's proved that nothing farther from that path counts, and that any whole degree within reach does.
+That no pass between two degrees is overlooked is only tested, for every repair of every hat,
+against the spoon's real curve. That the search finds a hat, that its pegboard starts wrong and that
+its rods stay under the felt are only tested, on all twenty.
 
 **Matches are judged by the spoon's position around the whole turn.** It's proved that a linkage
 matches exactly when it turns fully and its gap from the hat's spoon is at most 0.10 at all 360
 degrees, that a gap is the distance between the spoons to the nearest hundredth, and that a failed
-match names the angle with the widest gap. Nothing is judged between whole degrees.
+match names the angle with the widest gap. A match isn't judged between whole degrees.
 
 **The game can't be skipped or spoiled.** These are proved:
 
@@ -65,22 +84,26 @@ move changes the stars, and none does after dinner. Playing a hat again starts a
 The claims about what only one move may do cover any method that's added to `Game`. It's also proved
 that every handler on the page gets a yes from a dialog before it takes a hint or breaks a hat
 again, and waits for a trial's turn to finish before it judges. What the dialog asks, that a yes is
-ignored if the game has changed since, that the turn is a whole one, and that a change to the pegboard calls it off are only tested.
+ignored if the game has changed since, that the turn is a whole one, and that a change to the
+pegboard calls it off are only tested. No claim stops a new handler from erasing a game in some
+other way.
 
 **A saved game comes back as it was left.** It's proved that any game of a hat on the rack, once
 it's kept, resumes with the same pegboard, marks, hints and stage, that the rack gives it the same
 stars, that the other hats' games are untouched, and that the save's JSON reads back the same. It's
-also proved that a save is refused exactly when the hat's saved game isn't the one that the tab last
-saw. That tab's move is then dropped, and it shows the newer game. Even
-a save that's been tampered with resumes as a lawful game, but the rack takes its stars on trust.
-Undo and the crank's angle aren't saved. That the page saves after each move, that two tabs keep in
-step and that a hat's number always deals the same hat are only tested.
+also proved that a game is saved or forgotten only if the hat's save is still the one that the page
+says it last saw. Otherwise the move is dropped, and the tab shows the newer game. Even a save
+that's been tampered with resumes as a lawful game, but the rack takes its stars on trust. Undo and
+the crank's angle aren't saved. That the page saves after each move, that two tabs keep in step,
+even if one misses the other's save, and that a hat's number always deals the same hat are only
+tested.
 
 **Everything on the screen is only tested:** the drawings, the figures, the controls, dragging,
-undo, and that the felt hides the rods. playing.tests plays hat 17 beside a plain model that has its
-own rules and geometry, and after each step reads back the controls, the gaps, and the rods, pins
-and rings in the pictures. The other page tests' figures were worked out separately, by the law of
-cosines. The faces, scenery and colors are hardly tested at all.
+undo, that a jam's advice can be followed, and that the felt hides the rods. playing.tests plays hat
+17 beside a plain model that has its own rules and geometry, and after each step reads back the
+controls, the gaps, and the rods, pins and rings in the pictures. The other page tests' figures were
+worked out separately, by the law of cosines. The faces, scenery and colors are hardly tested at
+all.
 
 A proof covers the calls that return, and those about handlers assume that Stet's pages behave as
 its experimental model says.
@@ -91,7 +114,7 @@ its experimental model says.
 |-|-|
 | rules/ | Linkages, the dealer, the judge and the game, as plain functions with their claims |
 | rules/proofs/ | The lemmas about rounding |
-| state/ | The crank, the workbench and the keys |
+| state/ | The crank, the workbench, the keys and asking before a star is spent |
 | views/ | The pictures and controls, each with its own styles |
 | *.tests | The page tests, and the plain model that some compare the page with |
 
