@@ -18,23 +18,6 @@ It's written in Stet, whose pages are experimental. It has been tried only in Ch
     stet test --thorough --scripts
     stet release                      # writes the site to site/dist
 
-## Questions for the owner
-
-The spec doesn't settle these.
-
-- **May a repair still feed the ear?** Today it may, so long as it reaches the mouth too. The
-  inventor's own repair does that on hats 5, 6, 11, 15 and 20. Hat 20 has no other, so forbidding it
-  would change the rack.
-- **Should a linkage that nearly folds count as a jam?** Today it turns, and its elbow keeps its
-  side, but it can whip round so fast that it looks like a flip. With pivots in A1 and K2, a crank
-  of 10 and a link and rocker of 11, the spoon swings over 100° in one degree. No dealt hat does.
-- **Should the rack check a save's stars?** Today a save that's edited by hand can show stars for a
-  dinner that was never served. Checking would mean dealing every saved hat as the page opens.
-- **Should one unreadable game cost only that hat?** Today the whole rack starts afresh without a
-  word, and the old save is set aside in the browser. The page never writes such a game itself.
-- **Should a dragged pivot keep its distance from the pointer?** Today it goes to the hole that's
-  nearest the pointer, so a press on its ring that slips a little moves it by a hole.
-
 ## The rules, and how they're kept
 
 Distances are measured in holes of the pegboard. The crank stops only at whole degrees.
@@ -53,6 +36,9 @@ The prover can't follow a sine or a cosine. So these proofs rest on a check, mad
 that a direction worked out from an angle is one hole long. That it passes, and that the direction
 is the right one, are only tested, at every hundredth of a degree.
 
+A linkage that nearly folds isn't a jam, however fast its spoon swings. A jam's loose ends may be
+drawn nearly touching, since the jam is named.
+
 **Every hat dealt can complete a turn, and has a one-pivot repair.** The dealer tries linkages at
 random, and checks each one. It's proved that no hat can exist unless it turns fully, feeds the ear,
 misses the mouth, and feeds the mouth once one pivot is moved. To feed is to come within half a
@@ -60,7 +46,8 @@ hole, anywhere on the path as it's drawn, with a straight line from each whole d
 It's proved that nothing farther from that path counts, and that any whole degree within reach does.
 That no pass between two degrees is overlooked is only tested, for every repair of every hat,
 against the spoon's real curve. That the search finds a hat, that its pegboard starts wrong and that
-its rods stay under the felt are only tested, on all twenty.
+its rods stay under the felt are only tested, on all twenty. A repair may still feed the ear, so
+long as it reaches the mouth.
 
 **Matches are judged by the spoon's position around the whole turn.** It's proved that a linkage
 matches exactly when it turns fully and its gap from the hat's spoon is at most 0.10 at all 360
@@ -93,10 +80,18 @@ it's kept, resumes with the same pegboard, marks, hints and stage, that the rack
 stars, that the other hats' games are untouched, and that the save's JSON reads back the same. It's
 also proved that a game is saved or forgotten only if the hat's save is still the one that the page
 says it last saw. Otherwise the move is dropped, and the tab shows the newer game. Even a save
-that's been tampered with resumes as a lawful game, but the rack takes its stars on trust. Undo and
-the crank's angle aren't saved. That the page saves after each move, that two tabs keep in step,
-even if one misses the other's save, and that a hat's number always deals the same hat are only
-tested.
+that's been tampered with resumes as a lawful game. Undo and the crank's angle aren't saved. That
+the page saves after each move, that two tabs keep in step, even if one misses the other's save, and
+that a hat's number always deals the same hat are only tested. The rack takes a save's stars on
+trust.
+
+**The pegboard shows what a change has done.**
+
+- The notes say which side the elbow is on, even while it can be flipped.
+- If the linkage turns, and its spoon is outside the pegboard's picture at any whole degree, the
+  picture says "Your spoon leaves the picture." That forbids nothing.
+- On a phone of 390 by 800, the whole picture and all seven rows of the notes fit on the screen
+  together, however many marks there are.
 
 **Everything on the screen is only tested:** the drawings, the figures, the controls, dragging,
 undo, that a jam's advice can be followed, and that the felt hides the rods. playing.tests plays hat
