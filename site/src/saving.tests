@@ -1,9 +1,18 @@
-import test_tabs { css, open_blank_tab, open_tab, wait }
+import test_tabs { BrowserTab, css, open_blank_tab, open_tab, wait }
 import ./helpers {
   copy_first_hat, mark_at, open_matched, open_stopped, peg, report, run_trial, serve_first_hat,
 }
 
 with test_tabs
+
+const notice = "Some saved games couldn't be read, so those hats start afresh."
+
+fn stars_on_rack(tab: BrowserTab) -> Text {
+  tab.click(css(".masthead button", showing: "of 20"))
+  total = tab.texts(css(".total")).join("")
+  tab.click("Close")
+  total.cut('.').0
+}
 
 test "each kind of change outlasts a reload" {
   tab = open_stopped()
@@ -41,6 +50,35 @@ test "a save that can't be read gives a fresh game" {
   tab.store(:local, "soup-hat", `{"games": [[1, {"marks": [999]}]]}`)
   tab.visit("/")
   expect tab.texts(css(".parts .open .setting")) == ["2", "6"]
+}
+
+test "a damaged game costs only its own hat, and the page says so until the next move" {
+  tab = open_matched()
+  serve_first_hat(tab)
+  tab.visit("/?hat=2")
+  mark_at(tab, [90])
+  damaged = (tab.stored(:local, "soup-hat") else "").replace("[90]", "[999]")
+  tab.store(:local, "soup-hat", damaged, is_heard: false)
+  tab.visit("/?hat=2")
+  expect stars_on_rack(tab) == "You have 3 of 60 stars"
+  expect tab.count(css(".marks li")) == 0 and tab.is_visible(notice)
+
+  mark_at(tab, [45])
+  expect not tab.is_visible(notice) and tab.stored(:local, "soup-hat.unread") == damaged
+  tab.reload()
+  expect not tab.is_visible(notice) and tab.texts(css(".marks .degrees")) == ["45°"]
+  tab.visit("/?hat=1")
+  expect tab.name_of(css(".dinner .stars")) == "3 of 3 stars"
+}
+
+test "a save that's all soup gives a fresh game and the notice, and having no save gives none" {
+  tab = open_tab("/?hat=1")
+  expect not tab.is_visible(notice)
+  tab.store(:local, "soup-hat", "soup", is_heard: false)
+  tab.reload()
+  expect tab.is_visible(notice) and tab.texts(css(".parts .open .setting")) == ["2", "6"]
+  tab.click("Link longer")
+  expect not tab.is_visible(notice) and tab.stored(:local, "soup-hat.unread") == "soup"
 }
 
 test "work on another hat in another tab doesn't disturb a trial, and both are kept" {
