@@ -1,6 +1,9 @@
+import json
 import ./linkage { Column, Hole, Length, Linkage, all_holes }
 import ./motion { pose_at }
+import ./part { all_parts }
 import ./point { Point }
+import ./progress { Progress, SavedGame }
 
 // A linkage whose pivots are level with each other, so that it's easy to work out by hand.
 pub fn level_linkage(ground: Column, crank: Length, link: Length, rocker: Length) -> Linkage {
@@ -39,4 +42,25 @@ pub fn nearest_approach(linkage: Linkage, target: Point) -> F64 {
   }
 
   least
+}
+
+// The first three hats, saved as served with three, two and one stars.
+pub fn sample_progress() -> Progress {
+  var saved = Progress {}
+  for number in 1..=3 {
+    saved.games[number] = SavedGame {
+      board: level_linkage(ground: 6, crank: number, link: 5, rocker: 8),
+      peeked: all_parts[1..number],
+      marks: [90, 200],
+      stage: :served,
+      is_repair_shown: false,
+    }
+  }
+
+  saved
+}
+
+// The text that each hat takes up in a save.
+pub fn saved_entries(saved: Progress) -> List<Text> {
+  json.parse(json.encode(saved)).at("games").list(f: entry => entry.json())
 }
