@@ -85,6 +85,14 @@ the page saves after each move, that two tabs keep in step, even if one misses t
 that a hat's number always deals the same hat are only tested. The rack takes a save's stars on
 trust.
 
+**A damaged game costs only its own hat.** Every game whose own text is whole is kept, even if the
+save is no longer JSON. If two games bear one hat's number, the one that has got further is kept. A
+page that opens on a damaged save says "Some saved games couldn't be read, so those hats start
+afresh." until its next move, which turning the crank or failing a trial isn't. That move sets the
+damaged save aside, as `soup-hat.unread`. It's proved that no piece of the save that reads as a game
+is dropped, except for one with the same number that's at least as far on, and that no game is made
+up. Cutting the save into those pieces, the notice and the setting aside are only tested.
+
 **The pegboard shows what a change has done.**
 
 - The notes say which side the elbow is on, even while it can be flipped.

@@ -43,6 +43,7 @@ button:not(.primary, .ghost, .plain):enabled:hover { background: #fff; border-co
 }
 
 .masthead, .guide { grid-column: 1 / -1 }
+.damaged { margin-bottom: 0.7rem }
 .tip { padding: 0.7rem 0.9rem; border: 1px dashed #a8966f; border-radius: var(--radius); color: #65565a }
 
 .workshop > section { display: grid; grid-template-columns: minmax(0, 1fr); gap: 0.6rem }

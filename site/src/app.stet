@@ -46,7 +46,14 @@ claim never uses Game.try_serving except [bench.judge_dinner, Progress.resume]
 view Page() {
   <main class="workshop light" on.keydown={keys.press(event)}>
     <Masthead/>
-    <div class="guide"><Steps/></div>
+    <div class="guide">
+      if bench.has_lost_games {
+        <p class="damaged alert warning" role="alert">
+          "Some saved games couldn't be read, so those hats start afresh."
+        </p>
+      }
+      <Steps/>
+    </div>
     <HatColumn/>
     <BoardColumn/>
     <PartsColumn/>

@@ -1,4 +1,6 @@
+import json
 import test_tabs { BrowserTab, css, open_blank_tab, open_tab, wait }
+import ./rules/samples { sample_progress, saved_entries }
 import ./helpers {
   copy_first_hat, mark_at, open_matched, open_stopped, peg, report, run_trial, serve_first_hat,
 }
@@ -79,6 +81,50 @@ test "a save that's all soup gives a fresh game and the notice, and having no sa
   expect tab.is_visible(notice) and tab.texts(css(".parts .open .setting")) == ["2", "6"]
   tab.click("Link longer")
   expect not tab.is_visible(notice) and tab.stored(:local, "soup-hat.unread") == "soup"
+}
+
+// Hats 1 to 3 have three, two and one stars, but one of their games can't be read.
+fn sample_without(hat: Int) -> Text {
+  json.encode(sample_progress()).replace("\"crank\":{hat},", "\"crank\":999,")
+}
+
+test "a damaged save that there's no room to set aside is kept, and its games can be played" {
+  tab = open_blank_tab()
+  tab.store(:local, "soup-hat", sample_without(2))
+  tab.set_storage_full(true)
+  tab.visit("/?hat=2")
+  mark_at(tab, [10, 20])
+  expect stars_on_rack(tab) == "You have 4 of 60 stars"
+  expect tab.stored(:local, "soup-hat") == sample_without(2)
+  tab.set_storage_full(false)
+  mark_at(tab, [30])
+  tab.reload()
+  expect tab.texts(css(".marks .degrees")) == ["10°", "20°", "30°"]
+  expect stars_on_rack(tab) == "You have 4 of 60 stars"
+  expect tab.stored(:local, "soup-hat.unread") == sample_without(2)
+}
+
+test "an open page follows its save as that's damaged, damaged again and erased" {
+  tab = open_tab("/?hat=1")
+  for (text, stars) in [(some(sample_without(2)), 4), (some(sample_without(1)), 3), (none, 0)] {
+    tab.store(:local, "soup-hat", text)
+    expect stars_on_rack(tab) == "You have {stars} of 60 stars"
+    expect tab.count(css(".cover.lifted")) == if stars == 4 { 1 } else { 0 }
+  }
+}
+
+test "playing again is a move too, and gives up only that hat's stars from a damaged save" {
+  tab = open_matched()
+  serve_first_hat(tab)
+  damaged = "{tab.stored(:local, "soup-hat") else ""} soup {saved_entries(sample_progress())[2]}"
+  tab.store(:local, "soup-hat", damaged)
+  tab.reload()
+  tab.click("Play again")
+  expect tab.count(css(".damaged")) == 1
+  tab.click("Break it")
+  expect tab.count(css(".damaged")) == 0 and tab.stored(:local, "soup-hat.unread") == damaged
+  tab.reload()
+  expect stars_on_rack(tab) == "You have 1 of 60 stars"
 }
 
 test "work on another hat in another tab doesn't disturb a trial, and both are kept" {

@@ -15,6 +15,8 @@ pub data SavedGame {
   is_repair_shown: Bool,
 }
 
+SavedGame is Json
+
 pub data Progress { games: Map<Int, SavedGame> = Map() }
 Progress is Json
 
@@ -110,8 +112,59 @@ pub fn Progress.resume(self, number: HatNumber) -> Game {
   saved.replay(deal(number))
 }
 
+// It's none if any of the save is damaged.
+pub fn Progress.read(text: Str) -> Progress? {
+  whole = try json.try_decode<Progress>(text)
+
+  // A save whose "games" is misspelled decodes too, as if it had none.
+  if whole.games.is_empty() and text.contains("[[") { none } else { whole }
+}
+
 pub proof fn progress_reads_back(progress: Progress) {
   claim json.try_decode<Progress>(json.encode(progress)) == progress
+  claim progress.games.is_empty() or Progress.read(json.encode(progress)) == progress
+}
+
+expect Progress.read(json.encode(Progress {})) == Progress {}
+
+// Every game that can be read from a save, whatever has happened to the rest of it.
+pub fn Progress.salvage(text: Str) -> Progress { games_among(bracketed(text)) }
+
+// Each stretch of the text from a bracket to the one that closes it. A game is saved as
+// `[number, game]`, so a whole one is among these even if the text around it isn't JSON.
+fn bracketed(text: Str) -> List<Str> {
+  var pieces = List<Str>(), opened = List<Int>()
+  for at, byte in text.bytes {
+    if byte == '[' { opened.push(at) }
+    if byte == ']' and opened.pop() is some(from) { pieces.push(text[from..at + 1]) }
+  }
+
+  pieces
+}
+
+fn entry_in(piece: Str) -> (Int, SavedGame)? { json.try_decode<(Int, SavedGame)>(piece) }
+
+// If two games bear one number, there's no telling which is damaged, so the one that has got
+// further is kept.
+fn games_among(pieces: [Str]) -> Progress {
+  claim every piece in pieces {
+    if entry_in(piece) is some((number, saved)) {
+      result.games.get(number) is some(kept) and Int(kept.stage) >= Int(saved.stage)
+    }
+  }
+
+  claim every number, kept in result.games {
+    any piece in pieces { entry_in(piece) == (number, kept) }
+  }
+
+  var games = Map<Int, SavedGame>()
+  for piece in pieces {
+    (number, saved) = entry_in(piece) else continue
+    if games.get(number) is some(kept) and Int(kept.stage) >= Int(saved.stage) { continue }
+    games[number] = saved
+  }
+
+  Progress { games }
 }
 
 // It's none until that hat's dinner has been served.

@@ -1,4 +1,5 @@
 import ./linkage { Hole, Length, Pivot, Rod }
+import ./samples { sample_progress, saved_entries }
 
 type Move =
   | mark(Angle)
@@ -75,4 +76,43 @@ test "the next hat is the next one that's unserved, until there's none" {
   expect progress.next_unserved(17) == 18 and progress.next_unserved(18) == 2
   for number in 1..=20 { progress.games[number] = claimed_as_served() }
   expect progress.next_unserved(0) is none and progress.stars() == 40
+}
+
+test "wherever a save is damaged or cut off, each game that wasn't touched is still read" {
+  set_time_limit(120s)
+  whole = sample_progress()
+  (text, entries) = (json.encode(whole), saved_entries(whole))
+  (removed, added) = (each(0, 1, 9, text.size), each("", "[", "]", "}]", `"`, "x", "999"))
+  for from in 0..text.size {
+    to = min(text.size, from + removed)
+    damaged = text[..from] + added + text[to..]
+    read = Progress.read(damaged) else Progress.salvage(damaged)
+    for index, entry in entries {
+      if damaged.contains(entry) {
+        expect read.games.get(index + 1) == whole.games.get(index + 1)
+      }
+    }
+
+    expect read.games.size == whole.games.size or Progress.read(damaged) is none
+  }
+}
+
+test "a game that has been given another hat's number doesn't take that hat's stars" {
+  var saved = sample_progress()
+  edit unfinished = saved.games[2]
+  unfinished.stage = :matching
+  damaged = json.encode(saved).replace("[2,", each("[1,", "[3,"))
+  saved.forget(2, copy saved.games.get(2))
+  expect Progress.read(damaged) is none and Progress.salvage(damaged) == saved
+}
+
+test "a save that has no games, or has spaces or an unknown field, isn't damaged" {
+  text = json.encode(sample_progress())
+  sound = [
+    "\{\}",
+    `{"games": []}`,
+    json.pretty(text),
+    text.replace(`"stage"`, `"note":"]","stage"`),
+  ]
+  expect Progress.read(each(sound)) is not none
 }

@@ -18,7 +18,20 @@ pub data Drag { pivot: Pivot, hole: Hole, pointer: Int }
 // Where a trial went wrong, and by how many hundredths of a hole.
 pub data Miss { angle: Angle, gap: Int }
 
-live saved = storage.slot("soup-hat", Progress {}, on.outside_change: follow_other_tab())
+const save_key = "soup-hat"
+
+// This stands in for a damaged save, which the slot sets aside at the next move.
+var salvaged = salvage()
+
+live saved = storage.slot(
+  save_key,
+  @salvaged,
+  from_text: text => Progress.read(text),
+  on.outside_change: follow_other_tab(),
+)
+
+// The slot doesn't tell one damaged save from another, or from none.
+live damage_watch = storage.watch(save_key, on.outside_change: follow_other_tab())
 
 pub live progress = @saved.value
 
@@ -27,6 +40,9 @@ pub var current = @progress.resume(@number)
 pub var drag: Drag? = none
 pub var miss: Miss? = none
 pub var history = History<Linkage>.new()
+
+// This is true from opening on a damaged save until the next move.
+pub var has_lost_games = @saved.is_unreadable
 
 // This hat's save, as it was when this tab last read or wrote it.
 var last_seen: SavedGame? = @progress.games.get(@number)
@@ -72,6 +88,7 @@ task follow_address {
 
 pub fn start_over() {
   (forgotten, seen) = (@number, @last_seen)
+  prepare_to_save()
   @saved.change(it => it.forget(forgotten, seen))
   load(forgotten)
 }
@@ -196,12 +213,19 @@ fn interrupt() {
 // the place of this one.
 fn save() -> ignorable Bool {
   (hat_number, seen, game) = (@number, @last_seen, @current)
+  prepare_to_save()
   is_kept = @saved.change(it => it.keep(hat_number, seen, game))
   if is_kept { @last_seen = SavedGame.of(game) } else { follow_other_tab() }
   is_kept
 }
 
+fn salvage() -> Progress { Progress.salvage(Storage.get(:local, save_key) else "") }
+
+// The save may have been damaged since this tab last heard of it.
+fn prepare_to_save() { (@salvaged, @has_lost_games) = (salvage(), false) }
+
 fn follow_other_tab() {
+  @salvaged = salvage()
   if @progress.games.get(@number) != @last_seen { load(@number) }
 }
 
