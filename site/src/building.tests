@@ -1,10 +1,17 @@
 // Changing the linkage on the pegboard. The coordinates were worked out apart from this program, by
 // the law of cosines.
-import test_tabs { css, open_tab, role }
+import test_tabs { BrowserTab, css, open_tab, role }
 import ./helpers { open_stopped, peg, shape }
 import ./views/words { column_name }
 
 with test_tabs
+
+fn drag(tab: BrowserTab, from: (F64, F64), to: (F64, F64)) {
+  tab.point_at(css("#pegboard"), from.0, from.1)
+  tab.pointer_down()
+  tab.point_at(css("#pegboard"), to.0, to.1)
+  tab.pointer_up()
+}
 
 test "only the parts that the notes leave out can be changed" {
   tab = open_stopped()
@@ -61,6 +68,14 @@ test "a drag is shown as it goes, stays on the board, and is one step to undo" {
   expect peg(tab, "rocker") == "2 4" and tab.is_disabled("Undo")
   tab.click("Redo")
   expect peg(tab, "rocker") == "0 5"
+}
+
+test "a pivot that's pressed by its ring moves only as far as the pointer does" {
+  tab = open_tab("/?hat=5")
+  drag(tab, from: (2.8, 4.0), to: (2.9, 4.0))
+  expect peg(tab, "rocker") == "2 4" and tab.is_disabled("Undo")
+  drag(tab, from: (2.8, 4.0), to: (4.8, 3.0))
+  expect peg(tab, "rocker") == "4 3"
 }
 
 test "the crank pivot can be dragged away from the hole beside the rocker pivot" {
