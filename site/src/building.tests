@@ -78,6 +78,37 @@ test "a pivot that's pressed by its ring moves only as far as the pointer does" 
   expect peg(tab, "rocker") == "4 3"
 }
 
+// Each move is given with the hole that it leads to, from E3 and from J5.
+const moves = [
+  ((0.45, -0.45), "4 2", "9 4"),
+  ((-0.45, 0.45), "4 2", "9 4"),
+  ((0.55, -0.55), "5 1", "10 3"),
+  ((-2.4, 0.6), "2 3", "7 5"),
+  ((3.6, 3.6), "8 5", "10 5"),
+  ((-6.0, -3.4), "0 0", "3 1"),
+]
+
+test "wherever a pivot is held, it goes to the hole nearest its start plus the pointer's move" {
+  set_time_limit(120s)
+  tab = open_tab("/?hat=17")
+  tab.click("Stop")
+  tab.resize(each(1280, 390), 800)
+  (pivot, column, row) = each(("crank", 4.0, 2.0), ("rocker", 9.0, 4.0))
+  for (across, down) in [(1.1, 0.0), (-0.6, 0.7), (0.3, -1.0), (-0.8, -0.2)] {
+    (x, y) = (column + across, row + down)
+    tab.point_at(css("#pegboard"), x, y)
+    tab.pointer_down()
+    for (move, from_e3, from_j5) in moves {
+      tab.point_at(css("#pegboard"), x + move.0, y + move.1)
+      expect peg(tab, pivot) == if pivot == "crank" { from_e3 } else { from_j5 }
+    }
+
+    tab.point_at(css("#pegboard"), x + 0.3, y + 0.3)
+    tab.pointer_up()
+    expect peg(tab, pivot) == "{column} {row}" and tab.is_disabled("Undo")
+  }
+}
+
 test "the crank pivot can be dragged away from the hole beside the rocker pivot" {
   tab = open_tab("/?hat=17")
   tab.type("Rocker pivot column", "F")
