@@ -93,6 +93,11 @@ damaged save aside, as `soup-hat.unread`. It's proved that no piece of the save 
 is dropped, except for one with the same number that's at least as far on, and that no game is made
 up. Cutting the save into those pieces, the notice and the setting aside are only tested.
 
+**A dragged pivot keeps its distance from the pointer.** It goes to the hole on the board that's
+nearest to where it started, plus however far the pointer has moved since the press. That's proved
+for any move of up to 1,000 holes, and so is that a slip of less than half a hole leaves it where it
+was. Measuring the pointer's move is only tested.
+
 **The pegboard shows what a change has done.**
 
 - The notes say which side the elbow is on, even while it can be flipped.

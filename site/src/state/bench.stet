@@ -8,12 +8,14 @@ import ../rules/judge
 import ../rules/linkage { Hole, Length, Linkage, Pivot, Rod }
 import ../rules/motion { Angle }
 import ../rules/part { Part }
+import ../rules/point { Point }
 import ../rules/progress { Progress, SavedGame }
+import ../rules/shift { shifted }
 import ../rules/survey { Reading }
 import ./crank
 
 // A pivot that's being dragged. The game doesn't hear of it until it's dropped.
-pub data Drag { pivot: Pivot, hole: Hole, pointer: Int }
+pub data Drag { pivot: Pivot, hole: Hole, pointer: Int, pressed_at: Point }
 
 // Where a trial went wrong, and by how many hundredths of a hole.
 pub data Miss { angle: Angle, gap: Int }
@@ -166,14 +168,17 @@ pub fn flip() { rebuild(@current.board.flipped()) }
 
 pub fn move_pivot(pivot: Pivot, hole: Hole) { rebuild(@current.board_with_pivot(pivot, hole)) }
 
-pub fn pick_up(pivot: Pivot, pointer: Int) {
+pub fn pick_up(pivot: Pivot, pressed_at: Point, pointer: Int) {
   if @drag is not none { return }
   interrupt()
-  @drag = Drag { pivot, hole: @current.board.hole(pivot), pointer }
+  @drag = Drag { pivot, hole: @current.board.hole(pivot), pointer, pressed_at }
 }
 
-pub fn drag_to(hole: Hole, pointer: Int) {
-  if @drag is some(drag) and drag.pointer == pointer { @drag = Drag { ..drag, hole } }
+pub fn drag_to(spot: Point, pointer: Int) {
+  if @drag is some(drag) and drag.pointer == pointer {
+    hole = shifted(@current.board.hole(drag.pivot), spot.minus(drag.pressed_at))
+    @drag = Drag { ..drag, hole }
+  }
 }
 
 pub fn drop(pointer: Int) {

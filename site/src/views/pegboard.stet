@@ -1,27 +1,22 @@
 // The board on which the player builds a linkage.
+import page
 import ../rules/hat { ear, mouth }
-import ../rules/linkage { Hole, Pivot, all_holes, last_column, last_row }
+import ../rules/linkage { Pivot, all_holes, last_column, last_row }
 import ../rules/motion { center }
 import ../rules/point { Point }
 import ../rules/remedy { remedies }
+import ../rules/shift { shifted }
 import ../state/bench
 import ../state/crank
 import ./comparison { Comparison }
 import ./hints { RepairMarkers }
 import ./sight_lines { SightLines }
 import ./mechanism { Mechanism }
-import ./sketch { pointer_place, translate, view_box }
+import ./sketch { place_in, pointer_place, translate, view_box }
 import ./words { advice, column_name, hole_name, jam_text, part_name }
 
 const holes = all_holes()
 const grip_reach = 1.25
-
-fn nearest_hole(spot: Point) -> Hole {
-  Hole {
-    column: spot.x.round().to_int_clamped(0, last_column),
-    row: spot.y.round().to_int_clamped(0, last_row),
-  }
-}
 
 pub view Pegboard() {
   <svg
@@ -29,7 +24,7 @@ pub view Pegboard() {
     viewBox={view_box}
     role="group"
     aria-label="Pegboard"
-    on.pointermove={bench.drag_to(nearest_hole(pointer_place(event)), event.id)}
+    on.pointermove={bench.drag_to(pointer_place(event), event.id)}
     on.pointerup={bench.drop(event.id)}
     on.pointercancel={bench.cancel_drag()}
   >
@@ -90,8 +85,12 @@ view Reach(pivot: Pivot) {
 // `touch-action` inside an <svg>, so the ring stops a touch from scrolling the page itself.
 view Grip(pivot: Pivot) {
   fn nudge(x: F64, y: F64) {
-    from = center(bench.current.board.hole(pivot))
-    bench.move_pivot(pivot, nearest_hole(from.moved(Point { x, y }, 1.0)))
+    bench.move_pivot(pivot, shifted(bench.current.board.hole(pivot), Point { x, y }))
+  }
+
+  fn pick_up(event: PointerEvent) {
+    picture = page.rect("#pegboard") else panic("a grip is always on the pegboard")
+    bench.pick_up(pivot, place_in(picture, event), event.id)
   }
 
   hole = bench.board.hole(pivot)
@@ -102,7 +101,7 @@ view Grip(pivot: Pivot) {
     tabindex="0"
     role="application"
     aria-label="{part_name(:pivot(pivot))} at {hole_name(hole)}. The arrow keys move it."
-    on.pointerdown={if event.button == 0 { bench.pick_up(pivot, event.id) }}
+    on.pointerdown={if event.button == 0 { pick_up(event) }}
     on.pointermove={}
     on.touchstart.prevent={}
     on.keydown.left.prevent={nudge(-1.0, 0.0)}

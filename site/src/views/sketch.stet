@@ -1,4 +1,5 @@
 // The frame that both pictures share, so that a spot in one is the same spot in the other.
+import page { Rect }
 import ../rules/point { Point }
 
 const left = -5.0
@@ -9,9 +10,16 @@ const height = 24.5
 pub const view_box = "{left} {top} {width} {height}"
 
 // Where the pointer is, for an event that a picture's <svg> has heard.
-pub fn pointer_place(event: PointerEvent) -> Point {
-  scale = width / event.width
-  Point { x: left + event.x * scale, y: top + event.y * scale }
+pub fn pointer_place(event: PointerEvent) -> Point { from_pixels(event.x, event.y, event.width) }
+
+// The same, for an event that something inside the picture has heard.
+pub fn place_in(picture: Rect, event: PointerEvent) -> Point {
+  from_pixels(event.client_x - picture.x, event.client_y - picture.y, picture.width)
+}
+
+fn from_pixels(x: F64, y: F64, picture_width: F64) -> Point {
+  scale = width / picture_width
+  Point { x: left + x * scale, y: top + y * scale }
 }
 
 pub fn coordinates(spot: Point) -> Text { "{spot.x.to_fixed(2)} {spot.y.to_fixed(2)}" }
