@@ -98,6 +98,9 @@ nearest to where it started, plus however far the pointer has moved since the pr
 for any move of up to 1,000 holes, and so is that a slip of less than half a hole leaves it where it
 was. Measuring the pointer's move is only tested.
 
+**The finger that takes the wheel or a pivot keeps it,** until it lifts or is interrupted. Meanwhile,
+other fingers on that picture do nothing.
+
 **The pegboard shows what a change has done.**
 
 - The notes say which side the elbow is on, even while it can be flipped.

@@ -27,8 +27,8 @@ test "another finger neither moves what's held, nor lets go of it, nor scrolls t
   set_time_limit(120s)
   handle = each(Handle.all)
   (tab, picture) = (open_on_phone(handle), css(handle.picture))
-  (x, y) = each((handle.x + 0.6, handle.y - 0.6), (7.0, 12.0))
-  is_other_first = each(false, true) and y == 12.0
+  (x, y, is_other_first) =
+    each((handle.x + 0.6, handle.y - 0.6, false), (7.0, 12.0, false), (7.0, 12.0, true))
   if is_other_first { tab.finger_down(picture, x, y, finger: 2) }
   tab.finger_down(picture, handle.x, handle.y)
   tab.finger_move(picture, handle.x + 1.0, handle.y)

@@ -49,15 +49,22 @@ live mood: Mood = if @has_soup and @delivery?.target == mouth {
 }
 
 pub view HatPicture() {
-  var is_winding = false
+  // The pointer that's holding the wheel. No other may turn it, or scroll it away, until that lets go.
+  var winder: Int? = none
 
   fn grab_wheel(event: PointerEvent) {
-    @is_winding = event.button == 0 and pointer_place(event).distance(wheel) < wheel_reach
+    if @winder is some(winder) and winder != event.id { return }
+    is_on_wheel = event.button == 0 and pointer_place(event).distance(wheel) < wheel_reach
+    @winder = if is_on_wheel { event.id } else { none }
     wind(event)
   }
 
+  fn let_go(event: PointerEvent) {
+    if @winder == event.id { @winder = none }
+  }
+
   fn wind(event: PointerEvent) {
-    if @is_winding {
+    if @winder == event.id {
       crank.stop_at(nearest_angle(wheel.degrees_to(pointer_place(event))))
     }
   }
@@ -73,8 +80,9 @@ pub view HatPicture() {
     aria-label="{wearer.title}, wearing the soup hat"
     on.pointerdown={grab_wheel(event)}
     on.pointermove={wind(event)}
-    on.pointerup={@is_winding = false}
-    on.pointercancel={@is_winding = false}
+    on.pointerup={let_go(event)}
+    on.pointercancel={let_go(event)}
+    on.touchmove={if @winder is not none { event.prevent_default() }}
   >
     <Wallpaper/>
     <Portrait guest={wearer} mood={@mood} spoon={joints.spoon}/>

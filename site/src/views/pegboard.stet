@@ -26,7 +26,8 @@ pub view Pegboard() {
     aria-label="Pegboard"
     on.pointermove={bench.drag_to(pointer_place(event), event.id)}
     on.pointerup={bench.drop(event.id)}
-    on.pointercancel={bench.cancel_drag()}
+    on.pointercancel={if bench.drag?.pointer == event.id { bench.cancel_drag() }}
+    on.touchmove={if bench.drag is not none { event.prevent_default() }}
   >
     <Backboard/>
     <Comparison pin_radius={0.36}/>
