@@ -58,6 +58,15 @@ test "when the pins run out, removing a mark frees one" {
   expect tab.texts(css(".marks .degrees")).join(" ") == "0° 10° 20° 40° 50° 60° 70° 80°"
 }
 
+test "removing the only mark moves the focus to the button that marks the spoon" {
+  tab = open_stopped()
+  mark_at(tab, [0])
+  tab.press_in("Remove the mark at 0°", "enter")
+  expect tab.is_focused(css(".mark")) and tab.count(css(".marks li")) == 0
+  tab.press("enter")
+  expect tab.texts(css(".marks .degrees")) == ["0°"]
+}
+
 test "the close-up takes in the player's path" {
   tab = open_stopped()
   mark_at(tab, [90])
