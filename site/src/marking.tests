@@ -67,6 +67,20 @@ test "removing the only mark moves the focus to the button that marks the spoon"
   expect tab.texts(css(".marks .degrees")) == ["0°"]
 }
 
+test "whichever mark is removed, and however, the focus goes to the list or else to the button" {
+  set_time_limit(120s)
+  tab = open_stopped()
+  var angles: List<Int> = [0, 10, 20, 30, 40, 50, 60, 70]
+  mark_at(tab, angles)
+  (share, key) = (each(0, 1, 2), each(some("enter"), some("space"), none))
+  while not angles.is_empty() {
+    button = "Remove the mark at {angles.remove((angles.size - 1) * share / 2)}°"
+    if key is some(pressed) { tab.press_in(button, pressed) } else { tab.click(button) }
+    expect tab.count(css(".marks li")) == angles.size
+    expect tab.is_focused(css(if angles.is_empty() { ".mark" } else { ".marks" }))
+  }
+}
+
 test "the close-up takes in the player's path" {
   tab = open_stopped()
   mark_at(tab, [90])
