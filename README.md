@@ -101,6 +101,9 @@ was. Measuring the pointer's move is only tested.
 **The finger that takes the wheel or a pivot keeps it,** until it lifts or is interrupted. Meanwhile,
 other fingers on that picture do nothing.
 
+**Removing a mark keeps the keyboard's place.** The focus goes to the list of marks, or if none is
+left, to the button that marks the spoon.
+
 **The pegboard shows what a change has done.**
 
 - The notes say which side the elbow is on, even while it can be flipped.

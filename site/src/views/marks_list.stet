@@ -27,6 +27,12 @@ pub view MarksList() {
 }
 
 view Mark(number: Int, reading: Reading) {
+  // The list takes the focus from a row that's removed, but not if that leaves it empty and hidden.
+  fn remove() {
+    bench.unmark(reading.angle)
+    if bench.current.marks.is_empty() { Window.focus("mark") }
+  }
+
   <li class.hit={reading.gap() is some(gap) and gap <= tolerance}>
     <button
       class="plain visit"
@@ -40,7 +46,7 @@ view Mark(number: Int, reading: Reading) {
     <button
       class="plain remove"
       aria-label="Remove the mark at {reading.angle}°"
-      on.click={bench.unmark(reading.angle)}
+      on.click={remove()}
     >
       <Icon name={icons.x}/>
     </button>
