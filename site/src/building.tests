@@ -195,3 +195,16 @@ test "flipping the elbow twice puts it back" {
   tab.click("Flip the elbow")
   expect shape(tab, "#pegboard .bar-link") == before
 }
+
+test "the elbow's side is shown beside its button, which stays put when it's pressed" {
+  tab = open_tab("/?hat=20")
+  tab.resize(each(320, 1000), 2000)
+  button = tab.bounding_box("Flip the elbow")
+  for side in ["right", "left"] {
+    word = css(".parts .setting", text: side)
+    expect tab.bounding_box("Flip the elbow") == button
+    expect not tab.bounding_box(word).overlaps(button)
+    expect not tab.bounding_box(word).overlaps(tab.bounding_box(css(".name", text: "Elbow")))
+    tab.click("Flip the elbow")
+  }
+}

@@ -130,7 +130,7 @@ fn expect_figures(tab: BrowserTab, model: Model) {
   }
 
   for rod in Rod.all { settings.push("{length_of(model.board, rod)}") }
-  if not model.is_open(:bend) { settings.push(model.board.bend.name) }
+  settings.push(model.board.bend.name)
   expect tab.texts(css(".parts .setting")) == settings
   expect tab.count(css(".jam")) == count_if(jams(model.board))
 

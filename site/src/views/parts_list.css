@@ -24,6 +24,11 @@ li.open { padding-block: 0.2rem; background: var(--card-paper); color: var(--ink
 
 .control { display: flex; align-items: center; justify-content: center; gap: 0.3rem }
 .setting { flex: 1; text-align: center; font-variant-numeric: tabular-nums }
+
+/* The elbow's control needs more room than the others, and its name less. */
+li:has(.side) { grid-template-columns: 1.4rem 1fr auto 2rem }
+.side { margin-right: 0.2rem }
+
 select { flex: 1; min-width: 0; min-height: 0; height: 1.8rem; padding-block: 0 }
 .lock { display: flex; justify-content: center; opacity: 0.5 }
 

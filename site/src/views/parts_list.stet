@@ -45,9 +45,14 @@ view Control(part: Part) {
     match part {
       :pivot(pivot) => <HolePicker pivot={pivot}/>
       :rod(rod) => <Stepper rod={rod}/>
-      :bend => <button class="small" on.click={bench.flip()}>"Flip the elbow"</button>
+      :bend => <Flipper/>
     }
   </span>
+}
+
+view Flipper() {
+  <span class="setting side" aria-live="polite">{setting(:bend)}</span>
+  <button class="small" on.click={bench.flip()}>"Flip the elbow"</button>
 }
 
 view Stepper(rod: Rod) {
