@@ -1,7 +1,7 @@
 // Changing the linkage on the pegboard. The coordinates were worked out apart from this program, by
 // the law of cosines.
 import test_tabs { BrowserTab, css, open_tab, role }
-import ./helpers { open_stopped, peg, shape }
+import ./helpers { open_stopped, peg, report, run_trial, shape }
 import ./views/words { column_name }
 
 with test_tabs
@@ -207,4 +207,17 @@ test "the elbow's side is shown beside its button, which stays put when it's pre
     expect not tab.bounding_box(word).overlaps(tab.bounding_box(css(".name", text: "Elbow")))
     tab.click("Flip the elbow")
   }
+}
+
+test "a spoon that leaves the picture is explained, and can still be compared" {
+  sentence = "Your spoon leaves the picture."
+  tab = open_tab("/?hat=20")
+  tab.set_frame_rate(10)
+  expect tab.texts(css(".side")) == ["right"] and not tab.is_visible(sentence)
+  tab.click("Flip the elbow")
+  expect tab.texts(css(".side")) == ["left"] and tab.is_visible(sentence)
+  run_trial(tab, "Compare a full turn")
+  expect report(tab).starts_with("No match.") and tab.is_visible(sentence)
+  tab.click("Undo")
+  expect tab.texts(css(".side")) == ["right"] and not tab.is_visible(sentence)
 }

@@ -136,6 +136,8 @@ pub fn expect_pictures(tab: BrowserTab, model: Model, angle: Int) {
   expect_mechanism(tab, "#pegboard", model.board, angle)
   expect_line(tab, "#pegboard .own-path", path_of(model.board))
   expect jams(model.board) or shape(tab, "#pegboard .own-path").ends_with("Z")
+  is_astray = path_of(model.board).any(((x, y)) => x < -5.0 or x > 15.0 or y < -4.5 or y > 20.0)
+  expect tab.count(css(".astray")) == if is_astray { 1 } else { 0 }
   if model.stage == :matching {
     expect_covered(tab, model, angle)
   } else {

@@ -11,12 +11,15 @@ text { fill: #5c4120; font: 600 0.6px var(--font-sans); text-anchor: middle }
 .grip:hover .ring { fill: #fff5 }
 .grip:focus-visible .ring { stroke: var(--soup); stroke-width: 0.2; stroke-dasharray: none }
 
-.jam {
+.jam, .astray {
   position: absolute;
-  inset: auto 0.6rem 0.6rem;
-  padding: 0.6rem 0.8rem;
   border-radius: var(--radius);
   background: var(--ink);
   color: var(--card-paper);
   pointer-events: none;
 }
+
+.jam { inset: auto 0.6rem 0.6rem; padding: 0.6rem 0.8rem }
+
+/* The linkage is still being worked on, so this keeps to the strip above the wood. */
+.astray { inset: 0.2rem 0 auto; width: fit-content; margin-inline: auto; padding: 0 0.7rem }

@@ -12,13 +12,15 @@ import ./comparison { Comparison }
 import ./hints { RepairMarkers }
 import ./sight_lines { SightLines }
 import ./mechanism { Mechanism }
-import ./sketch { place_in, pointer_place, translate, view_box }
+import ./sketch { is_in_picture, place_in, pointer_place, translate, view_box }
 import ./words { advice, column_name, hole_name, jam_text, part_name }
 
 const holes = all_holes()
 const grip_reach = 1.25
 
 pub view Pegboard() {
+  live does_spoon_leave = not bench.board_path.all(is_in_picture)
+
   <svg
     id="pegboard"
     viewBox={view_box}
@@ -38,6 +40,9 @@ pub view Pegboard() {
       if bench.current.can_change(:pivot(pivot)) { <Grip pivot={pivot}/> }
     }
   </svg>
+  <div aria-live="polite">
+    if @does_spoon_leave { <p class="astray">"Your spoon leaves the picture."</p> }
+  </div>
   if bench.board.jam() is some(jam) {
     <p class="jam" role="alert">
       <strong>"Jammed. "</strong>

@@ -9,6 +9,17 @@ const height = 24.5
 
 pub const view_box = "{left} {top} {width} {height}"
 
+pub fn is_in_picture(spot: Point) -> Bool {
+  left <= spot.x <= left + width and top <= spot.y <= top + height
+}
+
+test "the picture ends at its four edges" {
+  for (x, y) in [(-5.0, -4.5), (15.0, 20.0)] { expect is_in_picture(Point { x, y }) }
+  for (x, y) in [(-5.01, 0.0), (15.01, 0.0), (0.0, -4.51), (0.0, 20.01)] {
+    expect not is_in_picture(Point { x, y })
+  }
+}
+
 // Where the pointer is, for an event that a picture's <svg> has heard.
 pub fn pointer_place(event: PointerEvent) -> Point { from_pixels(event.x, event.y, event.width) }
 
