@@ -110,11 +110,13 @@ left, to the button that marks the spoon.
 - If the linkage turns, and its spoon is outside the pegboard's picture at any whole degree, the
   picture says "Your spoon leaves the picture." That forbids nothing.
 - On a phone of 390 by 800, the whole picture and all seven rows of the notes fit on the screen
-  together, however many marks there are.
+  together, however many marks there are. The marks, and the advice for a repair, go below the
+  notes.
 
 **Everything on the screen is only tested:** the drawings, the figures, the controls, dragging,
-undo, that a jam's advice can be followed, and that the felt hides the rods. playing.tests plays hat
-17 beside a plain model that has its own rules and geometry, and after each step reads back the
+undo, second fingers, the focus, the fit on a phone, that the spoon is said to leave the picture,
+that a jam's advice can be followed, and that the felt hides the rods. playing.tests plays hat 17
+beside a plain model that has its own rules and geometry, and after each step reads back the
 controls, the gaps, and the rods, pins and rings in the pictures. The other page tests' figures were
 worked out separately, by the law of cosines. The faces, scenery and colors are hardly tested at
 all.
@@ -135,4 +137,5 @@ its experimental model says.
 It uses Stet's look, icons, dialog, tooltips, shortcuts and extra/undo. It leaves three parts that
 might have fitted. The close-up frames both paths by itself, so it has no use for the panning of
 extra/zoomable. The notes are a form of seven controls, with nothing for extra/data_table to sort or
-filter. A verdict has to stay in sight while you act on it, so it isn't a toast.
+filter. A verdict has to stay in sight while you act on it, and so does the notice of a damaged
+save, so neither is a toast.

@@ -43,6 +43,18 @@ claim before bench.judge_dinner() { crank.turn_once returned true }
 claim never uses Game.try_match except [bench.judge_match, Progress.resume]
 claim never uses Game.try_serving except [bench.judge_dinner, Progress.resume]
 
+// This is the width at which style.css goes down to one column.
+const phone_width = "(width <= 40rem)"
+
+var is_phone = Window.matches_media(phone_width)
+
+task follow_width {
+  loop {
+    await Window.wait_for(["resize"])
+    @is_phone = Window.matches_media(phone_width)
+  }
+}
+
 view Page() {
   <main class="workshop light" on.keydown={keys.press(event)}>
     <Masthead/>
@@ -107,12 +119,18 @@ view BoardColumn() {
       </button>
     </header>
     <div class="frame"><Pegboard/></div>
-    match bench.current.stage {
-      :matching => <MarksList/>
-      :repairing => <RepairAdvice/>
-      :served => {}
-    }
+    if not @is_phone { <Aids/> }
   </section>
+}
+
+// On a phone these go below the notes, so that the rods are in sight as they're changed. A style
+// could move them too, but the Tab key and a screen reader wouldn't follow.
+view Aids() {
+  match bench.current.stage {
+    :matching => <MarksList/>
+    :repairing => <RepairAdvice/>
+    :served => {}
+  }
 }
 
 view PartsColumn() {
@@ -128,6 +146,7 @@ view PartsColumn() {
       </p>
     </hgroup>
     <PartsList/>
+    if @is_phone { <Aids/> }
     if bench.current.stage == :served { <Dinner/> } else { <CloseUp/> }
     <Trial/>
   </section>

@@ -39,3 +39,8 @@ select { flex: 1; min-width: 0; min-height: 0; height: 1.8rem; padding-block: 0 
 .of-link { background: var(--link) }
 .of-rocker { background: var(--rocker) }
 .of-handle { background: var(--handle) }
+
+/* A touch screen's buttons are taller, and all seven rows have to fit below the pegboard. */
+@media (width <= 40rem) and (pointer: coarse) {
+  li.open { padding-block: 1px }
+}

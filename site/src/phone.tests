@@ -1,0 +1,71 @@
+// The pegboard and the notes on a screen of 390 by 800.
+import test_tabs { BrowserTab, css, open_blank_tab }
+import ./helpers { copy_first_hat, mark_at, run_trial, serve_first_hat }
+
+with test_tabs
+
+fn open_on_phone(hat: Int, has_touch_screen: Bool) -> BrowserTab {
+  tab = open_blank_tab()
+  if has_touch_screen { tab.add_touch_screen() }
+  tab.resize(390, 800)
+  tab.set_frame_rate(4)
+  tab.visit("/?hat={hat}")
+  tab
+}
+
+fn expect_both_in_sight(tab: BrowserTab) {
+  both = css("#pegboard, .parts li")
+  top = tab.bounding_boxes(both).map(box => box.y).min() else 0.0
+  tab.scroll_by(css("#pegboard"), 0.0, top - 2.0)
+  boxes = tab.bounding_boxes(both)
+  expect boxes.size == 8 and boxes.all(box => box.y >= 0.0 and box.y + box.height <= 800.0)
+  expect tab.bounding_box(css("#pegboard")).width > 360.0
+
+  blocks = tab.bounding_boxes(css("hgroup, .frame, .parts li, .summary, .marks li, .tip, .dinner"))
+  for index, block in blocks {
+    expect not blocks[..index].any(other => other.overlaps(block))
+  }
+
+  expect not tab.overflows_horizontally(css("html"))
+}
+
+test "the pegboard and the notes fit together with eight marks, and their buttons keep their size" {
+  set_time_limit(120s)
+  (has_touch_screen, button_height) = each((false, 26.0), (true, 36.0))
+  tab = open_on_phone(20, has_touch_screen)
+  mark_at(tab, [0, 45, 90, 135, 180, 225, 270, 315])
+  expect_both_in_sight(tab)
+  tab.click("Flip the elbow")
+  expect_both_in_sight(tab)
+  expect tab.bounding_boxes(css(".parts button")).all(box => box.height == button_height)
+}
+
+test "they fit together during the repair, and after dinner" {
+  set_time_limit(120s)
+  tab = open_on_phone(1, has_touch_screen: true)
+  copy_first_hat(tab)
+  run_trial(tab, "Compare a full turn")
+  expect_both_in_sight(tab)
+  serve_first_hat(tab)
+  expect_both_in_sight(tab)
+}
+
+test "the Tab key goes through the notes and the marks in the order that they're shown" {
+  tab = open_on_phone(20, has_touch_screen: false)
+  mark_at(tab, [90])
+  tab.press_in(css(".grip-rocker"), "tab")
+  expect tab.is_focused("Crank pivot column")
+  tab.press_in("Peek at the elbow", "tab")
+  expect tab.is_focused("Sight lines")
+  tab.press_in("Remove the mark at 90°", "tab")
+  expect tab.is_focused("Compare a full turn")
+}
+
+test "the marks go back under the pegboard when the window is widened" {
+  tab = open_on_phone(20, has_touch_screen: false)
+  mark_at(tab, [90])
+  for (width, column) in [(641, ".board"), (640, ".notes"), (1280, ".board")] {
+    tab.resize(width, 800)
+    expect tab.count(css("{column} .marks li")) == 1 and tab.count(css(".marks")) == 1
+  }
+}
