@@ -127,6 +127,15 @@ test "playing again is a move too, and gives up only that hat's stars from a dam
   expect stars_on_rack(tab) == "You have 1 of 60 stars"
 }
 
+test "a game is found behind a great many brackets, without hanging the page" {
+  set_time_limit(60s)
+  tab = open_blank_tab()
+  junk = "[".repeat(300_000) + "]".repeat(300_000)
+  tab.store(:local, "soup-hat", junk + json.encode(sample_progress()))
+  tab.visit("/")
+  expect stars_on_rack(tab) == "You have 6 of 60 stars"
+}
+
 test "work on another hat in another tab doesn't disturb a trial, and both are kept" {
   (first, second) = (open_stopped(), open_tab("/?hat=2"))
   copy_first_hat(first)

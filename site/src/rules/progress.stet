@@ -136,6 +136,9 @@ fn bracketed(text: Str) -> List<Str> {
   var pieces = List<Str>(), opened = List<Int>()
   for at, byte in text.bytes {
     if byte == '[' { opened.push(at) }
+
+    // A game's brackets go two deep. Reading the pieces around those could take minutes.
+    if opened.size > 2 { _ = opened.remove(0) }
     if byte == ']' and opened.pop() is some(from) { pieces.push(text[from..at + 1]) }
   }
 
