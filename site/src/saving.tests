@@ -136,6 +136,17 @@ test "a game is found behind a great many brackets, without hanging the page" {
   expect stars_on_rack(tab) == "You have 6 of 60 stars"
 }
 
+test "a save that an earlier version wrote opens as it was, with no notice" {
+  pivots = `"crank_pivot":{"column":2,"row":0},"rocker_pivot":{"column":9,"row":4}`
+  rods = `"crank":1,"link":8,"rocker":5,"handle":11,"bend":"right"`
+  moves = `"peeked":[],"marks":[0,130],"stage":"matching","is_repair_shown":false`
+  tab = open_blank_tab()
+  tab.store(:local, "soup-hat", `{"games":[[20,{"board":{` + "{pivots},{rods}\},{moves}" + "\}]]\}")
+  tab.visit("/?hat=20")
+  expect tab.texts(css(".parts .setting")) == ["1", "8", "5", "11", "right"]
+  expect tab.texts(css(".marks .degrees")) == ["0°", "130°"] and tab.count(css(".damaged")) == 0
+}
+
 test "work on another hat in another tab doesn't disturb a trial, and both are kept" {
   (first, second) = (open_stopped(), open_tab("/?hat=2"))
   copy_first_hat(first)
