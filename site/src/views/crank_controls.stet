@@ -30,7 +30,12 @@ pub view MarkButton() {
   pins_left = most_marks - bench.current.marks.size
   is_marked = not crank.is_running and bench.current.marks.has(crank.angle)
 
-  <button id="mark" class="mark" class.primary={pins_left > 0 and not is_marked} on.click={bench.mark()}>
+  <button
+    id="mark"
+    class="mark"
+    class.primary={pins_left > 0 and not is_marked}
+    on.click={bench.mark()}
+  >
     <Icon name={icons.map_pin}/>
     if pins_left == 0 {
       "Out of pins. Remove a mark"

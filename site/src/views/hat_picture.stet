@@ -49,7 +49,7 @@ live mood: Mood = if @has_soup and @delivery?.target == mouth {
 }
 
 pub view HatPicture() {
-  // The pointer that's holding the wheel. No other may turn it, or scroll it away, until that lets go.
+  // The pointer that's holding the wheel. Meanwhile, no other may turn it or scroll it away.
   var winder: Int? = none
 
   fn grab_wheel(event: PointerEvent) {
