@@ -114,3 +114,27 @@ test "a repair made halfway through serving doesn't count until it's served" {
   wait(5s)
   expect tab.is_visible("Serve dinner")
 }
+
+test "every other button that goes once it's pressed leaves the focus in its column" {
+  tab = open_stopped()
+  tab.press_in("Peek at the link", "enter")
+  tab.press_in("Show me", "enter")
+  expect tab.is_focused(css(".parts"))
+  tab.click("Crank shorter")
+  run_trial(tab, "Compare a full turn")
+  tab.press_in("Ask the inventor", "enter")
+  tab.press_in("Show me", "enter")
+  expect tab.is_focused(css(".board"))
+  tab.type("Rocker pivot row", "3")
+  tab.press_in("Serve dinner", "enter")
+  wait(5s)
+  expect tab.is_focused(css(".notes"))
+  if each(false, true) {
+    tab.press_in("Play again", "enter")
+    tab.press_in("Break it", "enter")
+  } else {
+    tab.press_in("Next: Aunt Vichyssoise", "enter")
+  }
+
+  expect tab.is_visible("Compare a full turn") and tab.is_focused(css(".notes"))
+}
