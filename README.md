@@ -102,7 +102,8 @@ was. Measuring the pointer's move is only tested.
 other fingers on that picture do nothing.
 
 **Removing a mark keeps the keyboard's place.** The focus goes to the list of marks, or if none is
-left, to the button that marks the spoon.
+left, to the button that marks the spoon. Any other button that goes once it's pressed leaves the
+focus in its column.
 
 **The pegboard shows what a change has done.**
 

@@ -46,7 +46,7 @@ button:not(.primary, .ghost, .plain):enabled:hover { background: #fff; border-co
 .damaged { margin-bottom: 0.7rem }
 .tip { padding: 0.7rem 0.9rem; border: 1px dashed #a8966f; border-radius: var(--radius); color: #65565a }
 
-.workshop > section { display: grid; grid-template-columns: minmax(0, 1fr); gap: 0.6rem }
+.workshop > section { display: grid; grid-template-columns: minmax(0, 1fr); gap: 0.6rem; outline: none }
 .workshop header { display: flex; align-items: center }
 .workshop hgroup { flex: 1 }
 .workshop hgroup p { margin: 0; font: italic 0.95rem/1.3 var(--font-heading) }

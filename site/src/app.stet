@@ -98,7 +98,7 @@ view HatColumn() {
 }
 
 view BoardColumn() {
-  <section class="board">
+  <section class="board" tabindex="-1">
     <header>
       <hgroup><h2>"Your pegboard"</h2><p>"The same crank turns them both."</p></hgroup>
       <button
@@ -134,7 +134,7 @@ view Aids() {
 }
 
 view PartsColumn() {
-  <section class="notes">
+  <section class="notes" tabindex="-1">
     <hgroup>
       <h2>"The inventor's notes"</h2>
       <p>
