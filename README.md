@@ -102,8 +102,8 @@ was. Measuring the pointer's move is only tested.
 other fingers on that picture do nothing.
 
 **Removing a mark keeps the keyboard's place.** The focus goes to the list of marks, or if none is
-left, to the button that marks the spoon. Any other button that goes once it's pressed leaves the
-focus in its column.
+left, to the button that marks the spoon. Any other button that goes once it's pressed, or is
+disabled while it has the focus, leaves the focus in its column.
 
 **The pegboard shows what a change has done.**
 
@@ -121,6 +121,42 @@ beside a plain model that has its own rules and geometry, and after each step re
 controls, the gaps, and the rods, pins and rings in the pictures. The other page tests' figures were
 worked out separately, by the law of cosines. The faces, scenery and colors are hardly tested at
 all.
+
+## Hats beyond the rack
+
+These rules must always hold:
+
+- Whatever an address says, it only ever deals a hat that passes the six checks.
+- A wrapped hat's address gives exactly that hat and those hidden parts, with the same start, in
+  every browser.
+- Nothing done with a draft or with one of these hats changes another hat's game or stars.
+
+**The workshop,** at `?workshop`, has one draft, which outlasts a reload. Undo takes back a change to
+a part, a tick or a surprise. A surprise keeps the ticks. A draft can be wrapped only if it passes
+six checks:
+
+1. It turns fully. If not, checks 2 to 5 wait.
+2. At every whole degree, the crank's tip and the elbow are in the dealer's box under the felt, and
+   the spoon is in its box between the brim and the table. Any length from 1 to 12 will do.
+3. It feeds the ear.
+4. It doesn't feed the mouth. If it does, check 5 waits.
+5. It has a one-pivot repair.
+6. At least one part is hidden.
+
+**A fresh hat** hides the same kinds of parts as its shelf. It meets the rack's standards, passes the
+six checks, and never has the linkage of one of the twenty.
+
+**An address** is `?code=` and twelve small consonants, which carry the linkage, the hidden parts and
+a fresh hat's shelf. The order of the ticks makes no difference. A code that's cut short, has a
+character changed or describes a hat that fails a check gets "That address isn't a hat."
+
+**These hats are played by the rack's rules.** The pegboard starts with every hidden rod and pivot
+wrong, and never as a match. It turns, unless no such start does. The inventor suggests a repair
+that moves a pivot least. If a match is made of other parts than the hat's, the page says so as the
+felt comes off.
+
+**The hatbox** lists these games from their first move, the latest begun first. They're saved as the
+rack's are, and their stars don't count toward the sixty. Each can be thrown away after a yes.
 
 A proof covers the calls that return, and those about handlers assume that Stet's pages behave as
 its experimental model says.
