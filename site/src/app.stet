@@ -8,6 +8,7 @@ import ./state/bench
 import ./state/consent
 import ./state/crank
 import ./state/keys
+import ./views/button { Button }
 import ./views/close_up { CloseUp }
 import ./views/marks_list { MarksList }
 import ./views/crank_controls { CrankControls, MarkButton }
@@ -101,22 +102,22 @@ view BoardColumn() {
   <section class="board" tabindex="-1">
     <header>
       <hgroup><h2>"Your pegboard"</h2><p>"The same crank turns them both."</p></hgroup>
-      <button
+      <Button
         class="icon ghost"
         aria-label="Undo"
-        disabled={not bench.history.can_undo()}
+        is_disabled={not bench.history.can_undo()}
         on.click={bench.undo()}
       >
         <Icon name={icons.undo_2}/>
-      </button>
-      <button
+      </Button>
+      <Button
         class="icon ghost"
         aria-label="Redo"
-        disabled={not bench.history.can_redo()}
+        is_disabled={not bench.history.can_redo()}
         on.click={bench.redo()}
       >
         <Icon name={icons.redo_2}/>
-      </button>
+      </Button>
     </header>
     <div class="frame"><Pegboard/></div>
     if not @is_phone { <Aids/> }

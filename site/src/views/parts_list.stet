@@ -3,6 +3,7 @@ import icons { Icon }
 import ../rules/linkage { Hole, Pivot, Rod, last_column, last_row, longest_rod }
 import ../rules/part { Part, all_parts }
 import ../state/bench
+import ./button { Button }
 import ./hints { PeekButton }
 import ./words { column_name, hole_name, part_name }
 
@@ -59,23 +60,23 @@ view Stepper(rod: Rod) {
   length = bench.board.length(rod)
   name = part_name(:rod(rod))
 
-  <button
+  <Button
     class="icon small"
     aria-label="{name} shorter"
-    disabled={length == 1}
+    is_disabled={length == 1}
     on.click={bench.resize(rod, -1)}
   >
     <Icon name={icons.minus}/>
-  </button>
+  </Button>
   <span class="setting" aria-live="polite">"{length}"</span>
-  <button
+  <Button
     class="icon small"
     aria-label="{name} longer"
-    disabled={length == longest_rod}
+    is_disabled={length == longest_rod}
     on.click={bench.resize(rod, 1)}
   >
     <Icon name={icons.plus}/>
-  </button>
+  </Button>
 }
 
 view HolePicker(pivot: Pivot) {

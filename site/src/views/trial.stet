@@ -3,6 +3,7 @@ import icons { Icon }
 import ../rules/judge { tolerance }
 import ../state/bench
 import ../state/crank
+import ./button { Button }
 import ./words { gap_text }
 
 fn report() -> Text {
@@ -23,9 +24,9 @@ fn report() -> Text {
 
 pub view Trial() {
   if bench.current.stage != :served {
-    <button
+    <Button
       class="primary"
-      disabled={not bench.board.turns_fully()}
+      is_disabled={not bench.board.turns_fully()}
       on.click={if not crank.is_on_trial { bench.run_trial() }}
     >
       if bench.is_matching {
@@ -33,7 +34,7 @@ pub view Trial() {
       } else {
         <Icon name={icons.soup}/> "Serve dinner"
       }
-    </button>
+    </Button>
   }
   <p
     class="report"
