@@ -12,6 +12,10 @@ pub const reach = 0.5
 
 pub data Repair { pivot: Pivot, hole: Hole }
 
+pub spec fn Repair.mends(self, broken: Linkage) -> Bool {
+  feeds(broken.with_pivot(@pivot, @hole), mouth)
+}
+
 pub type Hat { pub readonly linkage: Linkage, pub readonly repair: Repair }
   claim @linkage.turns_fully()
   claim feeds(@linkage, ear) and not feeds(@linkage, mouth)
@@ -50,6 +54,10 @@ pub fn feeds(linkage: Linkage, target: Point) -> Bool {
 
 // How near the spoon's path comes to a target, and the whole degree that's nearest to that place.
 pub data Approach { angle: Angle, distance: F64 }
+
+// How far the spoon is from feeding, in hundredths of a hole. This rounds up, so that no miss is
+// reported as 0.00.
+pub fn Approach.shortfall(self) -> Int { ((@distance - reach) * 100.0).ceil().to_int_clamped() }
 
 pub fn closest_approach(linkage: Linkage, target: Point) -> Approach {
   proved require linkage.turns_fully()

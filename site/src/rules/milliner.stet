@@ -5,6 +5,16 @@ import ./linkage { Hole, Length, Linkage, Pivot, all_holes, last_column, last_ro
 import ./motion { center, path, pose_at }
 import ./point { Point }
 
+pub data Limits { left: F64, top: F64, right: F64, bottom: F64 }
+
+// The rods stay under the felt, and the spoon stays between the brim and the table.
+pub const rod_limits = Limits { left: -1.0, top: -1.1, right: 11.0, bottom: 7.6 }
+pub const spoon_limits = Limits { left: -4.2, top: 8.9, right: 14.2, bottom: 18.0 }
+
+pub fn Limits.has(self, spot: Point) -> Bool {
+  @left <= spot.x <= @right and @top <= spot.y <= @bottom
+}
+
 pub fn invent_hat(edit rng: Rng) -> Hat {
   // Few linkages with a long crank fit in a hat, so they'd hardly ever be dealt if the crank were
   // drawn afresh for each try.
@@ -33,19 +43,17 @@ fn random_hole(edit rng: Rng) -> Hole {
   Hole { column: rng.below(last_column + 1), row: rng.below(last_row + 1) }
 }
 
-// The rods stay under the felt, and the spoon stays between the brim and the table.
+// The rack's twenty were chosen by every tenth degree, so this can't look any closer.
 pub fn is_wearable(candidate: Linkage) -> Bool {
   if not candidate.turns_fully() { return false }
   for angle in 0..360 by 10 {
     pose = pose_at(candidate, F64(angle))
-    if not (is_under_felt(pose.tip) and is_under_felt(pose.elbow)) { return false }
-    if not (-4.2 <= pose.spoon.x <= 14.2 and 8.9 <= pose.spoon.y <= 18.0) { return false }
+    if not (rod_limits.has(pose.tip) and rod_limits.has(pose.elbow)) { return false }
+    if not spoon_limits.has(pose.spoon) { return false }
   }
 
   true
 }
-
-fn is_under_felt(joint: Point) -> Bool { -1.0 <= joint.x <= 11.0 and -1.1 <= joint.y <= 7.6 }
 
 // The spoon goes squarely into the ear, and comes nowhere near the mouth.
 fn is_comical(candidate: Linkage) -> Bool {
@@ -53,8 +61,9 @@ fn is_comical(candidate: Linkage) -> Bool {
   spots.any(spot => spot.distance(ear) < 0.3) and spots.all(spot => spot.distance(mouth) > 1.5)
 }
 
-// The repair that moves a pivot least, if there's any.
-fn gentlest_repair(broken: Linkage) -> Repair? {
+pub fn repairs_of(broken: Linkage) -> List<Repair> {
+  claim every repair: Repair { result.has(repair) == repair.mends(broken) }
+
   var repairs = List<Repair>()
   for pivot in Pivot.all {
     for hole in all_holes() {
@@ -62,5 +71,10 @@ fn gentlest_repair(broken: Linkage) -> Repair? {
     }
   }
 
-  repairs.min_by(repair => center(repair.hole).distance(center(broken.hole(repair.pivot))))
+  repairs
+}
+
+// The repair that moves a pivot least, if there's any.
+pub fn gentlest_repair(broken: Linkage) -> Repair? {
+  repairs_of(broken).min_by(repair => center(repair.hole).distance(center(broken.hole(repair.pivot))))
 }

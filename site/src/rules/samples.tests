@@ -64,3 +64,19 @@ pub fn sample_progress() -> Progress {
 pub fn saved_entries(saved: Progress) -> List<Text> {
   json.parse(json.encode(saved)).at("games").list(f: entry => entry.json())
 }
+
+// A linkage as the notes would give it, such as "E2 I3 1 3 5 8 right".
+pub fn written(notes: Str) -> Linkage {
+  words = notes.words().list()
+  holes = words[..2].map(name => Hole { column: name[0] - 'A', row: name[1] - '1' })
+  lengths = words[2..6].map(word => word.to_int() else panic("it isn't a length"))
+  Linkage {
+    crank_pivot: holes[0],
+    rocker_pivot: holes[1],
+    crank: lengths[0],
+    link: lengths[1],
+    rocker: lengths[2],
+    handle: lengths[3],
+    bend: if words[6] == "left" { :left } else { :right },
+  }
+}

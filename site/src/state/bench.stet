@@ -3,7 +3,7 @@ import router
 import storage
 import extra/undo { History }
 import ../rules/dealer { HatNumber }
-import ../rules/hat { closest_approach, mouth, reach }
+import ../rules/hat { closest_approach, mouth }
 import ../rules/judge
 import ../rules/linkage { Hole, Length, Linkage, Pivot, Rod }
 import ../rules/motion { Angle }
@@ -153,10 +153,7 @@ fn judge_dinner() {
   tried = @current.board
   if @current.stage == :served or not tried.turns_fully() { return }
   closest = closest_approach(tried, mouth)
-  shortfall = closest.distance - reach
-
-  // This rounds up, so that no miss is reported as 0.00.
-  @miss = Miss { angle: closest.angle, gap: (shortfall * 100.0).ceil().to_int_clamped() }
+  @miss = Miss { angle: closest.angle, gap: closest.shortfall() }
 }
 
 pub fn resize(rod: Rod, change: Int) {

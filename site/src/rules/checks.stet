@@ -1,0 +1,87 @@
+// The six checks that a draft has to pass before anyone is given it to play.
+import ./draft { Draft }
+import ./hat { Repair, closest_approach, ear, feeds, mouth }
+import ./linkage { Jam, Linkage }
+import ./milliner { repairs_of, rod_limits, spoon_limits }
+import ./motion { Angle, Pose, pose_at }
+import ./part { Part }
+
+// The six checks, worded apart from the code that makes them.
+pub spec fn is_sound(draft: Draft) -> Bool {
+  draft.linkage.turns_fully()
+    and (every angle in 0..360 { is_within_limits(pose_at(draft.linkage, F64(angle))) })
+    and feeds(draft.linkage, ear)
+    and not feeds(draft.linkage, mouth)
+    and (any repair: Repair { repair.mends(draft.linkage) })
+    and (any part: Part { draft.hidden.has(part) })
+}
+
+spec fn is_within_limits(pose: Pose) -> Bool {
+  -1.0 <= pose.tip.x <= 11.0
+    and -1.1 <= pose.tip.y <= 7.6
+    and -1.0 <= pose.elbow.x <= 11.0
+    and -1.1 <= pose.elbow.y <= 7.6
+    and -4.2 <= pose.spoon.x <= 14.2
+    and 8.9 <= pose.spoon.y <= 18.0
+}
+
+pub type Check = turns | fits | feeds_ear | spares_mouth | has_repair | hides_part
+pub type Outcome = passed | failed | waiting
+
+// The first angle at which something is outside the dealer's limits.
+pub type Overreach = rods(Angle) | spoon(Angle)
+
+// What the checks found. One that has to wait finds nothing.
+pub data Findings {
+  jam: Jam? = none,
+  overreach: Overreach? = none,
+  ear_miss: Int? = none,
+  feeds_mouth: Bool = false,
+  repairs: List<Repair> = [],
+  hidden_count: Size,
+}
+
+pub fn inspect(draft: Draft) -> Findings {
+  claim result.are_all_clear() == is_sound(draft)
+
+  (linkage, hidden_count) = (draft.linkage, draft.hidden_count())
+  if not linkage.turns_fully() { return Findings { jam: linkage.jam(), hidden_count } }
+  feeds_mouth = feeds(linkage, mouth)
+  Findings {
+    overreach: overreach_of(linkage),
+    ear_miss: if feeds(linkage, ear) { none } else { closest_approach(linkage, ear).shortfall() },
+    feeds_mouth,
+    repairs: if feeds_mouth { [] } else { repairs_of(linkage) },
+    hidden_count,
+  }
+}
+
+fn overreach_of(linkage: Linkage) -> Overreach? {
+  proved require linkage.turns_fully()
+  claim (result is none) == every angle in 0..360 { is_within_limits(pose_at(linkage, F64(angle))) }
+
+  for angle in 0..360 {
+    pose = pose_at(linkage, F64(angle))
+    if not (rod_limits.has(pose.tip) and rod_limits.has(pose.elbow)) { return :rods(angle) }
+    if not spoon_limits.has(pose.spoon) { return :spoon(angle) }
+  }
+
+  none
+}
+
+pub fn Findings.outcome(self, check: Check) -> Outcome {
+  if @jam is not none and check is not :turns | :hides_part { return :waiting }
+  if @feeds_mouth and check == :has_repair { return :waiting }
+  has_passed = match check {
+    :turns => @jam is none
+    :fits => @overreach is none
+    :feeds_ear => @ear_miss is none
+    :spares_mouth => not @feeds_mouth
+    :has_repair => not @repairs.is_empty()
+    :hides_part => @hidden_count > 0
+  }
+
+  if has_passed { :passed } else { :failed }
+}
+
+pub fn Findings.are_all_clear(self) -> Bool { Check.all.all(check => @outcome(check) == :passed) }

@@ -1,0 +1,46 @@
+import ./draft { first_draft }
+import ./linkage { Hole }
+import ./samples { written }
+
+fn findings_for(notes: Str) -> Findings {
+  inspect(Draft { linkage: written(notes), hidden: [:rod(:crank)] })
+}
+
+// The first letter of each check's outcome, in order.
+fn initials(findings: Findings) -> Text {
+  Check.all.map(check => findings.outcome(check).name.first_bytes(1)).join("")
+}
+
+test "the first draft has five repairs, and only needs a part to be hidden" {
+  expect first_draft.linkage == written("E2 I3 1 3 5 8 right")
+  findings = inspect(first_draft)
+  expect initials(findings) == "pppppf" and not findings.are_all_clear()
+  expect findings.repairs
+    == [(4, 2), (4, 3), (5, 3), (4, 4), (5, 4)].map(((column, row)) => Repair {
+      pivot: :crank,
+      hole: Hole { column, row },
+    })
+
+  expect findings_for("E2 I3 1 3 5 8 right").are_all_clear()
+}
+
+test "each check can fail by itself, and those that depend on it wait" {
+  (notes, expected) = each(
+    ("E2 I3 3 3 5 8 right", "fwwwwp"),
+    ("F2 I3 1 3 5 8 right", "pfpppp"),
+    ("E2 I3 1 3 4 8 right", "ppfppp"),
+    ("E2 I3 1 4 5 8 right", "pppfwp"),
+    ("E2 I2 1 3 5 8 right", "ppppfp"),
+  )
+  expect initials(findings_for(notes)) == expected and not findings_for(notes).are_all_clear()
+}
+
+expect findings_for("E2 I3 3 3 5 8 right").jam == :too_near
+expect findings_for("E2 I3 1 3 4 8 right").ear_miss == 69
+expect findings_for("E2 I3 1 3 5 8 left").overreach == :rods(0)
+expect initials(inspect(Draft { linkage: written("E2 I3 3 3 5 8 right") })) == "fwwwwf"
+
+test "the limits are kept at every degree, and not just at the dealer's every tenth" {
+  expect milliner.is_wearable(written("D1 J2 1 3 7 10 right"))
+  expect findings_for("D1 J2 1 3 7 10 right").overreach == :spoon(78)
+}
