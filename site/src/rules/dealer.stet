@@ -49,17 +49,24 @@ fn choose_secrets(shelf: Shelf, edit rng: Rng) -> List<Part> {
   secrets
 }
 
-// A guess that has every secret rod and pivot wrong, but still turns and keeps its spoon in sight.
 fn scramble(dealt: Hat, secrets: [Part], edit rng: Rng) -> Linkage {
-  loop {
-    spares = milliner.random_linkage(edit rng)
-    var guess = dealt.linkage
-    for secret in secrets { guess = secret.copied(spares, guess) }
-    if secrets.any(secret => secret != :bend and secret.is_same_in(guess, dealt.linkage)) {
-      continue
-    }
+  loop { return try_scramble(dealt, secrets, edit rng) else continue }
+}
 
-    if not path(guess).all(spot => -4.5 < spot.x < 14.5 and 6.0 < spot.y < 19.0) { continue }
-    if judge.compare(guess, dealt.linkage) is :strayed(_) { return guess }
+// One try at a guess that has every secret rod and pivot wrong, but still turns and keeps its spoon
+// in sight.
+pub fn try_scramble(dealt: Hat, secrets: [Part], edit rng: Rng) -> Linkage? {
+  spares = milliner.random_linkage(edit rng)
+  var guess = dealt.linkage
+  for secret in secrets { guess = secret.copied(spares, guess) }
+  if secrets.any(secret => secret != :bend and secret.is_same_in(guess, dealt.linkage)) {
+    return none
   }
+
+  if not turns_in_sight(guess) { return none }
+  if judge.compare(guess, dealt.linkage) is :strayed(_) { guess } else { none }
+}
+
+pub fn turns_in_sight(guess: Linkage) -> Bool {
+  guess.turns_fully() and path(guess).all(spot => -4.5 < spot.x < 14.5 and 6.0 < spot.y < 19.0)
 }

@@ -1,0 +1,31 @@
+// A hat that's wrapped up and ready to play, whether it was made in the workshop or dealt fresh.
+import ./checks { inspect, is_sound }
+import ./code { Design, Serial, serial_in }
+import ./dealer { Puzzle, Shelf }
+import ./draft { Draft }
+import ./hat { Hat }
+import ./milliner { gentlest_repair }
+import ./start { is_fair_start, start_for }
+
+pub type Parcel { pub readonly serial: Serial, pub readonly puzzle: Puzzle }
+  claim is_sound(Draft { linkage: @puzzle.hat.linkage, hidden: @puzzle.secrets })
+  claim Design.of(@serial).draft == Draft { linkage: @puzzle.hat.linkage, hidden: @puzzle.secrets }
+  claim is_fair_start(@puzzle.start, @puzzle.hat, @puzzle.secrets)
+
+// This is the only way to make a Parcel, and all that it has to go on is the serial.
+fn Parcel.of(serial: Serial) -> Parcel? {
+  claim (result is not none) == is_sound(Design.of(serial).draft)
+  claim if result is some(parcel) { parcel.serial == serial }
+
+  draft = Design.of(serial).draft
+  if not inspect(draft).are_all_clear() { return none }
+  hat = try Hat.of(draft.linkage, try gentlest_repair(draft.linkage))
+  start = start_for(hat, draft.hidden, seed: serial)
+  Parcel { serial, puzzle: Puzzle { hat, secrets: draft.hidden, start } }
+}
+
+pub fn wrap(design: Design) -> Parcel? { Parcel.of(design.serial()) }
+
+pub fn unwrap(code: Str) -> Parcel? { Parcel.of(try serial_in(code)) }
+
+pub fn Parcel.shelf(self) -> Shelf? { Design.of(@serial).shelf }
