@@ -4,10 +4,12 @@ import widgets/tooltips
 import ./views/hints { RepairAdvice }
 import ./rules/game { Game }
 import ./rules/progress { Progress }
+import ./state/address
 import ./state/bench
 import ./state/consent
 import ./state/crank
 import ./state/keys
+import ./views/bad_address { BadAddress }
 import ./views/button { Button }
 import ./views/close_up { CloseUp }
 import ./views/marks_list { MarksList }
@@ -65,11 +67,15 @@ view Page() {
           "Some saved games couldn't be read, so those hats start afresh."
         </p>
       }
-      <Steps/>
+      if address.is_playing { <Steps/> }
     </div>
-    <HatColumn/>
-    <BoardColumn/>
-    <PartsColumn/>
+    if address.is_playing {
+      <HatColumn/>
+      <BoardColumn/>
+      <PartsColumn/>
+    } else {
+      <BadAddress/>
+    }
     <dialog.ConfirmDialog/>
     <tooltips.Tooltips/>
   </main>
@@ -87,7 +93,7 @@ view HatColumn() {
     @has_appeared = true
   }
 
-  wearer = wearer_of(bench.number)
+  wearer = wearer_of(bench.pick.id())
   remark = if @is_served { wearer.thanks } else { wearer.complaint }
 
   <section id="guest">

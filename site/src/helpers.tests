@@ -59,3 +59,30 @@ pub fn is_centered(tab: BrowserTab, selector: Str, x: F64, y: F64) -> Bool {
     written.to_float() is some(actual) and actual.is_near(expected, 0.01)
   })
 }
+
+// E2, I3, crank 1, link 3, rocker 5, spoon 8, right, with the crank hidden.
+pub const crank_hat = "/?code=bdgcmktmdtqv"
+
+// B1, I6, crank 1, link 5, rocker 7, spoon 6, right, with the rocker and its pivot hidden.
+pub const rocker_hat = "/?code=bmkrlgtstglq"
+
+pub fn open_at(address: Str, browser: Str = "own") -> BrowserTab {
+  tab = open_tab(address, browser: browser)
+  tab.set_frame_rate(4)
+  tab
+}
+
+// The pivots, the rods and the elbow, as in "E2 I3 1 3 5 8 right", whether or not they're locked.
+pub fn notes(tab: BrowserTab) -> Text {
+  var settings = tab.texts(css(".parts .setting"))
+  for index, name in ["Crank pivot", "Rocker pivot"] {
+    if tab.count(css("select[aria-label='{name} row']")) == 0 { continue }
+    (column, row) =
+      (tab.value("{name} column").to_int() else 0, tab.value("{name} row").to_int() else 0)
+    settings.insert(index, "{"ABCDEFGHIJK"[column..column + 1]}{row + 1}")
+  }
+
+  settings.join(" ")
+}
+
+pub fn open_parts(tab: BrowserTab) -> List<Text> { tab.texts(css(".parts .open .name")) }

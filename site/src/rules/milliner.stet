@@ -76,5 +76,6 @@ pub fn repairs_of(broken: Linkage) -> List<Repair> {
 
 // The repair that moves a pivot least, if there's any.
 pub fn gentlest_repair(broken: Linkage) -> Repair? {
-  repairs_of(broken).min_by(repair => center(repair.hole).distance(center(broken.hole(repair.pivot))))
+  repairs_of(broken)
+    .min_by(repair => center(repair.hole).distance(center(broken.hole(repair.pivot))))
 }

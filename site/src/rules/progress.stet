@@ -1,11 +1,12 @@
 // What's kept between visits. The hats themselves aren't, since each is dealt again from its
-// number.
+// number or its serial.
 import json { Json }
-import ./dealer { HatNumber, Puzzle, deal, hat_count }
+import ./dealer { HatNumber, Puzzle, hat_count }
 import ./game { Game, Rating, Stage, rating_for }
 import ./linkage { Linkage }
 import ./motion { Angle }
 import ./part { Part }
+import ./pick { HatId, Pick }
 
 pub data SavedGame {
   board: Linkage,
@@ -68,7 +69,7 @@ fn SavedGame.replay(self, puzzle: Puzzle) -> Game {
 
 // Keeps this game in place of `seen`, which is what the caller takes to be saved for the hat.
 // Returns false if that's out of date, so that no tab can overwrite a game that it hasn't seen.
-pub fn Progress.keep(edit self, number: HatNumber, seen: SavedGame?, played: Game) -> Bool {
+pub fn Progress.keep(edit self, number: HatId, seen: SavedGame?, played: Game) -> Bool {
   claim result == ((old @games).get(number) == seen)
   claim if result { @games.get(number) == SavedGame.of(played) } else { identical(self, old self) }
   claim every other: Int {
@@ -85,7 +86,7 @@ pub fn Progress.keep(edit self, number: HatNumber, seen: SavedGame?, played: Gam
 }
 
 // Forgets the hat's game, unless it's no longer the one that was seen.
-pub fn Progress.forget(edit self, number: HatNumber, seen: SavedGame?) {
+pub fn Progress.forget(edit self, number: HatId, seen: SavedGame?) {
   claim if (old @games).get(number) == seen {
     not @games.has(number)
   } else {
@@ -99,17 +100,17 @@ pub fn Progress.forget(edit self, number: HatNumber, seen: SavedGame?) {
   if @games.get(number) == seen { _ = @games.swap_remove(number) }
 }
 
-pub fn Progress.resume(self, number: HatNumber) -> Game {
-  claim result.is_of(deal(number))
-  claim if not @games.has(number) { result == Game(deal(number)) }
+pub fn Progress.resume(self, pick: Pick) -> Game {
+  claim result.is_of(pick.puzzle())
+  claim if not @games.has(pick.id()) { result == Game(pick.puzzle()) }
 
   // A game comes back exactly as it was left.
   claim every left: Game {
-    if left.is_of(deal(number)) and @games.get(number) == SavedGame.of(left) { result == left }
+    if left.is_of(pick.puzzle()) and @games.get(pick.id()) == SavedGame.of(left) { result == left }
   }
 
-  saved = @games.get(number) else return Game(deal(number))
-  saved.replay(deal(number))
+  saved = @games.get(pick.id()) else return Game(pick.puzzle())
+  saved.replay(pick.puzzle())
 }
 
 // It's none if any of the save is damaged.

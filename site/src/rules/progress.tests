@@ -1,3 +1,4 @@
+import ./dealer { deal }
 import ./linkage { Hole, Length, Pivot, Rod }
 import ./samples { sample_progress, saved_entries }
 
@@ -29,22 +30,22 @@ fn play(edit played: Game, move: Move) {
 
 test "any game comes back as it was saved" (moves: List<Move>) {
   var progress = Progress {}
-  var played = progress.resume(17)
+  var played = progress.resume(:rack(17))
   for move in moves { play(edit played, move) }
   expect progress.keep(17, none, played)
-  expect json.decode<Progress>(json.encode(progress)).resume(17) == played
+  expect json.decode<Progress>(json.encode(progress)).resume(:rack(17)) == played
 }
 
 // Random moves seldom get as far as dinner, so this stops at each point of a whole game.
 test "a game with every kind of hint comes back at each stage, with its stars" {
   var progress = Progress {}
-  var played = progress.resume(17)
+  var played = progress.resume(:rack(17))
   var stages = List<Stage>()
   for move in [Move.mark(90), :peek(:bend), :mark(5), :copy_hat, :ask, :repair, :serve] {
     play(edit played, move)
     seen = progress.games.get(17)
     expect progress.keep(17, seen, played)
-    expect json.decode<Progress>(json.encode(progress)).resume(17) == played
+    expect json.decode<Progress>(json.encode(progress)).resume(:rack(17)) == played
     expect progress.stars() == if move == :serve { 1 } else { 0 }
     stages.push(played.stage)
   }
@@ -67,7 +68,7 @@ fn claimed_as_served() -> SavedGame {
 test "a save can't bring back a dinner that was never served" {
   var progress = Progress {}
   progress.games[1] = claimed_as_served()
-  expect progress.resume(1).stage == :repairing and progress.resume(1).marks == [5]
+  expect progress.resume(:rack(1)).stage == :repairing and progress.resume(:rack(1)).marks == [5]
 }
 
 test "the next hat is the next one that's unserved, until there's none" {

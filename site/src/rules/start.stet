@@ -25,8 +25,9 @@ const scrambles = 300
 
 pub fn start_for(hat: Hat, secrets: [Part], seed: Int) -> Linkage {
   claim is_fair_start(result, hat, secrets)
-  claim result.turns_fully()
-    or every other: Linkage { not (is_fair_start(other, hat, secrets) and other.turns_fully()) }
+  claim result.turns_fully() or every other: Linkage {
+    not (is_fair_start(other, hat, secrets) and other.turns_fully())
+  }
 
   var rng = random.new(seed)
   for _ in 0..scrambles { return try_scramble(hat, secrets, edit rng) else continue }

@@ -2,16 +2,17 @@
 import router
 import storage
 import extra/undo { History }
-import ../rules/dealer { HatNumber }
 import ../rules/hat { closest_approach, mouth }
 import ../rules/judge
 import ../rules/linkage { Hole, Length, Linkage, Pivot, Rod }
 import ../rules/motion { Angle }
 import ../rules/part { Part }
+import ../rules/pick { Pick }
 import ../rules/point { Point }
 import ../rules/progress { Progress, SavedGame }
 import ../rules/shift { shifted }
 import ../rules/survey { Reading }
+import ./address
 import ./crank
 
 // A pivot that's being dragged. The game doesn't hear of it until it's dropped.
@@ -37,8 +38,13 @@ live damage_watch = storage.watch(save_key, on.outside_change: follow_other_tab(
 
 pub live progress = @saved.value
 
-pub var number: HatNumber = number_in_address() else @progress.next_unserved(0) else 1
-pub var current = @progress.resume(@number)
+pub var pick: Pick = if address.place is :hat(asked) {
+  asked
+} else {
+  :rack(@progress.next_unserved(0) else 1)
+}
+
+pub var current = @progress.resume(@pick)
 pub var drag: Drag? = none
 pub var miss: Miss? = none
 pub var history = History<Linkage>.new()
@@ -47,7 +53,7 @@ pub var history = History<Linkage>.new()
 pub var has_lost_games = @saved.is_unreadable
 
 // This hat's save, as it was when this tab last read or wrote it.
-var last_seen: SavedGame? = @progress.games.get(@number)
+var last_seen: SavedGame? = @progress.games.get(@pick.id())
 
 // The linkage that's shown on the pegboard, which follows a drag.
 pub live board = if @drag is some(drag) {
@@ -72,27 +78,25 @@ pub live guessed_path = survey.guessed_path(@readings)
 // A trial is always of the board that's shown, and never of one that jams.
 tested claim if crank.is_on_trial { @board == @current.board and @board.turns_fully() }
 
-fn number_in_address() -> HatNumber? {
-  asked = try router.query("hat")
-  HatNumber.of(try asked.to_int())
-}
-
 // The address always names the hat, so that it can be shared, and Back and reloading work.
 task follow_address {
   restart on router.url
 
-  asked = number_in_address() else return router.replace("?hat={@number}")
-  if asked != @number {
-    load(asked)
-    crank.show_off()
+  match address.place {
+    :hat(asked) => if asked != @pick {
+      load(asked)
+      crank.show_off()
+    }
+    :any_hat => router.replace(address.link_to(@pick.id()))
+    :bad_code => interrupt()
   }
 }
 
 pub fn start_over() {
-  (forgotten, seen) = (@number, @last_seen)
+  (forgotten, seen) = (@pick.id(), @last_seen)
   prepare_to_save()
   @saved.change(it => it.forget(forgotten, seen))
-  load(forgotten)
+  load(@pick)
 }
 
 pub fn mark() {
@@ -214,7 +218,7 @@ fn interrupt() {
 // Returns false if another tab has changed this hat without being heard. That tab's game then takes
 // the place of this one.
 fn save() -> ignorable Bool {
-  (hat_number, seen, game) = (@number, @last_seen, @current)
+  (hat_number, seen, game) = (@pick.id(), @last_seen, @current)
   prepare_to_save()
   is_kept = @saved.change(it => it.keep(hat_number, seen, game))
   if is_kept { @last_seen = SavedGame.of(game) } else { follow_other_tab() }
@@ -228,12 +232,12 @@ fn prepare_to_save() { (@salvaged, @has_lost_games) = (salvage(), false) }
 
 fn follow_other_tab() {
   @salvaged = salvage()
-  if @progress.games.get(@number) != @last_seen { load(@number) }
+  if @progress.games.get(@pick.id()) != @last_seen { load(@pick) }
 }
 
-fn load(chosen: HatNumber) {
+fn load(chosen: Pick) {
   interrupt()
   @history.clear()
-  (@number, @current) = (chosen, @progress.resume(chosen))
-  @last_seen = @progress.games.get(chosen)
+  (@pick, @current) = (chosen, @progress.resume(chosen))
+  @last_seen = @progress.games.get(chosen.id())
 }

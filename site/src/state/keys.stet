@@ -1,4 +1,5 @@
 import widgets/shortcuts { Command, Listener }
+import ./address
 import ./bench
 import ./crank
 
@@ -15,6 +16,7 @@ pub const commands: List<Command<Shortcut>> = [
 var listener = Listener()
 
 pub fn press(event: KeyEvent) {
+  if not address.is_playing { return }
   shortcut = @listener.press(event, commands) else return
   match shortcut {
     :turn => crank.toggle()

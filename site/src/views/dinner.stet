@@ -1,5 +1,5 @@
 // What's shown once the soup has reached the mouth.
-import ../rules/dealer { hat_count }
+import ../rules/dealer { HatNumber, hat_count }
 import ../state/bench
 import ../state/consent
 import ./guest { wearer_of }
@@ -28,12 +28,16 @@ pub view Dinner() {
     <h2>"Dinner is served!"</h2>
     <p>{praise(bench.current.rating())}</p>
     <div class="choices">
-      if bench.progress.next_unserved(bench.number) is some(next) {
-        <a class="button primary" href="?hat={next}">"Next: {wearer_of(next).title}"</a>
-      } else {
-        <strong>"All {hat_count} hats are repaired, and every ear is dry."</strong>
-      }
+      if bench.pick is :rack(number) { <NextOnRack after={number}/> }
       <button class="ghost" on.click={play_again()}>"Play again"</button>
     </div>
   </div>
+}
+
+view NextOnRack(after: HatNumber) {
+  if bench.progress.next_unserved(after) is some(next) {
+    <a class="button primary" href="?hat={next}">"Next: {wearer_of(next).title}"</a>
+  } else {
+    <strong>"All {hat_count} hats are repaired, and every ear is dry."</strong>
+  }
 }

@@ -1,6 +1,6 @@
 // The guests who wear the hats.
-import ../rules/dealer { HatNumber }
 import ../rules/hat { ear, mouth }
+import ../rules/pick { HatId }
 import ../rules/point { Point }
 import ./sketch { translate }
 
@@ -14,7 +14,7 @@ pub table Guest | title: Str             | complaint: Str                       
 
 pub type Mood = wary | splashed | eager | content
 
-pub fn wearer_of(number: HatNumber) -> Guest { Guest.all[(number - 1) % Guest.all.size] }
+pub fn wearer_of(hat: HatId) -> Guest { Guest.all[(hat - 1) % Guest.all.size] }
 
 const near_eye = Point { x: 4.9, y: 10.9 }
 const far_eye = Point { x: 7.7, y: 10.9 }

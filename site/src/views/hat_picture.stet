@@ -69,7 +69,8 @@ pub view HatPicture() {
     }
   }
 
-  wearer = wearer_of(bench.number)
+  wearer = wearer_of(bench.pick.id())
+  label = if bench.pick is :rack(number) { "No. {number}" } else { "One-off" }
   joints = joints_at(@worn, crank.degrees)
   is_spoon_full = @has_soup and not @is_delivering
 
@@ -96,7 +97,7 @@ pub view HatPicture() {
       <Brim/>
       <Mechanism linkage={@worn} degrees={crank.degrees} is_spoon_full={is_spoon_full}/>
     }
-    <Felt number={bench.number} is_lifted={not bench.is_matching}/>
+    <Felt label={label} is_lifted={not bench.is_matching}/>
     <Tureen/>
     if bench.current.stage == :served { <Hearts/> }
     if @mood == :splashed { <Splash progress={@since_delivery / delivery_degrees}/> }

@@ -1,6 +1,7 @@
 // The dialog in which another hat is chosen.
 import widgets/dialog
 import ../rules/dealer { Shelf, hat_count, hats_per_shelf }
+import ../state/address
 import ../state/bench
 import ./stars { Stars }
 
@@ -28,7 +29,7 @@ view HatLink(number: Int, on.choose) {
   <a
     href="?hat={number}"
     aria-label="Hat {number}, {stars.with_noun("star", "stars")}"
-    aria-current={if number == bench.number { "page" } else { "false" }}
+    aria-current={if address.place == :hat(:rack(number)) { "page" } else { "false" }}
     on.click={on.choose()}
   >
     <svg viewBox="0 0 40 28" aria-hidden="true">

@@ -23,7 +23,7 @@ pub view Lining() {
   }
 }
 
-pub view Felt(number: Int, is_lifted: Bool) {
+pub view Felt(label: Str, is_lifted: Bool) {
   <g class="outlined cover" class.lifted={is_lifted}>
     <path class="felt" d={crown}/>
     <path class="sheen" d="M-0.3 5.2C-0.3 3 -0.5 1 -0.8 -0.7L0.4 -0.85C0.6 1 0.7 3 0.7 5.2Z"/>
@@ -34,7 +34,7 @@ pub view Felt(number: Int, is_lifted: Bool) {
     </g>
     <g transform="translate(8.6 5.2) rotate(10)">
       <rect class="ticket" x="-1.6" y="-1" width="3.2" height="2" rx="0.1"/>
-      <text y="0.3">"No. {number}"</text>
+      <text y="0.3">{label}</text>
     </g>
   </g>
 }
