@@ -1,7 +1,7 @@
 // Hats that come in an address.
 import test_tabs { css, wait }
 import ./helpers {
-  copy_first_hat, crank_hat, mark_at, notes, open_at, open_parts, report, run_trial,
+  copy_first_hat, crank_hat, mark_at, notes, open_at, open_parts, report, rocker_hat, run_trial,
 }
 
 with test_tabs
@@ -43,6 +43,22 @@ test "a hat whose every wrong crank jams opens jammed, and can still be matched 
   tab.type("Rocker pivot row", "5")
   run_trial(tab, "Serve dinner")
   expect tab.name_of(css(".dinner .stars")) == "3 of 3 stars"
+}
+
+test "a match that's made of other parts says so, and the notes then give the hat's own" {
+  swapped = "Your parts differ from the hat's, but they move alike."
+  tab = open_at(rocker_hat)
+  tab.type("Rocker pivot column", "J")
+  tab.type("Rocker pivot row", "6")
+  tab.click("Rocker shorter")
+  expect notes(tab) == "B1 J6 1 5 8 6 right" and not tab.is_visible(swapped)
+  run_trial(tab, "Compare a full turn")
+  expect report(tab).starts_with("It's a match!") and tab.is_visible(swapped)
+  expect notes(tab) == "B1 I6 1 5 7 6 right"
+  tab.type("Crank pivot column", "A")
+  tab.type("Crank pivot row", "6")
+  run_trial(tab, "Serve dinner")
+  expect tab.is_visible("Dinner is served!") and not tab.is_visible(swapped)
 }
 
 test "a code that's cut short, changed or forged isn't a hat, and changes nothing that's saved" {

@@ -47,6 +47,10 @@ pub var pick: Pick = if address.place is :hat(asked) {
 pub var current = @progress.resume(@pick)
 pub var drag: Drag? = none
 pub var miss: Miss? = none
+
+// This is true from a match that's made of other parts than the hat's, until the next change.
+pub var has_swapped_parts = false
+
 pub var history = History<Linkage>.new()
 
 // This is true from opening on a damaged save until the next move.
@@ -148,8 +152,12 @@ pub action run_trial() {
 }
 
 fn judge_match() {
-  :strayed(angle) = @current.try_match() else return
-  @miss = Miss { angle, gap: judge.gap(@board_path[angle], @hat_path[angle]) }
+  built = @current.board
+  match @current.try_match() {
+    :matched => @has_swapped_parts = built != @current.hat.linkage
+    :strayed(angle) => @miss = Miss { angle, gap: judge.gap(@board_path[angle], @hat_path[angle]) }
+    :jammed => {}
+  }
 }
 
 fn judge_dinner() {
@@ -212,7 +220,7 @@ fn put_on_board(changed: Linkage) -> Bool {
 // A trial only speaks for the linkage that it started with.
 fn interrupt() {
   crank.cancel_trial()
-  (@drag, @miss) = (none, none)
+  (@drag, @miss, @has_swapped_parts) = (none, none, false)
 }
 
 // Returns false if another tab has changed this hat without being heard. That tab's game then takes

@@ -2,3 +2,4 @@
 .report { min-height: 2.6rem; color: #65565a }
 .matched { color: var(--good); font-weight: 600 }
 .missed { color: var(--primary-text); font-weight: 600 }
+.swapped { display: block; margin-top: 0.3rem; color: var(--ink) }

@@ -44,5 +44,8 @@ pub view Trial() {
     role="status"
   >
     {report()}
+    if bench.has_swapped_parts {
+      <span class="swapped">" Your parts differ from the hat's, but they move alike."</span>
+    }
   </p>
 }
