@@ -1,6 +1,9 @@
 // Where a pivot goes when it's dragged or nudged.
-import ./linkage { Hole, last_column, last_row }
+import ./linkage { Hole, Pivot, last_column, last_row }
 import ./point { Point }
+
+// A pivot that's being dragged. The game doesn't hear of it until it's dropped.
+pub data Drag { pivot: Pivot, hole: Hole, pointer: Int, pressed_at: Point }
 
 // The hole on the board that's nearest to `start`, once that has been moved this far.
 pub fn shifted(start: Hole, moved: Point) -> Hole {

@@ -10,13 +10,10 @@ import ../rules/part { Part }
 import ../rules/pick { Pick }
 import ../rules/point { Point }
 import ../rules/progress { Progress, SavedGame }
-import ../rules/shift { shifted }
+import ../rules/shift { Drag, shifted }
 import ../rules/survey { Reading }
 import ./address
 import ./crank
-
-// A pivot that's being dragged. The game doesn't hear of it until it's dropped.
-pub data Drag { pivot: Pivot, hole: Hole, pointer: Int, pressed_at: Point }
 
 // Where a trial went wrong, and by how many hundredths of a hole.
 pub data Miss { angle: Angle, gap: Int }

@@ -7,7 +7,7 @@ import ../rules/point { Point }
 import ../state/bench
 import ../state/crank
 import ./comparison { Pins }
-import ./guest { Mood, Portrait, wearer_of }
+import ./guest { Guest, Mood, Portrait, wearer_of }
 import ./mechanism { Mechanism }
 import ./scenery { Brim, Felt, Lining, Tablecloth, Tureen, Wallpaper }
 import ./sketch { pointer_place, translate, view_box }
@@ -33,76 +33,90 @@ fn delivery_of(linkage: Linkage) -> Delivery? {
 
 // Once the felt is off, the hat follows what's done on the pegboard.
 live worn = if bench.is_matching { bench.current.hat.linkage } else { bench.board }
-live delivery = delivery_of(@worn)
 
 // The soup is turned off while the hat is being repaired.
 live has_soup = bench.current.stage != :repairing or crank.is_on_trial
-live since_delivery = (crank.degrees - F64(@delivery?.angle else 0)).floor_mod(360.0)
-live is_delivering = @has_soup and @delivery is not none and @since_delivery < delivery_degrees
 
-live mood: Mood = if @has_soup and @delivery?.target == mouth {
-  if 15.0 < @since_delivery < 280.0 { :content } else { :eager }
-} else if @is_delivering {
-  :splashed
-} else {
-  :wary
-}
-
-pub view HatPicture() {
+pub helper winding() {
   // The pointer that's holding the wheel. Meanwhile, no other may turn it or scroll it away.
   var winder: Int? = none
 
-  fn grab_wheel(event: PointerEvent) {
+  pub live is_held = @winder is not none
+
+  pub fn grab(event: PointerEvent) {
     if @winder is some(winder) and winder != event.id { return }
     is_on_wheel = event.button == 0 and pointer_place(event).distance(wheel) < wheel_reach
     @winder = if is_on_wheel { event.id } else { none }
     wind(event)
   }
 
-  fn let_go(event: PointerEvent) {
+  pub fn let_go(event: PointerEvent) {
     if @winder == event.id { @winder = none }
   }
 
-  fn wind(event: PointerEvent) {
+  pub fn wind(event: PointerEvent) {
     if @winder == event.id {
       crank.stop_at(nearest_angle(wheel.degrees_to(pointer_place(event))))
     }
   }
+}
+
+pub view HatPicture() {
+  live wheel_hold = winding()
 
   wearer = wearer_of(bench.pick.id())
   label = if bench.pick is :rack(number) { "No. {number}" } else { "One-off" }
-  joints = joints_at(@worn, crank.degrees)
-  is_spoon_full = @has_soup and not @is_delivering
 
   <svg
     id="hat"
     viewBox={view_box}
     role="img"
     aria-label="{wearer.title}, wearing the soup hat"
-    on.pointerdown={grab_wheel(event)}
-    on.pointermove={wind(event)}
-    on.pointerup={let_go(event)}
-    on.pointercancel={let_go(event)}
-    on.touchmove={if @winder is not none { event.prevent_default() }}
+    on.pointerdown={@wheel_hold.grab(event)}
+    on.pointermove={@wheel_hold.wind(event)}
+    on.pointerup={@wheel_hold.let_go(event)}
+    on.pointercancel={@wheel_hold.let_go(event)}
+    on.touchmove={if @wheel_hold.is_held { event.prevent_default() }}
   >
-    <Wallpaper/>
-    <Portrait guest={wearer} mood={@mood} spoon={joints.spoon}/>
-    <Tablecloth/>
-    <Wheel/>
-    <Lining/>
-    if bench.is_matching {
-      <Spoon elbow={joints.link_end} bowl={joints.spoon} is_full={is_spoon_full}/>
-      <Brim/>
-    } else {
-      <Brim/>
-      <Mechanism linkage={@worn} degrees={crank.degrees} is_spoon_full={is_spoon_full}/>
-    }
+    <Diner wearer={wearer} worn={@worn} has_soup={@has_soup} is_covered={bench.is_matching}/>
     <Felt label={label} is_lifted={not bench.is_matching}/>
     <Tureen/>
     if bench.current.stage == :served { <Hearts/> }
-    if @mood == :splashed { <Splash progress={@since_delivery / delivery_degrees}/> }
     <Pins radius={0.36}/>
   </svg>
+}
+
+// The guest and the machine. The children are drawn on the hat's lining, behind the rods.
+pub view Diner(wearer: Guest, worn: Linkage, has_soup: Bool, is_covered: Bool, children: view()) {
+  live delivery = delivery_of(worn)
+  live since_delivery = (crank.degrees - F64(@delivery?.angle else 0)).floor_mod(360.0)
+  live is_delivering = has_soup and @delivery is not none and @since_delivery < delivery_degrees
+
+  live mood: Mood = if has_soup and @delivery?.target == mouth {
+    if 15.0 < @since_delivery < 280.0 { :content } else { :eager }
+  } else if @is_delivering {
+    :splashed
+  } else {
+    :wary
+  }
+
+  joints = joints_at(worn, crank.degrees)
+  is_spoon_full = has_soup and not @is_delivering
+
+  <Wallpaper/>
+  <Portrait guest={wearer} mood={@mood} spoon={joints.spoon}/>
+  <Tablecloth/>
+  <Wheel/>
+  <Lining/>
+  children()
+  if is_covered {
+    <Spoon elbow={joints.link_end} bowl={joints.spoon} is_full={is_spoon_full}/>
+    <Brim/>
+  } else {
+    <Brim/>
+    <Mechanism linkage={worn} degrees={crank.degrees} is_spoon_full={is_spoon_full}/>
+  }
+  if @mood == :splashed { <Splash progress={@since_delivery / delivery_degrees}/> }
 }
 
 view Wheel() {

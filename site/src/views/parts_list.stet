@@ -1,6 +1,6 @@
 // Each part of the pegboard's linkage, with the controls that change it.
 import icons { Icon }
-import ../rules/linkage { Hole, Pivot, Rod, last_column, last_row, longest_rod }
+import ../rules/linkage { Bend, Hole, Length, Pivot, Rod, last_column, last_row, longest_rod }
 import ../rules/part { Part, all_parts }
 import ../state/bench
 import ./button { Button }
@@ -44,27 +44,34 @@ view Swatch(part: Part) {
 view Control(part: Part) {
   <span class="control">
     match part {
-      :pivot(pivot) => <HolePicker pivot={pivot}/>
-      :rod(rod) => <Stepper rod={rod}/>
-      :bend => <Flipper/>
+      :pivot(pivot) => <HolePicker
+        pivot={pivot}
+        hole={bench.board.hole(pivot)}
+        on.move={bench.move_pivot(pivot, value)}
+      />
+      :rod(rod) => <Stepper
+        rod={rod}
+        length={bench.board.length(rod)}
+        on.resize={bench.resize(rod, value)}
+      />
+      :bend => <Flipper bend={bench.board.bend} on.flip={bench.flip()}/>
     }
   </span>
 }
 
-view Flipper() {
-  <span class="setting side" aria-live="polite">{setting(:bend)}</span>
-  <button class="small" on.click={bench.flip()}>"Flip the elbow"</button>
+view Flipper(bend: Bend, on.flip) {
+  <span class="setting side" aria-live="polite">{bend.name}</span>
+  <button class="small" on.click={on.flip()}>"Flip the elbow"</button>
 }
 
-view Stepper(rod: Rod) {
-  length = bench.board.length(rod)
+view Stepper(rod: Rod, length: Length, on.resize: Int) {
   name = part_name(:rod(rod))
 
   <Button
     class="icon small"
     aria-label="{name} shorter"
     is_disabled={length == 1}
-    on.click={bench.resize(rod, -1)}
+    on.click={on.resize(-1)}
   >
     <Icon name={icons.minus}/>
   </Button>
@@ -73,28 +80,23 @@ view Stepper(rod: Rod) {
     class="icon small"
     aria-label="{name} longer"
     is_disabled={length == longest_rod}
-    on.click={bench.resize(rod, 1)}
+    on.click={on.resize(1)}
   >
     <Icon name={icons.plus}/>
   </Button>
 }
 
-view HolePicker(pivot: Pivot) {
-  hole = bench.board.hole(pivot)
+view HolePicker(pivot: Pivot, hole: Hole, on.move: Hole) {
   name = part_name(:pivot(pivot))
 
   <select
     aria-label="{name} column"
     value={hole.column}
-    on.change={bench.move_pivot(pivot, Hole { ..hole, column: value })}
+    on.change={on.move(Hole { ..hole, column: value })}
   >
     for column in 0..=last_column { <option value={column}>{column_name(column)}</option> }
   </select>
-  <select
-    aria-label="{name} row"
-    value={hole.row}
-    on.change={bench.move_pivot(pivot, Hole { ..hole, row: value })}
-  >
+  <select aria-label="{name} row" value={hole.row} on.change={on.move(Hole { ..hole, row: value })}>
     for row in 0..=last_row { <option value={row}>"{row + 1}"</option> }
   </select>
 }

@@ -4,13 +4,6 @@
 text { fill: #5c4120; font: 600 0.6px var(--font-sans); text-anchor: middle }
 .face { fill: none; stroke: #cdbd9b; stroke-width: 0.1 }
 
-.grip { cursor: grab; outline: none }
-.grip:active { cursor: grabbing }
-.reach { fill: transparent }
-.ring { fill: none; stroke: var(--ink); stroke-width: 0.1; stroke-dasharray: 1; pointer-events: none }
-.grip:hover .ring { fill: #fff5 }
-.grip:focus-visible .ring { stroke: var(--soup); stroke-width: 0.2; stroke-dasharray: none }
-
 .jam, .astray {
   position: absolute;
   border-radius: var(--radius);
