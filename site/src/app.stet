@@ -1,4 +1,3 @@
-import icons { Icon }
 import widgets/dialog
 import widgets/tooltips
 import ./views/hints { RepairAdvice }
@@ -10,7 +9,6 @@ import ./state/consent
 import ./state/crank
 import ./state/keys
 import ./views/bad_address { BadAddress }
-import ./views/button { Button }
 import ./views/close_up { CloseUp }
 import ./views/marks_list { MarksList }
 import ./views/crank_controls { CrankControls, MarkButton }
@@ -22,6 +20,8 @@ import ./views/steps { Steps }
 import ./views/dinner { Dinner }
 import ./views/masthead { Masthead }
 import ./views/pegboard { Pegboard }
+import ./views/undo_buttons { UndoButtons }
+import ./views/workshop { Workshop }
 
 // A star is spent, or a dinner's stars given up, only after the player has agreed, for that game.
 claim before bench.peek(_) {
@@ -73,6 +73,8 @@ view Page() {
       <HatColumn/>
       <BoardColumn/>
       <PartsColumn/>
+    } else if address.place == :workshop {
+      <Workshop is_phone={@is_phone}/>
     } else {
       <BadAddress/>
     }
@@ -108,22 +110,12 @@ view BoardColumn() {
   <section class="board" tabindex="-1">
     <header>
       <hgroup><h2>"Your pegboard"</h2><p>"The same crank turns them both."</p></hgroup>
-      <Button
-        class="icon ghost"
-        aria-label="Undo"
-        is_disabled={not bench.history.can_undo()}
-        on.click={bench.undo()}
-      >
-        <Icon name={icons.undo_2}/>
-      </Button>
-      <Button
-        class="icon ghost"
-        aria-label="Redo"
-        is_disabled={not bench.history.can_redo()}
-        on.click={bench.redo()}
-      >
-        <Icon name={icons.redo_2}/>
-      </Button>
+      <UndoButtons
+        can_undo={bench.history.can_undo()}
+        can_redo={bench.history.can_redo()}
+        on.undo={bench.undo()}
+        on.redo={bench.redo()}
+      />
     </header>
     <div class="frame"><Pegboard/></div>
     if not @is_phone { <Aids/> }

@@ -86,3 +86,7 @@ pub fn notes(tab: BrowserTab) -> Text {
 }
 
 pub fn open_parts(tab: BrowserTab) -> List<Text> { tab.texts(css(".parts .open .name")) }
+
+pub fn open_workshop(browser: Str = "own") -> BrowserTab { open_at("/?workshop", browser: browser) }
+
+pub fn open_rack(tab: BrowserTab) { tab.click(css(".masthead button:first-of-type")) }

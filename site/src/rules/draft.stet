@@ -19,3 +19,13 @@ pub const first_draft = Draft {
 }
 
 pub fn Draft.hidden_count(self) -> Size { all_parts.count(part => @hidden.has(part)) }
+
+pub fn Draft.with_hidden(self, part: Part, is_hidden: Bool) -> Draft {
+  claim result.linkage == @linkage and result.hidden.has(part) == is_hidden
+  claim every other: Part {
+    other == part or result.hidden.has(other) == @hidden.has(other)
+  }
+
+  hidden = all_parts.filter(other => if other == part { is_hidden } else { @hidden.has(other) })
+  Draft { ..self, hidden }
+}

@@ -5,7 +5,9 @@ import ../rules/dealer { HatNumber }
 import ../rules/parcel { unwrap }
 import ../rules/pick { HatId, Pick }
 
-pub type Place = hat(Pick) | any_hat | bad_code
+pub type Place = hat(Pick) | any_hat | workshop | bad_code
+
+pub const workshop: Href = "?workshop"
 
 pub live place: Place = place_in_address()
 pub live is_playing = @place is :hat(_) | :any_hat
@@ -13,6 +15,7 @@ pub live is_playing = @place is :hat(_) | :any_hat
 fn place_in_address() -> Place {
   if router.query("code") is some(code) { return :hat(:parcel(unwrap(code) else return :bad_code)) }
 
+  if router.query("workshop") is not none { return :workshop }
   asked = router.query("hat")?.to_int() else return :any_hat
   :hat(:rack(HatNumber.of(asked) else return :any_hat))
 }

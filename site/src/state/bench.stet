@@ -89,7 +89,7 @@ task follow_address {
       crank.show_off()
     }
     :any_hat => router.replace(address.link_to(@pick.id()))
-    :bad_code => interrupt()
+    :workshop | :bad_code => interrupt()
   }
 }
 

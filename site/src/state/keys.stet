@@ -2,6 +2,7 @@ import widgets/shortcuts { Command, Listener }
 import ./address
 import ./bench
 import ./crank
+import ./drafting
 
 pub type Shortcut = turn | mark | undo | redo | cancel
 
@@ -15,14 +16,16 @@ pub const commands: List<Command<Shortcut>> = [
 
 var listener = Listener()
 
+// The keys only reach what's on the screen.
 pub fn press(event: KeyEvent) {
-  if not address.is_playing { return }
+  if address.place == :bad_code { return }
   shortcut = @listener.press(event, commands) else return
+  is_drafting = address.place == :workshop
   match shortcut {
     :turn => crank.toggle()
-    :mark => if bench.is_matching { bench.mark() }
-    :undo => bench.undo()
-    :redo => bench.redo()
-    :cancel => bench.cancel_drag()
+    :mark => if not is_drafting and bench.is_matching { bench.mark() }
+    :undo => if is_drafting { drafting.undo() } else { bench.undo() }
+    :redo => if is_drafting { drafting.redo() } else { bench.redo() }
+    :cancel => if is_drafting { drafting.cancel_drag() } else { bench.cancel_drag() }
   }
 }

@@ -1,4 +1,5 @@
 .parts {
+  --last-column: 2rem;
   margin: 0;
   padding: 0;
   list-style: none;
@@ -10,7 +11,7 @@
 
 li {
   display: grid;
-  grid-template-columns: 1.4rem 1fr 7.4rem 2rem;
+  grid-template-columns: 1.4rem 1fr 7.4rem var(--last-column);
   align-items: center;
   gap: 0.5rem;
   min-height: 1.8rem;
@@ -26,11 +27,14 @@ li.open { padding-block: 0.2rem; background: var(--card-paper); color: var(--ink
 .setting { flex: 1; text-align: center; font-variant-numeric: tabular-nums }
 
 /* The elbow's control needs more room than the others, and its name less. */
-li:has(.side) { grid-template-columns: 1.4rem 1fr auto 2rem }
+li:has(.side) { grid-template-columns: 1.4rem 1fr auto var(--last-column) }
 .side { margin-right: 0.2rem }
 
 select { flex: 1; min-width: 0; min-height: 0; height: 1.8rem; padding-block: 0 }
 .lock { display: flex; justify-content: center; opacity: 0.5 }
+
+.drafted { --last-column: 3.6rem }
+.hide { display: flex; align-self: stretch; align-items: center; gap: 0.3rem; font-size: 0.85rem; font-weight: 400 }
 
 .swatch { justify-self: center; width: 1.4rem; height: 0.6rem; border: 2px solid var(--ink); border-radius: 1rem }
 .round { width: 1rem; height: 1rem }

@@ -1,8 +1,11 @@
-// Each part of the pegboard's linkage, with the controls that change it.
+// Each part of the pegboard's linkage or of the draft, with the controls that change it.
 import icons { Icon }
-import ../rules/linkage { Bend, Hole, Length, Pivot, Rod, last_column, last_row, longest_rod }
+import ../rules/linkage {
+  Bend, Hole, Length, Linkage, Pivot, Rod, last_column, last_row, longest_rod,
+}
 import ../rules/part { Part, all_parts }
 import ../state/bench
+import ../state/drafting
 import ./button { Button }
 import ./hints { PeekButton }
 import ./words { column_name, hole_name, part_name }
@@ -33,6 +36,29 @@ pub view PartsList() {
   </ul>
 }
 
+pub view DraftPartsList() {
+  draft = drafting.shown
+
+  <ul class="parts drafted" tabindex="-1">
+    for index, part in all_parts key index {
+      <li class="open">
+        <Swatch part={part}/>
+        <span class="name">{part_name(part)}</span>
+        <DraftControl part={part} linkage={draft.linkage}/>
+        <label class="hide">
+          <input
+            type="checkbox"
+            aria-label="Hide the {part_name(part).lower_ascii()}"
+            checked={draft.hidden.has(part)}
+            on.change={drafting.set_hidden(part, checked)}
+          />
+          "Hide"
+        </label>
+      </li>
+    }
+  </ul>
+}
+
 view Swatch(part: Part) {
   match part {
     :pivot(pivot) => <span class="swatch round of-{pivot.name}"></span>
@@ -55,6 +81,24 @@ view Control(part: Part) {
         on.resize={bench.resize(rod, value)}
       />
       :bend => <Flipper bend={bench.board.bend} on.flip={bench.flip()}/>
+    }
+  </span>
+}
+
+view DraftControl(part: Part, linkage: Linkage) {
+  <span class="control">
+    match part {
+      :pivot(pivot) => <HolePicker
+        pivot={pivot}
+        hole={linkage.hole(pivot)}
+        on.move={drafting.move_pivot(pivot, value)}
+      />
+      :rod(rod) => <Stepper
+        rod={rod}
+        length={linkage.length(rod)}
+        on.resize={drafting.resize(rod, value)}
+      />
+      :bend => <Flipper bend={linkage.bend} on.flip={drafting.flip()}/>
     }
   </span>
 }

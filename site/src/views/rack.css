@@ -13,8 +13,8 @@
 h3 { font: 700 1.05rem var(--font-heading) }
 small { display: block; font: 0.78rem var(--font-sans) }
 
-a { display: grid; justify-items: center; gap: 0.2rem; padding: 0.35rem 0.25rem; border-radius: var(--radius); text-decoration: none }
-a:hover, a[aria-current="page"] { background: var(--paper) }
+.shelf a { display: grid; justify-items: center; gap: 0.2rem; padding: 0.35rem 0.25rem; border-radius: var(--radius); text-decoration: none }
+.shelf a:hover, a[aria-current="page"] { background: var(--paper) }
 a[aria-current="page"] { box-shadow: inset 0 0 0 2px var(--ink) }
 
 svg { width: 100%; max-width: 3.4rem }

@@ -1,4 +1,5 @@
 // The dialog in which another hat is chosen.
+import icons { Icon }
 import widgets/dialog
 import ../rules/dealer { Shelf, hat_count, hats_per_shelf }
 import ../state/address
@@ -19,7 +20,12 @@ pub view Rack(on.close) {
         }
       </div>
     }
-    <footer><button on.click={on.close()}>"Close"</button></footer>
+    <footer>
+      <a class="button" href={address.workshop} on.click={on.close()}>
+        <Icon name={icons.hammer}/>"Make a hat"
+      </a>
+      <button on.click={on.close()}>"Close"</button>
+    </footer>
   </dialog.Dialog>
 }
 

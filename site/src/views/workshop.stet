@@ -1,0 +1,33 @@
+// The screen on which a hat is made.
+import ../state/crank
+import ../state/drafting
+import ./crank_controls { CrankControls }
+import ./draft_picture { DraftPicture }
+import ./parts_list { DraftPartsList }
+import ./undo_buttons { UndoButtons }
+
+// On a phone the crank's controls go below the parts, so that those fit with the picture.
+pub view Workshop(is_phone: Bool) {
+  task start_crank { crank.show_off() }
+
+  <section class="fitting">
+    <hgroup>
+      <h2>"The workshop"</h2><p>"Make a hat that feeds the ear, for a friend to mend."</p>
+    </hgroup>
+    <div class="frame"><DraftPicture/></div>
+    if not is_phone { <CrankControls/> }
+  </section>
+  <section class="drafting" tabindex="-1">
+    <header>
+      <hgroup><h2>"Your draft"</h2><p>"Tick the parts to keep secret."</p></hgroup>
+      <UndoButtons
+        can_undo={drafting.history.can_undo()}
+        can_redo={drafting.history.can_redo()}
+        on.undo={drafting.undo()}
+        on.redo={drafting.redo()}
+      />
+    </header>
+    <DraftPartsList/>
+    if is_phone { <CrankControls/> }
+  </section>
+}
