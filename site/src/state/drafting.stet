@@ -1,6 +1,7 @@
 // The draft in the workshop. It's kept apart from the games, and knows nothing of them.
 import storage
 import extra/undo { History }
+import ../rules/checks { inspect }
 import ../rules/draft { Draft, first_draft }
 import ../rules/linkage { Hole, Length, Linkage, Pivot, Rod }
 import ../rules/part { Part }
@@ -21,6 +22,8 @@ pub live shown: Draft = if @drag is some(drag) {
 } else {
   @saved.value
 }
+
+pub live findings = inspect(@shown)
 
 // A pivot that's held as the workshop is left would never hear that it's been let go.
 task let_go_on_leaving {

@@ -1,6 +1,7 @@
 // The draft on a guest's head, with the felt off.
 import ../rules/hat { ear, mouth, reach }
 import ../rules/linkage { Pivot, last_column, last_row }
+import ../rules/milliner { Limits, rod_limits, spoon_limits }
 import ../rules/motion { path }
 import ../state/drafting
 import ./grip { Grip }
@@ -41,6 +42,17 @@ pub view DraftPicture() {
       <path class="own-path" d={loop_through(path(@linkage))}/>
     </Diner>
     <Tureen/>
+    <RepairHoles/>
+    <LimitsBox
+      limits={rod_limits}
+      label="Rods"
+      is_broken={drafting.findings.overreach is some(:rods(_))}
+    />
+    <LimitsBox
+      limits={spoon_limits}
+      label="Spoon"
+      is_broken={drafting.findings.overreach is some(:spoon(_))}
+    />
     for pivot in Pivot.all {
       <Grip
         pivot={pivot}
@@ -51,6 +63,25 @@ pub view DraftPicture() {
       />
     }
   </svg>
+}
+
+view LimitsBox(limits: Limits, label: Str, is_broken: Bool) {
+  <g class="limits" class.broken={is_broken}>
+    <path d="M{limits.left} {limits.top}H{limits.right}V{limits.bottom}H{limits.left}Z"/>
+    <text x={limits.right - 0.2} y={limits.bottom - 0.25}>{label}</text>
+  </g>
+}
+
+// One hole may suit both pivots, so their rings differ in size as well as color.
+view RepairHoles() {
+  for index, repair in drafting.findings.repairs key index {
+    <circle
+      class="repair repair-{repair.pivot.name}"
+      cx={repair.hole.column}
+      cy={repair.hole.row}
+      r={if repair.pivot == :crank { 0.26 } else { 0.42 }}
+    />
+  }
 }
 
 view HoleNames() {

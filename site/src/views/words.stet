@@ -36,14 +36,16 @@ table remedy_name(remedy: Remedy) -> Str {
   :shorter_crank      => "a shorter crank"
 }
 
+// As in "a, b or c".
+pub fn either(choices: [Text]) -> Text {
+  last = choices.last() else return ""
+  others = choices[..choices.size - 1]
+  if others.is_empty() { last } else { "{others.join(", ")} or {last}" }
+}
+
 pub fn advice(remedies: [Remedy]) -> Text {
-  last = remedies.last() else return ""
-  others = remedies[..remedies.size - 1].map(remedy => remedy_name(remedy)).join(", ")
-  if others.is_empty() {
-    "Try {remedy_name(last)}."
-  } else {
-    "Try {others} or {remedy_name(last)}."
-  }
+  if remedies.is_empty() { return "" }
+  "Try {either(remedies.map(remedy => "{remedy_name(remedy)}"))}."
 }
 
 expect advice([:longer_link, :longer_rocker, :closer_pivots])

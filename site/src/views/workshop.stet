@@ -1,6 +1,7 @@
 // The screen on which a hat is made.
 import ../state/crank
 import ../state/drafting
+import ./checklist { Checklist }
 import ./crank_controls { CrankControls }
 import ./draft_picture { DraftPicture }
 import ./parts_list { DraftPartsList }
@@ -29,5 +30,9 @@ pub view Workshop(is_phone: Bool) {
     </header>
     <DraftPartsList/>
     if is_phone { <CrankControls/> }
+  </section>
+  <section class="checking" tabindex="-1">
+    <hgroup><h2>"Six checks"</h2><p>"A hat has to pass them all."</p></hgroup>
+    <Checklist findings={drafting.findings}/>
   </section>
 }
