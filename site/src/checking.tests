@@ -25,8 +25,9 @@ test "the first draft fails only for hiding nothing, and its five repairs are na
     expect is_ringed(tab, "crank", column, row)
   }
 
+  expect tab.is_disabled("Wrap it up")
   tab.click("Hide the crank")
-  expect outcomes(tab) == all_clear
+  expect outcomes(tab) == all_clear and tab.is_enabled("Wrap it up")
   tab.reload()
   expect tab.is_checked("Hide the crank") and outcomes(tab) == all_clear
 }
@@ -39,7 +40,7 @@ table Fault  | check: Int | outcomes: Str                              | detail:
   past_help  | 5          | "Passes Passes Passes Passes Fails Passes" | "No hole for either pivot brings the spoon to the mouth."
 }
 
-test "each fault is put into words, until it's undone" {
+test "each fault is put into words and stops the wrapping, until it's undone" {
   tab = open_workshop()
   tab.click("Hide the crank")
   for fault in Fault.all {
@@ -52,6 +53,7 @@ test "each fault is put into words, until it's undone" {
     }
 
     expect outcomes(tab) == fault.outcomes and detail(tab, fault.check) == fault.detail
+    expect tab.is_disabled("Wrap it up")
     expect (tab.count(css("#draft .repair")) == 0) == (fault is :jam | :works | :past_help)
     expect tab.texts(css(".limits.broken")) == if fault == :too_big { ["Spoon"] } else { [] }
     for _ in 0..if fault == :jam { 2 } else { 1 } { tab.click("Undo") }

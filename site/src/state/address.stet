@@ -1,4 +1,5 @@
 // What the page's address asks for.
+import browser
 import router
 import ../rules/code { Serial, code_for }
 import ../rules/dealer { HatNumber }
@@ -22,4 +23,9 @@ fn place_in_address() -> Place {
 
 pub fn link_to(hat: HatId) -> Href {
   if Serial.of(hat) is some(serial) { "?code={code_for(serial)}" } else { "?hat={hat}" }
+}
+
+// The link with the site's own address in front, for sending to someone.
+pub fn in_full(hat: HatId) -> Text {
+  "{window.location.origin}{window.location.pathname}{link_to(hat)}"
 }

@@ -6,6 +6,7 @@ import ./crank_controls { CrankControls }
 import ./draft_picture { DraftPicture }
 import ./parts_list { DraftPartsList }
 import ./undo_buttons { UndoButtons }
+import ./wrapping { WrapButton }
 
 // On a phone the crank's controls go below the parts, so that those fit with the picture.
 pub view Workshop(is_phone: Bool) {
@@ -34,5 +35,6 @@ pub view Workshop(is_phone: Bool) {
   <section class="checking" tabindex="-1">
     <hgroup><h2>"Six checks"</h2><p>"A hat has to pass them all."</p></hgroup>
     <Checklist findings={drafting.findings}/>
+    <WrapButton/>
   </section>
 }
