@@ -27,6 +27,9 @@ test "a wrapped hat is played by the rack's rules, and its stars aren't among th
   expect tab.name_of(css(".dinner .stars")) == "2 of 3 stars"
   open_rack(tab)
   expect tab.has_text(css(".total"), "You have 0 of 60 stars.")
+  tab.click("Close")
+  tab.click("Make a hat in the workshop")
+  expect tab.is_visible("Wrap it up")
 }
 
 test "a hat that hides only its elbow starts with it flipped, though that leaves the picture" {

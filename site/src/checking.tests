@@ -1,6 +1,6 @@
 // What the workshop says about a draft.
 import test_tabs { BrowserTab, css }
-import ./helpers { open_workshop, shape }
+import ./helpers { notes, open_workshop, shape }
 
 with test_tabs
 
@@ -75,4 +75,20 @@ test "repairs by both pivots are told apart" {
   expect detail(tab, 5)
     == "It has 6 repairs: the crank pivot in D3, D4, E4 or F4, or the rocker pivot in I2 or J3."
   expect tab.count(css("#draft .repair")) == 6 and is_ringed(tab, "rocker", 9, 2)
+}
+
+test "a surprise passes the checks, keeps the ticks and can be undone" {
+  tab = open_workshop()
+  tab.click("Hide the link")
+  var seen = [notes(tab)].list()
+  for _ in 0..3 {
+    tab.click("Surprise me")
+    expect not seen.has(notes(tab)) and outcomes(tab) == all_clear
+    expect tab.is_checked("Hide the link") and tab.count(css("input:checked")) == 1
+    seen.push(notes(tab))
+  }
+
+  tab.click("Undo")
+  tab.reload()
+  expect notes(tab) == seen[2]
 }

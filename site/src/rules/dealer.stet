@@ -41,7 +41,7 @@ pub fn deal(number: HatNumber) -> Puzzle {
   Puzzle { hat: dealt, secrets, start }
 }
 
-fn choose_secrets(shelf: Shelf, edit rng: Rng) -> List<Part> {
+pub fn choose_secrets(shelf: Shelf, edit rng: Rng) -> List<Part> {
   var secrets = List<Part>()
   for pivot in rng.sample(Pivot.all, shelf.pivots) { secrets.push(:pivot(pivot)) }
   for rod in rng.sample(Rod.all, shelf.rods) { secrets.push(:rod(rod)) }

@@ -1,7 +1,10 @@
 // The hat that's on the workbench, and what the player has done with it.
+import random
 import router
 import storage
 import extra/undo { History }
+import ../rules/dealer { Shelf }
+import ../rules/fresh { unplayed_hat }
 import ../rules/hat { closest_approach, mouth }
 import ../rules/judge
 import ../rules/linkage { Hole, Length, Linkage, Pivot, Rod }
@@ -91,6 +94,11 @@ task follow_address {
     :any_hat => router.replace(address.link_to(@pick.id()))
     :workshop | :bad_code => interrupt()
   }
+}
+
+pub fn take_fresh_hat(shelf: Shelf) {
+  var rng = random.new(Random.bytes(8).load_le64(0))
+  router.push(address.link_to(unplayed_hat(shelf, @progress.games.keys(), edit rng).serial))
 }
 
 pub fn start_over() {

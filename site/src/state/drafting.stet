@@ -1,8 +1,10 @@
 // The draft in the workshop. It's kept apart from the games, and knows nothing of them.
+import random
 import storage
 import extra/undo { History }
 import ../rules/checks { inspect }
 import ../rules/draft { Draft, first_draft }
+import ../rules/fresh { fresh_hat }
 import ../rules/linkage { Hole, Length, Linkage, Pivot, Rod }
 import ../rules/part { Part }
 import ../rules/point { Point }
@@ -44,6 +46,12 @@ pub fn move_pivot(pivot: Pivot, hole: Hole) { rebuild(@linkage.with_pivot(pivot,
 pub fn nudge(pivot: Pivot, moved: Point) { move_pivot(pivot, shifted(@linkage.hole(pivot), moved)) }
 
 pub fn set_hidden(part: Part, is_hidden: Bool) { revise(@saved.value.with_hidden(part, is_hidden)) }
+
+// The ticks stay as they are, so any shelf would do.
+pub fn surprise() {
+  var rng = random.new(Random.bytes(8).load_le64(0))
+  rebuild(fresh_hat(:pea_souper, edit rng).puzzle.hat.linkage)
+}
 
 pub fn pick_up(pivot: Pivot, pressed_at: Point, pointer: Int) {
   if @drag is none {

@@ -1,5 +1,6 @@
 // What's shown once the soup has reached the mouth.
-import ../rules/dealer { HatNumber, hat_count }
+import ../rules/dealer { HatNumber, Shelf, hat_count }
+import ../state/address
 import ../state/bench
 import ../state/consent
 import ./guest { wearer_of }
@@ -28,7 +29,10 @@ pub view Dinner() {
     <h2>"Dinner is served!"</h2>
     <p>{praise(bench.current.rating())}</p>
     <div class="choices">
-      if bench.pick is :rack(number) { <NextOnRack after={number}/> }
+      match bench.pick {
+        :rack(number) => <NextOnRack after={number}/>
+        :parcel(parcel) => <NextBeyondRack origin={parcel.shelf()}/>
+      }
       <button class="ghost" on.click={play_again()}>"Play again"</button>
     </div>
   </div>
@@ -39,5 +43,15 @@ view NextOnRack(after: HatNumber) {
     <a class="button primary" href="?hat={next}">"Next: {wearer_of(next).title}"</a>
   } else {
     <strong>"All {hat_count} hats are repaired, and every ear is dry."</strong>
+  }
+}
+
+view NextBeyondRack(origin: Shelf?) {
+  if origin is some(shelf) {
+    <button class="primary" on.click={bench.take_fresh_hat(shelf)}>
+      "Another {shelf.title} hat"
+    </button>
+  } else {
+    <a class="button primary" href={address.workshop}>"Make a hat in the workshop"</a>
   }
 }

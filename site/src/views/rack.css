@@ -10,6 +10,7 @@
   border-bottom: 5px solid #b98d52;
 }
 
+.label { display: flex; flex-wrap: wrap; align-items: center; justify-content: space-between; gap: 0.2rem 0.4rem; padding-right: 0.3rem }
 h3 { font: 700 1.05rem var(--font-heading) }
 small { display: block; font: 0.78rem var(--font-sans) }
 

@@ -14,7 +14,19 @@ pub view Rack(on.close) {
     </p>
     for index, shelf in Shelf.all key index {
       <div class="shelf">
-        <h3>{shelf.title} <small>"{shelf.secret_count()} unknown parts"</small></h3>
+        <div class="label">
+          <h3>{shelf.title} <small>"{shelf.secret_count()} unknown parts"</small></h3>
+          <button
+            class="small"
+            aria-label="A fresh hat from the {shelf.title} shelf"
+            on.click={
+              bench.take_fresh_hat(shelf)
+              on.close()
+            }
+          >
+            "A fresh hat"
+          </button>
+        </div>
         for place in 1..=hats_per_shelf {
           <HatLink number={index * hats_per_shelf + place} on.choose={on.close()}/>
         }

@@ -1,4 +1,5 @@
 // The screen on which a hat is made.
+import icons { Icon }
 import ../state/crank
 import ../state/drafting
 import ./checklist { Checklist }
@@ -30,6 +31,7 @@ pub view Workshop(is_phone: Bool) {
       />
     </header>
     <DraftPartsList/>
+    <button on.click={drafting.surprise()}><Icon name={icons.dices}/>"Surprise me"</button>
     if is_phone { <CrankControls/> }
   </section>
   <section class="checking" tabindex="-1">
