@@ -1,8 +1,8 @@
 // Hats that come in an address.
 import test_tabs { css, wait }
 import ./helpers {
-  copy_first_hat, crank_hat, mark_at, notes, open_at, open_parts, open_rack, report, rocker_hat,
-  run_trial,
+  copy_first_hat, crank_hat, hatbox, mark_at, notes, open_at, open_parts, open_rack, report,
+  rocker_hat, run_trial,
 }
 
 with test_tabs
@@ -25,6 +25,7 @@ test "a wrapped hat is played by the rack's rules, and its stars aren't among th
   run_trial(tab, "Serve dinner")
   tab.reload()
   expect tab.name_of(css(".dinner .stars")) == "2 of 3 stars"
+  expect hatbox(tab) == ["Hearty Busby 9703: Homemade, 1 hidden part, 2 of 3 stars"]
   open_rack(tab)
   expect tab.has_text(css(".total"), "You have 0 of 60 stars.")
   tab.click("Close")

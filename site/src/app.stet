@@ -36,9 +36,11 @@ claim before bench.start_over() {
   dialog.confirm returned true and consent.agrees returned true
 }
 
+claim before bench.throw_away(_, _) { dialog.confirm returned true }
+
 claim never uses Game.peek except [bench.peek, Progress.resume]
 claim never uses Game.show_repair except [bench.show_repair, Progress.resume]
-claim never uses Progress.forget except [bench.start_over]
+claim never uses Progress.forget except [bench.start_over, bench.throw_away]
 
 // A verdict comes only at the end of a whole turn.
 claim before bench.judge_match() { crank.turn_once returned true }

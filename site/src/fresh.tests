@@ -1,6 +1,6 @@
 // Taking a fresh hat from a shelf.
 import test_tabs { BrowserTab, css }
-import ./helpers { notes, open_at, open_parts, open_rack, run_trial }
+import ./helpers { hatbox, mark_at, notes, open_at, open_parts, open_rack, run_trial }
 
 with test_tabs
 
@@ -34,7 +34,9 @@ test "a fresh Gumbo hat is the same in a new browser, and its dinner leads to an
   tab.click("A fresh hat from the Gumbo shelf")
   expect_gumbo(tab)
   address = tab.address()
-  expect address.starts_with("/?code=") and tab.stored(:local, "soup-hat") is none
+  expect address.starts_with("/?code=") and hatbox(tab) == []
+  mark_at(tab, [90])
+  expect hatbox(tab).map(row => row.cut(':').1) == [" Gumbo, 5 hidden parts, 0 of 3 stars"]
 
   friend = open_at(address, browser: "friend")
   expect notes(friend) == notes(tab) and open_parts(friend) == open_parts(tab)

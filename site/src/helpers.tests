@@ -89,4 +89,17 @@ pub fn open_parts(tab: BrowserTab) -> List<Text> { tab.texts(css(".parts .open .
 
 pub fn open_workshop(browser: Str = "own") -> BrowserTab { open_at("/?workshop", browser: browser) }
 
+// Each row of the hatbox, as in "Peppery Bowler 1234: Homemade, 1 hidden part, 2 of 3 stars".
+pub fn hatbox(tab: BrowserTab) -> List<Text> {
+  open_rack(tab)
+  (names, details) = (tab.texts(css(".hatbox strong")), tab.texts(css(".hatbox small")))
+  rows = List.filled_by(names.size, row => {
+    stars = tab.name_of(css(".hatbox li:nth-child({row + 1}) .stars"))
+    "{names[row]}: {details[row]}, {stars}"
+  })
+
+  tab.click("Close")
+  rows
+}
+
 pub fn open_rack(tab: BrowserTab) { tab.click(css(".masthead button:first-of-type")) }

@@ -1,6 +1,7 @@
 // What's kept between visits. The hats themselves aren't, since each is dealt again from its
 // number or its serial.
 import json { Json }
+import ./code { Serial }
 import ./dealer { HatNumber, Puzzle, hat_count }
 import ./game { Game, Rating, Stage, rating_for }
 import ./linkage { Linkage }
@@ -18,6 +19,7 @@ pub data SavedGame {
 
 SavedGame is Json
 
+// The games are in the order in which they were begun.
 pub data Progress { games: Map<Int, SavedGame> = Map() }
 Progress is Json
 
@@ -97,7 +99,7 @@ pub fn Progress.forget(edit self, number: HatId, seen: SavedGame?) {
     other == number or @games.get(other) == (old @games).get(other)
   }
 
-  if @games.get(number) == seen { _ = @games.swap_remove(number) }
+  if @games.get(number) == seen { @games.retain((other, _) => other != number) }
 }
 
 pub fn Progress.resume(self, pick: Pick) -> Game {
@@ -184,6 +186,13 @@ pub fn Progress.stars(self) -> Int {
   var total = 0
   for number in 1..=hat_count { total += @rating(number) else continue }
   total
+}
+
+// The hats that have a game but aren't on the rack, the latest begun first.
+pub fn Progress.hatbox(self) -> List<Serial> {
+  claim every serial: Serial { result.has(serial) == @games.has(serial) }
+
+  @games.keys().filter_map(number => Serial.of(number)).reversed()
 }
 
 // The first hat after this number whose guest is still hungry, going round to the start if need be.

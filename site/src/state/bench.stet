@@ -3,6 +3,7 @@ import random
 import router
 import storage
 import extra/undo { History }
+import ../rules/code { Serial }
 import ../rules/dealer { Shelf }
 import ../rules/fresh { unplayed_hat }
 import ../rules/hat { closest_approach, mouth }
@@ -106,6 +107,13 @@ pub fn start_over() {
   prepare_to_save()
   @saved.change(it => it.forget(forgotten, seen))
   load(@pick)
+}
+
+// This does nothing unless the hat's save is still the one that was seen.
+pub fn throw_away(serial: Serial, seen: SavedGame?) {
+  prepare_to_save()
+  @saved.change(it => it.forget(serial, seen))
+  follow_save()
 }
 
 pub fn mark() {
@@ -245,6 +253,10 @@ fn prepare_to_save() { (@salvaged, @has_lost_games) = (salvage(), false) }
 
 fn follow_other_tab() {
   @salvaged = salvage()
+  follow_save()
+}
+
+fn follow_save() {
   if @progress.games.get(@pick.id()) != @last_seen { load(@pick) }
 }
 

@@ -15,11 +15,13 @@ table praise(stars: Int) -> Str {
 action play_again() {
   skip if running
 
-  is_accepted = await consent.agrees(
-    "Break this hat again?",
-    detail: "You'll give up its stars until it's repaired.",
-    accept: "Break it",
-  )
+  detail = if bench.pick is :rack(_) {
+    "You'll give up its stars until it's repaired."
+  } else {
+    "You'll give up its stars until it's repaired, and it leaves your hatbox until your next move."
+  }
+
+  is_accepted = await consent.agrees("Break this hat again?", detail: detail, accept: "Break it")
   if is_accepted { bench.start_over() }
 }
 

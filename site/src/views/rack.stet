@@ -4,6 +4,7 @@ import widgets/dialog
 import ../rules/dealer { Shelf, hat_count, hats_per_shelf }
 import ../state/address
 import ../state/bench
+import ./hatbox { Hatbox }
 import ./stars { Stars }
 
 pub view Rack(on.close) {
@@ -32,6 +33,7 @@ pub view Rack(on.close) {
         }
       </div>
     }
+    <Hatbox on.choose={on.close()}/>
     <footer>
       <a class="button" href={address.workshop} on.click={on.close()}>
         <Icon name={icons.hammer}/>"Make a hat"

@@ -1,0 +1,114 @@
+// The games of hats that aren't on the rack.
+import test_tabs { BrowserTab, css }
+import ./helpers {
+  crank_hat, hatbox, mark_at, open_at, open_matched, open_rack, rocker_hat, run_trial,
+  serve_first_hat,
+}
+
+with test_tabs
+
+const crank_name = "Hearty Busby 9703"
+const rocker_name = "Smoky Pillbox 3985"
+const elbow_name = "Peppery Cloche 8084"
+const elbow_hat = "/?code=crlqhswwrblv"
+
+fn names(tab: BrowserTab) -> List<Text> { hatbox(tab).map(row => "{row.cut(':').0}") }
+
+fn marks(tab: BrowserTab) -> List<Text> { tab.texts(css(".marks .degrees")) }
+
+fn mark_on(tab: BrowserTab, address: Str, angle: Int) {
+  tab.visit(address)
+  mark_at(tab, [angle])
+}
+
+fn ask_to_throw_away(tab: BrowserTab, name: Str) {
+  open_rack(tab)
+  tab.press_in("Throw away {name}", "enter")
+}
+
+fn open_with_three_games() -> BrowserTab {
+  tab = open_matched()
+  serve_first_hat(tab)
+  mark_on(tab, crank_hat, 90)
+  mark_on(tab, rocker_hat, 200)
+  tab
+}
+
+test "the hatbox lists the latest begun first, and a damaged game there costs only its own hat" {
+  tab = open_with_three_games()
+  expect hatbox(tab) == [
+    "{rocker_name}: Homemade, 2 hidden parts, 0 of 3 stars",
+    "{crank_name}: Homemade, 1 hidden part, 0 of 3 stars",
+  ]
+
+  damaged = (tab.stored(:local, "soup-hat") else "").replace("[200]", "[999]")
+  tab.store(:local, "soup-hat", damaged, is_heard: false)
+  tab.visit(crank_hat)
+  expect tab.count(css(".damaged")) == 1 and marks(tab) == ["90°"] and names(tab) == [crank_name]
+  mark_at(tab, [100])
+  expect tab.stored(:local, "soup-hat.unread") == damaged
+  tab.reload()
+  open_rack(tab)
+  expect tab.is_visible("Hat 1, 3 stars") and marks(tab) == ["90°", "100°"]
+}
+
+test "a no keeps a hat, and after a yes it's gone and its address opens a new game" {
+  tab = open_with_three_games()
+  tab.visit(each(crank_hat, rocker_hat, "/?workshop"))
+  ask_to_throw_away(tab, crank_name)
+  tab.click("Keep it")
+  expect tab.texts(css(".hatbox strong")) == [rocker_name, crank_name]
+  tab.press_in("Throw away {crank_name}", "enter")
+  tab.press_in("Throw it away", "enter")
+  expect tab.texts(css(".hatbox strong")) == [rocker_name] and tab.is_focused(css(".hatbox"))
+  expect tab.is_visible("Hat 1, 3 stars") and not marks(tab).has("90°")
+
+  tab.click(css(".hatbox a"))
+  expect tab.address() == rocker_hat and marks(tab) == ["200°"] and tab.count(css("dialog")) == 0
+  tab.visit(crank_hat)
+  expect marks(tab) == [] and names(tab) == [rocker_name]
+}
+
+test "neither a later move nor another hat's going changes the order" {
+  tab = open_with_three_games()
+  mark_on(tab, elbow_hat, 10)
+  mark_on(tab, crank_hat, 20)
+  tab.visit("/?hat=1")
+  tab.click("Play again")
+  tab.click("Break it")
+  expect names(tab) == [elbow_name, rocker_name, crank_name]
+  ask_to_throw_away(tab, crank_name)
+  tab.click("Throw it away")
+  tab.reload()
+  expect names(tab) == [elbow_name, rocker_name]
+}
+
+test "looking at a hat or failing a trial doesn't put it in the hatbox, but a change does" {
+  tab = open_at(crank_hat)
+  run_trial(tab, "Compare a full turn")
+  expect names(tab) == []
+  tab.click("Crank shorter")
+  expect names(tab) == [crank_name]
+}
+
+test "two tabs keep in step over a hat, even when it's thrown away" {
+  (first, second) = (open_at(crank_hat), open_at(crank_hat))
+  mark_at(first, [10])
+  mark_at(second, [20])
+  expect marks(first) == ["10°", "20°"]
+  ask_to_throw_away(second, crank_name)
+  second.click("Throw it away")
+  expect marks(first) == [] and names(first) == []
+}
+
+test "neither a move nor a yes overwrites a game that its tab hasn't seen" {
+  (tab, newer) = (open_at(crank_hat), open_at(crank_hat, browser: "newer"))
+  mark_at(tab, [10])
+  mark_at(newer, [33])
+  saved = newer.stored(:local, "soup-hat")
+  (is_throwing, is_heard) = each((false, false), (true, false), (true, true))
+  if is_throwing { ask_to_throw_away(tab, crank_name) }
+  tab.store(:local, "soup-hat", saved, is_heard: is_heard)
+  if is_throwing { tab.click("Throw it away") } else { mark_at(tab, [20]) }
+  expect tab.stored(:local, "soup-hat") == saved and marks(tab) == ["33°"]
+}
