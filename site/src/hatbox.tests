@@ -112,3 +112,15 @@ test "neither a move nor a yes overwrites a game that its tab hasn't seen" {
   if is_throwing { tab.click("Throw it away") } else { mark_at(tab, [20]) }
   expect tab.stored(:local, "soup-hat") == saved and marks(tab) == ["33°"]
 }
+
+test "a game whose serial is damaged is said to be lost, and isn't taken for another hat's" {
+  tab = open_with_three_games()
+  damaged = (tab.stored(:local, "soup-hat") else "").replace("[96087346361772,", "[96087346861772,")
+  tab.store(:local, "soup-hat", damaged, is_heard: false)
+  tab.reload()
+  expect tab.count(css(".damaged")) == 1 and marks(tab) == [] and names(tab) == [crank_name]
+  mark_at(tab, [100])
+  expect tab.stored(:local, "soup-hat.unread") == damaged
+  tab.reload()
+  expect tab.count(css(".damaged")) == 0 and names(tab) == [rocker_name, crank_name]
+}

@@ -82,6 +82,8 @@ pub fn Progress.keep(edit self, number: HatId, seen: SavedGame?, played: Game) -
     @rating(number) == if played.stage == :served { some(played.rating()) } else { none }
   }
 
+  claim if (old self).has_only_hats() { @has_only_hats() }
+
   if @games.get(number) != seen { return false }
   @games[number] = SavedGame.of(played)
   true
@@ -118,14 +120,19 @@ pub fn Progress.resume(self, pick: Pick) -> Game {
 // It's none if any of the save is damaged.
 pub fn Progress.read(text: Str) -> Progress? {
   whole = try json.try_decode<Progress>(text)
+  if not whole.has_only_hats() { return none }
 
   // A save whose "games" is misspelled decodes too, as if it had none.
   if whole.games.is_empty() and text.contains("[[") { none } else { whole }
 }
 
+fn Progress.has_only_hats(self) -> Bool { @games.all((number, _) => HatId.of(number) is not none) }
+
 pub proof fn progress_reads_back(progress: Progress) {
   claim json.try_decode<Progress>(json.encode(progress)) == progress
-  claim progress.games.is_empty() or Progress.read(json.encode(progress)) == progress
+  claim if progress.has_only_hats() {
+    progress.games.is_empty() or Progress.read(json.encode(progress)) == progress
+  }
 }
 
 expect Progress.read(json.encode(Progress {})) == Progress {}
@@ -148,7 +155,7 @@ fn bracketed(text: Str) -> List<Str> {
   pieces
 }
 
-fn entry_in(piece: Str) -> (Int, SavedGame)? { json.try_decode<(Int, SavedGame)>(piece) }
+fn entry_in(piece: Str) -> (HatId, SavedGame)? { json.try_decode<(HatId, SavedGame)>(piece) }
 
 // If two games bear one number, there's no telling which is damaged, so the one that has got
 // further is kept.
