@@ -29,8 +29,8 @@ h1 { font-size: 1.9rem; line-height: 1.1; white-space: nowrap }
 h1 em { color: var(--primary-text) }
 h2 { font: 700 1.25rem/1.2 var(--font-heading) }
 
-button:not(.primary, .ghost, .plain) { background: var(--card-paper); border: 1px solid #a8966f }
-button:not(.primary, .ghost, .plain):enabled:hover { background: #fff; border-color: var(--ink) }
+:is(button, .button):not(.primary, .ghost, .plain) { background: var(--card-paper); border: 1px solid #a8966f }
+:is(button:enabled, .button):not(.primary, .ghost, .plain):hover { background: #fff; border-color: var(--ink) }
 
 .workshop {
   /* The pictures shrink on a short screen, so that the controls below them stay in sight. */
@@ -43,6 +43,7 @@ button:not(.primary, .ghost, .plain):enabled:hover { background: #fff; border-co
 }
 
 .masthead, .guide { grid-column: 1 / -1 }
+.guide:empty { display: none }
 .damaged { margin-bottom: 0.7rem }
 .tip { padding: 0.7rem 0.9rem; border: 1px dashed #a8966f; border-radius: var(--radius); color: #65565a }
 
@@ -64,6 +65,11 @@ button:not(.primary, .ghost, .plain):enabled:hover { background: #fff; border-co
 
 dialog { background: var(--card-paper) }
 
+/* A draft's parts need the column that doesn't shrink. */
+@media (width > 60rem) {
+  .workshop:has(.drafting) { grid-template-columns: var(--picture) minmax(19rem, 23rem) var(--picture) }
+}
+
 /* On a tablet, the notes go below the two pictures, with the close-up beside them. */
 @media (40rem < width <= 60rem) {
   .workshop { grid-template-columns: repeat(2, minmax(0, 1fr)) }
@@ -71,6 +77,9 @@ dialog { background: var(--card-paper) }
   .notes > * { grid-column: 2 }
   .notes > hgroup { grid-column: 1 / -1 }
   .notes > .parts { grid-column: 1; grid-row: 2 / span 3 }
+
+  /* The checks go below the draft's parts, beside its picture. */
+  .fitting { grid-row: span 2 }
 }
 
 @media (width <= 40rem) {

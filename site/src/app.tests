@@ -128,3 +128,16 @@ test "nothing that's clicked at random breaks the page" {
   set_time_limit(120s)
   open_tab("/?hat={each(1, 17)}").run_random_steps(60)
 }
+
+test "nor does anything that's clicked at random beyond the rack" {
+  set_time_limit(120s)
+  open_tab(each("/?workshop", "/?code=bmkrlgtstglq", "/?code=soup")).run_random_steps(60)
+}
+
+test "the help explains the hats beyond the rack" {
+  tab = open_tab("/")
+  tab.click("How to play")
+  for topic in ["fresh hat", "workshop", "address", "hatbox"] {
+    expect tab.has_text(css("dialog"), topic)
+  }
+}

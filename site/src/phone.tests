@@ -1,6 +1,6 @@
 // The pegboard and the notes on a screen of 390 by 800.
 import test_tabs { BrowserTab, css, open_blank_tab }
-import ./helpers { copy_first_hat, mark_at, run_trial, serve_first_hat }
+import ./helpers { copy_first_hat, crank_hat, mark_at, open_rack, run_trial, serve_first_hat }
 
 with test_tabs
 
@@ -68,4 +68,39 @@ test "the marks go back under the pegboard when the window is widened" {
     tab.resize(width, 800)
     expect tab.count(css("{column} .marks li")) == 1 and tab.count(css(".marks")) == 1
   }
+}
+
+test "the workshop's picture and its seven parts fit together" {
+  tab = open_on_phone(1, has_touch_screen: each(false, true))
+  tab.visit("/?workshop")
+  both = css("#draft, .parts li")
+  tab.scroll_by(css("#draft"), 0.0, tab.bounding_box(css("#draft")).y - 2.0)
+  boxes = tab.bounding_boxes(both)
+  expect boxes.size == 8 and boxes.all(box => box.y >= 0.0 and box.y + box.height <= 800.0)
+  expect tab.bounding_box(css("#draft")).width > 360.0
+}
+
+test "the workshop, a hat's address and the rack with its hatbox fit a narrow screen" {
+  set_time_limit(120s)
+  tab = open_on_phone(1, has_touch_screen: true)
+  tab.resize(each(320, 641, 961), 800)
+  tab.visit("/?workshop")
+  tab.click("Hide the crank")
+  expect not tab.overflows_horizontally(css("html"))
+    and not tab.overflows_horizontally(css(".parts"))
+  tab.click("Wrap it up")
+  expect not tab.overflows_horizontally(css("dialog"))
+  tab.visit(crank_hat)
+  mark_at(tab, [90])
+  open_rack(tab)
+  expect not tab.overflows_horizontally(css("html"))
+    and not tab.overflows_horizontally(css("dialog"))
+}
+
+test "playing a hat from the foot of the workshop brings its guest into view" {
+  tab = open_on_phone(1, has_touch_screen: true)
+  tab.visit("/?workshop")
+  for button in ["Hide the crank", "Wrap it up", "Play it"] { tab.click(button) }
+  picture = tab.bounding_box(css("#hat"))
+  expect picture.y >= 0.0 and picture.y + picture.height <= 800.0
 }

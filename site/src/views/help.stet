@@ -48,6 +48,13 @@ pub view Help(on.close) {
     <p>
       "Turn on the sight lines, which follow the hat's handle back from each mark. Change the spoon until the purple dots fall into one thin arc: the rocker pivot goes at its center. Then change the link until the yellow dots make a true circle: that's the crank."
     </p>
+    <h3>"Beyond the rack"</h3>
+    <p>
+      "Each shelf of the rack can deal a fresh hat. Or make a hat: change its parts in the workshop, tick some to hide, and wrap it up once it passes six checks. Either kind has an address that you can send to a friend."
+    </p>
+    <p>
+      "From your first move, its game is kept in your hatbox, below the shelves, until you throw it away. Its stars don't count toward the sixty."
+    </p>
     <h3>"Keys"</h3>
     <shortcuts.Sheet commands={keys.commands}/>
     <footer><button class="primary" on.click={on.close()}>"To the workbench"</button></footer>

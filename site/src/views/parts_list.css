@@ -33,8 +33,9 @@ li:has(.side) { grid-template-columns: 1.4rem 1fr auto var(--last-column) }
 select { flex: 1; min-width: 0; min-height: 0; height: 1.8rem; padding-block: 0 }
 .lock { display: flex; justify-content: center; opacity: 0.5 }
 
-.drafted { --last-column: 3.6rem }
+.drafted { --last-column: 3.6rem; container-type: inline-size }
 .hide { display: flex; align-self: stretch; align-items: center; gap: 0.3rem; font-size: 0.85rem; font-weight: 400 }
+.hide input { margin: 0 }
 
 .swatch { justify-self: center; width: 1.4rem; height: 0.6rem; border: 2px solid var(--ink); border-radius: 1rem }
 .round { width: 1rem; height: 1rem }
@@ -43,6 +44,14 @@ select { flex: 1; min-width: 0; min-height: 0; height: 1.8rem; padding-block: 0 
 .of-link { background: var(--link) }
 .of-rocker { background: var(--rocker) }
 .of-handle { background: var(--handle) }
+
+/* Where there's no room for both, the ticks take the swatches' place. */
+@container (width < 21rem) {
+  .drafted .swatch { display: none }
+  .drafted li { grid-template-columns: 1fr auto var(--last-column); gap: 0.3rem }
+  .drafted .control { min-width: 7rem }
+  .drafted select { width: 3.3rem }
+}
 
 /* A touch screen's buttons are taller, and all seven rows have to fit below the pegboard. */
 @media (width <= 40rem) and (pointer: coarse) {

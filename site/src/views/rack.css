@@ -18,6 +18,8 @@ small { display: block; font: 0.78rem var(--font-sans) }
 .shelf a:hover, a[aria-current="page"] { background: var(--paper) }
 a[aria-current="page"] { box-shadow: inset 0 0 0 2px var(--ink) }
 
+.make { display: flex; margin: 0.8rem 0 }
+
 svg { width: 100%; max-width: 3.4rem }
 .felt { fill: #4d3d63 }
 .band { fill: var(--brass) }

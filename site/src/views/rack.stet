@@ -33,13 +33,11 @@ pub view Rack(on.close) {
         }
       </div>
     }
+    <a class="button make" href={address.workshop} on.click={on.close()}>
+      <Icon name={icons.hammer}/>"Make a hat"
+    </a>
     <Hatbox on.choose={on.close()}/>
-    <footer>
-      <a class="button" href={address.workshop} on.click={on.close()}>
-        <Icon name={icons.hammer}/>"Make a hat"
-      </a>
-      <button on.click={on.close()}>"Close"</button>
-    </footer>
+    <footer><button on.click={on.close()}>"Close"</button></footer>
   </dialog.Dialog>
 }
 

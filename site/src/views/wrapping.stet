@@ -44,7 +44,7 @@ view Wrapped(serial: Serial, on.close) {
     <p class="notice" role="status">{@notice}</p>
     <footer>
       <button class="ghost" on.click={on.close()}>"Close"</button>
-      <a class="button" href={address.link_to(serial)}>"Play it"</a>
+      <a class="button" href={address.link_to(serial)} on.click={on.close()}>"Play it"</a>
       <button class="primary" autofocus on.click={copy_address()}>"Copy the address"</button>
     </footer>
   </dialog.Dialog>
