@@ -84,4 +84,14 @@ pub fn Findings.outcome(self, check: Check) -> Outcome {
   if has_passed { :passed } else { :failed }
 }
 
-pub fn Findings.are_all_clear(self) -> Bool { Check.all.all(check => @outcome(check) == :passed) }
+pub fn Findings.are_all_clear(self) -> Bool {
+  claim result
+    == (@jam is none
+      and @overreach is none
+      and @ear_miss is none
+      and not @feeds_mouth
+      and not @repairs.is_empty()
+      and @hidden_count > 0)
+
+  Check.all.all(check => @outcome(check) == :passed)
+}

@@ -24,6 +24,11 @@ const letters = "bcdfghjklmnpqrstvwxz"
 const code_size = 12
 
 pub fn Design.serial(self) -> Serial {
+  claim Design.of(result).draft.linkage == @draft.linkage and Design.of(result).shelf == @shelf
+  claim every part: Part {
+    Design.of(result).draft.hidden.has(part) == @draft.hidden.has(part)
+  }
+
   origin = if @shelf is some(shelf) { 1 + Int(shelf) } else { 0 }
   packed =
     (origin * hidings + pack_hidden(@draft.hidden)) * linkage_count + pack_linkage(@draft.linkage)
@@ -43,7 +48,7 @@ pub fn Design.of(serial: Serial) -> Design {
 }
 
 fn pack_linkage(linkage: Linkage) -> Int {
-  claim 0 <= result < linkage_count
+  claim 0 <= result < linkage_count and unpack_linkage(result) == linkage
 
   var packed = pack_hole(linkage.crank_pivot) * hole_count + pack_hole(linkage.rocker_pivot)
   packed = packed * 12 + linkage.crank - 1
@@ -84,15 +89,22 @@ table bit_for(part: Part) -> Int {
 
 fn pack_hidden(hidden: [Part]) -> Int {
   claim 0 <= result < hidings
+  claim every part: Part { unpack_hidden(result).has(part) == hidden.has(part) }
 
-  all_parts.sum(part => if hidden.has(part) { bit_for(part) } else { 0 })
+  bits = all_parts.sum(part => if hidden.has(part) { bit_for(part) } else { 0 })
+  prove all_parts.all(part => (bits / bit_for(part) % 2 == 1) == hidden.has(part))
+  bits
 }
 
 fn unpack_hidden(bits: Int) -> List<Part> {
   all_parts.filter(part => bits / bit_for(part) % 2 == 1)
 }
 
-pub fn code_for(serial: Serial) -> Text { spelled(serial, code_size) }
+pub fn code_for(serial: Serial) -> Text {
+  claim serial_in(result) == serial
+
+  spelled(serial, code_size)
+}
 
 // It's none unless the code is exactly what `code_for` gives for some serial.
 pub fn serial_in(code: Str) -> Serial? {
@@ -101,6 +113,9 @@ pub fn serial_in(code: Str) -> Serial? {
 }
 
 fn spelled(number: Size, size: Size) -> Text {
+  claim result.size == size
+  claim if number < 20.power(size) { value_of(result.bytes) == number }
+
   if size == 0 { return "" }
   var code = spelled(number / 20, size - 1)
   code.push(letters[number % 20])
@@ -110,4 +125,34 @@ fn spelled(number: Size, size: Size) -> Text {
 fn value_of(code: [u8]) -> Int? {
   last = code.last() else return 0
   (try value_of(code[..code.size - 1])) * 20 + (try letters.find(last))
+}
+
+pub proof fn a_damaged_code_is_refused(code: Str, damaged: Str, at: Size) {
+  require serial_in(code) is not none
+  claim if damaged.size != code.size { serial_in(damaged) is none }
+  claim if differ_only_at(code.bytes, damaged.bytes, at) { serial_in(damaged) is none }
+
+  if differ_only_at(code.bytes, damaged.bytes, at) {
+    one_change_breaks_the_seal(code.bytes, damaged.bytes, at)
+  }
+}
+
+spec fn differ_only_at(a: [u8], b: [u8], at: Size) -> Bool {
+  a.size == b.size
+    and at < a.size
+    and every index in 0..a.size { (a[index] != b[index]) == (index == at) }
+}
+
+proof fn one_change_breaks_the_seal(a: [u8], b: [u8], at: Size) {
+  require differ_only_at(a, b, at) and a.size <= code_size
+  claim if value_of(a) is some(first) and value_of(b) is some(second) {
+    (first - second) % seal != 0
+  }
+
+  last = a.size - 1
+  if at < last {
+    one_change_breaks_the_seal(a[..last], b[..last], at)
+  } else {
+    prove a[..last] == b[..last]
+  }
 }

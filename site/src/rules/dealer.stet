@@ -56,9 +56,16 @@ fn scramble(dealt: Hat, secrets: [Part], edit rng: Rng) -> Linkage {
 // One try at a guess that has every secret rod and pivot wrong, but still turns and keeps its spoon
 // in sight.
 pub fn try_scramble(dealt: Hat, secrets: [Part], edit rng: Rng) -> Linkage? {
+  claim if result is some(guess) { is_fair_start(guess, dealt, secrets) and guess.turns_fully() }
+
   spares = milliner.random_linkage(edit rng)
   var guess = dealt.linkage
-  for secret in secrets { guess = secret.copied(spares, guess) }
+  for secret in secrets {
+    invariant every part: Part { secrets.has(part) or part.is_same_in(guess, dealt.linkage) }
+
+    guess = secret.copied(spares, guess)
+  }
+
   if secrets.any(secret => secret != :bend and secret.is_same_in(guess, dealt.linkage)) {
     return none
   }
@@ -69,4 +76,18 @@ pub fn try_scramble(dealt: Hat, secrets: [Part], edit rng: Rng) -> Linkage? {
 
 pub fn turns_in_sight(guess: Linkage) -> Bool {
   guess.turns_fully() and path(guess).all(spot => -4.5 < spot.x < 14.5 and 6.0 < spot.y < 19.0)
+}
+
+// Every secret rod and pivot is wrong, every part that isn't secret is right, and it's no match.
+pub spec fn is_fair_start(start: Linkage, hat: Hat, secrets: [Part]) -> Bool {
+  (every part: Part { is_fairly_set(part, start, hat, secrets) })
+    and judge.compare(start, hat.linkage) != :matched
+}
+
+spec fn is_fairly_set(part: Part, start: Linkage, hat: Hat, secrets: [Part]) -> Bool {
+  if secrets.has(part) {
+    part == :bend or not part.is_same_in(start, hat.linkage)
+  } else {
+    part.is_same_in(start, hat.linkage)
+  }
 }

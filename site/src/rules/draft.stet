@@ -18,7 +18,11 @@ pub const first_draft = Draft {
   },
 }
 
-pub fn Draft.hidden_count(self) -> Size { all_parts.count(part => @hidden.has(part)) }
+pub fn Draft.hidden_count(self) -> Size {
+  claim (result > 0) == any part: Part { @hidden.has(part) }
+
+  all_parts.count(part => @hidden.has(part))
+}
 
 pub fn Draft.with_hidden(self, part: Part, is_hidden: Bool) -> Draft {
   claim result.linkage == @linkage and result.hidden.has(part) == is_hidden

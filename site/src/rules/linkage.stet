@@ -42,11 +42,11 @@ Rod is Json
 pub type Jam = too_far | too_near
 
 pub fn all_holes() -> List<Hole> {
-  var holes = List<Hole>()
-  for row in 0..=last_row {
-    for column in 0..=last_column { holes.push(Hole { column, row }) }
-  }
+  claim every hole: Hole { result.has(hole) }
 
+  width = last_column + 1
+  holes = List.filled_by(width * (last_row + 1), at => Hole { column: at % width, row: at / width })
+  prove every hole: Hole { holes[hole.row * width + hole.column] == hole }
   holes
 }
 

@@ -2,7 +2,7 @@
 import random { Rng }
 import ./hat { Hat, Repair, ear, feeds, mouth }
 import ./linkage { Hole, Length, Linkage, Pivot, all_holes, last_column, last_row }
-import ./motion { center, path, pose_at }
+import ./motion { path, pose_at }
 import ./point { Point }
 
 pub data Limits { left: F64, top: F64, right: F64, bottom: F64 }
@@ -63,19 +63,29 @@ fn is_comical(candidate: Linkage) -> Bool {
 
 pub fn repairs_of(broken: Linkage) -> List<Repair> {
   claim every repair: Repair { result.has(repair) == repair.mends(broken) }
+  claim result.is_empty() == every repair: Repair { not repair.mends(broken) }
 
-  var repairs = List<Repair>()
-  for pivot in Pivot.all {
-    for hole in all_holes() {
-      if feeds(broken.with_pivot(pivot, hole), mouth) { repairs.push(Repair { pivot, hole }) }
-    }
-  }
-
-  repairs
+  moves = all_holes().map(hole => Repair { pivot: :crank, hole })
+    + all_holes().map(hole => Repair { pivot: :rocker, hole })
+  moves.filter(move => feeds(broken.with_pivot(move.pivot, move.hole), mouth))
 }
 
 // The repair that moves a pivot least, if there's any.
 pub fn gentlest_repair(broken: Linkage) -> Repair? {
-  repairs_of(broken)
-    .min_by(repair => center(repair.hole).distance(center(broken.hole(repair.pivot))))
+  claim (result is none) == every repair: Repair { not repair.mends(broken) }
+  claim if result is some(repair) { is_gentlest(repair, broken) }
+
+  repairs_of(broken).min_by(repair => squared_move(repair, broken))
+}
+
+pub spec fn is_gentlest(repair: Repair, broken: Linkage) -> Bool {
+  repair.mends(broken) and every other: Repair {
+    not other.mends(broken) or squared_move(repair, broken) <= squared_move(other, broken)
+  }
+}
+
+fn squared_move(repair: Repair, broken: Linkage) -> Int {
+  home = broken.hole(repair.pivot)
+  (across, down) = (repair.hole.column - home.column, repair.hole.row - home.row)
+  across * across + down * down
 }

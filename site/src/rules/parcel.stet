@@ -1,16 +1,19 @@
 // A hat that's wrapped up and ready to play, whether it was made in the workshop or dealt fresh.
 import ./checks { inspect, is_sound }
-import ./code { Design, Serial, serial_in }
-import ./dealer { Puzzle, Shelf }
+import ./code { Design, Serial, code_for, serial_in }
+import ./dealer { Puzzle, Shelf, is_fair_start }
 import ./draft { Draft }
 import ./hat { Hat }
-import ./milliner { gentlest_repair }
-import ./start { is_fair_start, start_for }
+import ./milliner { gentlest_repair, is_gentlest }
+import ./part { Part }
+import ./start { every_start_jams, start_for }
 
 pub type Parcel { pub readonly serial: Serial, pub readonly puzzle: Puzzle }
   claim is_sound(Draft { linkage: @puzzle.hat.linkage, hidden: @puzzle.secrets })
   claim Design.of(@serial).draft == Draft { linkage: @puzzle.hat.linkage, hidden: @puzzle.secrets }
   claim is_fair_start(@puzzle.start, @puzzle.hat, @puzzle.secrets)
+  claim @puzzle.start.turns_fully() or every_start_jams(@puzzle.hat, @puzzle.secrets)
+  claim is_gentlest(@puzzle.hat.repair, @puzzle.hat.linkage)
 
 // This is the only way to make a Parcel, and all that it has to go on is the serial.
 fn Parcel.of(serial: Serial) -> Parcel? {
@@ -24,7 +27,23 @@ fn Parcel.of(serial: Serial) -> Parcel? {
   Parcel { serial, puzzle: Puzzle { hat, secrets: draft.hidden, start } }
 }
 
-pub fn wrap(design: Design) -> Parcel? { Parcel.of(design.serial()) }
+pub fn wrap(design: Design) -> Parcel? {
+  claim (result is not none) == is_sound(design.draft)
+  claim if result is some(parcel) {
+    parcel.puzzle.hat.linkage == design.draft.linkage
+      and parcel.shelf() == design.shelf
+      and every part: Part {
+        parcel.puzzle.secrets.has(part) == design.draft.hidden.has(part)
+      }
+  }
+
+  // Its code gives the very same puzzle, start and all.
+  claim if result is some(parcel) {
+    if unwrap(code_for(parcel.serial)) returns opened { opened == parcel }
+  }
+
+  Parcel.of(design.serial())
+}
 
 pub fn unwrap(code: Str) -> Parcel? { Parcel.of(try serial_in(code)) }
 

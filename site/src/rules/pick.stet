@@ -9,6 +9,8 @@ pub type Pick = rack(HatNumber) | parcel(Parcel)
 pub type HatId = Int where 1 <= it <= hat_count or Serial.of(it) is not none
 
 pub fn Pick.id(self) -> HatId {
+  claim (result <= 20) == (self is :rack(_))
+
   match self {
     :rack(number) => number
     :parcel(parcel) => parcel.serial

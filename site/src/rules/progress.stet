@@ -83,6 +83,7 @@ pub fn Progress.keep(edit self, number: HatId, seen: SavedGame?, played: Game) -
   }
 
   claim if (old self).has_only_hats() { @has_only_hats() }
+  claim number <= 20 or @stars() == (old self).stars()
 
   if @games.get(number) != seen { return false }
   @games[number] = SavedGame.of(played)
@@ -100,6 +101,8 @@ pub fn Progress.forget(edit self, number: HatId, seen: SavedGame?) {
   claim every other: Int {
     other == number or @games.get(other) == (old @games).get(other)
   }
+
+  claim number <= 20 or @stars() == (old self).stars()
 
   if @games.get(number) == seen { @games.retain((other, _) => other != number) }
 }
