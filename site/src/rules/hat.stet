@@ -12,7 +12,7 @@ pub const reach = 0.5
 
 pub data Repair { pivot: Pivot, hole: Hole }
 
-pub spec fn Repair.mends(self, broken: Linkage) -> Bool {
+pub fn Repair.mends(self, broken: Linkage) -> Bool {
   feeds(broken.with_pivot(@pivot, @hole), mouth)
 }
 

@@ -1,6 +1,6 @@
 // Invents hats, by trying linkages at random until one makes a good puzzle.
 import random { Rng }
-import ./hat { Hat, Repair, ear, feeds, mouth }
+import ./hat { Hat, Repair, ear, mouth }
 import ./linkage { Hole, Length, Linkage, Pivot, all_holes, last_column, last_row }
 import ./motion { path, pose_at }
 import ./point { Point }
@@ -67,7 +67,7 @@ pub fn repairs_of(broken: Linkage) -> List<Repair> {
 
   moves = all_holes().map(hole => Repair { pivot: :crank, hole })
     + all_holes().map(hole => Repair { pivot: :rocker, hole })
-  moves.filter(move => feeds(broken.with_pivot(move.pivot, move.hole), mouth))
+  moves.filter(move => move.mends(broken))
 }
 
 // The repair that moves a pivot least, if there's any.
