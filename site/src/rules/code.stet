@@ -150,9 +150,5 @@ proof fn one_change_breaks_the_seal(a: [u8], b: [u8], at: Size) {
   }
 
   last = a.size - 1
-  if at < last {
-    one_change_breaks_the_seal(a[..last], b[..last], at)
-  } else {
-    prove a[..last] == b[..last]
-  }
+  if at < last { one_change_breaks_the_seal(a[..last], b[..last], at) }
 }
