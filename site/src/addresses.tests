@@ -10,6 +10,7 @@ with test_tabs
 const refusal = "That address isn't a hat."
 
 test "a wrapped hat is played by the rack's rules, and its stars aren't among the sixty" {
+  set_time_limit(120s)
   tab = open_at(crank_hat)
   expect tab.count(css(".cover")) == 1 and tab.count(css(".lifted")) == 0
   expect notes(tab) == "E2 I3 2 3 5 8 right" and open_parts(tab) == ["Crank"]

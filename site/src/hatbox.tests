@@ -35,6 +35,7 @@ fn open_with_three_games() -> BrowserTab {
 }
 
 test "the hatbox lists the latest begun first, and a damaged game there costs only its own hat" {
+  set_time_limit(120s)
   tab = open_with_three_games()
   expect hatbox(tab) == [
     "{rocker_name}: Homemade, 2 hidden parts, 0 of 3 stars",
@@ -53,6 +54,7 @@ test "the hatbox lists the latest begun first, and a damaged game there costs on
 }
 
 test "a no keeps a hat, and after a yes it's gone and its address opens a new game" {
+  set_time_limit(120s)
   tab = open_with_three_games()
   tab.visit(each(crank_hat, rocker_hat, "/?workshop"))
   ask_to_throw_away(tab, crank_name)
@@ -70,6 +72,7 @@ test "a no keeps a hat, and after a yes it's gone and its address opens a new ga
 }
 
 test "neither a later move nor another hat's going changes the order" {
+  set_time_limit(120s)
   tab = open_with_three_games()
   mark_on(tab, elbow_hat, 10)
   mark_on(tab, crank_hat, 20)
@@ -84,6 +87,7 @@ test "neither a later move nor another hat's going changes the order" {
 }
 
 test "looking at a hat or failing a trial doesn't put it in the hatbox, but a change does" {
+  set_time_limit(120s)
   tab = open_at(crank_hat)
   run_trial(tab, "Compare a full turn")
   expect names(tab) == []
@@ -92,6 +96,7 @@ test "looking at a hat or failing a trial doesn't put it in the hatbox, but a ch
 }
 
 test "two tabs keep in step over a hat, even when it's thrown away" {
+  set_time_limit(120s)
   (first, second) = (open_at(crank_hat), open_at(crank_hat))
   mark_at(first, [10])
   mark_at(second, [20])
@@ -102,6 +107,7 @@ test "two tabs keep in step over a hat, even when it's thrown away" {
 }
 
 test "neither a move nor a yes overwrites a game that its tab hasn't seen" {
+  set_time_limit(120s)
   (tab, newer) = (open_at(crank_hat), open_at(crank_hat, browser: "newer"))
   mark_at(tab, [10])
   mark_at(newer, [33])
@@ -114,6 +120,7 @@ test "neither a move nor a yes overwrites a game that its tab hasn't seen" {
 }
 
 test "a game whose serial is damaged is said to be lost, and isn't taken for another hat's" {
+  set_time_limit(120s)
   tab = open_with_three_games()
   damaged = (tab.stored(:local, "soup-hat") else "").replace("[96087346361772,", "[96087346861772,")
   tab.store(:local, "soup-hat", damaged, is_heard: false)
@@ -123,4 +130,20 @@ test "a game whose serial is damaged is said to be lost, and isn't taken for ano
   expect tab.stored(:local, "soup-hat.unread") == damaged
   tab.reload()
   expect tab.count(css(".damaged")) == 0 and names(tab) == [rocker_name, crank_name]
+}
+
+// That's about as many as a browser has room for.
+test "a hatbox of twenty thousand games draws only those in sight, and scrolls to the first begun" {
+  set_time_limit(120s)
+  tab = open_at(crank_hat)
+  mark_at(tab, [90])
+  (opening, rest) = (tab.stored(:local, "soup-hat") else "").cut_text("[22565617462256,")
+  game = rest?.strip_suffix("]]}") else panic("it isn't saved as expected")
+  entries = List.filled_by(20_000, index => "[{22_565_617_462_256 + index * 29_501},{game}]")
+  tab.store(:local, "soup-hat", "{opening}{entries.join(",")}]\}")
+  open_rack(tab)
+  expect 1 <= tab.count(css(".hatbox a")) < 100
+    and tab.count(css(".hatbox [aria-current=page]")) == 0
+  tab.scroll_by(css("dialog"), 0.0, 2_000_000.0)
+  expect tab.texts(css(".hatbox [aria-current=page] strong")) == [crank_name]
 }

@@ -94,7 +94,7 @@ pub fn hatbox(tab: BrowserTab) -> List<Text> {
   open_rack(tab)
   (names, details) = (tab.texts(css(".hatbox strong")), tab.texts(css(".hatbox small")))
   rows = List.filled_by(names.size, row => {
-    stars = tab.name_of(css(".hatbox li:nth-child({row + 1}) .stars"))
+    stars = tab.name_of(css(".hatbox li:nth-child({row + 1} of :has(a)) .stars"))
     "{names[row]}: {details[row]}, {stars}"
   })
 

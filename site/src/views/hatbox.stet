@@ -33,7 +33,7 @@ pub view Hatbox(on.choose) {
       <p>"These stars don't count toward the sixty."</p>
     }
     <ul>
-      for serial in @serials { <BoxedHat serial={serial} on.choose={on.choose()}/> }
+      for serial in @serials row_height 50 { <BoxedHat serial={serial} on.choose={on.choose()}/> }
     </ul>
   </section>
 }
