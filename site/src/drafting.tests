@@ -122,3 +122,12 @@ test "a draft that can't be read gives way to the first, and costs no game" {
   tab.visit("/?hat=1")
   expect tab.texts(css(".marks .degrees")) == ["90°"]
 }
+
+test "the key for Undo works from a tick or a pivot's list" {
+  tab = open_workshop()
+  tab.click("Hide the link")
+  tab.type("Crank pivot row", "5")
+  tab.press_in("Crank pivot row", "ctrl+z")
+  tab.press_in("Hide the link", "ctrl+z")
+  expect notes(tab) == first_draft and ticked(tab) == []
+}

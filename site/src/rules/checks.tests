@@ -1,3 +1,4 @@
+import ./dealer { deal }
 import ./draft { first_draft }
 import ./linkage { Hole }
 import ./samples { written }
@@ -43,4 +44,10 @@ expect initials(inspect(Draft { linkage: written("E2 I3 3 3 5 8 right") })) == "
 test "the limits are kept at every degree, and not just at the dealer's every tenth" {
   expect milliner.is_wearable(written("D1 J2 1 3 7 10 right"))
   expect findings_for("D1 J2 1 3 7 10 right").overreach == :spoon(78)
+}
+
+test "the rack's twenty pass the six checks too" {
+  puzzle = deal(each(1..=20))
+  expect initials(inspect(Draft { linkage: puzzle.hat.linkage, hidden: puzzle.secrets }))
+    == "pppppp"
 }
