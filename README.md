@@ -9,7 +9,8 @@ An inventor's hat delivers soup to its wearer's ear, and its rods are hidden und
 4. **Serve** dinner. It's worth three stars, less one for each hint, and never fewer than one.
 
 There are twenty hats, from two unknown rods up to a machine about which you're told nothing. The
-browser keeps your progress, and an address such as `?hat=17` is the same hat for everyone.
+browser keeps your progress, and an address such as `?hat=17` is the same hat for everyone. Each
+shelf of the rack also deals fresh hats, and in the workshop you can make one for a friend.
 
 It's written in Stet, whose pages are experimental. It has been tried only in Chromium.
 
@@ -87,19 +88,20 @@ trust.
 
 **A damaged game costs only its own hat.** Every game whose own text is whole is kept, even if the
 save is no longer JSON. If two games bear one hat's number, the one that has got further is kept. A
-page that opens on a damaged save says "Some saved games couldn't be read, so those hats start
-afresh." until its next move, which turning the crank or failing a trial isn't. That move sets the
-damaged save aside, as `soup-hat.unread`. It's proved that no piece of the save that reads as a game
-is dropped, except for one with the same number that's at least as far on, and that no game is made
-up. Cutting the save into those pieces, the notice and the setting aside are only tested.
+game whose number is no hat's is damaged too. A page that opens on a damaged save says "Some saved
+games couldn't be read, so those hats start afresh." until its next move, which turning the crank or
+failing a trial isn't. That move sets the damaged save aside, as `soup-hat.unread`. It's proved that
+no piece of the save that reads as a game is dropped, except for one with the same number that's at
+least as far on, and that no game is made up. Cutting the save into those pieces, the notice and the
+setting aside are only tested.
 
 **A dragged pivot keeps its distance from the pointer.** It goes to the hole on the board that's
 nearest to where it started, plus however far the pointer has moved since the press. That's proved
 for any move of up to 1,000 holes, and so is that a slip of less than half a hole leaves it where it
 was. Measuring the pointer's move is only tested.
 
-**The finger that takes the wheel or a pivot keeps it,** until it lifts or is interrupted. Meanwhile,
-other fingers on that picture do nothing.
+**The finger that takes the wheel or a pivot keeps it,** until it lifts or is interrupted.
+Meanwhile, other fingers on that picture do nothing.
 
 **Removing a mark keeps the keyboard's place.** The focus goes to the list of marks, or if none is
 left, to the button that marks the spoon. Any other button that goes once it's pressed, or is
@@ -112,7 +114,7 @@ disabled while it has the focus, leaves the focus in its column.
   picture says "Your spoon leaves the picture." That forbids nothing.
 - On a phone of 390 by 800, the whole picture and all seven rows of the notes fit on the screen
   together, however many marks there are. The marks, and the advice for a repair, go below the
-  notes.
+  notes. The workshop's picture and its seven parts fit together in the same way.
 
 **Everything on the screen is only tested:** the drawings, the figures, the controls, dragging,
 undo, second fingers, the focus, the fit on a phone, that the spoon is said to leave the picture,
@@ -122,18 +124,15 @@ controls, the gaps, and the rods, pins and rings in the pictures. The other page
 worked out separately, by the law of cosines. The faces, scenery and colors are hardly tested at
 all.
 
+A proof covers the calls that return, and those about handlers assume that Stet's pages behave as
+its experimental model says.
+
 ## Hats beyond the rack
 
-These rules must always hold:
-
-- Whatever an address says, it only ever deals a hat that passes the six checks.
-- A wrapped hat's address gives exactly that hat and those hidden parts, with the same start, in
-  every browser.
-- Nothing done with a draft or with one of these hats changes another hat's game or stars.
-
-**The workshop,** at `?workshop`, has one draft, which outlasts a reload. Undo takes back a change to
-a part, a tick or a surprise. A surprise keeps the ticks. A draft can be wrapped only if it passes
-six checks:
+**The workshop,** at `?workshop`, has one draft, which outlasts a reload and is the same in every
+tab. Undo takes back a change to a part, a tick or a surprise, but never another tab's work. A
+surprise keeps the ticks. A saved draft that can't be read gives way to the first. There are six
+checks:
 
 1. It turns fully. If not, checks 2 to 5 wait.
 2. At every whole degree, the crank's tip and the elbow are in the dealer's box under the felt, and
@@ -143,36 +142,56 @@ six checks:
 5. It has a one-pivot repair.
 6. At least one part is hidden.
 
-**A fresh hat** hides the same kinds of parts as its shelf. It meets the rack's standards, passes the
-six checks, and never has the linkage of one of the twenty.
+It's proved that a draft can be wrapped exactly when it passes all six, and that the repairs that
+are found are all of them and no others. Which check is blamed or waits, and its words, are only
+tested.
 
-**An address** is `?code=` and twelve small consonants, which carry the linkage, the hidden parts and
-a fresh hat's shelf. The order of the ticks makes no difference. A code that's cut short, has a
-character changed or describes a hat that fails a check gets "That address isn't a hat."
+**Whatever an address says, it only ever deals a hat that passes the six checks.** That's proved of
+every code, and tested for the twenty. A code is the twelve small consonants after `?code=`. It's
+proved that one of any other length is refused, and so is a good one with one character changed.
+The page then says "That address isn't a hat." A code hides the parts from a glance, and not from
+someone who reads the source.
 
-**These hats are played by the rack's rules.** The pegboard starts with every hidden rod and pivot
-wrong, and never as a match. It turns, unless no such start does. The inventor suggests a repair
-that moves a pivot least. If a match is made of other parts than the hat's, the page says so as the
-felt comes off.
+**A wrapped hat's address gives exactly that hat and those hidden parts, with the same start, in
+every browser.** It's proved that its code gives back the same linkage, hidden parts, shelf, start
+and repair. Nothing but the code goes into them. That the page shows and reads that code, that the
+order of the ticks makes no difference, and that a few published codes and starts never change are
+only tested.
 
-**The hatbox** lists these games from their first move, the latest begun first. They're saved as the
-rack's are, and their stars don't count toward the sixty. Each can be thrown away after a yes.
+**These hats are played by the rack's rules,** so all that's said above of a game and its save holds
+for them too. It's also proved that the pegboard starts with every hidden rod and pivot wrong, the
+parts that aren't hidden right, and no match, that it turns unless no such start does, and that no
+repair moves a pivot less than the inventor's. That some start is always found isn't proved, but it
+was tried once for all 15,719 linkages that can be wrapped, with each choice of hidden parts. If a
+match is made of other parts than the hat's, the page says so until the next change or reload.
 
-A proof covers the calls that return, and those about handlers assume that Stet's pages behave as
-its experimental model says.
+**A fresh hat** is proved to pass the six checks, to have a start that turns, and never to have the
+linkage of one of the twenty. That it hides its shelf's kinds of parts and meets the rack's other
+standards is only tested. One that's already in the hatbox is dealt again, up to twenty times.
+
+**The hatbox** lists these games from their first move, the latest begun first. Each hat has a name
+that's the same for everyone, though about one pair in three million shares one. Playing a hat again
+takes it out until its next move. It's proved that a hat is thrown away only after a yes in a
+dialog. The order, the names, and that a yes is ignored if the game has changed since the question
+are only tested.
+
+**Nothing done with a draft or with one of these hats changes another hat's game or stars.** It's
+proved that saving or forgetting one of these games leaves every other game as it was, and the
+rack's stars too. That the page names the right game, and that the workshop and its keys reach no
+game at all, are only tested.
 
 ## The code
 
 | In site/src | |
 |-|-|
-| rules/ | Linkages, the dealer, the judge and the game, as plain functions with their claims |
+| rules/ | Linkages, the dealer, the judge, the game, the checks and the codes, as plain functions with their claims |
 | rules/proofs/ | The lemmas about rounding |
-| state/ | The crank, the workbench, the keys and asking before a star is spent |
+| state/ | The address, the crank, the workbench, the draft, the keys and asking before a star is spent |
 | views/ | The pictures and controls, each with its own styles |
 | *.tests | The page tests, and the plain model that some compare the page with |
 
 It uses Stet's look, icons, dialog, tooltips, shortcuts and extra/undo. It leaves three parts that
 might have fitted. The close-up frames both paths by itself, so it has no use for the panning of
 extra/zoomable. The notes are a form of seven controls, with nothing for extra/data_table to sort or
-filter. A verdict has to stay in sight while you act on it, and so does the notice of a damaged
-save, so neither is a toast.
+filter, and the hatbox is a list of links in one fixed order. A verdict has to stay in sight while
+you act on it, and so does the notice of a damaged save, so neither is a toast.
