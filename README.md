@@ -130,9 +130,9 @@ its experimental model says.
 ## Hats beyond the rack
 
 **The workshop,** at `?workshop`, has one draft, which outlasts a reload and is the same in every
-tab. Undo takes back a change to a part, a tick or a surprise, but never another tab's work. A
-surprise keeps the ticks. A saved draft that can't be read gives way to the first. There are six
-checks:
+tab. Undo takes back a change to a part, a tick or a surprise, and is cleared when another tab's
+change arrives. A surprise keeps the ticks. A saved draft that can't be read gives way to the first.
+There are six checks:
 
 1. It turns fully. If not, checks 2 to 5 wait.
 2. At every whole degree, the crank's tip and the elbow are in the dealer's box under the felt, and
