@@ -76,6 +76,18 @@ ignored if the game has changed since, that the turn is a whole one, and that a 
 pegboard calls it off are only tested. No claim stops a new handler from erasing a game in some
 other way.
 
+**The best try can be gone back to.** A try is a comparison that runs its whole turn and isn't a
+match. The best is the one whose widest gap, as it's shown, is smallest, and of two that are level,
+the earlier. "Back to my best try" puts its parts on the pegboard as one change, and runs no
+comparison. The gap that's shown is the one that a comparison then gives, and going back costs no
+star and changes no mark.
+
+- A peek locks a part, and a locked part is never wrong. So a peek rules out the tries that had that
+  part wrong, and the best of the others is shown, if there are any.
+- Tries aren't saved, and each tab has its own. They're forgotten on a reload, on going to another
+  hat, when the felt comes off, and when the hat is played again or thrown away. They outlast a
+  visit to the workshop, and another tab's marks and changes to the pegboard.
+
 **A saved game comes back as it was left.** It's proved that any game of a hat on the rack, once
 it's kept, resumes with the same pegboard, marks, hints and stage, that the rack gives it the same
 stars, that the other hats' games are untouched, and that the save's JSON reads back the same. It's
@@ -114,7 +126,8 @@ disabled while it has the focus, leaves the focus in its column.
   picture says "Your spoon leaves the picture." That forbids nothing.
 - On a phone of 390 by 800, the whole picture and all seven rows of the notes fit on the screen
   together, however many marks there are. The marks, and the advice for a repair, go below the
-  notes. The workshop's picture and its seven parts fit together in the same way.
+  notes. The workshop's picture and its seven parts fit together in the same way, along with a count
+  such as "Checks passed: 5 of 6", which only a phone shows. A check that waits hasn't passed.
 
 **Everything on the screen is only tested:** the drawings, the figures, the controls, dragging,
 undo, second fingers, the focus, the fit on a phone, that the spoon is said to leave the picture,
