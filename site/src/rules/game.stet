@@ -99,17 +99,22 @@ pub spec fn Game.is_lawful(self, board: Linkage) -> Bool {
   }
 }
 
+pub fn Game.allows(self, board: Linkage) -> Bool {
+  claim result == @is_lawful(board)
+
+  match @stage {
+    :matching => all_parts.all(part => @can_change(part) or part.is_same_in(board, @hat.linkage))
+    :repairing => differs_by_one_pivot_at_most(board, @hat.linkage)
+    :served => false
+  }
+}
+
 // Puts another linkage on the pegboard. Returns false if that isn't allowed.
 pub fn Game.rebuild(edit self, board: Linkage) -> Bool {
   claim result == (old self).is_lawful(board)
   claim identical(self, if result { Game { ..old self, board } } else { old self })
 
-  is_allowed = match @stage {
-    :matching => all_parts.all(part => @can_change(part) or part.is_same_in(board, @hat.linkage))
-    :repairing => differs_by_one_pivot_at_most(board, @hat.linkage)
-    :served => false
-  }
-
+  is_allowed = @allows(board)
   if is_allowed { @board = board }
   is_allowed
 }
