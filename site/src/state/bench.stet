@@ -7,7 +7,6 @@ import ../rules/code { Serial }
 import ../rules/dealer { Shelf }
 import ../rules/fresh { unplayed_hat }
 import ../rules/hat { closest_approach, mouth }
-import ../rules/judge
 import ../rules/linkage { Hole, Length, Linkage, Pivot, Rod }
 import ../rules/motion { Angle }
 import ../rules/part { Part }
@@ -16,6 +15,7 @@ import ../rules/point { Point }
 import ../rules/progress { Progress, SavedGame }
 import ../rules/shift { Drag, shifted }
 import ../rules/survey { Reading }
+import ../rules/tries { Try, best_of }
 import ./address
 import ./crank
 
@@ -53,6 +53,11 @@ pub var miss: Miss? = none
 pub var has_swapped_parts = false
 
 pub var history = History<Linkage>.new()
+
+// Every try is kept, since a peek may rule out the best one.
+var tries = List<Try>()
+
+pub live best_try: Try? = best_of(@tries, @current)
 
 // This is true from opening on a damaged save until the next move.
 pub var has_lost_games = @saved.is_unreadable
@@ -168,7 +173,11 @@ fn judge_match() {
   built = @current.board
   match @current.try_match() {
     :matched => @has_swapped_parts = built != @current.hat.linkage
-    :strayed(angle) => @miss = Miss { angle, gap: judge.gap(@board_path[angle], @hat_path[angle]) }
+    :strayed(angle) => {
+      tried = Try(built, @current.hat.linkage, angle)
+      @miss = Miss { angle, gap: tried.gap }
+      @tries.push(tried)
+    }
     :jammed => {}
   }
 }
@@ -189,6 +198,10 @@ pub fn resize(rod: Rod, change: Int) {
 pub fn flip() { rebuild(@current.board.flipped()) }
 
 pub fn move_pivot(pivot: Pivot, hole: Hole) { rebuild(@current.board_with_pivot(pivot, hole)) }
+
+pub fn go_back_to_best_try() {
+  if @best_try is some(best) { rebuild(best.board) }
+}
 
 pub fn pick_up(pivot: Pivot, pressed_at: Point, pointer: Int) {
   if @drag is not none { return }
@@ -263,6 +276,10 @@ fn follow_save() {
 fn load(chosen: Pick) {
   interrupt()
   @history.clear()
+
+  // The tries outlast another tab's move, but not the game that they were made in.
+  is_same_game = chosen == @pick and @is_matching and @progress.games.has(chosen.id())
+  if not is_same_game { @tries.clear() }
   (@pick, @current) = (chosen, @progress.resume(chosen))
   @last_seen = @progress.games.get(chosen.id())
 }

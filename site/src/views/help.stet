@@ -48,6 +48,9 @@ pub view Help(on.close) {
     <p>
       "Turn on the sight lines, which follow the hat's handle back from each mark. Change the spoon until the purple dots fall into one thin arc: the rocker pivot goes at its center. Then change the link until the yellow dots make a true circle: that's the crank."
     </p>
+    <p>
+      "“Back to my best try” puts your closest comparison back on the pegboard, leaving out any that a peek has shown to be wrong."
+    </p>
     <h3>"Beyond the rack"</h3>
     <p>
       "Each shelf of the rack can deal a fresh hat. Or make a hat: change its parts in the workshop, tick some to hide, and wrap it up once it passes six checks. Either kind has an address that you can send to a friend."

@@ -3,3 +3,4 @@
 .matched { color: var(--good); font-weight: 600 }
 .missed { color: var(--primary-text); font-weight: 600 }
 .swapped { display: block; margin-top: 0.3rem; color: var(--ink) }
+.best-try { display: flex; flex-wrap: wrap; align-items: center; justify-content: space-between; gap: 0.3rem 0.5rem }

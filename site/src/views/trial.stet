@@ -1,4 +1,4 @@
-// The button that puts the pegboard to the test, and what came of it.
+// The button that puts the pegboard to the test, what came of it, and the best try so far.
 import icons { Icon }
 import ../rules/judge { tolerance }
 import ../state/bench
@@ -48,4 +48,12 @@ pub view Trial() {
       <span class="swapped">" Your parts differ from the hat's, but they move alike."</span>
     }
   </p>
+  if bench.best_try is some(best) {
+    <div class="best-try">
+      <p>"Best try: {gap_text(best.gap)} holes apart."</p>
+      <Button is_disabled={bench.board == best.board} on.click={bench.go_back_to_best_try()}>
+        "Back to my best try"
+      </Button>
+    </div>
+  }
 }

@@ -1,0 +1,155 @@
+// The best try, and going back to it.
+import test_tabs { BrowserTab, css, wait }
+import ./helpers { hatbox, mark_at, notes, open_at, open_rack, report, run_trial, serve_first_hat }
+import ./rules/linkage { Rod }
+
+with test_tabs
+
+const back = "Back to my best try"
+
+fn compare(tab: BrowserTab) { run_trial(tab, "Compare a full turn") }
+
+fn length_shown(tab: BrowserTab, rod: Rod) -> Int {
+  notes(tab).words().list()[2 + Int(rod)].to_int() else panic("it isn't a length")
+}
+
+fn set_rod(tab: BrowserTab, rod: Rod, length: Int) {
+  name = ["Crank", "Link", "Rocker", "Spoon"][Int(rod)]
+  change = length - length_shown(tab, rod)
+  for _ in 0..change.abs() {
+    tab.click("{name} {if change > 0 { "longer" } else { "shorter" }}")
+  }
+}
+
+fn expect_best(tab: BrowserTab, gap: Str) {
+  expect tab.texts(css(".best-try > *")) == ["Best try: {gap} holes apart.", back]
+}
+
+fn expect_no_best(tab: BrowserTab) {
+  expect not tab.screen().contains("Best try") and not tab.is_visible(back)
+}
+
+fn take_from_rack(tab: BrowserTab, hat: Int) {
+  open_rack(tab)
+  tab.click("Hat {hat}, 0 stars")
+}
+
+test "the first hat's best try, from its first comparison to playing it again" {
+  set_time_limit(120s)
+  tab = open_at("/")
+  expect_no_best(tab)
+  compare(tab)
+  expect_best(tab, "5.27")
+  expect tab.is_disabled(back)
+  tab.click("Crank shorter")
+  compare(tab)
+  expect_best(tab, "3.58")
+
+  // Going back is one change, which is saved, and the try isn't.
+  tab.click("Link longer")
+  compare(tab)
+  expect report(tab).contains("6.65 holes apart")
+  expect_best(tab, "3.58")
+  tab.click("Link longer")
+  mark_at(tab, [90])
+  tab.click(back)
+  expect notes(tab) == "F3 A1 1 6 8 6 left" and tab.is_disabled(back)
+  expect tab.texts(css(".marks .degrees")) == ["90°"] and report(tab).starts_with("To match")
+  for (button, link) in [("Undo", 8), ("Redo", 6), ("Undo", 8), (back, 6)] {
+    tab.click(button)
+    expect notes(tab) == "F3 A1 1 {link} 8 6 left"
+    expect_best(tab, "3.58")
+  }
+
+  tab.reload()
+  expect notes(tab) == "F3 A1 1 6 8 6 left"
+  expect_no_best(tab)
+
+  // It frees a jam, and costs no star.
+  compare(tab)
+  expect_best(tab, "3.58")
+  set_rod(tab, :link, 3)
+  expect tab.count(css(".jam")) == 1
+  tab.click(back)
+  expect tab.count(css(".jam")) == 0 and notes(tab) == "F3 A1 1 6 8 6 left"
+  tab.click("Link shorter")
+  compare(tab)
+  expect report(tab).starts_with("It's a match!")
+  expect_no_best(tab)
+  serve_first_hat(tab)
+  expect tab.count(css(".dinner .earned")) == 3
+  tab.click("Play again")
+  tab.click("Break it")
+  expect notes(tab) == "F3 A1 2 6 8 6 left"
+  expect_no_best(tab)
+}
+
+test "going back restores pivots and rods and keeps the focus, and another hat forgets the try" {
+  set_time_limit(120s)
+  tab = open_at("/?hat=9")
+  compare(tab)
+  expect_best(tab, "3.12")
+  set_rod(tab, :handle, 9)
+  best = notes(tab)
+  compare(tab)
+  tab.type("Rocker pivot column", "C")
+  tab.type("Rocker pivot row", "1")
+  set_rod(tab, :crank, 2)
+  set_rod(tab, :rocker, 7)
+  set_rod(tab, :handle, 7)
+  compare(tab)
+  expect report(tab).contains("2.00 holes apart")
+  expect_best(tab, "1.94")
+
+  tab.press_in(back, "enter")
+  expect notes(tab) == best and tab.is_focused(css(".notes"))
+  expect best.contains(" F2 1 ")
+    and length_shown(tab, :rocker) == 5
+    and length_shown(tab, :handle) == 9
+  for hat in [1, 9] {
+    take_from_rack(tab, hat)
+    expect_no_best(tab)
+  }
+}
+
+test "the earlier of two level tries stays, and going back calls off a comparison" {
+  tab = open_at("/?hat=3")
+  set_rod(tab, :link, 6)
+  for spoon in [8, 6] {
+    set_rod(tab, :handle, spoon)
+    compare(tab)
+    expect report(tab).contains("1.00 holes apart")
+  }
+
+  tab.click(back)
+  expect length_shown(tab, :handle) == 8
+
+  set_rod(tab, :handle, 7)
+  tab.click("Compare a full turn")
+  wait(2s)
+  expect report(tab) == "Turning…"
+  tab.click(back)
+  wait(5s)
+  expect report(tab).starts_with("To match") and length_shown(tab, :handle) == 8
+  expect_best(tab, "1.00")
+}
+
+test "a made hat has a best try too, which doesn't put it in the hatbox" {
+  set_time_limit(120s)
+  tab = open_at("/?code=bvtnnkcxlwwq")
+  expect length_shown(tab, :handle) == 7
+  compare(tab)
+  expect_best(tab, "1.00")
+  expect hatbox(tab) == []
+  set_rod(tab, :handle, 10)
+  compare(tab)
+  expect report(tab).contains("2.00 holes apart")
+  tab.click(back)
+  expect length_shown(tab, :handle) == 7
+}
+
+test "the help explains the button" {
+  tab = open_at("/")
+  tab.click("How to play")
+  expect tab.has_text(css("dialog"), back)
+}
