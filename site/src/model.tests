@@ -61,6 +61,12 @@ pub fn gap(board: Linkage, angle: Int) -> Int {
   Int((100.0 * distance(spoon(board, angle), spoon(hidden, angle))).round())
 }
 
+pub fn widest_gap(board: Linkage) -> Int {
+  var widest = 0
+  for angle in 0..360 { widest = max(widest, gap(board, angle)) }
+  widest
+}
+
 pub data Model {
   board: Linkage = start,
   stage: Stage = :matching,
@@ -69,6 +75,7 @@ pub data Model {
   has_asked: Bool = false,
   earlier: List<Linkage> = [],
   later: List<Linkage> = [],
+  tries: List<Linkage> = [],
 }
 
 pub fn Model.is_open(self, part: Part) -> Bool {
@@ -107,17 +114,31 @@ pub fn Model.redo(edit self) {
 
 pub fn Model.forget_history(edit self) { (@earlier, @later) = ([], []) }
 
+pub fn Model.best_try(self) -> Linkage? {
+  var best: Linkage? = none
+  for tried in @tries {
+    if best is some(earlier) and widest_gap(earlier) <= widest_gap(tried) { continue }
+    best = tried
+  }
+
+  best
+}
+
 pub fn Model.mark(edit self, angle: Int) {
   if @marks.size < 8 and not @marks.has(angle) { @marks = (@marks + [angle]).sorted() }
 }
 
-pub fn Model.peek(edit self, part: Part) {
-  @board = match part {
-    :pivot(pivot) => with_hole(@board, pivot, hole_of(hidden, pivot))
-    :rod(rod) => with_rod(@board, rod, length_of(hidden, rod))
-    :bend => Linkage { ..@board, bend: hidden.bend }
+fn put_right(board: Linkage, part: Part) -> Linkage {
+  match part {
+    :pivot(pivot) => with_hole(board, pivot, hole_of(hidden, pivot))
+    :rod(rod) => with_rod(board, rod, length_of(hidden, rod))
+    :bend => Linkage { ..board, bend: hidden.bend }
   }
+}
 
+pub fn Model.peek(edit self, part: Part) {
+  @board = put_right(@board, part)
+  @tries.retain(tried => put_right(tried, part) == tried)
   @peeked.push(part)
   @forget_history()
 }
@@ -125,8 +146,10 @@ pub fn Model.peek(edit self, part: Part) {
 pub fn Model.judge(edit self) {
   angles = List.filled_by(360, angle => angle)
   if @stage == :matching and angles.all(angle => gap(@board, angle) <= 10) {
-    (@board, @stage) = (hidden, :repairing)
+    (@board, @stage, @tries) = (hidden, :repairing, [])
     @forget_history()
+  } else if @stage == :matching {
+    @tries.push(@board)
   } else if @stage == :repairing
       and angles.any(angle => distance(spoon(@board, angle), mouth) <= 0.5) {
     @stage = :served

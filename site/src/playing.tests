@@ -2,7 +2,7 @@
 import random { Rng }
 import test_tabs { BrowserTab, css, open_tab }
 import ./helpers { peg, run_trial }
-import ./model { Model, gap, hidden, hole_of, jams, length_of, with_rod }
+import ./model { Model, gap, hidden, hole_of, jams, length_of, widest_gap, with_rod }
 import ./pictures { expect_pictures }
 import ./rules/game { Stage }
 import ./rules/linkage { Column, Hole, Length, Linkage, Pivot, Rod, Row }
@@ -24,6 +24,7 @@ type Step =
   | undo
   | redo
   | trial
+  | go_back
   | reload
 
 table name_of(part: Part) -> Str {
@@ -89,8 +90,13 @@ fn take_step(tab: BrowserTab, edit model: Model, step: Step) {
       run_trial(tab, if model.stage == :matching { "Compare a full turn" } else { "Serve dinner" })
       model.judge()
     }
+    :go_back => if model.best_try() is some(best) and best != model.board {
+      tab.click("Back to my best try")
+      model.build(best)
+    }
     :reload => {
       tab.reload()
+      model.tries.clear()
       model.forget_history()
     }
     else => {}
@@ -149,6 +155,16 @@ fn expect_figures(tab: BrowserTab, model: Model) {
   expect tab.texts(css(".marks .hit .degrees")) == hits
 }
 
+fn expect_best_try(tab: BrowserTab, model: Model) {
+  if model.best_try() is some(best) {
+    holes = (F64(widest_gap(best)) / 100.0).to_fixed(2)
+    expect tab.texts(css(".best-try p")) == ["Best try: {holes} holes apart."]
+    expect tab.is_disabled("Back to my best try") == (best == model.board)
+  } else {
+    expect tab.count(css(".best-try")) == 0
+  }
+}
+
 fn can_follow(model: Model, advice: Str) -> Bool {
   board = model.board
   can_lengthen = Rod.all.filter(rod => model.is_open(:rod(rod)) and length_of(board, rod) < 12)
@@ -198,6 +214,7 @@ fn play(steps: [Step]) -> Model {
     if tab.is_visible("Stop") { tab.click("Stop") }
     expect_controls(tab, model)
     expect_figures(tab, model)
+    expect_best_try(tab, model)
     expect_advice(tab, model)
     expect_stage(tab, model)
     expect_pictures(tab, model, angle_on(tab))
@@ -247,6 +264,30 @@ test "the page agrees with the model, whatever is done" {
 
   steps = List.filled_by(25, _ => random_step(edit rng))
   _ = play(lead + steps + [:trial, :reload])
+}
+
+// Few of the random steps are trials, so here each is followed by one, or by going back.
+test "the page agrees with the model about the best try, whatever is done between tries" {
+  set_time_limit(120s)
+  var rng = random.new(each(0..4))
+  var steps: List<Step> = [:trial]
+  for _ in 0..12 {
+    steps.push(random_step(edit rng))
+    steps.push(if rng.below(2) == 0 { :trial } else { :go_back })
+  }
+
+  _ = play(steps)
+}
+
+test "going back restores the elbow, and a peek leaves the best of the tries that had its part right" {
+  set_time_limit(120s)
+  trying: List<Step> = [
+    :trial, :flip, :trial, :go_back, :resize(:crank, 1), :trial, :resize(:crank, 2),
+    :resize(:handle, 7), :trial, :flip,
+  ]
+  peeked = each(Part.rod(:crank), Part.rod(:handle), Part.bend)
+  model = play(trying + [:peek(peeked), :go_back, :trial, :undo])
+  expect model.best_try() is not none and model.stars() == 2
 }
 
 test "every rod can be given every length" {

@@ -1,6 +1,8 @@
 // The best try, and going back to it.
 import test_tabs { BrowserTab, css, wait }
-import ./helpers { hatbox, mark_at, notes, open_at, open_rack, report, run_trial, serve_first_hat }
+import ./helpers {
+  copy_first_hat, hatbox, mark_at, notes, open_at, open_rack, report, run_trial, serve_first_hat,
+}
 import ./rules/linkage { Rod }
 
 with test_tabs
@@ -146,6 +148,111 @@ test "a made hat has a best try too, which doesn't put it in the hatbox" {
   expect report(tab).contains("2.00 holes apart")
   tab.click(back)
   expect length_shown(tab, :handle) == 7
+}
+
+// Hat 1, whose best try is its start, with the link lengthened since.
+fn open_after_a_try() -> BrowserTab {
+  tab = open_at("/?hat=1")
+  compare(tab)
+  tab.click("Link longer")
+  expect_best(tab, "5.27")
+  tab
+}
+
+test "a fresh hat has a best try too, until it's thrown away" {
+  set_time_limit(120s)
+  tab = open_after_a_try()
+  open_rack(tab)
+  tab.click("A fresh hat from the Gumbo shelf")
+  expect_no_best(tab)
+  start = notes(tab)
+  compare(tab)
+  gap = "{report(tab).words().list()[5]}"
+  tab.type("Crank pivot row", if tab.value("Crank pivot row") == "0" { "2" } else { "1" })
+  tab.click(back)
+  expect notes(tab) == start
+  expect_best(tab, gap)
+
+  open_rack(tab)
+  tab.click(css("[aria-label^='Throw away']"))
+  tab.click("Throw it away")
+  tab.click("Close")
+  expect_no_best(tab)
+}
+
+test "a peek in any tab rules out a best try that had the part wrong, and the next best takes over" {
+  set_time_limit(120s)
+  tab = open_after_a_try()
+  tab.click("Crank shorter")
+  compare(tab)
+  expect_best(tab, "5.27")
+
+  peeking = if each(true, false) { tab } else { open_at("/?hat=1") }
+  for button in ["Peek at the crank", "Show me", "Link longer"] { peeking.click(button) }
+  expect_best(tab, "6.65")
+  tab.click(back)
+  compare(tab)
+  expect notes(tab) == "F3 A1 1 7 8 6 left" and report(tab).contains("6.65 holes apart")
+
+  for button in ["Peek at the link", "Show me"] { peeking.click(button) }
+  expect_no_best(tab)
+}
+
+test "the best try outlasts another tab's moves, but not its match or its new game" {
+  set_time_limit(120s)
+  tab = open_after_a_try()
+  other = open_at("/?hat=1")
+  expect_no_best(other)
+  mark_at(other, [90])
+  other.click("Crank shorter")
+  expect_best(tab, "5.27")
+  tab.click(back)
+  expect notes(other) == "F3 A1 2 6 8 6 left" and other.texts(css(".marks .degrees")) == ["90°"]
+
+  copy_first_hat(other)
+  compare(other)
+  expect_no_best(tab)
+  serve_first_hat(other)
+  for button in ["Play again", "Break it", "Link longer"] { other.click(button) }
+  expect notes(tab) == "F3 A1 2 7 8 6 left"
+  expect_no_best(tab)
+}
+
+test "going back doesn't overwrite a game that its tab hasn't seen" {
+  tab = open_after_a_try()
+  newer = open_at("/?hat=1", browser: "newer")
+  newer.click("Crank shorter")
+  save = newer.stored(:local, "soup-hat") else panic("there's no save")
+  tab.store(:local, "soup-hat", save, is_heard: false)
+  tab.click(back)
+  expect tab.stored(:local, "soup-hat") == save and notes(tab) == notes(newer)
+  tab.click(back)
+  expect notes(tab) == "F3 A1 2 6 8 6 left"
+}
+
+test "the best try outlasts a visit to the workshop" {
+  set_time_limit(120s)
+  tab = open_after_a_try()
+  open_rack(tab)
+  tab.click("Make a hat")
+  expect tab.is_visible("Your draft")
+  expect_no_best(tab)
+  tab.back()
+  expect_best(tab, "5.27")
+}
+
+test "neither a comparison that's stopped nor a dinner that misses is a try" {
+  tab = open_at("/?hat=1")
+  tab.click("Compare a full turn")
+  wait(2s)
+  tab.click("Stop")
+  wait(5s)
+  expect_no_best(tab)
+  copy_first_hat(tab)
+  compare(tab)
+  run_trial(tab, "Serve dinner")
+  expect report(tab).starts_with("Still hungry")
+  expect_no_best(tab)
 }
 
 test "the help explains the button" {
