@@ -86,6 +86,9 @@ dialog { background: var(--card-paper) }
   main { padding-inline: 0.8rem }
   .workshop { grid-template-columns: minmax(0, 28rem); row-gap: 1rem }
 
+  /* The count of checks shares the heading's line, since there's no height to spare. */
+  .drafting hgroup { display: flex; flex-wrap: wrap; align-items: baseline; column-gap: 0.7rem }
+
   /* The stars follow straight after the happy guest. */
   .workshop:has(.dinner) > .board { order: 1 }
   .dinner { order: -1 }

@@ -70,14 +70,25 @@ test "the marks go back under the pegboard when the window is widened" {
   }
 }
 
-test "the workshop's picture and its seven parts fit together" {
+fn expect_count_in_sight(tab: BrowserTab, passed: Int) {
+  expect tab.texts(css(".check-count")) == ["Checks passed: {passed} of 6"]
+  tab.scroll_by(css("#draft"), 0.0, tab.bounding_box(css("#draft")).y - 2.0)
+  boxes = tab.bounding_boxes(css("#draft, .check-count, .parts li"))
+  expect boxes.size == 9 and boxes.all(box => box.y >= 0.0 and box.y + box.height <= 800.0)
+  expect tab.bounding_box(css("#draft")).width > 360.0
+}
+
+test "the workshop's picture, its seven parts and the count of its checks fit together" {
+  set_time_limit(120s)
   tab = open_on_phone(1, has_touch_screen: each(false, true))
   tab.visit("/?workshop")
-  both = css("#draft, .parts li")
-  tab.scroll_by(css("#draft"), 0.0, tab.bounding_box(css("#draft")).y - 2.0)
-  boxes = tab.bounding_boxes(both)
-  expect boxes.size == 8 and boxes.all(box => box.y >= 0.0 and box.y + box.height <= 800.0)
-  expect tab.bounding_box(css("#draft")).width > 360.0
+  expect_count_in_sight(tab, 5)
+  tab.click("Hide the crank")
+  expect_count_in_sight(tab, 6)
+  for _ in 0..2 { tab.click("Crank longer") }
+  expect_count_in_sight(tab, 1)
+  tab.resize(641, 800)
+  expect tab.count(css(".check-count")) == 0
 }
 
 test "the workshop, a hat's address and the rack with its hatbox fit a narrow screen" {

@@ -84,6 +84,12 @@ pub fn Findings.outcome(self, check: Check) -> Outcome {
   if has_passed { :passed } else { :failed }
 }
 
+pub fn Findings.passed_count(self) -> Size {
+  claim (result == 6) == @are_all_clear()
+
+  Check.all.count(check => @outcome(check) == :passed)
+}
+
 pub fn Findings.are_all_clear(self) -> Bool {
   claim result
     == (@jam is none

@@ -9,3 +9,6 @@ li + li { border-top: 1px solid var(--faint-line) }
 .check-passed .outcome { color: var(--good) }
 .check-failed .outcome, .check-failed .detail { color: var(--primary-text) }
 .check-waiting { background: none; color: #65565a }
+
+.check-count { font: 600 0.875rem/1.3 var(--font-sans); color: var(--primary-text) }
+.all-clear { color: var(--good) }

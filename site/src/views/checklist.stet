@@ -54,6 +54,14 @@ fn repairs_text(repairs: [Repair]) -> Text {
   "It has {repairs.size.with_noun("repair", "repairs")}: {ways.join(", or ")}."
 }
 
+pub view CheckCount(findings: Findings) {
+  <p>
+    <strong class="check-count" class.all-clear={findings.are_all_clear()}>
+      "Checks passed: {findings.passed_count()} of {Check.all.size}"
+    </strong>
+  </p>
+}
+
 pub view Checklist(findings: Findings) {
   <ol class="checks" aria-live="polite">
     for check in Check.all {

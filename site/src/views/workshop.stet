@@ -2,14 +2,15 @@
 import icons { Icon }
 import ../state/crank
 import ../state/drafting
-import ./checklist { Checklist }
+import ./checklist { CheckCount, Checklist }
 import ./crank_controls { CrankControls }
 import ./draft_picture { DraftPicture }
 import ./parts_list { DraftPartsList }
 import ./undo_buttons { UndoButtons }
 import ./wrapping { WrapButton }
 
-// On a phone the crank's controls go below the parts, so that those fit with the picture.
+// On a phone the crank's controls go below the parts, so that those fit with the picture. The checks
+// are then out of sight, so they're counted above the parts.
 pub view Workshop(is_phone: Bool) {
   task start_crank { crank.show_off() }
 
@@ -22,7 +23,11 @@ pub view Workshop(is_phone: Bool) {
   </section>
   <section class="drafting" tabindex="-1">
     <header>
-      <hgroup><h2>"Your draft"</h2><p>"Tick the parts to keep secret."</p></hgroup>
+      <hgroup>
+        <h2>"Your draft"</h2>
+        if is_phone { <CheckCount findings={drafting.findings}/> }
+        <p>"Tick the parts to keep secret."</p>
+      </hgroup>
       <UndoButtons
         can_undo={drafting.history.can_undo()}
         can_redo={drafting.history.can_redo()}
