@@ -3,6 +3,7 @@ import widgets/tooltips
 import ./views/hints { RepairAdvice }
 import ./rules/game { Game }
 import ./rules/progress { Progress }
+import ./rules/tries { Try }
 import ./state/address
 import ./state/bench
 import ./state/consent
@@ -42,11 +43,12 @@ claim never uses Game.peek except [bench.peek, Progress.resume]
 claim never uses Game.show_repair except [bench.show_repair, Progress.resume]
 claim never uses Progress.forget except [bench.start_over, bench.throw_away]
 
-// A verdict comes only at the end of a whole turn.
+// A verdict, or a try, comes only at the end of a whole turn.
 claim before bench.judge_match() { crank.turn_once returned true }
 claim before bench.judge_dinner() { crank.turn_once returned true }
 claim never uses Game.try_match except [bench.judge_match, Progress.resume]
 claim never uses Game.try_serving except [bench.judge_dinner, Progress.resume]
+claim never uses Try.new except [bench.judge_match]
 
 // This is the width at which style.css goes down to one column.
 const phone_width = "(width <= 40rem)"

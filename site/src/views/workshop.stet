@@ -9,8 +9,8 @@ import ./parts_list { DraftPartsList }
 import ./undo_buttons { UndoButtons }
 import ./wrapping { WrapButton }
 
-// On a phone the crank's controls go below the parts, so that those fit with the picture. The checks
-// are then out of sight, so they're counted above the parts.
+// On a phone the crank's controls go below the parts, so that those fit with the picture. The
+// checks are then out of sight, so they're counted above the parts.
 pub view Workshop(is_phone: Bool) {
   task start_crank { crank.show_off() }
 
