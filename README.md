@@ -79,14 +79,20 @@ other way.
 **The best try can be gone back to.** A try is a comparison that runs its whole turn and isn't a
 match. The best is the one whose widest gap, as it's shown, is smallest, and of two that are level,
 the earlier. "Back to my best try" puts its parts on the pegboard as one change, and runs no
-comparison. The gap that's shown is the one that a comparison then gives, and going back costs no
-star and changes no mark.
+comparison.
 
 - A peek locks a part, and a locked part is never wrong. So a peek rules out the tries that had that
   part wrong, and the best of the others is shown, if there are any.
 - Tries aren't saved, and each tab has its own. They're forgotten on a reload, on going to another
   hat, when the felt comes off, and when the hat is played again or thrown away. They outlast a
-  visit to the workshop, and another tab's marks and changes to the pegboard.
+  visit to the workshop, and another tab's marks and changes to the pegboard. A tab that misses the
+  whole of another's match, dinner and new start keeps its tries, which are still true of the hat.
+
+It's proved that a try is made only after a whole turn, that the right one is chosen from those that
+the page holds, and that there's none once the felt is off. It's also proved that the pegboard
+accepts the chosen one, that this costs no star and changes no mark, and that a comparison then
+gives the same gap. That the page records each try and forgets them when it should, shows that gap,
+and does just that when the button is pressed are only tested.
 
 **A saved game comes back as it was left.** It's proved that any game of a hat on the rack, once
 it's kept, resumes with the same pegboard, marks, hints and stage, that the rack gives it the same
@@ -156,8 +162,8 @@ There are six checks:
 6. At least one part is hidden.
 
 It's proved that a draft can be wrapped exactly when it passes all six, and that the repairs that
-are found are all of them and no others. Which check is blamed or waits, and its words, are only
-tested.
+are found are all of them and no others. Which check is blamed or waits, its words, and a phone's
+count of the checks are only tested.
 
 **Whatever an address says, it only ever deals a hat that passes the six checks.** That's proved of
 every code, and tested for the twenty. A code is the twelve small consonants after `?code=`. It's
@@ -197,7 +203,7 @@ game at all, are only tested.
 
 | In site/src | |
 |-|-|
-| rules/ | Linkages, the dealer, the judge, the game, the checks and the codes, as plain functions with their claims |
+| rules/ | Linkages, the dealer, the judge, the game, the tries, the checks and the codes, as plain functions with their claims |
 | rules/proofs/ | The lemmas about rounding |
 | state/ | The address, the crank, the workbench, the draft, the keys and asking before a star is spent |
 | views/ | The pictures and controls, each with its own styles |
