@@ -30,8 +30,8 @@ from 1 to 12. These are proved of the floating-point code itself, rounding inclu
   farthest or nearest point. Lying flat counts as a jam. One that jams is never driven.
 - In any other, wherever the crank points, each rod keeps its length to a millionth of a hole, the
   handle goes straight on from the link, and the elbow stays on its own side, clear of lying flat.
-- The joints that the pictures are given are those same ones, and so are the paths and the marks. A
-  linkage that jams is given joints that keep still, and its rods keep their lengths too.
+- The joints, paths and marks that are worked out for the pictures are the ones that are judged. A
+  linkage that jams keeps still, and its rods keep their lengths too.
 
 The prover can't follow a sine or a cosine. So these proofs rest on a check, made on every call,
 that a direction worked out from an angle is one hole long. That it passes, and that the direction
@@ -42,13 +42,16 @@ drawn nearly touching, since the jam is named.
 
 **Every hat dealt can complete a turn, and has a one-pivot repair.** The dealer tries linkages at
 random, and checks each one. It's proved that no hat can exist unless it turns fully, feeds the ear,
-misses the mouth, and feeds the mouth once one pivot is moved. To feed is to come within half a
-hole, anywhere on the path as it's drawn, with a straight line from each whole degree to the next.
-It's proved that nothing farther from that path counts, and that any whole degree within reach does.
-That no pass between two degrees is overlooked is only tested, for every repair of every hat,
-against the spoon's real curve. That the search finds a hat, that its pegboard starts wrong and that
-its rods stay under the felt are only tested, on all twenty. A repair may still feed the ear, so
-long as it reaches the mouth.
+misses the mouth, and feeds the mouth once one pivot is moved. A repair may still feed the ear, so
+long as it reaches the mouth. That the search finds a hat, that its pegboard starts wrong and that
+its rods stay under the felt are only tested, on all twenty.
+
+To feed is to come within half a hole, anywhere on the path as it's drawn, with a straight line from
+each whole degree to the next. It's proved that nothing farther from that path counts, and that any
+whole degree within reach does. That a pass between two degrees counts is only tested, on the
+twenty. The straight lines can be a few hundredths of a hole from a fast spoon's real curve, so on a
+few hats beyond the rack, a spoon that barely reaches the mouth is refused, or a near miss is
+served.
 
 **Matches are judged by the spoon's position around the whole turn.** It's proved that a linkage
 matches exactly when it turns fully and its gap from the hat's spoon is at most 0.10 at all 360
@@ -69,12 +72,14 @@ match names the angle with the widest gap. A match isn't judged between whole de
 costs one star, as does first asking the inventor during the repair, down to the last star. No other
 move changes the stars, and none does after dinner. Playing a hat again starts a new game.
 
-The claims about what only one move may do cover any method that's added to `Game`. It's also proved
-that every handler on the page gets a yes from a dialog before it takes a hint or breaks a hat
-again, and waits for a trial's turn to finish before it judges. What the dialog asks, that a yes is
-ignored if the game has changed since, that the turn is a whole one, and that a change to the
-pegboard calls it off are only tested. No claim stops a new handler from erasing a game in some
-other way.
+The proofs also stop any move that's added to `Game` later from lifting the felt, ending the game or
+changing the stars. None stops new code from erasing a game.
+
+**The page asks before a hint, and turns the crank before a verdict.** It's proved that it gets a
+yes from a dialog before it takes a hint or breaks a hat again. It's also proved that it judges a
+match or a dinner, or makes a try, only once the crank says that its turn is over. That the turn is
+a whole one, that a change to the pegboard calls it off, what the dialog asks, and that a yes is
+ignored if the game has changed since are only tested.
 
 **The best try can be gone back to.** A try is a comparison that runs its whole turn and isn't a
 match. The best is the one whose widest gap, as it's shown, is smallest, and of two that are level,
@@ -88,29 +93,31 @@ comparison.
   visit to the workshop, and another tab's marks and changes to the pegboard. A tab that misses the
   whole of another's match, dinner and new start keeps its tries, which are still true of the hat.
 
-It's proved that a try is made only after a whole turn, that the right one is chosen from those that
-the page holds, and that there's none once the felt is off. It's also proved that the pegboard
-accepts the chosen one, that this costs no star and changes no mark, and that a comparison then
-gives the same gap. That the page records each try and forgets them when it should, shows that gap,
-and does just that when the button is pressed are only tested.
+It's proved that the best is rightly chosen from the tries that the page holds, and that there's
+none once the felt is off. It's also proved that the pegboard accepts it, that this costs no star
+and changes no mark, and that a comparison then gives the same gap. Recording and forgetting the
+tries, showing the gap, and the button itself are only tested.
 
-**A saved game comes back as it was left.** It's proved that any game of a hat on the rack, once
-it's kept, resumes with the same pegboard, marks, hints and stage, that the rack gives it the same
-stars, that the other hats' games are untouched, and that the save's JSON reads back the same. It's
-also proved that a game is saved or forgotten only if the hat's save is still the one that the page
-says it last saw. Otherwise the move is dropped, and the tab shows the newer game. Even a save
-that's been tampered with resumes as a lawful game. Undo and the crank's angle aren't saved. That
-the page saves after each move, that two tabs keep in step, even if one misses the other's save, and
-that a hat's number always deals the same hat are only tested. The rack takes a save's stars on
-trust.
+**A saved game comes back as it was left.** It's proved that a saved game resumes with the same
+pegboard, marks, hints and stage, that the rack gives it the same stars, that the other hats' games
+are untouched, and that the save's JSON reads back the same. Undo and the crank's angle aren't
+saved. That the page saves after each move, and that a hat's number always deals the same hat, are
+only tested.
+
+A tab never saves over a game that it hasn't seen, or erases one. Its move is dropped, and it shows
+the newer game. That refusal is proved. That each tab knows which game it last saw, and keeps in
+step even if it misses another's save, is only tested.
+
+It's proved that even a save that's been tampered with resumes as a lawful game. Whatever in it
+breaks the rules is dropped, with no notice. The rack takes a save's stars on trust.
 
 **A damaged game costs only its own hat.** Every game whose own text is whole is kept, even if the
 save is no longer JSON. If two games bear one hat's number, the one that has got further is kept. A
 game whose number is no hat's is damaged too. A page that opens on a damaged save says "Some saved
 games couldn't be read, so those hats start afresh." until its next move, which turning the crank or
 failing a trial isn't. That move sets the damaged save aside, as `soup-hat.unread`. It's proved that
-no piece of the save that reads as a game is dropped, except for one with the same number that's at
-least as far on, and that no game is made up. Cutting the save into those pieces, the notice and the
+every game that's found in a damaged save is kept, unless the same hat has one that's at least as
+far on, and that no game is made up. Noticing the damage, finding the games, the notice and the
 setting aside are only tested.
 
 **A dragged pivot keeps its distance from the pointer.** It goes to the hole on the board that's
@@ -161,9 +168,9 @@ There are six checks:
 5. It has a one-pivot repair.
 6. At least one part is hidden.
 
-It's proved that a draft can be wrapped exactly when it passes all six, and that the repairs that
-are found are all of them and no others. Which check is blamed or waits, its words, and a phone's
-count of the checks are only tested.
+It's proved that a draft can be wrapped exactly when it passes all six, and that the search for
+repairs finds all of them and no others. Which check is blamed or waits, its words, the repairs that
+it lists, and a phone's count of the checks are only tested.
 
 **Whatever an address says, it only ever deals a hat that passes the six checks.** That's proved of
 every code, and tested for the twenty. A code is the twelve small consonants after `?code=`. It's
@@ -178,11 +185,15 @@ order of the ticks makes no difference, and that a few published codes and start
 only tested.
 
 **These hats are played by the rack's rules,** so all that's said above of a game and its save holds
-for them too. It's also proved that the pegboard starts with every hidden rod and pivot wrong, the
-parts that aren't hidden right, and no match, that it turns unless no such start does, and that no
-repair moves a pivot less than the inventor's. That some start is always found isn't proved, but it
-was tried once for all 15,719 linkages that can be wrapped, with each choice of hidden parts. If a
-match is made of other parts than the hat's, the page says so until the next change or reload.
+for them too. If a match is made of other parts than the hat's, the page says so until the next
+change or reload.
+
+- The pegboard starts with every hidden rod and pivot wrong, the parts that aren't hidden right, and
+  no match. It turns, unless no such start does. That's proved of the start that's chosen, and
+  putting it on the pegboard is only tested. That some start is always found isn't proved, but it
+  was tried once for all 15,719 linkages that can be wrapped, with each choice of hidden parts.
+- The inventor suggests a repair that moves a pivot least. It's proved that the repair works, and
+  that no other has a shorter move. Measuring a move is only tested.
 
 **A fresh hat** is proved to pass the six checks, to have a start that turns, and never to have the
 linkage of one of the twenty. That it hides its shelf's kinds of parts and meets the rack's other
