@@ -1,9 +1,9 @@
 // Each way in which one game of a save can be damaged, while the others are whole.
 import json
-import test_tabs { css, open_blank_tab }
-import ./helpers { mark_at }
+import test_tabs { BrowserTab, css, open_blank_tab }
+import ./helpers { mark_at, open_rack }
 import ./rules/progress { Progress }
-import ./rules/samples { sample_progress, saved_entries }
+import ./rules/samples { sample_progress, saved_entries, written }
 
 with test_tabs
 
@@ -19,6 +19,8 @@ table Damage    | whole: Str | damaged: Str {
   cut_short     | "false}]"  | "fa"
 }
 
+fn save_of(entries: [Text]) -> Text { "\{\"games\":[{entries.join(",")}]\}" }
+
 type Arrival = before_opening | heard | unheard
 
 test "whatever is wrong with one game, the others are shown and go on being saved" {
@@ -26,7 +28,7 @@ test "whatever is wrong with one game, the others are shown and go on being save
   (damage, victim, arrival) = (each(Damage.all), each(1..=3), each(Arrival.all))
   var entries = saved_entries(sample_progress())
   entries[victim - 1] = entries[victim - 1].replace(damage.whole, damage.damaged)
-  damaged = "\{\"games\":[{entries.join(",")}]\}"
+  damaged = save_of(entries)
 
   tab = open_blank_tab()
   if arrival == :before_opening { tab.store(:local, "soup-hat", damaged) }
@@ -48,4 +50,91 @@ test "whatever is wrong with one game, the others are shown and go on being save
   }
 
   expect was_told == (arrival == :before_opening)
+}
+
+// What a page had last seen of the save, and how it comes upon the damage.
+type Past = no_save | older_save | damaged_save | own_move | unsaved_move
+type Meeting = heard | unheard | back | forward
+
+fn open_on(save: Str?, hat: Int, browser: Str) -> BrowserTab {
+  tab = open_blank_tab(browser: browser)
+  tab.set_frame_rate(4)
+  tab.store(:local, "soup-hat", save)
+  tab.visit("/?hat={hat}")
+  tab
+}
+
+fn open_with(past: Past, hat: Int) -> BrowserTab {
+  var older = sample_progress()
+  for _, edit game in older.games { game.stage = :matching }
+  save = match past {
+    :older_save => some(json.encode(older))
+    :damaged_save => some(json.encode(older).replace(`"crank":2`, `"crank":999`))
+    else => none
+  }
+
+  tab = open_on(save, hat, "own")
+  tab.set_storage_full(past == :unsaved_move)
+  if past is :own_move | :unsaved_move { mark_at(tab, [10]) }
+  tab.set_storage_full(false)
+  tab
+}
+
+fn games_shown(tab: BrowserTab) -> List<Text> {
+  open_rack(tab)
+  shown = tab.texts(css(".damaged, .marks li, .parts li, .dinner, .total"))
+  tab.click("Close")
+  shown
+}
+
+// Meanwhile hats 1 and 2 have been served, and hat 3's game has been damaged.
+test "whatever a page has seen before, it shows what a reload would, and keeps every whole game" {
+  set_time_limit(120s)
+  (past, meeting, hat) = (each(Past.all), each(Meeting.all), each(1, 3))
+  var newer = sample_progress()
+  edit dinner = newer.games[1]
+  dinner.board = written("F3 A3 1 5 8 6 left")
+  entries = saved_entries(newer)
+  damaged = save_of(entries[..2] + [entries[2].replace("[90,", "[999,")])
+
+  tab = open_with(past, hat)
+  if meeting is :back | :forward {
+    open_rack(tab)
+    tab.click("Hat 5, 0 stars")
+  }
+
+  if meeting == :forward {
+    open_rack(tab)
+    tab.click("Hat {hat}, 0 stars")
+    tab.back()
+  }
+
+  tab.store(:local, "soup-hat", damaged, is_heard: meeting == :heard)
+  if meeting == :back { tab.back() }
+  if meeting == :forward { tab.forward() }
+  if meeting != :unheard {
+    expect games_shown(tab) == games_shown(open_on(damaged, hat, "reloaded"))
+  }
+
+  // Only a page that hasn't heard of hat 1's dinner can still mark it.
+  if hat == 3 or meeting == :unheard { mark_at(tab, [45]) }
+  saved = tab.stored(:local, "soup-hat") else ""
+  expect saved.contains(entries[0]) and saved.contains(entries[1])
+  if hat == 1 {
+    expect tab.name_of(css(".dinner .stars")) == "3 of 3 stars"
+  } else {
+    expect json.decode<Progress>(saved).games[3].marks.has(45)
+    expect tab.count(css(".damaged")) == 0 and tab.stored(:local, "soup-hat.unread") == damaged
+  }
+}
+
+test "a notice lasts until the page's own move, or until it comes back to a save that's whole" {
+  set_time_limit(120s)
+  tab = open_with(:damaged_save, 4)
+  open_rack(tab)
+  tab.click("Hat 5, 0 stars")
+  tab.store(:local, "soup-hat", json.encode(sample_progress()))
+  expect tab.count(css(".damaged")) == 1
+  tab.back()
+  expect tab.count(css(".damaged")) == 0
 }
