@@ -111,14 +111,21 @@ step even if it misses another's save, is only tested.
 It's proved that even a save that's been tampered with resumes as a lawful game. Whatever in it
 breaks the rules is dropped, with no notice. The rack takes a save's stars on trust.
 
-**A damaged game costs only its own hat.** Every game whose own text is whole is kept, even if the
-save is no longer JSON. If two games bear one hat's number, the one that has got further is kept. A
-game whose number is no hat's is damaged too. A page that opens on a damaged save says "Some saved
-games couldn't be read, so those hats start afresh." until its next move, which turning the crank or
-failing a trial isn't. That move sets the damaged save aside, as `soup-hat.unread`. It's proved that
-every game that's found in a damaged save is kept, unless the same hat has one that's at least as
-far on, and that no game is made up. Noticing the damage, finding the games, the notice and the
-setting aside are only tested.
+**A damaged game costs only its own hat, however a page came to be open.** Every game whose own text
+is whole is kept, even if the save is no longer JSON. If two games bear one hat's number, the one
+that has got further is kept. A game whose number is no hat's is damaged too.
+
+- A page that comes back by Back or Forward, or hears of another tab's save, shows the games and
+  stars that a reload would. Moves that it had no room to save last only until the save changes.
+- A page that opens on a damaged save, comes back to one or hears of one says "Some saved games
+  couldn't be read, so those hats start afresh." The notice goes if the page comes back to a whole
+  save, or else at its next move, which turning the crank or failing a trial isn't.
+- That move sets the damaged save aside, as `soup-hat.unread`. If the damage is to the very game
+  that's being played, and the page hasn't heard of it, the move saves that game whole again.
+
+It's proved that every game that's found in a damaged save is kept, unless the same hat has one
+that's at least as far on, and that no game is made up. Noticing the damage, finding the games,
+coming back, the notice and the setting aside are only tested.
 
 **A dragged pivot keeps its distance from the pointer.** It goes to the hole on the board that's
 nearest to where it started, plus however far the pointer has moved since the press. That's proved
@@ -219,6 +226,8 @@ game at all, are only tested.
 | state/ | The address, the crank, the workbench, the draft, the keys and asking before a star is spent |
 | views/ | The pictures and controls, each with its own styles |
 | *.tests | The page tests, and the plain model that some compare the page with |
+
+The scripts in test/ drive the built site in Chromium, for what a page test can't set up.
 
 It uses Stet's look, icons, dialog, tooltips, shortcuts and extra/undo. It leaves three parts that
 might have fitted. The close-up frames both paths by itself, so it has no use for the panning of

@@ -1,4 +1,5 @@
 // The hat that's on the workbench, and what the player has done with it.
+import browser
 import random
 import router
 import storage
@@ -24,20 +25,16 @@ pub data Miss { angle: Angle, gap: Int }
 
 const save_key = "soup-hat"
 
-// This stands in for a damaged save, which the slot sets aside at the next move.
-var salvaged = salvage()
+// The slot writes the save, and sets a damaged one aside. It's only read as the page opens, since
+// once the save is damaged, its value stays whatever it last could read.
+live saved = storage.slot(save_key, Progress {}, from_text: text => Progress.read(text))
+live save_watch = storage.watch(save_key, on.outside_change: follow_save())
 
-live saved = storage.slot(
-  save_key,
-  @salvaged,
-  from_text: text => Progress.read(text),
-  on.outside_change: follow_other_tab(),
-)
+// The save, as it was when this tab last read or wrote it.
+var text_seen = Storage.get(:local, save_key)
 
-// The slot doesn't tell one damaged save from another, or from none.
-live damage_watch = storage.watch(save_key, on.outside_change: follow_other_tab())
-
-pub live progress = @saved.value
+// Every whole game in that text, with any moves that there has been no room to save since.
+pub var progress = @saved.found else Progress.salvage(@text_seen else "")
 
 pub var pick: Pick = if address.place is :hat(asked) {
   asked
@@ -59,7 +56,7 @@ var tries = List<Try>()
 
 pub live best_try: Try? = best_of(@tries, @current)
 
-// This is true from opening on a damaged save until the next move.
+// This is true from finding a damaged save until the next move, or coming back to a whole one.
 pub var has_lost_games = @saved.is_unreadable
 
 // This hat's save, as it was when this tab last read or wrote it.
@@ -92,6 +89,7 @@ tested claim if crank.is_on_trial { @board == @current.board and @board.turns_fu
 task follow_address {
   restart on router.url
 
+  if router.arrival == :back_forward { come_back() }
   match address.place {
     :hat(asked) => if asked != @pick {
       load(asked)
@@ -102,22 +100,29 @@ task follow_address {
   }
 }
 
+// The browser may keep a whole page for Back or Forward, and it hears nothing meanwhile.
+task follow_returns {
+  window.on_pageshow(event => if event.persisted { come_back() })
+  await sleep(forever)
+}
+
 pub fn take_fresh_hat(shelf: Shelf) {
   var rng = random.new(Random.bytes(8).load_le64(0))
   router.push(address.link_to(unplayed_hat(shelf, @progress.games.keys(), edit rng).serial))
 }
 
 pub fn start_over() {
-  (forgotten, seen) = (@pick.id(), @last_seen)
-  prepare_to_save()
-  @saved.change(it => it.forget(forgotten, seen))
+  read_save()
+  @progress.forget(@pick.id(), @last_seen)
+  write_save()
   load(@pick)
 }
 
 // This does nothing unless the hat's save is still the one that was seen.
 pub fn throw_away(serial: Serial, seen: SavedGame?) {
-  prepare_to_save()
-  @saved.change(it => it.forget(serial, seen))
+  read_save()
+  @progress.forget(serial, seen)
+  write_save()
   follow_save()
 }
 
@@ -252,24 +257,43 @@ fn interrupt() {
 // Returns false if another tab has changed this hat without being heard. That tab's game then takes
 // the place of this one.
 fn save() -> ignorable Bool {
-  (hat_number, seen, game) = (@pick.id(), @last_seen, @current)
-  prepare_to_save()
-  is_kept = @saved.change(it => it.keep(hat_number, seen, game))
-  if is_kept { @last_seen = SavedGame.of(game) } else { follow_other_tab() }
-  is_kept
+  read_save()
+
+  // If this hat's game is the one that's been damaged, the bench still has it whole.
+  if not @progress.games.has(@pick.id()) and is_save_damaged() { @last_seen = none }
+  if not @progress.keep(@pick.id(), @last_seen, @current) {
+    follow_save()
+    return false
+  }
+
+  @last_seen = SavedGame.of(@current)
+  write_save()
+  true
 }
 
-fn salvage() -> Progress { Progress.salvage(Storage.get(:local, save_key) else "") }
+fn read_save() {
+  text = Storage.get(:local, save_key)
+  if text == @text_seen { return }
+  @text_seen = text
+  whole = if text is some(found) { Progress.read(found) } else { some(Progress {}) }
+  if whole is none { @has_lost_games = true }
+  @progress = whole else Progress.salvage(text else "")
+}
 
-// The save may have been damaged since this tab last heard of it.
-fn prepare_to_save() { (@salvaged, @has_lost_games) = (salvage(), false) }
+fn write_save() {
+  @saved.set(@progress)
+  (@text_seen, @has_lost_games) = (Storage.get(:local, save_key), false)
+}
 
-fn follow_other_tab() {
-  @salvaged = salvage()
+fn is_save_damaged() -> Bool { @text_seen is some(text) and Progress.read(text) is none }
+
+fn come_back() {
   follow_save()
+  @has_lost_games = is_save_damaged()
 }
 
 fn follow_save() {
+  read_save()
   if @progress.games.get(@pick.id()) != @last_seen { load(@pick) }
 }
 
