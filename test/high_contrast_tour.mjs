@@ -1,0 +1,76 @@
+#!/usr/bin/env node
+// On every screen, whatever can be read or told apart in the usual colors can in high contrast too.
+import { ok } from "node:assert/strict";
+import { inNewBrowser } from "./support/chromium.mjs";
+import { contrastOf, pixelsIn, useColors } from "./support/pixels.mjs";
+import { tour } from "./support/tour.mjs";
+
+// Runs in the page. A closed list's words are in the half that its arrow isn't.
+function wordsInSight() {
+  const scope = [...document.querySelectorAll(":modal")].at(-1) ?? document.querySelector("main");
+  const found = [...scope.querySelectorAll("select")].map((list) => {
+    const { x, y, width, height } = list.getBoundingClientRect();
+    return { words: list.ariaLabel, x: x + 4, y: y + 4, width: width / 2 - 4, height: height - 8 };
+  });
+
+  const texts = document.createTreeWalker(scope, NodeFilter.SHOW_TEXT), range = new Range();
+  while (texts.nextNode()) {
+    range.selectNode(texts.currentNode);
+    const [box] = range.getClientRects(), words = texts.currentNode.data.trim();
+    const isHidden = texts.currentNode.parentElement.closest(".sr-only, :disabled");
+    if (words && box?.height >= 1 && !isHidden) found.push({ words, ...box.toJSON() });
+  }
+  return found;
+}
+
+// Runs in the page. Takes a state from the first element that has it, or gives it back.
+function toggleState(state) {
+  const scope = [...document.querySelectorAll(":modal")].at(-1) ?? document;
+  const element = scope.querySelector("[data-toggled]") ?? scope.querySelector(state.selector);
+  if (!element) return null;
+  element.toggleAttribute("data-toggled");
+  if (state.name) element.classList.toggle(state.name);
+  else element.ariaCurrent = element.ariaCurrent === "false" ? state.current : "false";
+  return element.getBoundingClientRect().toJSON();
+}
+
+// The states that no words on the screen give.
+const states = [
+  { selector: ".steps [aria-current=step]", current: "step" },
+  { selector: ".shelf [aria-current=page]", current: "page" },
+  { selector: ".hatbox [aria-current=page]", current: "page" },
+  { selector: ".marks .hit", name: "hit" },
+];
+
+async function contrastsOfWords(tab) {
+  const found = await tab.run(wordsInSight);
+  return (await pixelsIn(tab, found)).map((pixels, at) => [found[at].words, contrastOf(pixels)]);
+}
+
+async function isUnseen(tab, state) {
+  const box = await tab.run(toggleState, state);
+  if (!box) return false;
+  const [without] = await pixelsIn(tab, [box]);
+  await tab.run(toggleState, state);
+  const [shown] = await pixelsIn(tab, [box]);
+  return shown.filter((pixel, at) => contrastOf([pixel, without[at]]) >= 3).length < box.width;
+}
+
+await inNewBrowser("every screen reads in high contrast", async (openTab) => {
+  const tab = await openTab(), faults = new Set();
+  await useColors(tab, "usual");
+  for await (const screen of tour(tab)) {
+    await useColors(tab, "usual");
+    const usual = await contrastsOfWords(tab);
+    for (const colors of ["light", "dark"]) {
+      await useColors(tab, colors);
+      for (const [at, [words, contrast]] of (await contrastsOfWords(tab)).entries()) {
+        if (contrast < Math.min(4.5, usual[at][1] * 0.9)) faults.add(`${screen}, ${colors}: can't read "${words}"`);
+      }
+      for (const state of states) {
+        if (await isUnseen(tab, state)) faults.add(`${screen}, ${colors}: can't see ${state.selector}`);
+      }
+    }
+  }
+  ok(faults.size === 0, [...faults].join("\n"));
+});
