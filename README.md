@@ -149,6 +149,11 @@ disabled while it has the focus, leaves the focus in its column.
   notes. The workshop's picture and its seven parts fit together in the same way, along with a count
   such as "Checks passed: 5 of 6", which only a phone shows. A check that waits hasn't passed.
 
+**The page reads in the system's high-contrast colors,** light or dark. The pictures keep their own
+colors, and so do the swatches, pins and key that stand for things in them. The current step is
+filled, and a mark that's hit is ringed. In any colors, an earned star is solid and an unearned one
+is hollow.
+
 **Everything on the screen is only tested:** the drawings, the figures, the controls, dragging,
 undo, second fingers, the focus, the fit on a phone, that the spoon is said to leave the picture,
 that a jam's advice can be followed, and that the felt hides the rods. playing.tests plays hat 17

@@ -20,3 +20,8 @@ li.hit { border-color: var(--good); background: #e3f1dc; color: var(--good) }
 .degrees { font-size: 0.75rem }
 .remove { display: grid; place-items: center; width: 1.5rem; opacity: 0.55 }
 .remove:hover { opacity: 1 }
+
+@media (forced-colors: active) {
+  li.hit { outline: 3px solid Highlight; outline-offset: -3px }
+  .pin { forced-color-adjust: none }
+}

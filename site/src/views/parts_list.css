@@ -45,6 +45,14 @@ select { flex: 1; min-width: 0; min-height: 0; height: 1.8rem; padding-block: 0 
 .of-rocker { background: var(--rocker) }
 .of-handle { background: var(--handle) }
 
+@media (forced-colors: active) {
+  /* The pictures keep their colors, so the swatches have to. */
+  .swatch { forced-color-adjust: none; border-color: CanvasText }
+
+  /* The browser draws its own arrow beside the room that's left for the look's. */
+  select { padding-right: 0 }
+}
+
 /* Where there's no room for both, the ticks take the swatches' place. */
 @container (width < 21rem) {
   .drafted .swatch { display: none }

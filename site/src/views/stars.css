@@ -1,2 +1,2 @@
-.stars { color: #d9cba9; white-space: nowrap; line-height: 1 }
+.stars { color: #8f7d58; white-space: nowrap; line-height: 1 }
 .earned { color: #c98500 }

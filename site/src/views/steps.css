@@ -11,6 +11,10 @@ li {
 
 li[aria-current="step"] { background: var(--ink); color: var(--card-paper) }
 
+@media (forced-colors: active) {
+  li[aria-current="step"] { forced-color-adjust: none; background: CanvasText; color: Canvas }
+}
+
 @media (width <= 60rem) {
   li:not([aria-current="step"]) span { display: none }
 }
