@@ -140,6 +140,15 @@ class Tab {
     await this.settle();
   }
 
+  // The font size is the browser's own setting. Only a touch screen's scrollbars take up no room.
+  async useScreen({ width, height = 800, fontSize = 16, isTouch = false }) {
+    await this.send("Emulation.setTouchEmulationEnabled", { enabled: isTouch });
+    await this.send("Emulation.setScrollbarsHidden", { hidden: isTouch });
+    await this.send("Page.setFontSizes", { fontSizes: { standard: fontSize } });
+    await this.send("Emulation.setDeviceMetricsOverride", { width, height, deviceScaleFactor: 1, mobile: false });
+    await this.settle();
+  }
+
   texts(selector) {
     return this.run((selector) => [...document.querySelectorAll(selector)].map((it) => it.innerText), selector);
   }

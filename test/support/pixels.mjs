@@ -3,7 +3,7 @@
 // Colors are "usual", or high contrast that's "light" or "dark". The window is tall enough for any
 // screen, and nothing in it moves.
 export async function useColors(tab, colors) {
-  await tab.send("Emulation.setDeviceMetricsOverride", { width: 1280, height: 1100, deviceScaleFactor: 1, mobile: false });
+  await tab.useScreen({ width: 1280, height: 1100 });
   await tab.send("Emulation.setEmulatedMedia", {
     features: [
       { name: "forced-colors", value: colors === "usual" ? "none" : "active" },
