@@ -1,9 +1,12 @@
 #!/usr/bin/env node
 // The notes of a hat that has every part hidden, with large text or on a narrow phone.
 import { deepEqual, equal, ok } from "node:assert/strict";
+import { setTimeout as sleep } from "node:timers/promises";
 import { inNewBrowser } from "./support/chromium.mjs";
 
+// The page ignores a tap that follows another too closely, as the second half of a double tap.
 async function tapWhole(tab, selector) {
+  await sleep(600);
   const { x, y, isWhole } = await tab.run((selector) => {
     const button = document.querySelector(selector);
     scrollBy(0, button.getBoundingClientRect().y - innerHeight / 2);

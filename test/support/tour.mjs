@@ -25,9 +25,6 @@ export async function* tour(tab) {
   yield "a mark that's hit, on a homemade hat";
   await runTrial(tab, "Compare a full turn");
   yield "the repair";
-  await tab.click("Ask the inventor");
-  yield "the inventor's question";
-  await tab.click("Show me");
   await tab.set("Crank pivot row", 2);
   await runTrial(tab, "Serve dinner");
   yield "a homemade hat's dinner";
@@ -38,7 +35,7 @@ export async function* tour(tab) {
   await tab.click("Throw away Hearty Busby 9703");
   yield "the question of throwing away";
 
-  // The next guest has the longest name.
+  // This damages the save, and adds a dinner on the first hat.
   await tab.run(() => localStorage.setItem("soup-hat", localStorage.getItem("soup-hat") + `soup [1,{
     "board": {
       "crank_pivot": {"column": 5, "row": 2}, "rocker_pivot": {"column": 0, "row": 2},
