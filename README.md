@@ -149,6 +149,11 @@ disabled while it has the focus, leaves the focus in its column.
   notes. The workshop's picture and its seven parts fit together in the same way, along with a count
   such as "Checks passed: 5 of 6", which only a phone shows. A check that waits hasn't passed.
 
+**Every control and its words are whole,** with no overlap and no sideways scrolling, from 260 wide
+with the usual font, and from 390 wide with a font of up to 24 pixels. Where there's little room, a
+part's control goes below its name, and a shelf's label above its hats. That's tested at thirteen
+sizes, on each kind of screen and dialog.
+
 **The page reads in the system's high-contrast colors,** light or dark. The pictures keep their own
 colors, and so do the swatches, pins and key that stand for things in them. The current step is
 filled, and a mark that's hit is ringed. In any colors, an earned star is solid and an unearned one

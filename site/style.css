@@ -54,6 +54,7 @@ h2 { font: 700 1.25rem/1.2 var(--font-heading) }
 
 .frame {
   position: relative;
+  container-type: inline-size;
   border: 2px solid var(--ink);
   border-radius: 14px;
   overflow: hidden;
@@ -64,6 +65,10 @@ h2 { font: 700 1.25rem/1.2 var(--font-heading) }
 .frame text { text-rendering: geometricPrecision }
 
 dialog { background: var(--card-paper) }
+
+@media (width < 20rem) {
+  dialog { padding-inline: 0.8rem }
+}
 
 /* A draft's parts need the column that doesn't shrink. */
 @media (width > 60rem) {

@@ -15,7 +15,7 @@ function findFaults() {
   const spills = (box, outer) => box.left < outer.left - slack || box.right > outer.right + slack;
   const overhangs = (box, outer) => box.top < outer.top - slack || box.bottom > outer.bottom + slack;
 
-  for (const element of scope.querySelectorAll(`${controls}, :is(button, a, li) svg, .swatch, .frame`)) {
+  for (const element of scope.querySelectorAll(`${controls}, :is(button, a, li) svg, .swatch, .frame, .wood`)) {
     const name = element.ariaLabel ?? (element.textContent.slice(0, 30) || element.getAttribute("class"));
     if (element.checkVisibility()) pieces.push({ name, element, box: element.getBoundingClientRect() });
   }

@@ -2,7 +2,7 @@ figure { margin: 0 }
 svg { aspect-ratio: 2; background: var(--card-paper) }
 .grid { stroke: #e6dabd; stroke-width: 1; vector-effect: non-scaling-stroke }
 
-figcaption { display: flex; gap: 0.9rem; margin-top: 0.45rem; font-size: 0.8rem }
+figcaption { display: flex; flex-wrap: wrap; gap: 0 0.9rem; margin-top: 0.45rem; font-size: 0.8rem }
 .hat-key { --dot: var(--primary); color: var(--primary-text) }
 .own-key { --dot: var(--pencil); color: var(--pencil) }
 .mouth-key { --dot: var(--good); color: var(--good) }

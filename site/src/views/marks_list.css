@@ -1,8 +1,8 @@
-.summary { display: flex; align-items: center; justify-content: space-between; min-height: 2rem }
+.summary { display: flex; flex-wrap: wrap; column-gap: 0.5rem; align-items: center; justify-content: space-between; min-height: 2rem }
 
 .marks {
   display: grid;
-  grid-template-columns: repeat(auto-fill, minmax(5.2rem, 1fr));
+  grid-template-columns: repeat(auto-fill, minmax(6rem, 1fr));
   gap: 0.3rem;
   margin: 0;
   padding: 0;

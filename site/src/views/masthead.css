@@ -7,6 +7,7 @@ p { flex: 1; padding: 0.4rem 0 0 0.6rem; font: italic 1.05rem var(--font-heading
 }
 
 @media (width <= 40rem) {
-  h1 { flex: 100% }
+  h1 { flex: 100%; white-space: normal }
+  em { white-space: nowrap }
   button { flex: 1; order: 2 }
 }

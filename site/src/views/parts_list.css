@@ -1,5 +1,6 @@
 .parts {
   --last-column: 2rem;
+  container-type: inline-size;
   margin: 0;
   padding: 0;
   list-style: none;
@@ -28,12 +29,13 @@ li.open { padding-block: 0.2rem; background: var(--card-paper); color: var(--ink
 
 /* The elbow's control needs more room than the others, and its name less. */
 li:has(.side) { grid-template-columns: 1.4rem 1fr auto var(--last-column) }
+.control:has(.side) { flex-wrap: wrap; row-gap: 0 }
 .side { margin-right: 0.2rem }
 
-select { flex: 1; min-width: 0; min-height: 0; height: 1.8rem; padding-block: 0 }
+select { flex: 1; min-width: 0; min-height: 0; height: 1.8rem; padding-block: 0; padding-left: 0.5rem }
 .lock { display: flex; justify-content: center; opacity: 0.5 }
 
-.drafted { --last-column: 3.6rem; container-type: inline-size }
+.drafted { --last-column: 3.6rem }
 .hide { display: flex; align-self: stretch; align-items: center; gap: 0.3rem; font-size: 0.85rem; font-weight: 400 }
 .hide input { margin: 0 }
 
@@ -54,11 +56,19 @@ select { flex: 1; min-width: 0; min-height: 0; height: 1.8rem; padding-block: 0 
 }
 
 /* Where there's no room for both, the ticks take the swatches' place. */
-@container (width < 21rem) {
+@container (17rem <= width < 21rem) {
   .drafted .swatch { display: none }
   .drafted li { grid-template-columns: 1fr auto var(--last-column); gap: 0.3rem }
   .drafted .control { min-width: 7rem }
-  .drafted select { width: 3.3rem }
+  .drafted select { width: 3.5rem }
+}
+
+/* Where there's less room still, a part's control goes below its name. */
+@container (width < 17rem) {
+  li { grid-template-columns: 1.4rem 1fr auto var(--last-column) }
+  .parts li.open { grid-template-columns: 1.4rem 1fr var(--last-column); row-gap: 0; padding-bottom: 0.4rem }
+  .open .name { padding-block: 0.3rem }
+  .open .control { grid-area: 2 / 2 / auto / -1; max-width: 10rem }
 }
 
 /* A touch screen's buttons are taller, and all seven rows have to fit below the pegboard. */

@@ -4,8 +4,10 @@
 text { fill: #5c4120; font: 600 0.6px var(--font-sans); text-anchor: middle }
 .face { fill: none; stroke: #cdbd9b; stroke-width: 0.1 }
 
+/* On a narrow picture these shrink, so that they stay clear of the pivots. */
 .jam, .astray {
   position: absolute;
+  font-size: min(1em, 5.4cqw);
   border-radius: var(--radius);
   background: var(--ink);
   color: var(--card-paper);

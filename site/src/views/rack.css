@@ -24,3 +24,10 @@ svg { width: 100%; max-width: 3.4rem }
 .felt { fill: #4d3d63 }
 .band { fill: var(--brass) }
 text { fill: #fff; font: 700 12px var(--font-heading); text-anchor: middle }
+
+/* Where there's no room for them side by side, a shelf's label goes above its hats. */
+@media (width < 24rem) {
+  .shelf { grid-template-columns: repeat(4, minmax(0, 1fr)); column-gap: 0 }
+  .label { grid-column: 1 / -1 }
+  .shelf a { padding-inline: 0.1rem; font-size: 0.85rem }
+}
