@@ -1,5 +1,6 @@
 #!/usr/bin/env node
-// On every screen, whatever can be read or told apart in the usual colors can in high contrast too.
+// On every screen, the words can be read in the usual colors, and whatever can be read or told apart
+// in those can in high contrast too.
 import { ok } from "node:assert/strict";
 import { inNewBrowser } from "./support/chromium.mjs";
 import { contrastOf, pixelsIn, useColors } from "./support/pixels.mjs";
@@ -15,10 +16,14 @@ function wordsInSight() {
 
   const texts = document.createTreeWalker(scope, NodeFilter.SHOW_TEXT), range = new Range();
   while (texts.nextNode()) {
-    range.selectNode(texts.currentNode);
-    const [box] = range.getClientRects(), words = texts.currentNode.data.trim();
-    const isHidden = texts.currentNode.parentElement.closest(".sr-only, :disabled");
-    if (words && box?.height >= 1 && !isHidden) found.push({ words, ...box.toJSON() });
+    const text = texts.currentNode, element = text.parentElement, words = text.data.trim();
+    range.selectNode(text);
+
+    // A range's box is rounded too coarsely in a picture's tiny units.
+    const isInPicture = element.closest("svg") !== null;
+    const [box] = (isInPicture ? element : range).getClientRects();
+    const isShown = element.checkVisibility({ visibilityProperty: true }) && !element.closest(".sr-only, :disabled");
+    if (words && box && isShown) found.push({ words, isInPicture, ...box.toJSON() });
   }
   return found;
 }
@@ -44,7 +49,7 @@ const states = [
 
 async function contrastsOfWords(tab) {
   const found = await tab.run(wordsInSight);
-  return (await pixelsIn(tab, found)).map((pixels, at) => [found[at].words, contrastOf(pixels)]);
+  return (await pixelsIn(tab, found)).map((pixels, at) => ({ ...found[at], contrast: contrastOf(pixels) }));
 }
 
 async function isUnseen(tab, state) {
@@ -56,16 +61,21 @@ async function isUnseen(tab, state) {
   return shown.filter((pixel, at) => contrastOf([pixel, without[at]]) >= 3).length < box.width;
 }
 
-await inNewBrowser("every screen reads in high contrast", async (openTab) => {
+await inNewBrowser("every screen reads, in the usual colors and in high contrast", async (openTab) => {
   const tab = await openTab(), faults = new Set();
   await useColors(tab, "usual");
   for await (const screen of tour(tab)) {
     await useColors(tab, "usual");
     const usual = await contrastsOfWords(tab);
+    for (const { words, contrast, isInPicture } of usual) {
+      // A rod or a spoon may pass in front of a picture's label.
+      if (contrast < 2 && !isInPicture) faults.add(`${screen}, usual: can't read "${words}"`);
+    }
+
     for (const colors of ["light", "dark"]) {
       await useColors(tab, colors);
-      for (const [at, [words, contrast]] of (await contrastsOfWords(tab)).entries()) {
-        if (contrast < Math.min(4.5, usual[at][1] * 0.9)) faults.add(`${screen}, ${colors}: can't read "${words}"`);
+      for (const [at, { words, contrast }] of (await contrastsOfWords(tab)).entries()) {
+        if (contrast < Math.min(4.5, usual[at].contrast * 0.9)) faults.add(`${screen}, ${colors}: can't read "${words}"`);
       }
       for (const state of states) {
         if (await isUnseen(tab, state)) faults.add(`${screen}, ${colors}: can't see ${state.selector}`);
