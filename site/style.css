@@ -29,8 +29,8 @@ h1 { font-size: 1.9rem; line-height: 1.1; white-space: nowrap }
 h1 em { color: var(--primary-text) }
 h2 { font: 700 1.25rem/1.2 var(--font-heading) }
 
-:is(button, .button):not(.primary, .ghost, .plain) { background: var(--card-paper); border: 1px solid #a8966f }
-:is(button:enabled, .button):not(.primary, .ghost, .plain):hover { background: #fff; border-color: var(--ink) }
+:is(button, .button):not(.primary, .danger, .ghost, .plain) { background: var(--card-paper); border: 1px solid #a8966f }
+:is(button:enabled, .button):not(.primary, .danger, .ghost, .plain):hover { background: #fff; border-color: var(--ink) }
 
 .workshop {
   /* The pictures shrink on a short screen, so that the controls below them stay in sight. */
