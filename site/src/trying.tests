@@ -1,7 +1,8 @@
 // The best try, and going back to it.
 import test_tabs { BrowserTab, css, wait }
 import ./helpers {
-  copy_first_hat, hatbox, mark_at, notes, open_at, open_rack, report, run_trial, serve_first_hat,
+  copy_first_hat, hatbox, mark_at, notes, open_at, open_parts, open_rack, report, run_trial,
+  serve_first_hat,
 }
 import ./rules/linkage { Rod }
 
@@ -259,4 +260,70 @@ test "the help explains the button" {
   tab = open_at("/")
   tab.click("How to play")
   expect tab.has_text(css("dialog"), back)
+}
+
+const price = "It costs one of this dinner's stars."
+const warning = "If your best try has this part wrong, you won't be able to go back to it."
+
+fn question(tab: BrowserTab) -> List<Text> { tab.texts(css("dialog :is(h2, p)")) }
+
+test "a peek warns that it may cost the best try, and only a yes does" {
+  set_time_limit(120s)
+  tab = open_at("/?hat=9")
+  tab.click("Peek at the crank")
+  expect question(tab) == ["Peek at the hat's crank?", price]
+  tab.click("Cancel")
+  compare(tab)
+  expect_best(tab, "3.12")
+  set_rod(tab, :handle, 9)
+  compare(tab)
+  for answer in ["Cancel", "Show me"] {
+    expect_best(tab, "1.94")
+    tab.click("Peek at the crank")
+    expect question(tab) == ["Peek at the hat's crank?", "{price} {warning}"]
+    tab.click(answer)
+  }
+
+  expect length_shown(tab, :crank) == 2 and not open_parts(tab).has("Crank")
+  expect_no_best(tab)
+}
+
+test "the warning is the same if the best try has the part right" {
+  tab = open_at("/?hat=1")
+  tab.click("Crank shorter")
+  compare(tab)
+  tab.click("Peek at the crank")
+  expect question(tab) == ["Peek at the hat's crank?", "{price} {warning}"]
+  tab.click("Show me")
+  expect_best(tab, "3.58")
+}
+
+test "a free peek warns too" {
+  set_time_limit(120s)
+  tab = open_at("/?hat=9")
+  for button in ["Peek at the crank", "Show me", "Peek at the rocker", "Show me"] {
+    tab.click(button)
+  }
+
+  compare(tab)
+  tab.click("Peek at the spoon")
+  expect question(tab)[1] == "It's free, since you always keep your last star. {warning}"
+}
+
+test "the warning is added if the first try ends while the question is open" {
+  tab = open_at("/?hat=1")
+  tab.click("Compare a full turn")
+  tab.press_in("Peek at the crank", "enter")
+  expect question(tab) == ["Peek at the hat's crank?", price]
+  wait(5s)
+  expect question(tab) == ["Peek at the hat's crank?", "{price} {warning}"]
+  if each(true, false) {
+    tab.click("Show me")
+    expect open_parts(tab) == ["Link"]
+  } else {
+    tab.press("escape")
+    expect open_parts(tab) == ["Crank", "Link"] and tab.is_focused("Peek at the crank")
+  }
+
+  expect question(tab) == []
 }
