@@ -71,11 +71,11 @@ fn take_step(tab: BrowserTab, edit model: Model, step: Step) {
     :unmark_first if model.stage == :matching and not model.marks.is_empty() =>
       tab.click("Remove the mark at {model.marks.remove(0)}°")
     :peek(part) if model.stage == :matching and model.is_open(part) => {
-      pay_for(tab, "Peek at the {name_of(part).lower_ascii()}", model.stars())
+      pay_for(tab, "Peek at the {name_of(part).lower_ascii()}", model)
       model.peek(part)
     }
     :ask if model.stage == :repairing and not model.has_asked => {
-      pay_for(tab, "Ask the inventor", model.stars())
+      pay_for(tab, "Ask the inventor", model)
       model.has_asked = true
     }
     :undo if not model.earlier.is_empty() => {
@@ -105,9 +105,28 @@ fn take_step(tab: BrowserTab, edit model: Model, step: Step) {
 
 fn angle_on(tab: BrowserTab) -> Int { tab.value("Crank angle").to_int() else panic("no angle") }
 
-fn pay_for(tab: BrowserTab, hint: Str, stars: Int) {
+// All that the dialog says follows from what the player can already see, so it gives nothing away.
+fn pay_for(tab: BrowserTab, hint: Str, model: Model) {
+  var words = if model.stage == :matching {
+    "{hint.replace("the ", "the hat's ")}?"
+  } else {
+    "{hint} for the repair?"
+  }
+
+  words.add(
+    if model.stars() > 1 {
+      " It costs one of this dinner's stars."
+    } else {
+      " It's free, since you always keep your last star."
+    }
+  )
+
+  if model.best_try() is not none {
+    words.add(" If your best try has this part wrong, you won't be able to go back to it.")
+  }
+
   tab.click(hint)
-  expect tab.has_text(css("dialog"), if stars > 1 { "It costs one" } else { "It's free" })
+  expect tab.texts(css("dialog")) == ["{words} Cancel Show me"]
   tab.click("Show me")
 }
 
@@ -288,6 +307,13 @@ test "going back restores the elbow, and a peek leaves the best of the tries tha
   peeked = each(Part.rod(:crank), Part.rod(:handle), Part.bend)
   model = play(trying + [:peek(peeked), :go_back, :trial, :undo])
   expect model.best_try() is not none and model.stars() == 2
+}
+
+// The start has every rod and pivot wrong, and the other try has all but the spoon right.
+test "any part's question is the same, whether the best try has that part right or wrong" {
+  set_time_limit(120s)
+  building = copying[..each(0, 5)].map(step => step)
+  _ = play(building + [:trial] + all_parts.map(part => Step.peek(part)))
 }
 
 test "every rod can be given every length" {
