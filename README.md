@@ -88,6 +88,9 @@ comparison.
 
 - A peek locks a part, and a locked part is never wrong. So a peek rules out the tries that had that
   part wrong, and the best of the others is shown, if there are any.
+- Whenever there's a best try, a peek's question adds, after its price, "If your best try has this
+  part wrong, you won't be able to go back to it." That's so even if the first try ends while the
+  question is open. Nothing that's asked before a peek gives away whether a part is right.
 - Tries aren't saved, and each tab has its own. They're forgotten on a reload, on going to another
   hat, when the felt comes off, and when the hat is played again or thrown away. They outlast a
   visit to the workshop, and another tab's marks and changes to the pegboard. A tab that misses the
@@ -96,7 +99,7 @@ comparison.
 It's proved that the best is rightly chosen from the tries that the page holds, and that there's
 none once the felt is off. It's also proved that the pegboard accepts it, that this costs no star
 and changes no mark, and that a comparison then gives the same gap. Recording and forgetting the
-tries, showing the gap, and the button itself are only tested.
+tries, showing the gap, a peek's question and the button itself are only tested.
 
 **A saved game comes back as it was left.** It's proved that a saved game resumes with the same
 pegboard, marks, hints and stage, that the rack gives it the same stars, that the other hats' games

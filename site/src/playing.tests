@@ -312,7 +312,7 @@ test "going back restores the elbow, and a peek leaves the best of the tries tha
 // The start has every rod and pivot wrong, and the other try has all but the spoon right.
 test "any part's question is the same, whether the best try has that part right or wrong" {
   set_time_limit(120s)
-  building = copying[..each(0, 5)].map(step => step)
+  building = copying[..each(0, 5)]
   _ = play(building + [:trial] + all_parts.map(part => Step.peek(part)))
 }
 

@@ -6,6 +6,12 @@ import ../state/bench
 import ../state/consent
 import ./words { hole_name, part_name }
 
+// This is the same for every part, so it doesn't tell which the best try has right. There's no best
+// try by the time that the inventor can be asked.
+const warning = "If your best try has this part wrong, you won't be able to go back to it."
+
+var last_asked_about: Part? = none
+
 fn agrees_to_pay(question: Str) -> Bool {
   price = if bench.current.rating() > 1 {
     "It costs one of this dinner's stars."
@@ -13,13 +19,22 @@ fn agrees_to_pay(question: Str) -> Bool {
     "It's free, since you always keep your last star."
   }
 
-  await consent.agrees(question, detail: price, accept: "Show me")
+  detail = if bench.best_try is none { "{price}" } else { "{price} {warning}" }
+  await consent.agrees(question, detail: detail, accept: "Show me")
 }
 
 action peek(part: Part) {
-  skip if running
+  restart if running
 
+  @last_asked_about = part
   if await agrees_to_pay("Peek at the hat's {part_name(part).lower_ascii()}?") { bench.peek(part) }
+}
+
+// A comparison goes on behind the question, and may end in the first try.
+task ask_again_with_warning {
+  run while bench.best_try is not none
+
+  if peek.running and @last_asked_about is some(part) { peek(part) }
 }
 
 action ask_inventor() {
