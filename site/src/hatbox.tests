@@ -147,3 +147,25 @@ test "a hatbox of twenty thousand games draws only those in sight, and scrolls t
   tab.scroll_by(css("dialog"), 0.0, 2_000_000.0)
   expect tab.texts(css(".hatbox [aria-current=page] strong")) == [crank_name]
 }
+
+test "a game whose address deals no hat isn't offered, and can be thrown away" {
+  set_time_limit(120s)
+  tab = open_at("/?hat=1")
+  mark_at(tab, [90])
+  mark_on(tab, crank_hat, 90)
+  saved = tab.stored(:local, "soup-hat") else ""
+  tab.store(:local, "soup-hat", saved.replace("[[1,", "[[29501,"), is_heard: false)
+  tab.reload()
+  open_rack(tab)
+  expect tab.count(css(".hatbox a")) == 1 and tab.count(css(".hatbox .stars")) == 1
+  expect tab.texts(css(".hatbox li:has(button):not(:has(a))")) == ["This isn't a hat."]
+  expect tab.count(css(".damaged")) == 0
+
+  tab.click("Throw away this game")
+  tab.click("Throw it away")
+  expect tab.count(css(".hatbox li:has(button)")) == 1
+  left = tab.stored(:local, "soup-hat") else ""
+  expect not left.contains("29501") and saved.ends_with(left[`{"games":[`.size..])
+  tab.click(css(".hatbox a"))
+  expect tab.address() == crank_hat and marks(tab) == ["90°"]
+}
