@@ -1,9 +1,15 @@
 // The games of hats that aren't on the rack.
+import json
 import test_tabs { BrowserTab, css }
 import ./helpers {
   crank_hat, hatbox, mark_at, open_at, open_matched, open_rack, rocker_hat, run_trial,
   serve_first_hat,
 }
+import ./rules/code { Design, code_for }
+import ./rules/dealer { Shelf }
+import ./rules/draft { Draft }
+import ./rules/part { Part }
+import ./rules/samples { sample_progress, written }
 
 with test_tabs
 
@@ -168,4 +174,29 @@ test "a game whose address deals no hat isn't offered, and can be thrown away" {
   expect not left.contains("29501") and saved.ends_with(left[`{"games":[`.size..])
   tab.click(css(".hatbox a"))
   expect tab.address() == crank_hat and marks(tab) == ["90°"]
+}
+
+// One draft that passes the six checks, and one that fails each alone.
+const drafts: List<(Str, List<Part>)> = [
+  ("E2 I3 1 3 5 8 right", [:bend]),
+  ("E2 I3 3 3 5 8 right", [:bend]),
+  ("F2 I3 1 3 5 8 right", [:bend]),
+  ("E2 I3 1 3 4 8 right", [:bend]),
+  ("E2 I3 1 4 5 8 right", [:bend]),
+  ("E2 I2 1 3 5 8 right", [:bend]),
+  ("E2 I3 1 3 5 8 right", []),
+]
+
+test "whatever a game is saved under, it has a link and stars exactly if its address opens a hat" {
+  set_time_limit(120s)
+  ((notes, hidden), shelf) = (each(drafts), each(none, some(Shelf.gumbo)))
+  serial = Design { draft: Draft { linkage: written(notes), hidden }, shelf }.serial()
+  tab = open_at("/?code={code_for(serial)}")
+  is_hat = not tab.is_visible("That address isn't a hat.")
+  expect is_hat == ((notes, hidden) == drafts[0])
+
+  tab.store(:local, "soup-hat", json.encode(sample_progress()).replace("[[1,", "[[{serial},"))
+  open_rack(tab)
+  expect tab.count(css(".hatbox :is(a, .stars)")) == if is_hat { 2 } else { 0 }
+  expect tab.is_visible("This isn't a hat.") == not is_hat and tab.count(css(".hatbox button")) == 1
 }
