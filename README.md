@@ -116,7 +116,8 @@ breaks the rules is dropped, with no notice. The rack takes a save's stars on tr
 
 **A damaged game costs only its own hat, however a page came to be open.** Every game whose own text
 is whole is kept, even if the save is no longer JSON. If two games bear one hat's number, the one
-that has got further is kept. A game whose number is no hat's is damaged too.
+that has got further is kept. A game is damaged too if its number is neither one of the twenty nor
+a code's. For a code that deals no hat, see the hatbox, below.
 
 - A page that comes back by Back or Forward, or hears of another tab's save, shows the games and
   stars that a reload would. Moves that it had no room to save last only until the save changes.
@@ -224,6 +225,11 @@ that's the same for everyone, though about one pair in three million shares one.
 takes it out until its next move. It's proved that a hat is thrown away only after a yes in a
 dialog. The order, the names, and that a yes is ignored if the game has changed since the question
 are only tested.
+
+**The hatbox never offers a game whose address deals no hat.** Its row says "This isn't a hat.", has
+no link and no stars, and can be thrown away. Such a game isn't counted as damaged, and there's no
+notice, since checking every hat would slow the page's opening. It's proved that the check agrees
+with what the game's code deals. That each row makes the check is only tested.
 
 **Nothing done with a draft or with one of these hats changes another hat's game or stars.** It's
 proved that saving or forgetting one of these games leaves every other game as it was, and the

@@ -148,7 +148,7 @@ test "a hatbox of twenty thousand games draws only those in sight, and scrolls t
   entries = List.filled_by(20_000, index => "[{22_565_617_462_256 + index * 29_501},{game}]")
   tab.store(:local, "soup-hat", "{opening}{entries.join(",")}]\}")
   open_rack(tab)
-  expect 1 <= tab.count(css(".hatbox a")) < 100
+  expect 1 <= tab.count(css(".hatbox button")) < 100
     and tab.count(css(".hatbox [aria-current=page]")) == 0
   tab.scroll_by(css("dialog"), 0.0, 2_000_000.0)
   expect tab.texts(css(".hatbox [aria-current=page] strong")) == [crank_name]

@@ -47,4 +47,11 @@ pub fn wrap(design: Design) -> Parcel? {
 
 pub fn unwrap(code: Str) -> Parcel? { Parcel.of(try serial_in(code)) }
 
+// This spares the search for a start, but still takes too long to ask of every saved game.
+pub fn deals_a_hat(serial: Serial) -> Bool {
+  claim if unwrap(code_for(serial)) returns opened { result == (opened is not none) }
+
+  inspect(Design.of(serial).draft).are_all_clear()
+}
+
 pub fn Parcel.shelf(self) -> Shelf? { Design.of(@serial).shelf }

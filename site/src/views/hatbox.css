@@ -9,3 +9,4 @@ a { flex: 1; display: grid; grid-template-columns: 1fr auto; padding: 0.25rem 0.
 a:hover, a[aria-current="page"] { background: var(--paper) }
 a[aria-current="page"] { box-shadow: inset 0 0 0 2px var(--ink) }
 .earnings { grid-area: 1 / 2 / span 2; align-self: center }
+.no-hat { flex: 1; padding: 0.7rem 0.5rem }
