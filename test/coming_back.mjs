@@ -69,3 +69,15 @@ for (const [button, pages] of [["Back", -1], ["Forward", 1]]) {
     await expectThreeStarDinner(tab);
   });
 }
+
+await inNewBrowser("the notice has gone from a page that comes back to a save that's whole", async (openTab) => {
+  const tab = await openTab();
+  await tab.visit("/?hat=1");
+  await damageThirdHat(tab);
+  await tab.reload();
+  deepEqual(await tab.texts(".damaged"), [notice]);
+  await tab.visit("/?hat=2");
+  await markAt(tab, 90);
+  await tab.returnToKeptPage(-1);
+  deepEqual(await tab.texts(".damaged"), []);
+});
