@@ -168,8 +168,8 @@ undo, second fingers, the focus, the fit on a phone, that the spoon is said to l
 that a jam's advice can be followed, and that the felt hides the rods. playing.tests plays hat 17
 beside a plain model that has its own rules and geometry, and after each step reads back the
 controls, the gaps, and the rods, pins and rings in the pictures. The other page tests' figures were
-worked out separately, by the law of cosines. The faces, scenery and colors are hardly tested at
-all.
+worked out separately, by the law of cosines. The faces and scenery are hardly tested at all, and
+the colors only for whether they can be read and told apart.
 
 A proof covers the calls that return, and those about handlers assume that Stet's pages behave as
 its experimental model says.
@@ -246,7 +246,9 @@ game at all, are only tested.
 | views/ | The pictures and controls, each with its own styles |
 | *.tests | The page tests, and the plain model that some compare the page with |
 
-The scripts in test/ drive the built site in Chromium, for what a page test can't set up.
+The scripts in test/ drive the built site in Chromium, for what a page test can't set up: a page
+that's kept for Back, high contrast and the browser's font size. A new screen or dialog goes in
+test/support/tour.mjs, which has it checked for fit and contrast.
 
 It uses Stet's look, icons, dialog, tooltips, shortcuts and extra/undo. It leaves three parts that
 might have fitted. The close-up frames both paths by itself, so it has no use for the panning of

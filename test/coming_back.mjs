@@ -29,7 +29,7 @@ async function expectThreeStarDinner(tab) {
   equal(await starsOnRack(tab), "You have 3 of 60 stars");
 }
 
-await inNewBrowser("a mark after Back keeps the dinner that was served meanwhile", async (openTab) => {
+await inNewBrowser("a mark after Back keeps a dinner that was served since", async (openTab) => {
   const tab = await openTab();
   await tab.visit("/?hat=2");
   await markAt(tab, 90);
@@ -51,7 +51,7 @@ await inNewBrowser("a mark after Back keeps the dinner that was served meanwhile
 });
 
 for (const [button, pages] of [["Back", -1], ["Forward", 1]]) {
-  await inNewBrowser(`${button} shows the dinner that another tab served meanwhile`, async (openTab) => {
+  await inNewBrowser(`${button} shows a dinner that another tab has served`, async (openTab) => {
     const tab = await openTab();
     await tab.visit("/elsewhere");
     await tab.visit("/?hat=1");
@@ -70,7 +70,7 @@ for (const [button, pages] of [["Back", -1], ["Forward", 1]]) {
   });
 }
 
-await inNewBrowser("the notice has gone from a page that comes back to a save that's whole", async (openTab) => {
+await inNewBrowser("the notice goes when a page comes back to a whole save", async (openTab) => {
   const tab = await openTab();
   await tab.visit("/?hat=1");
   await damageThirdHat(tab);

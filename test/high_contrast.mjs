@@ -7,12 +7,13 @@ import { boxesOf, contrastOf, pixelsIn, useColors } from "./support/pixels.mjs";
 
 // A star is solid if its middle is unlike the corner of its box.
 async function solidStars(tab, selector) {
-  const spots = (await boxesOf(tab, `${selector} .stars > *`)).flatMap(({ x, y, width, height }) => [
+  const stars = await boxesOf(tab, `${selector} .stars > *`);
+  const spots = stars.flatMap(({ x, y, width, height }) => [
     { x: x + width / 2, y: y + height / 2, width: 1, height: 1 },
     { x: x + 1, y: y + 1, width: 1, height: 1 },
   ]);
   const pixels = (await pixelsIn(tab, spots)).flat();
-  return Array.from({ length: pixels.length / 2 }, (_, star) => contrastOf(pixels.slice(star * 2, star * 2 + 2)) > 1.2);
+  return stars.map((_, star) => contrastOf(pixels.slice(star * 2, star * 2 + 2)) > 1.2);
 }
 
 // A list's letter is in the half that its arrow isn't.
@@ -21,23 +22,30 @@ async function expectListsToRead(tab, letters) {
   const halves = (await boxesOf(tab, "select")).map(({ x, y, width, height }) => (
     { x: x + 4, y: y + 4, width: width / 2 - 4, height: height - 8 }
   ));
-  for (const pixels of await pixelsIn(tab, halves)) ok(contrastOf(pixels) >= 4.5, "a list is blank");
+  for (const pixels of await pixelsIn(tab, halves)) {
+    ok(contrastOf(pixels) >= 4.5, "a list is blank");
+  }
 }
 
 async function expectSameColor(tab, key, drawing, property) {
   const [pixels] = await pixelsIn(tab, await boxesOf(tab, key));
-  const color = await tab.run((selector, property) => getComputedStyle(document.querySelector(selector))[property], drawing, property);
-  ok(pixels.some((pixel) => `rgb(${pixel.join(", ")})` === color), `${key} isn't the color of ${drawing}`);
+  const color = await tab.run((selector, property) => (
+    getComputedStyle(document.querySelector(selector))[property]
+  ), drawing, property);
+  ok(pixels.some((pixel) => `rgb(${pixel.join(", ")})` === color), `${key} doesn't match`);
 }
 
 async function expectToStandOut(tab, selector, others) {
-  const [chosen, ...rest] = await pixelsIn(tab, [...await boxesOf(tab, selector), ...await boxesOf(tab, others)]);
+  const boxes = [...await boxesOf(tab, selector), ...await boxesOf(tab, others)];
+  const [chosen, ...rest] = await pixelsIn(tab, boxes);
   const ground = (pixels) => pixels.toSorted()[pixels.length >> 1];
-  for (const other of rest) ok(contrastOf([ground(chosen), ground(other)]) >= 3, `${selector} doesn't stand out`);
+  for (const other of rest) {
+    ok(contrastOf([ground(chosen), ground(other)]) >= 3, `${selector} doesn't stand out`);
+  }
 }
 
 for (const colors of ["usual", "light", "dark"]) {
-  await inNewBrowser(`a two-star dinner shows two solid stars, in ${colors} colors`, async (openTab) => {
+  await inNewBrowser(`only earned stars are solid, in ${colors} colors`, async (openTab) => {
     const tab = await openTab();
     await useColors(tab, colors);
     await tab.visit("/?hat=1");
@@ -55,7 +63,7 @@ for (const colors of ["usual", "light", "dark"]) {
     deepEqual(await solidStars(tab, ".hatbox"), [false, false, false]);
   });
 
-  await inNewBrowser(`the lists, the step, the swatches and the key read, in ${colors} colors`, async (openTab) => {
+  await inNewBrowser(`the notes and the step read, in ${colors} colors`, async (openTab) => {
     const tab = await openTab();
     await useColors(tab, colors);
     await tab.visit("/?hat=17");

@@ -1,6 +1,6 @@
 #!/usr/bin/env node
-// On every screen, the words can be read in the usual colors, and whatever can be read or told apart
-// in those can in high contrast too.
+// On every screen, the words can be read in the usual colors, and whatever can be read or told
+// apart in those can in high contrast too.
 import { ok } from "node:assert/strict";
 import { inNewBrowser } from "./support/chromium.mjs";
 import { contrastOf, pixelsIn, useColors } from "./support/pixels.mjs";
@@ -22,7 +22,8 @@ function wordsInSight() {
     // A range's box is rounded too coarsely in a picture's tiny units.
     const isInPicture = element.closest("svg") !== null;
     const [box] = (isInPicture ? element : range).getClientRects();
-    const isShown = element.checkVisibility({ visibilityProperty: true }) && !element.closest(".sr-only, :disabled");
+    const isShown = element.checkVisibility({ visibilityProperty: true })
+      && !element.closest(".sr-only, :disabled");
     if (words && box && isShown) found.push({ words, isInPicture, ...box.toJSON() });
   }
   return found;
@@ -49,7 +50,8 @@ const states = [
 
 async function contrastsOfWords(tab) {
   const found = await tab.run(wordsInSight);
-  return (await pixelsIn(tab, found)).map((pixels, at) => ({ ...found[at], contrast: contrastOf(pixels) }));
+  const pixels = await pixelsIn(tab, found);
+  return found.map((words, at) => ({ ...words, contrast: contrastOf(pixels[at]) }));
 }
 
 async function isUnseen(tab, state) {
@@ -61,7 +63,7 @@ async function isUnseen(tab, state) {
   return shown.filter((pixel, at) => contrastOf([pixel, without[at]]) >= 3).length < box.width;
 }
 
-await inNewBrowser("every screen reads, in the usual colors and in high contrast", async (openTab) => {
+await inNewBrowser("every screen reads, in any colors", async (openTab) => {
   const tab = await openTab(), faults = new Set();
   await useColors(tab, "usual");
   for await (const screen of tour(tab)) {
@@ -75,10 +77,11 @@ await inNewBrowser("every screen reads, in the usual colors and in high contrast
     for (const colors of ["light", "dark"]) {
       await useColors(tab, colors);
       for (const [at, { words, contrast }] of (await contrastsOfWords(tab)).entries()) {
-        if (contrast < Math.min(4.5, usual[at].contrast * 0.9)) faults.add(`${screen}, ${colors}: can't read "${words}"`);
+        const least = Math.min(4.5, usual[at].contrast * 0.9);
+        if (contrast < least) faults.add(`${screen}, ${colors}: can't read "${words}"`);
       }
       for (const state of states) {
-        if (await isUnseen(tab, state)) faults.add(`${screen}, ${colors}: can't see ${state.selector}`);
+        if (await isUnseen(tab, state)) faults.add(`${screen}, ${colors}: no ${state.selector}`);
       }
     }
   }

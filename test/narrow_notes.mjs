@@ -11,7 +11,8 @@ async function tapWhole(tab, selector) {
     const button = document.querySelector(selector);
     scrollBy(0, button.getBoundingClientRect().y - innerHeight / 2);
     const [box, list] = [button, button.closest(".parts")].map((it) => it.getBoundingClientRect());
-    const isWhole = list.left <= box.left && box.right <= list.right && button.scrollWidth <= button.clientWidth;
+    const isWhole = list.left <= box.left && box.right <= list.right
+      && button.scrollWidth <= button.clientWidth;
     return { x: box.x + box.width / 2, y: box.y + box.height / 2, isWhole };
   }, selector);
   ok(isWhole, `${selector} is cut off`);
@@ -22,7 +23,7 @@ async function tapWhole(tab, selector) {
 const parts = ["crank pivot", "rocker pivot", "crank", "link", "rocker", "spoon", "elbow"];
 
 for (const [width, fontSize] of [[390, 24], [320, 16], [260, 16]]) {
-  await inNewBrowser(`the notes' buttons can be tapped at ${width} wide, with a font of ${fontSize}`, async (openTab) => {
+  await inNewBrowser(`the notes work at ${width} wide, font ${fontSize}`, async (openTab) => {
     const tab = await openTab();
     await tab.useScreen({ width, fontSize, isTouch: true });
     await tab.visit("/?hat=17");

@@ -28,12 +28,17 @@ function connect(chromium) {
   chromium.stdio[4].setEncoding("utf8").on("data", (text) => {
     const messages = (unread + text).split("\0");
     unread = messages.pop();
-    for (const message of messages.map((json) => JSON.parse(json))) waiting.get(message.id)?.(message);
+    for (const message of messages.map((json) => JSON.parse(json))) {
+      waiting.get(message.id)?.(message);
+    }
   });
 
   return (method, params = {}, sessionId) => new Promise((resolve, reject) => {
     const id = ++lastId;
-    waiting.set(id, ({ result, error }) => error ? reject(Error(`${method}: ${error.message}`)) : resolve(result));
+    waiting.set(id, ({ result, error }) => {
+      if (error) reject(Error(`${method}: ${error.message}`));
+      else resolve(result);
+    });
     chromium.stdio[3].write(JSON.stringify({ id, method, params, sessionId }) + "\0");
   });
 }
@@ -77,8 +82,11 @@ class Tab {
 
   // Calls the function in the page, and gives what it returns.
   async run(code, ...values) {
-    const expression = `(${code})(...${JSON.stringify(values)})`;
-    const reply = await this.send("Runtime.evaluate", { expression, awaitPromise: true, returnByValue: true });
+    const reply = await this.send("Runtime.evaluate", {
+      expression: `(${code})(...${JSON.stringify(values)})`,
+      awaitPromise: true,
+      returnByValue: true,
+    });
     if (reply.exceptionDetails) throw Error(reply.exceptionDetails.exception.description);
     return reply.result.value;
   }
@@ -93,14 +101,18 @@ class Tab {
   }
 
   settle() {
-    return this.run(() => new Promise((done) => requestAnimationFrame(() => requestAnimationFrame(done))));
+    return this.run(async () => {
+      for (let frames = 0; frames < 2; frames++) await new Promise(requestAnimationFrame);
+    });
   }
 
   async navigate(method, params) {
     await this.send("Page.bringToFront");
     const left = await this.run(() => performance.timeOrigin);
     await this.send(method, params);
-    await this.until((left) => performance.timeOrigin !== left && document.readyState === "complete", left);
+    await this.until((left) => (
+      performance.timeOrigin !== left && document.readyState === "complete"
+    ), left);
   }
 
   visit(address) {
@@ -114,16 +126,17 @@ class Tab {
   // Goes this many pages forward, or back if it's negative, to one that the browser has kept.
   async returnToKeptPage(pages) {
     const { currentIndex, entries } = await this.send("Page.getNavigationHistory");
-    const asked = Date.now();
-    await this.navigate("Page.navigateToHistoryEntry", { entryId: entries[currentIndex + pages].id });
-    if (await this.run(() => performance.timeOrigin) > asked) throw Error("the page was loaded again");
+    const asked = Date.now(), entryId = entries[currentIndex + pages].id;
+    await this.navigate("Page.navigateToHistoryEntry", { entryId });
+    if (await this.run(() => performance.timeOrigin) > asked) throw Error("it was loaded again");
   }
 
   // A control is named by its label, or by how its words begin.
   async click(name) {
     await this.run((name) => {
-      const controls = (document.querySelector(":modal") ?? document).querySelectorAll("button, a, input");
-      const control = [...controls].find((it) => it.ariaLabel === name || it.innerText.trim().startsWith(name));
+      const scope = document.querySelector(":modal") ?? document;
+      const control = [...scope.querySelectorAll("button, a, input")]
+        .find((it) => it.ariaLabel === name || it.innerText.trim().startsWith(name));
       if (!control) throw Error(`there's no "${name}"`);
       control.click();
     }, name);
@@ -135,7 +148,9 @@ class Tab {
     await this.run((label, value) => {
       const field = document.querySelector(`[aria-label="${label}"]`);
       field.value = value;
-      for (const type of ["input", "change"]) field.dispatchEvent(new Event(type, { bubbles: true }));
+      for (const type of ["input", "change"]) {
+        field.dispatchEvent(new Event(type, { bubbles: true }));
+      }
     }, label, value);
     await this.settle();
   }
@@ -145,11 +160,15 @@ class Tab {
     await this.send("Emulation.setTouchEmulationEnabled", { enabled: isTouch });
     await this.send("Emulation.setScrollbarsHidden", { hidden: isTouch });
     await this.send("Page.setFontSizes", { fontSizes: { standard: fontSize } });
-    await this.send("Emulation.setDeviceMetricsOverride", { width, height, deviceScaleFactor: 1, mobile: false });
+    await this.send("Emulation.setDeviceMetricsOverride", {
+      width, height, deviceScaleFactor: 1, mobile: false,
+    });
     await this.settle();
   }
 
   texts(selector) {
-    return this.run((selector) => [...document.querySelectorAll(selector)].map((it) => it.innerText), selector);
+    return this.run((selector) => (
+      [...document.querySelectorAll(selector)].map((it) => it.innerText)
+    ), selector);
   }
 }

@@ -14,7 +14,9 @@ export async function useColors(tab, colors) {
 }
 
 export function boxesOf(tab, selector) {
-  return tab.run((selector) => [...document.querySelectorAll(selector)].map((it) => it.getBoundingClientRect().toJSON()), selector);
+  return tab.run((selector) => (
+    [...document.querySelectorAll(selector)].map((it) => it.getBoundingClientRect().toJSON())
+  ), selector);
 }
 
 // Gives each box's pixels, as colors such as [255, 250, 238].
@@ -25,12 +27,16 @@ export async function pixelsIn(tab, boxes) {
     const picture = await createImageBitmap(new Blob([Uint8Array.fromBase64(png)]));
     const pen = new OffscreenCanvas(picture.width, picture.height).getContext("2d");
     pen.drawImage(picture, 0, 0);
-    return boxes.map((box) => new Uint8Array(pen.getImageData(box.x, box.y, box.width, box.height).data).toBase64());
+    return boxes.map(({ x, y, width, height }) => (
+      new Uint8Array(pen.getImageData(x, y, width, height).data).toBase64()
+    ));
   }, data, boxes);
 
   return crops.map((crop) => {
     const bytes = Buffer.from(crop, "base64");
-    return Array.from({ length: bytes.length / 4 }, (_, at) => [bytes[at * 4], bytes[at * 4 + 1], bytes[at * 4 + 2]]);
+    return Array.from({ length: bytes.length / 4 }, (_, at) => (
+      [bytes[at * 4], bytes[at * 4 + 1], bytes[at * 4 + 2]]
+    ));
   });
 }
 

@@ -1,6 +1,14 @@
 // Every kind of screen and dialog that the page has, each with as much on it as it can have.
 import { markAt, openRack, runTrial } from "./moves.mjs";
 
+const servedGame = JSON.stringify({
+  board: {
+    crank_pivot: { column: 5, row: 2 }, rocker_pivot: { column: 0, row: 2 },
+    crank: 1, link: 5, rocker: 8, handle: 6, bend: "left",
+  },
+  peeked: [], marks: [], stage: "served", is_repair_shown: true,
+});
+
 // Stops at each screen, and gives its name.
 export async function* tour(tab) {
   await tab.visit("/?hat=17");
@@ -35,14 +43,9 @@ export async function* tour(tab) {
   await tab.click("Throw away Hearty Busby 9703");
   yield "the question of throwing away";
 
-  // This damages the save, and adds a dinner on the first hat.
-  await tab.run(() => localStorage.setItem("soup-hat", localStorage.getItem("soup-hat") + `soup [1,{
-    "board": {
-      "crank_pivot": {"column": 5, "row": 2}, "rocker_pivot": {"column": 0, "row": 2},
-      "crank": 1, "link": 5, "rocker": 8, "handle": 6, "bend": "left"
-    },
-    "peeked": [], "marks": [], "stage": "served", "is_repair_shown": true
-  }]`));
+  // This damages the save, and adds a dinner on the first hat and a game that has no hat.
+  const added = `soup [1,${servedGame}] [29501,${servedGame}]`;
+  await tab.run((added) => localStorage["soup-hat"] += added, added);
   await tab.visit("/?hat=1");
   yield "a dinner, and the notice of a damaged save";
   await openRack(tab);
