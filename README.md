@@ -155,7 +155,7 @@ disabled while it has the focus, leaves the focus in its column.
 
 **Every control and its words are whole,** with no overlap and no sideways scrolling, from 260 wide
 with the usual font, and from 390 wide with a font of up to 24 pixels. Where there's little room, a
-part's control goes below its name, and a shelf's label above its hats. That's tested at thirteen
+part's control goes below its name, and a shelf's label above its hats. That's tested at fourteen
 sizes, on each kind of screen and dialog.
 
 **The page reads in the system's high-contrast colors,** light or dark. The pictures keep their own

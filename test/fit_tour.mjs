@@ -6,7 +6,7 @@ import { tour } from "./support/tour.mjs";
 
 // The narrowest sizes, some phones, and each side of the widths at which the layout changes.
 const sizes = [
-  ...[260, 290, 320, 360, 390, 640, 641, 961].map((width) => ({ width, fontSize: 16 })),
+  ...[260, 290, 320, 360, 384, 390, 640, 641, 961].map((width) => ({ width, fontSize: 16 })),
   { width: 390, fontSize: 20 },
   ...[390, 480, 961, 1441].map((width) => ({ width, fontSize: 24 })),
 ];

@@ -26,6 +26,7 @@ for (const [width, fontSize] of [[390, 24], [320, 16], [260, 16]]) {
   await inNewBrowser(`the notes work at ${width} wide, font ${fontSize}`, async (openTab) => {
     const tab = await openTab();
     await tab.useScreen({ width, fontSize, isTouch: true });
+    await tab.send("Emulation.setScrollbarsHidden", { hidden: true });
     await tab.visit("/?hat=17");
     equal(await tab.run(() => document.documentElement.scrollWidth), width);
     for (const part of parts) {

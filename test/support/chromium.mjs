@@ -155,10 +155,9 @@ class Tab {
     await this.settle();
   }
 
-  // The font size is the browser's own setting. Only a touch screen's scrollbars take up no room.
+  // The font size is the browser's own setting. Scrollbars take up room, even on a touch screen.
   async useScreen({ width, height = 800, fontSize = 16, isTouch = false }) {
     await this.send("Emulation.setTouchEmulationEnabled", { enabled: isTouch });
-    await this.send("Emulation.setScrollbarsHidden", { hidden: isTouch });
     await this.send("Page.setFontSizes", { fontSizes: { standard: fontSize } });
     await this.send("Emulation.setDeviceMetricsOverride", {
       width, height, deviceScaleFactor: 1, mobile: false,

@@ -2,7 +2,7 @@
 
 .shelf {
   display: grid;
-  grid-template-columns: minmax(5.5rem, 2fr) repeat(4, minmax(0, 1fr));
+  grid-template-columns: minmax(6.2rem, 2fr) repeat(4, minmax(0, 1fr));
   align-items: center;
   gap: 0.2rem;
   margin: 0;
@@ -25,9 +25,12 @@ svg { width: 100%; max-width: 3.4rem }
 .band { fill: var(--brass) }
 text { fill: #fff; font: 700 12px var(--font-heading); text-anchor: middle }
 
+@media (width < 28rem) {
+  .shelf a { padding-inline: 0.1rem; font-size: 0.85rem }
+}
+
 /* Where there's no room for them side by side, a shelf's label goes above its hats. */
 @media (width < 24rem) {
   .shelf { grid-template-columns: repeat(4, minmax(0, 1fr)); column-gap: 0 }
   .label { grid-column: 1 / -1 }
-  .shelf a { padding-inline: 0.1rem; font-size: 0.85rem }
 }
