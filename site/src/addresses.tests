@@ -1,7 +1,7 @@
 // Hats that come in an address.
 import test_tabs { css, wait }
 import ./helpers {
-  copy_first_hat, crank_hat, hatbox, mark_at, notes, open_at, open_parts, open_rack, report,
+  copy_first_hat, crank_hat, hatbox, mark_at, notes, open_page, open_parts, open_rack, report,
   rocker_hat, run_trial,
 }
 
@@ -11,7 +11,7 @@ const refusal = "That address isn't a hat."
 
 test "a wrapped hat is played by the rack's rules, and its stars aren't among the sixty" {
   set_time_limit(120s)
-  tab = open_at(crank_hat)
+  tab = open_page(crank_hat)
   expect tab.count(css(".cover")) == 1 and tab.count(css(".lifted")) == 0
   expect notes(tab) == "E2 I3 2 3 5 8 right" and open_parts(tab) == ["Crank"]
   expect tab.address() == crank_hat and not tab.is_visible(refusal)
@@ -35,13 +35,13 @@ test "a wrapped hat is played by the rack's rules, and its stars aren't among th
 }
 
 test "a hat that hides only its elbow starts with it flipped, though that leaves the picture" {
-  tab = open_at("/?code=crlqhswwrblv")
+  tab = open_page("/?code=crlqhswwrblv")
   expect notes(tab) == "E2 I3 1 3 5 8 left" and open_parts(tab) == ["Elbow"]
   expect tab.is_visible("Your spoon leaves the picture.")
 }
 
 test "a hat whose every wrong crank jams opens jammed, and can still be matched and served" {
-  tab = open_at("/?code=bdgcqhdbmbjh")
+  tab = open_page("/?code=bdgcqhdbmbjh")
   expect notes(tab) == "E2 A4 2 3 3 9 left" and tab.has_text(css(".jam"), "Try a shorter crank.")
   tab.click("Crank shorter")
   run_trial(tab, "Compare a full turn")
@@ -53,7 +53,7 @@ test "a hat whose every wrong crank jams opens jammed, and can still be matched 
 
 test "a match that's made of other parts says so, and the notes then give the hat's own" {
   swapped = "Your parts differ from the hat's, but they move alike."
-  tab = open_at(rocker_hat)
+  tab = open_page(rocker_hat)
   tab.type("Rocker pivot column", "J")
   tab.type("Rocker pivot row", "6")
   tab.click("Rocker shorter")
@@ -69,7 +69,7 @@ test "a match that's made of other parts says so, and the notes then give the ha
 
 test "a code that's cut short, changed or forged isn't a hat, and changes nothing that's saved" {
   set_time_limit(120s)
-  tab = open_at(crank_hat)
+  tab = open_page(crank_hat)
   mark_at(tab, [90])
   saved = tab.stored(:local, "soup-hat")
 
@@ -100,7 +100,7 @@ test "a code that's cut short, changed or forged isn't a hat, and changes nothin
 }
 
 test "going back to a bad address calls off a trial" {
-  tab = open_at("/?code=soup")
+  tab = open_page("/?code=soup")
   tab.click("Open the rack")
   tab.click("Hat 1, 0 stars")
   copy_first_hat(tab)
@@ -112,7 +112,7 @@ test "going back to a bad address calls off a trial" {
 }
 
 test "a copy of a hat on the rack has a game of its own" {
-  (original, copied) = (open_at("/?hat=1"), open_at("/?code=bjmfjpxcvfhz"))
+  (original, copied) = (open_page("/?hat=1"), open_page("/?code=bjmfjpxcvfhz"))
   mark_at(original, [10])
   mark_at(copied, [20])
   for tab in [original, copied] { tab.reload() }

@@ -1,10 +1,12 @@
-import test_tabs { css, open_blank_tab, open_tab, wait }
-import ./helpers { mark_at, open_matched, open_stopped, peg, serve_first_hat }
+import test_tabs { css, wait }
+import ./helpers {
+  mark_at, open_matched, open_page, open_stopped, peg, real_frames, rocker_hat, serve_first_hat,
+}
 
 with test_tabs
 
 test "the crank turns until it's stopped, and then stays put" {
-  tab = open_tab("/")
+  tab = open_page(frame_rate: real_frames)
   wait(1s)
   tab.click("Stop")
   stopped_at = tab.value("Crank angle")
@@ -17,7 +19,7 @@ test "the crank turns until it's stopped, and then stays put" {
 }
 
 test "the wheel on the hat follows the pointer only while it's held" {
-  tab = open_tab("/")
+  tab = open_page()
   tab.point_at(css("#hat"), -2.0, 3.2)
   tab.pointer_down()
   tab.point_at(css("#hat"), -3.2, 15.0)
@@ -86,7 +88,7 @@ test "the key for a mark does nothing once the felt is off" {
 }
 
 test "Escape puts back a pivot that's being dragged" {
-  tab = open_tab("/?hat=5")
+  tab = open_page("/?hat=5")
   tab.point_at(css("#pegboard"), 2.0, 4.0)
   tab.pointer_down()
   tab.point_at(css("#pegboard"), 5.0, 1.0)
@@ -96,7 +98,7 @@ test "Escape puts back a pivot that's being dragged" {
 }
 
 test "the crank waits to be turned, for someone who prefers less motion" {
-  tab = open_blank_tab()
+  tab = open_page()
   tab.set_reduced_motion(true)
   tab.visit("/")
   wait(1s)
@@ -108,7 +110,7 @@ test "the crank waits to be turned, for someone who prefers less motion" {
 }
 
 test "the page fits a narrow screen" {
-  tab = open_tab("/?hat=17")
+  tab = open_page("/?hat=17")
   mark_at(tab, [10, 100, 200, 250, 300])
   for width in [320, 390, 700, 1000] {
     tab.resize(width, 800)
@@ -126,16 +128,17 @@ test "on a phone, serving dinner brings the guest into view" {
 
 test "nothing that's clicked at random breaks the page" {
   set_time_limit(120s)
-  open_tab("/?hat={each(1, 17)}").run_random_steps(60)
+  open_page("/?hat={each(1, 17)}", frame_rate: real_frames).run_random_steps(60)
 }
 
 test "nor does anything that's clicked at random beyond the rack" {
   set_time_limit(120s)
-  open_tab(each("/?workshop", "/?code=bmkrlgtstglq", "/?code=soup")).run_random_steps(60)
+  address = each("/?workshop", rocker_hat, "/?code=soup")
+  open_page(address, frame_rate: real_frames).run_random_steps(60)
 }
 
 test "the help explains the hats beyond the rack" {
-  tab = open_tab("/")
+  tab = open_page()
   tab.click("How to play")
   for topic in ["fresh hat", "workshop", "address", "hatbox"] {
     expect tab.has_text(css("dialog"), topic)

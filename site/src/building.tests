@@ -1,7 +1,7 @@
 // Changing the linkage on the pegboard. The coordinates were worked out apart from this program, by
 // the law of cosines.
-import test_tabs { BrowserTab, css, open_tab, role }
-import ./helpers { open_stopped, peg, report, run_trial, shape }
+import test_tabs { BrowserTab, css, role }
+import ./helpers { open_page, open_stopped, peg, report, run_trial, shape }
 import ./views/words { column_name }
 
 with test_tabs
@@ -54,7 +54,7 @@ test "a rod is from 1 to 12 long" {
 }
 
 test "a drag is shown as it goes, stays on the board, and is one step to undo" {
-  tab = open_tab("/?hat=5")
+  tab = open_page("/?hat=5")
   tab.point_at(css("#pegboard"), 2.0, 4.0)
   tab.pointer_down()
   tab.point_at(css("#pegboard"), 3.2, 1.9)
@@ -71,7 +71,7 @@ test "a drag is shown as it goes, stays on the board, and is one step to undo" {
 }
 
 test "a pivot that's pressed by its ring moves only as far as the pointer does" {
-  tab = open_tab("/?hat=5")
+  tab = open_page("/?hat=5")
   drag(tab, from: (2.8, 4.0), to: (2.9, 4.0))
   expect peg(tab, "rocker") == "2 4" and tab.is_disabled("Undo")
   drag(tab, from: (2.8, 4.0), to: (4.8, 3.0))
@@ -90,8 +90,7 @@ const moves = [
 
 test "wherever a pivot is held, it goes to the hole nearest its start plus the pointer's move" {
   set_time_limit(120s)
-  tab = open_tab("/?hat=17")
-  tab.click("Stop")
+  tab = open_stopped("/?hat=17")
   tab.resize(each(1280, 390), 800)
   (pivot, column, row) = each(("crank", 4.0, 2.0), ("rocker", 9.0, 4.0))
   for (across, down) in [(1.1, 0.0), (-0.6, 0.7), (0.3, -1.0), (-0.8, -0.2)] {
@@ -110,7 +109,7 @@ test "wherever a pivot is held, it goes to the hole nearest its start plus the p
 }
 
 test "the crank pivot can be dragged away from the hole beside the rocker pivot" {
-  tab = open_tab("/?hat=17")
+  tab = open_page("/?hat=17")
   tab.type("Rocker pivot column", "F")
   tab.type("Rocker pivot row", "3")
   tab.point_at(css("#pegboard"), 4.0, 2.0)
@@ -123,8 +122,7 @@ test "the crank pivot can be dragged away from the hole beside the rocker pivot"
 // Hat 17's crank pivot starts in E3. Each press is on a peg, on the side that faces the other.
 test "a press picks up the pivot that it's on, however near the other is" {
   set_time_limit(120s)
-  tab = open_tab("/?hat=17")
-  tab.click("Stop")
+  tab = open_stopped("/?hat=17")
   for (across, down) in [(1, 0), (-1, 0), (0, 1), (0, -1), (1, 1), (-1, 1), (2, 0), (-2, -1)] {
     tab.type("Rocker pivot column", column_name(4 + across))
     tab.type("Rocker pivot row", "{3 + down}")
@@ -141,7 +139,7 @@ test "a press picks up the pivot that it's on, however near the other is" {
 }
 
 test "a second finger doesn't disturb a drag, and an interrupted drag is forgotten" {
-  tab = open_tab("/?hat=5")
+  tab = open_page("/?hat=5")
   tab.finger_down(css("#pegboard"), 2.0, 4.0)
   tab.finger_move(css("#pegboard"), 4.0, 1.0)
   tab.finger_down(css("#pegboard"), 9.0, 5.0, finger: 2)
@@ -152,7 +150,7 @@ test "a second finger doesn't disturb a drag, and an interrupted drag is forgott
 }
 
 test "a pivot can be moved without a pointer" {
-  tab = open_tab("/?hat=5")
+  tab = open_page("/?hat=5")
   tab.press_in(css(".grip-rocker"), "right")
   for _ in 0..3 { tab.press("down") }
   expect peg(tab, "rocker") == "3 5"
@@ -162,7 +160,7 @@ test "a pivot can be moved without a pointer" {
 }
 
 test "a pivot can be dragged into each corner, and moved back by the keys" {
-  tab = open_tab("/?hat=5")
+  tab = open_page("/?hat=5")
   tab.point_at(css("#pegboard"), 2.0, 4.0)
   tab.pointer_down()
   for (column, row) in [(0, 0), (0, 5), (10, 0), (10, 5)] {
@@ -187,8 +185,7 @@ test "the pegboard's holes, labels and graph paper are one hole apart" {
 }
 
 test "flipping the elbow twice puts it back" {
-  tab = open_tab("/?hat=17")
-  tab.click("Stop")
+  tab = open_stopped("/?hat=17")
   before = shape(tab, "#pegboard .bar-link")
   tab.click("Flip the elbow")
   expect shape(tab, "#pegboard .bar-link") != before
@@ -197,7 +194,7 @@ test "flipping the elbow twice puts it back" {
 }
 
 test "the elbow's side is shown beside its button, which stays put when it's pressed" {
-  tab = open_tab("/?hat=20")
+  tab = open_page("/?hat=20")
   tab.resize(each(320, 1000), 2000)
   button = tab.bounding_box("Flip the elbow")
   for side in ["right", "left"] {
@@ -211,8 +208,7 @@ test "the elbow's side is shown beside its button, which stays put when it's pre
 
 test "a spoon that leaves the picture is explained, and can still be compared" {
   sentence = "Your spoon leaves the picture."
-  tab = open_tab("/?hat=20")
-  tab.set_frame_rate(10)
+  tab = open_page("/?hat=20")
   expect tab.texts(css(".side")) == ["right"] and not tab.is_visible(sentence)
   tab.click("Flip the elbow")
   expect tab.texts(css(".side")) == ["left"] and tab.is_visible(sentence)

@@ -1,6 +1,6 @@
 // What the workshop says about a draft.
 import test_tabs { BrowserTab, css }
-import ./helpers { notes, open_workshop, shape }
+import ./helpers { notes, open_page, shape }
 
 with test_tabs
 
@@ -17,7 +17,7 @@ fn is_ringed(tab: BrowserTab, pivot: Str, column: Int, row: Int) -> Bool {
 const all_clear = "Passes Passes Passes Passes Passes Passes"
 
 test "the first draft fails only for hiding nothing, and its five repairs are named and marked" {
-  tab = open_workshop()
+  tab = open_page("/?workshop")
   expect outcomes(tab) == "Passes Passes Passes Passes Passes Fails"
   expect detail(tab, 5) == "It has 5 repairs: the crank pivot in E3, E4, E5, F4 or F5."
   expect tab.count(css("#draft .repair")) == 5
@@ -41,7 +41,7 @@ table Fault  | check: Int | outcomes: Str                              | detail:
 }
 
 test "each fault is put into words and stops the wrapping, until it's undone" {
-  tab = open_workshop()
+  tab = open_page("/?workshop")
   tab.click("Hide the crank")
   for fault in Fault.all {
     match fault {
@@ -62,7 +62,7 @@ test "each fault is put into words and stops the wrapping, until it's undone" {
 }
 
 test "the picture shows both limits, and which of them is broken" {
-  tab = open_workshop()
+  tab = open_page("/?workshop")
   tab.click("Flip the elbow")
   expect detail(tab, 2) == "The rods leave their dashed box at 0°."
   expect shape(tab, ".limits.broken path") == "M-1 -1.1H11V7.6H-1Z"
@@ -70,7 +70,7 @@ test "the picture shows both limits, and which of them is broken" {
 }
 
 test "repairs by both pivots are told apart" {
-  tab = open_workshop()
+  tab = open_page("/?workshop")
   tab.click("Spoon longer")
   expect detail(tab, 5)
     == "It has 6 repairs: the crank pivot in D3, D4, E4 or F4, or the rocker pivot in I2 or J3."
@@ -78,7 +78,7 @@ test "repairs by both pivots are told apart" {
 }
 
 test "a surprise passes the checks, keeps the ticks and can be undone" {
-  tab = open_workshop()
+  tab = open_page("/?workshop")
   tab.click("Hide the link")
   var seen = [notes(tab)].list()
   for _ in 0..3 {

@@ -1,7 +1,7 @@
 // Each way in which one game of a save can be damaged, while the others are whole.
 import json
-import test_tabs { BrowserTab, css, open_blank_tab }
-import ./helpers { mark_at, open_rack }
+import test_tabs { BrowserTab, css }
+import ./helpers { mark_at, open_page, open_rack }
 import ./rules/progress { Progress }
 import ./rules/samples { sample_progress, saved_entries, written }
 
@@ -30,9 +30,7 @@ test "whatever is wrong with one game, the others are shown and go on being save
   entries[victim - 1] = entries[victim - 1].replace(damage.whole, damage.damaged)
   damaged = save_of(entries)
 
-  tab = open_blank_tab()
-  if arrival == :before_opening { tab.store(:local, "soup-hat", damaged) }
-  tab.visit("/?hat=4")
+  tab = open_page("/?hat=4", save: if arrival == :before_opening { some(damaged) } else { none })
   was_told = tab.count(css(".damaged")) == 1
   if arrival != :before_opening {
     tab.store(:local, "soup-hat", damaged, is_heard: arrival == :heard)
@@ -56,14 +54,6 @@ test "whatever is wrong with one game, the others are shown and go on being save
 type Past = no_save | older_save | damaged_save | own_move | unsaved_move
 type Meeting = heard | unheard | back | forward
 
-fn open_on(save: Str?, hat: Int, browser: Str) -> BrowserTab {
-  tab = open_blank_tab(browser: browser)
-  tab.set_frame_rate(4)
-  tab.store(:local, "soup-hat", save)
-  tab.visit("/?hat={hat}")
-  tab
-}
-
 fn open_with(past: Past, hat: Int) -> BrowserTab {
   var older = sample_progress()
   for _, edit game in older.games { game.stage = :matching }
@@ -73,7 +63,7 @@ fn open_with(past: Past, hat: Int) -> BrowserTab {
     else => none
   }
 
-  tab = open_on(save, hat, "own")
+  tab = open_page("/?hat={hat}", save: save)
   tab.set_storage_full(past == :unsaved_move)
   if past is :own_move | :unsaved_move { mark_at(tab, [10]) }
   tab.set_storage_full(false)
@@ -113,7 +103,8 @@ test "whatever a page has seen before, it shows what a reload would, and keeps e
   if meeting == :back { tab.back() }
   if meeting == :forward { tab.forward() }
   if meeting != :unheard {
-    expect games_shown(tab) == games_shown(open_on(damaged, hat, "reloaded"))
+    reloaded = open_page("/?hat={hat}", browser: "reloaded", save: damaged)
+    expect games_shown(tab) == games_shown(reloaded)
   }
 
   // Only a page that hasn't heard of hat 1's dinner can still mark it.

@@ -1,6 +1,6 @@
 // Changing the draft in the workshop.
 import test_tabs { BrowserTab, css, wait }
-import ./helpers { copy_first_hat, mark_at, notes, open_at, open_rack, open_workshop }
+import ./helpers { copy_first_hat, mark_at, notes, open_page, open_rack }
 
 with test_tabs
 
@@ -13,7 +13,7 @@ fn drawn_peg(tab: BrowserTab, pivot: Str) -> List<Text?> {
 }
 
 test "the rack leads to the workshop, where the crank turns the first draft with the felt off" {
-  tab = open_at("/")
+  tab = open_page()
   tab.click("Stop")
   open_rack(tab)
   tab.click("Make a hat")
@@ -26,7 +26,7 @@ test "the rack leads to the workshop, where the crank turns the first draft with
 }
 
 test "every part can be changed or hidden, undone and redone, and outlasts a reload" {
-  tab = open_workshop()
+  tab = open_page("/?workshop")
   var drafts = [(notes(tab), ticked(tab))].list()
   for control in ["Crank pivot column", "Rocker pivot row"] {
     tab.type(control, if control.ends_with("row") { "6" } else { "A" })
@@ -55,7 +55,7 @@ test "every part can be changed or hidden, undone and redone, and outlasts a rel
 }
 
 test "a pivot can be dragged or nudged, and Escape puts back one that's held" {
-  tab = open_workshop()
+  tab = open_page("/?workshop")
   for is_dropped in [false, true] {
     tab.point_at(css("#draft"), 4.3, 1.3)
     tab.pointer_down()
@@ -73,7 +73,7 @@ test "a pivot can be dragged or nudged, and Escape puts back one that's held" {
 }
 
 test "while one finger has the wheel or a pivot, another can take neither" {
-  (tab, picture) = (open_workshop(), css("#draft"))
+  (tab, picture) = (open_page("/?workshop"), css("#draft"))
   tab.type("Crank angle", "0")
   is_wheel_first = each(false, true)
   holds = [(-2.0, 3.2), (4.0, 1.0)]
@@ -87,7 +87,7 @@ test "while one finger has the wheel or a pivot, another can take neither" {
 }
 
 test "nothing that's pressed in the workshop reaches the hat that was left, or its trial" {
-  tab = open_at("/?hat=1")
+  tab = open_page("/?hat=1")
   mark_at(tab, [90])
   copy_first_hat(tab)
   saved = tab.stored(:local, "soup-hat")
@@ -103,7 +103,7 @@ test "nothing that's pressed in the workshop reaches the hat that was left, or i
 }
 
 test "two tabs share the draft, and Undo in one never takes back the other's work" {
-  (first, second) = (open_workshop(), open_workshop())
+  (first, second) = (open_page("/?workshop"), open_page("/?workshop"))
   first.click("Link longer")
   second.click("Hide the link")
   for tab in [first, second] {
@@ -114,7 +114,7 @@ test "two tabs share the draft, and Undo in one never takes back the other's wor
 }
 
 test "a draft that can't be read gives way to the first, and costs no game" {
-  tab = open_at("/?hat=1")
+  tab = open_page("/?hat=1")
   mark_at(tab, [90])
   tab.store(:local, "workshop-draft", "soup", is_heard: false)
   tab.visit("/?workshop")
@@ -124,7 +124,7 @@ test "a draft that can't be read gives way to the first, and costs no game" {
 }
 
 test "the key for Undo works from a tick or a pivot's list" {
-  tab = open_workshop()
+  tab = open_page("/?workshop")
   tab.click("Hide the link")
   tab.type("Crank pivot row", "5")
   tab.press_in("Crank pivot row", "ctrl+z")

@@ -1,6 +1,6 @@
 // Whatever has been taken hold of stays with that pointer, whatever another one does.
-import test_tabs { BrowserTab, css, open_tab }
-import ./helpers { peg }
+import test_tabs { BrowserTab, css }
+import ./helpers { open_stopped, peg }
 
 with test_tabs
 
@@ -15,10 +15,8 @@ fn reading(tab: BrowserTab, handle: Handle) -> Text {
   if handle == :wheel { tab.value("Crank angle") } else { peg(tab, "rocker") }
 }
 
-fn open_on_phone(handle: Handle) -> BrowserTab {
-  tab = open_tab("/?hat=5")
-  tab.click("Stop")
-  tab.resize(390, 800)
+fn open_scrolled_to(handle: Handle) -> BrowserTab {
+  tab = open_stopped("/?hat=5", device: :phone)
   tab.hover(css(handle.picture))
   tab
 }
@@ -26,7 +24,7 @@ fn open_on_phone(handle: Handle) -> BrowserTab {
 test "another finger neither moves what's held, nor lets go of it, nor scrolls the page" {
   set_time_limit(120s)
   handle = each(Handle.all)
-  (tab, picture) = (open_on_phone(handle), css(handle.picture))
+  (tab, picture) = (open_scrolled_to(handle), css(handle.picture))
   (x, y, is_other_first) =
     each((handle.x + 0.6, handle.y - 0.6, false), (7.0, 12.0, false), (7.0, 12.0, true))
   if is_other_first { tab.finger_down(picture, x, y, finger: 2) }
@@ -46,7 +44,7 @@ test "another finger neither moves what's held, nor lets go of it, nor scrolls t
 
 test "another pointer's being interrupted doesn't let go of what's held" {
   handle = each(Handle.all)
-  (tab, picture) = (open_on_phone(handle), css(handle.picture))
+  (tab, picture) = (open_scrolled_to(handle), css(handle.picture))
   tab.point_at(picture, handle.x, handle.y)
   tab.pointer_down()
   tab.finger_down(picture, 7.0, 12.0)
@@ -57,7 +55,7 @@ test "another pointer's being interrupted doesn't let go of what's held" {
 
 test "once the first finger has gone, the one that's left does nothing, and a new one takes hold" {
   set_time_limit(120s)
-  (tab, picture) = (open_on_phone(:wheel), css("#hat"))
+  (tab, picture) = (open_scrolled_to(:wheel), css("#hat"))
   tab.finger_down(picture, -2.0, 3.2)
   tab.finger_down(picture, -3.2, 4.4, finger: 2)
   if each(false, true) {
@@ -73,7 +71,7 @@ test "once the first finger has gone, the one that's left does nothing, and a ne
 }
 
 test "a finger on the guest still scrolls the page when the wheel isn't held" {
-  (tab, picture) = (open_on_phone(:wheel), css("#hat"))
+  (tab, picture) = (open_scrolled_to(:wheel), css("#hat"))
   before = tab.bounding_box(picture)
   tab.finger_down(picture, 7.0, 12.0)
   tab.finger_move(picture, 7.0, 6.0)

@@ -1,11 +1,11 @@
 // A button that's disabled while it has the focus leaves the focus in its column.
-import test_tabs { css, open_tab }
-import ./helpers { open_stopped }
+import test_tabs { css }
+import ./helpers { open_page, open_stopped }
 
 with test_tabs
 
 test "a rod's button that reaches its end leaves the focus in the notes" {
-  tab = open_tab("/?hat=1")
+  tab = open_page("/?hat=1")
   tab.press_in("Crank shorter", "enter")
   expect tab.is_disabled("Crank shorter") and tab.is_focused(css(".notes .parts"))
 

@@ -1,6 +1,6 @@
 // Taking a fresh hat from a shelf.
 import test_tabs { BrowserTab, css }
-import ./helpers { hatbox, mark_at, notes, open_at, open_parts, open_rack, run_trial }
+import ./helpers { hatbox, mark_at, notes, open_page, open_parts, open_rack, run_trial }
 
 with test_tabs
 
@@ -29,7 +29,7 @@ fn expect_gumbo(tab: BrowserTab) {
 
 test "a fresh Gumbo hat is the same in a new browser, and its dinner leads to another" {
   set_time_limit(120s)
-  tab = open_at("/")
+  tab = open_page()
   open_rack(tab)
   tab.click("A fresh hat from the Gumbo shelf")
   expect_gumbo(tab)
@@ -38,7 +38,7 @@ test "a fresh Gumbo hat is the same in a new browser, and its dinner leads to an
   mark_at(tab, [90])
   expect hatbox(tab).map(row => row.cut(':').1) == [" Gumbo, 5 hidden parts, 0 of 3 stars"]
 
-  friend = open_at(address, browser: "friend")
+  friend = open_page(address, browser: "friend")
   expect notes(friend) == notes(tab) and open_parts(friend) == open_parts(tab)
   for player in [tab, friend] { serve_by_hints(player) }
   expect notes(friend) == notes(tab) and friend.is_visible("Another Gumbo hat")
@@ -51,7 +51,7 @@ test "a fresh Gumbo hat is the same in a new browser, and its dinner leads to an
 }
 
 test "each shelf has a fresh hat of its own kind" {
-  tab = open_at("/?workshop")
+  tab = open_page("/?workshop")
   for (shelf, count) in [
     ("Broth", 2), ("Bisque", 2), ("Chowder", 4), ("Gumbo", 5), ("Pea-souper", 7),
   ] {

@@ -2,7 +2,7 @@
 import json
 import test_tabs { BrowserTab, css }
 import ./helpers {
-  crank_hat, hatbox, mark_at, open_at, open_matched, open_rack, rocker_hat, run_trial,
+  crank_hat, hatbox, mark_at, open_matched, open_page, open_rack, rocker_hat, run_trial,
   serve_first_hat,
 }
 import ./rules/code { Design, code_for }
@@ -94,7 +94,7 @@ test "neither a later move nor another hat's going changes the order" {
 
 test "looking at a hat or failing a trial doesn't put it in the hatbox, but a change does" {
   set_time_limit(120s)
-  tab = open_at(crank_hat)
+  tab = open_page(crank_hat)
   run_trial(tab, "Compare a full turn")
   expect names(tab) == []
   tab.click("Crank shorter")
@@ -103,7 +103,7 @@ test "looking at a hat or failing a trial doesn't put it in the hatbox, but a ch
 
 test "two tabs keep in step over a hat, even when it's thrown away" {
   set_time_limit(120s)
-  (first, second) = (open_at(crank_hat), open_at(crank_hat))
+  (first, second) = (open_page(crank_hat), open_page(crank_hat))
   mark_at(first, [10])
   mark_at(second, [20])
   expect marks(first) == ["10°", "20°"]
@@ -114,7 +114,7 @@ test "two tabs keep in step over a hat, even when it's thrown away" {
 
 test "neither a move nor a yes overwrites a game that its tab hasn't seen" {
   set_time_limit(120s)
-  (tab, newer) = (open_at(crank_hat), open_at(crank_hat, browser: "newer"))
+  (tab, newer) = (open_page(crank_hat), open_page(crank_hat, browser: "newer"))
   mark_at(tab, [10])
   mark_at(newer, [33])
   saved = newer.stored(:local, "soup-hat")
@@ -141,7 +141,7 @@ test "a game whose serial is damaged is said to be lost, and isn't taken for ano
 // That's about as many as a browser has room for.
 test "a hatbox of twenty thousand games draws only those in sight, and scrolls to the first begun" {
   set_time_limit(120s)
-  tab = open_at(crank_hat)
+  tab = open_page(crank_hat)
   mark_at(tab, [90])
   (opening, rest) = (tab.stored(:local, "soup-hat") else "").cut_text("[22565617462256,")
   game = rest?.strip_suffix("]]}") else panic("it isn't saved as expected")
@@ -156,7 +156,7 @@ test "a hatbox of twenty thousand games draws only those in sight, and scrolls t
 
 test "a game whose address deals no hat isn't offered, and can be thrown away" {
   set_time_limit(120s)
-  tab = open_at("/?hat=1")
+  tab = open_page("/?hat=1")
   mark_at(tab, [90])
   mark_on(tab, crank_hat, 90)
   saved = tab.stored(:local, "soup-hat") else ""
@@ -191,7 +191,7 @@ test "whatever a game is saved under, it has a link and stars exactly if its add
   set_time_limit(120s)
   ((notes, hidden), shelf) = (each(drafts), each(none, some(Shelf.gumbo)))
   serial = Design { draft: Draft { linkage: written(notes), hidden }, shelf }.serial()
-  tab = open_at("/?code={code_for(serial)}")
+  tab = open_page("/?code={code_for(serial)}")
   is_hat = not tab.is_visible("That address isn't a hat.")
   expect is_hat == ((notes, hidden) == drafts[0])
 

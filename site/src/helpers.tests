@@ -1,12 +1,45 @@
-import test_tabs { BrowserTab, css, open_tab, wait }
+// What the page tests share.
+import test_tabs { BrowserTab, css, open_blank_tab, wait }
 
-// Opens the first hat, with its crank stopped at 0 degrees. Its pivots are at F3 and A1, its crank
-// is 1, its link 5, its rocker 8 and its spoon 6.
-pub fn open_stopped() -> BrowserTab {
-  tab = open_tab("/")
-  tab.set_frame_rate(10)
+// A phone is 390 by 800.
+pub type Device = desktop | phone | touch_phone
+
+// A test has to run every frame, so it's quickest with few. Four a second are the fewest at which
+// the crank keeps its speed, and only a test that watches it move needs a real screen's sixty.
+pub const few_frames = 4
+pub const real_frames = 60
+
+// Tabs share their storage if they name the same browser. `save` is put there before the page
+// opens.
+pub fn open_page(
+  address: Str = "/",
+  browser: Str = "own",
+  save: Str? = none,
+  device: Device = :desktop,
+  frame_rate: Int = few_frames,
+) -> BrowserTab {
+  tab = open_blank_tab(browser: browser)
+  if device == :touch_phone { tab.add_touch_screen() }
+  if device != :desktop { tab.resize(390, 800) }
+  if save is not none { tab.store(:local, "soup-hat", save) }
+  tab.set_frame_rate(frame_rate)
+  tab.visit(address)
+  tab
+}
+
+// The crank is stopped at 0 degrees. A new browser opens the first hat, whose pivots are at F3 and
+// A1. Its crank is 1, its link 5, its rocker 8 and its spoon 6.
+pub fn open_stopped(address: Str = "/", device: Device = :desktop) -> BrowserTab {
+  tab = open_page(address, device: device)
   tab.click("Stop")
   tab.type("Crank angle", "0")
+  tab
+}
+
+pub fn open_matched() -> BrowserTab {
+  tab = open_stopped()
+  copy_first_hat(tab)
+  run_trial(tab, "Compare a full turn")
   tab
 }
 
@@ -40,13 +73,6 @@ pub fn run_trial(tab: BrowserTab, button: Str) {
 
 pub fn report(tab: BrowserTab) -> Text { tab.texts(css(".report")).join("") }
 
-pub fn open_matched() -> BrowserTab {
-  tab = open_stopped()
-  copy_first_hat(tab)
-  run_trial(tab, "Compare a full turn")
-  tab
-}
-
 pub fn serve_first_hat(tab: BrowserTab) {
   tab.type("Rocker pivot row", "3")
   run_trial(tab, "Serve dinner")
@@ -66,12 +92,6 @@ pub const crank_hat = "/?code=bdgcmktmdtqv"
 // B1, I6, crank 1, link 5, rocker 7, spoon 6, right, with the rocker and its pivot hidden.
 pub const rocker_hat = "/?code=bmkrlgtstglq"
 
-pub fn open_at(address: Str, browser: Str = "own") -> BrowserTab {
-  tab = open_tab(address, browser: browser)
-  tab.set_frame_rate(4)
-  tab
-}
-
 // The pivots, the rods and the elbow, as in "E2 I3 1 3 5 8 right", whether or not they're locked.
 pub fn notes(tab: BrowserTab) -> Text {
   var settings = tab.texts(css(".parts .setting"))
@@ -86,8 +106,6 @@ pub fn notes(tab: BrowserTab) -> Text {
 }
 
 pub fn open_parts(tab: BrowserTab) -> List<Text> { tab.texts(css(".parts .open .name")) }
-
-pub fn open_workshop(browser: Str = "own") -> BrowserTab { open_at("/?workshop", browser: browser) }
 
 // Each row of the hatbox, as in "Peppery Bowler 1234: Homemade, 1 hidden part, 2 of 3 stars".
 pub fn hatbox(tab: BrowserTab) -> List<Text> {

@@ -1,5 +1,5 @@
-import test_tabs { css, open_tab, wait }
-import ./helpers { mark_at, open_matched, open_stopped, report }
+import test_tabs { css, wait }
+import ./helpers { mark_at, open_matched, open_page, open_stopped, report }
 import ./model { along_link, hidden }
 import ./pictures { expect_centered, expect_line, expect_moved_to }
 
@@ -41,7 +41,7 @@ test "sight lines find the hat's joints only when the player's lengths are right
 // Hat 17 has a link of 3 and a spoon of 7. Its pegboard starts with 6 and 8, and a rocker of 6 in
 // J5.
 test "sight lines measure with the player's parts, and so don't give away the hat's" {
-  tab = open_tab("/?hat=17")
+  tab = open_page("/?hat=17")
   mark_at(tab, [90])
   tab.click("Sight lines")
   expect_centered(tab, ".arc", (9.0, 4.0))
@@ -51,7 +51,7 @@ test "sight lines measure with the player's parts, and so don't give away the ha
 }
 
 test "going back to another hat drops the question, and spends no star on either" {
-  tab = open_tab("/?hat=17")
+  tab = open_page("/?hat=17")
   tab.click("Hat 17 of 20")
   tab.click("Hat 18, 0 stars")
   tab.click("Peek at the link")

@@ -1,5 +1,7 @@
-import test_tabs { css, open_tab, wait }
-import ./helpers { copy_first_hat, mark_at, open_stopped, report, run_trial, shape }
+import test_tabs { css, wait }
+import ./helpers {
+  copy_first_hat, mark_at, open_page, open_stopped, real_frames, report, run_trial, shape,
+}
 import ./model { hidden, start }
 import ./pictures { expect_framed, path_of }
 
@@ -27,7 +29,7 @@ test "a true copy matches once the turn is over, even after a double click" {
 }
 
 test "the hat's own path is drawn as the trial goes round" {
-  tab = open_stopped()
+  tab = open_page(frame_rate: real_frames)
   tab.click("Compare a full turn")
   wait(1500ms)
   trail = shape(tab, "#pegboard .trail")
@@ -57,7 +59,7 @@ test "a jammed linkage can't be tried" {
 }
 
 test "a trial goes all the way round from the top, wherever the crank was" {
-  tab = open_stopped()
+  tab = open_page(frame_rate: real_frames)
   copy_first_hat(tab)
   tab.type("Crank angle", "300")
   tab.click("Compare a full turn")
@@ -72,7 +74,7 @@ test "a trial goes all the way round from the top, wherever the crank was" {
 }
 
 test "the hat's own path shows only during a trial" {
-  tab = open_tab("/?hat=17")
+  tab = open_page("/?hat=17")
   wait(1s)
   expect tab.is_visible("Stop") and tab.count(css(".trail")) == 0
   expect_framed(tab, path_of(start))
@@ -83,8 +85,7 @@ test "the hat's own path shows only during a trial" {
 }
 
 test "a trial that's asked for in the middle of dragging a jam free doesn't erase Undo" {
-  tab = open_tab("/?hat=5")
-  tab.set_frame_rate(10)
+  tab = open_page("/?hat=5")
   tab.type("Rocker pivot column", "A")
   tab.point_at(css("#pegboard"), 0.0, 4.0)
   tab.pointer_down()

@@ -1,17 +1,10 @@
 // The pegboard and the notes on a screen of 390 by 800.
-import test_tabs { BrowserTab, css, open_blank_tab }
-import ./helpers { copy_first_hat, crank_hat, mark_at, open_rack, run_trial, serve_first_hat }
+import test_tabs { BrowserTab, css }
+import ./helpers {
+  Device, copy_first_hat, crank_hat, mark_at, open_page, open_rack, run_trial, serve_first_hat,
+}
 
 with test_tabs
-
-fn open_on_phone(hat: Int, has_touch_screen: Bool) -> BrowserTab {
-  tab = open_blank_tab()
-  if has_touch_screen { tab.add_touch_screen() }
-  tab.resize(390, 800)
-  tab.set_frame_rate(4)
-  tab.visit("/?hat={hat}")
-  tab
-}
 
 fn expect_both_in_sight(tab: BrowserTab) {
   both = css("#pegboard, .parts li")
@@ -31,8 +24,8 @@ fn expect_both_in_sight(tab: BrowserTab) {
 
 test "the pegboard and the notes fit together with eight marks, and their buttons keep their size" {
   set_time_limit(120s)
-  (has_touch_screen, button_height) = each((false, 26.0), (true, 36.0))
-  tab = open_on_phone(20, has_touch_screen)
+  (device, button_height) = each((Device.phone, 26.0), (Device.touch_phone, 36.0))
+  tab = open_page("/?hat=20", device: device)
   mark_at(tab, [0, 45, 90, 135, 180, 225, 270, 315])
   expect_both_in_sight(tab)
   tab.click("Flip the elbow")
@@ -42,7 +35,7 @@ test "the pegboard and the notes fit together with eight marks, and their button
 
 test "they fit together during the repair, and after dinner" {
   set_time_limit(120s)
-  tab = open_on_phone(1, has_touch_screen: true)
+  tab = open_page("/?hat=1", device: :touch_phone)
   copy_first_hat(tab)
   run_trial(tab, "Compare a full turn")
   expect_both_in_sight(tab)
@@ -51,7 +44,7 @@ test "they fit together during the repair, and after dinner" {
 }
 
 test "the Tab key goes through the notes and the marks in the order that they're shown" {
-  tab = open_on_phone(20, has_touch_screen: false)
+  tab = open_page("/?hat=20", device: :phone)
   mark_at(tab, [90])
   tab.press_in(css(".grip-rocker"), "tab")
   expect tab.is_focused("Crank pivot column")
@@ -62,7 +55,7 @@ test "the Tab key goes through the notes and the marks in the order that they're
 }
 
 test "the marks go back under the pegboard when the window is widened" {
-  tab = open_on_phone(20, has_touch_screen: false)
+  tab = open_page("/?hat=20", device: :phone)
   mark_at(tab, [90])
   for (width, column) in [(641, ".board"), (640, ".notes"), (1280, ".board")] {
     tab.resize(width, 800)
@@ -80,8 +73,7 @@ fn expect_count_in_sight(tab: BrowserTab, passed: Int) {
 
 test "the workshop's picture, its seven parts and the count of its checks fit together" {
   set_time_limit(120s)
-  tab = open_on_phone(1, has_touch_screen: each(false, true))
-  tab.visit("/?workshop")
+  tab = open_page("/?workshop", device: each(Device.phone, Device.touch_phone))
   expect_count_in_sight(tab, 5)
   tab.click("Hide the crank")
   expect_count_in_sight(tab, 6)
@@ -93,7 +85,7 @@ test "the workshop's picture, its seven parts and the count of its checks fit to
 
 test "the workshop, a hat's address and the rack with its hatbox fit a narrow screen" {
   set_time_limit(120s)
-  tab = open_on_phone(1, has_touch_screen: true)
+  tab = open_page("/?hat=1", device: :touch_phone)
   tab.resize(each(320, 641, 961), 800)
   tab.visit("/?workshop")
   tab.click("Hide the crank")
@@ -109,8 +101,7 @@ test "the workshop, a hat's address and the rack with its hatbox fit a narrow sc
 }
 
 test "playing a hat from the foot of the workshop brings its guest into view" {
-  tab = open_on_phone(1, has_touch_screen: true)
-  tab.visit("/?workshop")
+  tab = open_page("/?workshop", device: :touch_phone)
   for button in ["Hide the crank", "Wrap it up", "Play it"] { tab.click(button) }
   picture = tab.bounding_box(css("#hat"))
   expect picture.y >= 0.0 and picture.y + picture.height <= 800.0

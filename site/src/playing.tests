@@ -1,7 +1,7 @@
 // Plays the page and the plain model side by side, and compares them after every step.
 import random { Rng }
-import test_tabs { BrowserTab, css, open_tab }
-import ./helpers { peg, run_trial }
+import test_tabs { BrowserTab, css }
+import ./helpers { open_page, peg, run_trial }
 import ./model { Model, gap, hidden, hole_of, jams, length_of, widest_gap, with_rod }
 import ./pictures { expect_pictures }
 import ./rules/game { Stage }
@@ -225,8 +225,7 @@ fn expect_stage(tab: BrowserTab, model: Model) {
 }
 
 fn play(steps: [Step]) -> Model {
-  tab = open_tab("/?hat=17")
-  tab.set_frame_rate(4)
+  tab = open_page("/?hat=17")
   var model = Model {}
   for step in steps {
     take_step(tab, edit model, step)

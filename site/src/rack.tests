@@ -1,5 +1,7 @@
-import test_tabs { css, open_tab, wait }
-import ./helpers { mark_at, open_matched, open_stopped, report, serve_first_hat, copy_first_hat }
+import test_tabs { css, wait }
+import ./helpers {
+  copy_first_hat, mark_at, open_matched, open_page, open_stopped, report, serve_first_hat,
+}
 
 with test_tabs
 
@@ -85,6 +87,6 @@ test "going back to another hat drops the question of playing again, and breaks 
 }
 
 test "an address that names no hat opens the first" {
-  tab = open_tab("/?hat={each("0", "21", "soup", "")}")
+  tab = open_page("/?hat={each("0", "21", "soup", "")}")
   expect tab.is_visible("Hat 1 of 20") and tab.address() == "/?hat=1"
 }

@@ -1,8 +1,9 @@
 import json
-import test_tabs { BrowserTab, css, open_blank_tab, open_tab, wait }
+import test_tabs { BrowserTab, css, wait }
 import ./rules/samples { sample_progress, saved_entries }
 import ./helpers {
-  copy_first_hat, mark_at, open_matched, open_stopped, peg, report, run_trial, serve_first_hat,
+  copy_first_hat, mark_at, open_matched, open_page, open_stopped, peg, report, run_trial,
+  serve_first_hat,
 }
 
 with test_tabs
@@ -48,9 +49,7 @@ test "two tabs on one hat keep each other's work" {
 }
 
 test "a save that can't be read gives a fresh game" {
-  tab = open_blank_tab()
-  tab.store(:local, "soup-hat", `{"games": [[1, {"marks": [999]}]]}`)
-  tab.visit("/")
+  tab = open_page(save: `{"games": [[1, {"marks": [999]}]]}`)
   expect tab.texts(css(".parts .open .setting")) == ["2", "6"]
 }
 
@@ -74,7 +73,7 @@ test "a damaged game costs only its own hat, and the page says so until the next
 }
 
 test "a save that's all soup gives a fresh game and the notice, and having no save gives none" {
-  tab = open_tab("/?hat=1")
+  tab = open_page("/?hat=1")
   expect not tab.is_visible(notice)
   tab.store(:local, "soup-hat", "soup", is_heard: false)
   tab.reload()
@@ -89,10 +88,9 @@ fn sample_without(hat: Int) -> Text {
 }
 
 test "a damaged save that there's no room to set aside is kept, and its games can be played" {
-  tab = open_blank_tab()
-  tab.store(:local, "soup-hat", sample_without(2))
+  tab = open_page("/?hat=2", save: sample_without(2))
   tab.set_storage_full(true)
-  tab.visit("/?hat=2")
+  tab.reload()
   mark_at(tab, [10, 20])
   expect stars_on_rack(tab) == "You have 4 of 60 stars"
   expect tab.stored(:local, "soup-hat") == sample_without(2)
@@ -105,7 +103,7 @@ test "a damaged save that there's no room to set aside is kept, and its games ca
 }
 
 test "an open page follows its save as that's damaged, damaged again and erased" {
-  tab = open_tab("/?hat=1")
+  tab = open_page("/?hat=1")
   for (text, stars) in [(some(sample_without(2)), 4), (some(sample_without(1)), 3), (none, 0)] {
     tab.store(:local, "soup-hat", text)
     expect stars_on_rack(tab) == "You have {stars} of 60 stars"
@@ -129,10 +127,8 @@ test "playing again is a move too, and gives up only that hat's stars from a dam
 
 test "a game is found behind a great many brackets, without hanging the page" {
   set_time_limit(60s)
-  tab = open_blank_tab()
   junk = "[".repeat(300_000) + "]".repeat(300_000)
-  tab.store(:local, "soup-hat", junk + json.encode(sample_progress()))
-  tab.visit("/")
+  tab = open_page(save: junk + json.encode(sample_progress()))
   expect stars_on_rack(tab) == "You have 6 of 60 stars"
 }
 
@@ -140,15 +136,14 @@ test "a save that an earlier version wrote opens as it was, with no notice" {
   pivots = `"crank_pivot":{"column":2,"row":0},"rocker_pivot":{"column":9,"row":4}`
   rods = `"crank":1,"link":8,"rocker":5,"handle":11,"bend":"right"`
   moves = `"peeked":[],"marks":[0,130],"stage":"matching","is_repair_shown":false`
-  tab = open_blank_tab()
-  tab.store(:local, "soup-hat", `{"games":[[20,{"board":{` + "{pivots},{rods}\},{moves}" + "\}]]\}")
-  tab.visit("/?hat=20")
+  save = `{"games":[[20,{"board":{` + "{pivots},{rods}\},{moves}" + "\}]]\}"
+  tab = open_page("/?hat=20", save: save)
   expect tab.texts(css(".parts .setting")) == ["1", "8", "5", "11", "right"]
   expect tab.texts(css(".marks .degrees")) == ["0°", "130°"] and tab.count(css(".damaged")) == 0
 }
 
 test "work on another hat in another tab doesn't disturb a trial, and both are kept" {
-  (first, second) = (open_stopped(), open_tab("/?hat=2"))
+  (first, second) = (open_stopped(), open_page("/?hat=2"))
   copy_first_hat(first)
   first.click("Compare a full turn")
   wait(1s)
@@ -176,7 +171,7 @@ test "a change in another tab calls off a trial of the same hat" {
 test "a tab that missed a dinner doesn't wipe out its stars" {
   elsewhere = open_matched()
   serve_first_hat(elsewhere)
-  tab = open_tab("/?hat=1", browser: "sleepy")
+  tab = open_page("/?hat=1", browser: "sleepy")
   tab.store(:local, "soup-hat", elsewhere.stored(:local, "soup-hat"), is_heard: false)
   tab.click(css(".mark"))
   tab.reload()
@@ -186,7 +181,7 @@ test "a tab that missed a dinner doesn't wipe out its stars" {
 test "a yes to playing again doesn't erase a game that another tab has begun since" {
   first = open_matched()
   serve_first_hat(first)
-  second = open_tab("/?hat=1")
+  second = open_page("/?hat=1")
   for tab in [first, second] { tab.click("Play again") }
   second.click("Break it")
   mark_at(second, [10, 20])

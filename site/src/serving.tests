@@ -1,7 +1,7 @@
-import test_tabs { css, open_tab, wait }
+import test_tabs { css, wait }
 import ./helpers {
-  copy_first_hat, is_centered, open_matched, open_stopped, peg, report, run_trial, serve_first_hat,
-  shape,
+  copy_first_hat, is_centered, open_matched, open_page, open_stopped, peg, report, run_trial,
+  serve_first_hat, shape,
 }
 
 with test_tabs
@@ -95,8 +95,7 @@ test "the right repair feeds the guest" {
 
 // This spoon is 0.58 from the middle of the mouth at 240 degrees, but 0.22 at 239.6.
 test "a spoon that sweeps through the mouth between two whole degrees feeds the guest" {
-  tab = open_tab("/?hat=8")
-  tab.set_frame_rate(10)
+  tab = open_page("/?hat=8")
   tab.type("Crank pivot row", "2")
   for _ in 0..2 { tab.click("Rocker shorter") }
   run_trial(tab, "Compare a full turn")

@@ -1,6 +1,6 @@
 // Each move that's saved, made in a tab whose game may be out of date.
-import test_tabs { BrowserTab, css, open_tab }
-import ./helpers { copy_first_hat, mark_at, peg, report, run_trial, serve_first_hat }
+import test_tabs { BrowserTab, css }
+import ./helpers { copy_first_hat, mark_at, open_page, peg, report, run_trial, serve_first_hat }
 
 with test_tabs
 
@@ -8,8 +8,7 @@ type Move = mark | unmark | resize | undo | peek | compare | move_pivot | ask | 
 
 // Opens the first hat, and plays it until this move can be made.
 fn open_before(move: Move, browser: Str, mark: Int = 90) -> BrowserTab {
-  tab = open_tab("/?hat=1", browser: browser)
-  tab.set_frame_rate(4)
+  tab = open_page("/?hat=1", browser: browser)
   mark_at(tab, [mark])
   tab.click("Link longer")
   if move is :mark | :unmark | :resize | :undo | :peek { return tab }
@@ -54,7 +53,7 @@ fn game_shown(tab: BrowserTab) -> List<Text> {
 test "no move overwrites a game that its tab hasn't seen, and the tab takes up that game" {
   set_time_limit(120s)
   move = each(Move.all)
-  newer = open_tab("/?hat=1", browser: "newer")
+  newer = open_page("/?hat=1", browser: "newer")
   mark_at(newer, [33])
   tab = open_before(move, "sleepy")
   tab.store(:local, "soup-hat", saved_by(newer), is_heard: false)
@@ -69,7 +68,7 @@ test "a move is neither lost nor hidden because its tab missed the work on anoth
   set_time_limit(120s)
   move = each(Move.all)
   (sleepy, awake) = (open_before(move, "sleepy"), open_before(move, "awake"))
-  mark_at(open_tab("/?hat=2", browser: "awake"), [33])
+  mark_at(open_page("/?hat=2", browser: "awake"), [33])
   sleepy.store(:local, "soup-hat", saved_by(awake), is_heard: false)
   before = saved_by(awake)
 

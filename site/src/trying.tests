@@ -1,7 +1,7 @@
 // The best try, and going back to it.
 import test_tabs { BrowserTab, css, wait }
 import ./helpers {
-  copy_first_hat, hatbox, mark_at, notes, open_at, open_parts, open_rack, report, run_trial,
+  copy_first_hat, hatbox, mark_at, notes, open_page, open_parts, open_rack, report, run_trial,
   serve_first_hat,
 }
 import ./rules/linkage { Rod }
@@ -39,7 +39,7 @@ fn take_from_rack(tab: BrowserTab, hat: Int) {
 
 test "the first hat's best try, from its first comparison to playing it again" {
   set_time_limit(120s)
-  tab = open_at("/")
+  tab = open_page()
   expect_no_best(tab)
   compare(tab)
   expect_best(tab, "5.27")
@@ -89,7 +89,7 @@ test "the first hat's best try, from its first comparison to playing it again" {
 
 test "going back restores pivots and rods and keeps the focus, and another hat forgets the try" {
   set_time_limit(120s)
-  tab = open_at("/?hat=9")
+  tab = open_page("/?hat=9")
   compare(tab)
   expect_best(tab, "3.12")
   set_rod(tab, :handle, 9)
@@ -116,7 +116,7 @@ test "going back restores pivots and rods and keeps the focus, and another hat f
 }
 
 test "the earlier of two level tries stays, and going back calls off a comparison" {
-  tab = open_at("/?hat=3")
+  tab = open_page("/?hat=3")
   set_rod(tab, :link, 6)
   for spoon in [8, 6] {
     set_rod(tab, :handle, spoon)
@@ -139,7 +139,7 @@ test "the earlier of two level tries stays, and going back calls off a compariso
 
 test "a made hat has a best try too, which doesn't put it in the hatbox" {
   set_time_limit(120s)
-  tab = open_at("/?code=bvtnnkcxlwwq")
+  tab = open_page("/?code=bvtnnkcxlwwq")
   expect length_shown(tab, :handle) == 7
   compare(tab)
   expect_best(tab, "1.00")
@@ -153,7 +153,7 @@ test "a made hat has a best try too, which doesn't put it in the hatbox" {
 
 // Hat 1, whose best try is its start, with the link lengthened since.
 fn open_after_a_try() -> BrowserTab {
-  tab = open_at("/?hat=1")
+  tab = open_page("/?hat=1")
   compare(tab)
   tab.click("Link longer")
   expect_best(tab, "5.27")
@@ -188,7 +188,7 @@ test "a peek in any tab rules out a best try that had the part wrong, and the ne
   compare(tab)
   expect_best(tab, "5.27")
 
-  peeking = if each(true, false) { tab } else { open_at("/?hat=1") }
+  peeking = if each(true, false) { tab } else { open_page("/?hat=1") }
   for button in ["Peek at the crank", "Show me", "Link longer"] { peeking.click(button) }
   expect_best(tab, "6.65")
   tab.click(back)
@@ -202,7 +202,7 @@ test "a peek in any tab rules out a best try that had the part wrong, and the ne
 test "the best try outlasts another tab's moves, but not its match or its new game" {
   set_time_limit(120s)
   tab = open_after_a_try()
-  other = open_at("/?hat=1")
+  other = open_page("/?hat=1")
   expect_no_best(other)
   mark_at(other, [90])
   other.click("Crank shorter")
@@ -221,7 +221,7 @@ test "the best try outlasts another tab's moves, but not its match or its new ga
 
 test "going back doesn't overwrite a game that its tab hasn't seen" {
   tab = open_after_a_try()
-  newer = open_at("/?hat=1", browser: "newer")
+  newer = open_page("/?hat=1", browser: "newer")
   newer.click("Crank shorter")
   save = newer.stored(:local, "soup-hat") else panic("there's no save")
   tab.store(:local, "soup-hat", save, is_heard: false)
@@ -243,7 +243,7 @@ test "the best try outlasts a visit to the workshop" {
 }
 
 test "neither a comparison that's stopped nor a dinner that misses is a try" {
-  tab = open_at("/?hat=1")
+  tab = open_page("/?hat=1")
   tab.click("Compare a full turn")
   wait(2s)
   tab.click("Stop")
@@ -257,7 +257,7 @@ test "neither a comparison that's stopped nor a dinner that misses is a try" {
 }
 
 test "the help explains the button" {
-  tab = open_at("/")
+  tab = open_page()
   tab.click("How to play")
   expect tab.has_text(css("dialog"), back)
 }
@@ -269,7 +269,7 @@ fn question(tab: BrowserTab) -> List<Text> { tab.texts(css("dialog :is(h2, p)"))
 
 test "a peek warns that it may cost the best try, and only a yes does" {
   set_time_limit(120s)
-  tab = open_at("/?hat=9")
+  tab = open_page("/?hat=9")
   tab.click("Peek at the crank")
   expect question(tab) == ["Peek at the hat's crank?", price]
   tab.click("Cancel")
@@ -289,7 +289,7 @@ test "a peek warns that it may cost the best try, and only a yes does" {
 }
 
 test "the warning is the same if the best try has the part right" {
-  tab = open_at("/?hat=1")
+  tab = open_page("/?hat=1")
   tab.click("Crank shorter")
   compare(tab)
   tab.click("Peek at the crank")
@@ -300,7 +300,7 @@ test "the warning is the same if the best try has the part right" {
 
 test "a free peek warns too" {
   set_time_limit(120s)
-  tab = open_at("/?hat=9")
+  tab = open_page("/?hat=9")
   for button in ["Peek at the crank", "Show me", "Peek at the rocker", "Show me"] {
     tab.click(button)
   }
@@ -311,7 +311,7 @@ test "a free peek warns too" {
 }
 
 test "the warning is added if the first try ends while the question is open" {
-  tab = open_at("/?hat=1")
+  tab = open_page("/?hat=1")
   tab.click("Compare a full turn")
   tab.press_in("Peek at the crank", "enter")
   expect question(tab) == ["Peek at the hat's crank?", price]

@@ -1,6 +1,6 @@
 // From the workshop to a friend's browser.
 import test_tabs { BrowserTab, css }
-import ./helpers { crank_hat, notes, open_at, open_parts, open_workshop, rocker_hat }
+import ./helpers { crank_hat, notes, open_page, open_parts, rocker_hat }
 
 with test_tabs
 
@@ -13,7 +13,7 @@ fn wrap_up(tab: BrowserTab) -> Text {
 }
 
 test "a wrapped hat's address can be copied, and gives that hat here and in a new browser" {
-  tab = open_workshop()
+  tab = open_page("/?workshop")
   tab.click("Hide the crank")
   expect wrap_up(tab) == crank_hat
   tab.click("Copy the address")
@@ -21,14 +21,14 @@ test "a wrapped hat's address can be copied, and gives that hat here and in a ne
   expect tab.stored(:local, "soup-hat") is none
 
   tab.click("Play it")
-  for player in [tab, open_at(crank_hat, browser: "friend")] {
+  for player in [tab, open_page(crank_hat, browser: "friend")] {
     expect player.address() == crank_hat and player.count(css("dialog, .lifted")) == 0
     expect notes(player) == "E2 I3 2 3 5 8 right" and open_parts(player) == ["Crank"]
   }
 }
 
 test "a draft gets the same address however it was reached" {
-  tab = open_workshop()
+  tab = open_page("/?workshop")
   ticks = ["Hide the rocker", "Hide the rocker pivot"]
   for tick in each(ticks.list(), ticks.reversed()) { tab.click(tick) }
   tab.type("Crank pivot column", "B")
@@ -42,10 +42,10 @@ test "a draft gets the same address however it was reached" {
 }
 
 test "the address is that of the draft as it was wrapped, until it's wrapped again" {
-  tab = open_workshop()
+  tab = open_page("/?workshop")
   tab.click("Hide the crank")
   _ = wrap_up(tab)
-  other = open_workshop()
+  other = open_page("/?workshop")
   for tick in ["Hide the crank", "Hide the elbow"] { other.click(tick) }
   expect tab.has_text(css("dialog .address"), crank_hat)
   tab.click("Close")
@@ -54,7 +54,7 @@ test "the address is that of the draft as it was wrapped, until it's wrapped aga
 }
 
 test "undoing the only tick disables the button, and leaves the focus with the checks" {
-  tab = open_workshop()
+  tab = open_page("/?workshop")
   tab.click("Hide the crank")
   tab.press_in("Wrap it up", "ctrl+z")
   expect tab.is_disabled("Wrap it up") and tab.is_focused(css(".checking"))
