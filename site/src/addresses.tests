@@ -1,8 +1,8 @@
 // Hats that come in an address.
 import test_tabs { css, wait }
 import ./helpers {
-  copy_first_hat, crank_hat, hatbox, mark_at, notes, open_page, open_parts, open_rack, report,
-  rocker_hat, run_trial,
+  copy_first_hat, crank_hat, hatbox, mark_at, marks, notes, open_page, open_parts, open_rack,
+  report, rocker_hat, run_trial, saved_by,
 }
 
 with test_tabs
@@ -71,7 +71,7 @@ test "a code that's cut short, changed or forged isn't a hat, and changes nothin
   set_time_limit(120s)
   tab = open_page(crank_hat)
   mark_at(tab, [90])
-  saved = tab.stored(:local, "soup-hat")
+  saved = saved_by(tab)
 
   // The last two are well spelled, but one doesn't fit the limits and the other hides nothing.
   var addresses: List<Text> = [
@@ -90,7 +90,7 @@ test "a code that's cut short, changed or forged isn't a hat, and changes nothin
     tab.visit(address)
     tab.press("m")
     expect (address, tab.is_visible(refusal), tab.count(css("#hat"))) == (address, true, 0)
-    expect tab.stored(:local, "soup-hat") == saved
+    expect saved_by(tab) == saved
   }
 
   tab.click("Open the rack")
@@ -116,6 +116,6 @@ test "a copy of a hat on the rack has a game of its own" {
   mark_at(original, [10])
   mark_at(copied, [20])
   for tab in [original, copied] { tab.reload() }
-  expect original.texts(css(".marks .degrees")) == ["10°"]
-  expect copied.texts(css(".marks .degrees")) == ["20°"]
+  expect marks(original) == ["10°"]
+  expect marks(copied) == ["20°"]
 }

@@ -1,6 +1,7 @@
 import test_tabs { css, wait }
 import ./helpers {
-  mark_at, open_matched, open_page, open_stopped, peg, real_frames, rocker_hat, serve_first_hat,
+  hold, mark_at, marks, open_matched, open_page, open_stopped, peg, real_frames, rocker_hat,
+  saved_by, serve_first_hat, take_from_rack,
 }
 
 with test_tabs
@@ -20,9 +21,7 @@ test "the crank turns until it's stopped, and then stays put" {
 
 test "the wheel on the hat follows the pointer only while it's held" {
   tab = open_page()
-  tab.point_at(css("#hat"), -2.0, 3.2)
-  tab.pointer_down()
-  tab.point_at(css("#hat"), -3.2, 15.0)
+  hold(tab, from: (-2.0, 3.2), to: (-3.2, 15.0), picture: "#hat")
   expect tab.value("Crank angle") == "180"
   tab.pointer_up()
   tab.point_at(css("#hat"), 10.0, 3.2)
@@ -70,7 +69,7 @@ test "the keys do what the help says" {
   tab.click("To the workbench")
 
   tab.press("m")
-  expect tab.texts(css(".marks .degrees")) == ["0°"]
+  expect marks(tab) == ["0°"]
   tab.press("t")
   expect tab.is_visible("Stop")
   tab.click("Link longer")
@@ -82,16 +81,14 @@ test "the keys do what the help says" {
 
 test "the key for a mark does nothing once the felt is off" {
   tab = open_matched()
-  saved = tab.stored(:local, "soup-hat")
+  saved = saved_by(tab)
   tab.press("m")
-  expect tab.is_visible("Stop") and tab.stored(:local, "soup-hat") == saved
+  expect tab.is_visible("Stop") and saved_by(tab) == saved
 }
 
 test "Escape puts back a pivot that's being dragged" {
   tab = open_page("/?hat=5")
-  tab.point_at(css("#pegboard"), 2.0, 4.0)
-  tab.pointer_down()
-  tab.point_at(css("#pegboard"), 5.0, 1.0)
+  hold(tab, from: (2.0, 4.0), to: (5.0, 1.0))
   tab.press("escape")
   tab.pointer_up()
   expect peg(tab, "rocker") == "2 4"
@@ -103,8 +100,7 @@ test "the crank waits to be turned, for someone who prefers less motion" {
   tab.visit("/")
   wait(1s)
   expect tab.value("Crank angle") == "0"
-  tab.click("Hat 1 of 20")
-  tab.click("Hat 2, 0 stars")
+  take_from_rack(tab, 2)
   wait(1s)
   expect tab.is_visible("No. 2") and tab.value("Crank angle") == "0"
 }

@@ -1,17 +1,10 @@
 // Changing the linkage on the pegboard. The coordinates were worked out apart from this program, by
 // the law of cosines.
-import test_tabs { BrowserTab, css, role }
-import ./helpers { open_page, open_stopped, peg, report, run_trial, shape }
+import test_tabs { css, role }
+import ./helpers { drag, hold, open_page, open_stopped, peg, report, run_trial, shape }
 import ./views/words { column_name }
 
 with test_tabs
-
-fn drag(tab: BrowserTab, from: (F64, F64), to: (F64, F64)) {
-  tab.point_at(css("#pegboard"), from.0, from.1)
-  tab.pointer_down()
-  tab.point_at(css("#pegboard"), to.0, to.1)
-  tab.pointer_up()
-}
 
 test "only the parts that the notes leave out can be changed" {
   tab = open_stopped()
@@ -55,9 +48,7 @@ test "a rod is from 1 to 12 long" {
 
 test "a drag is shown as it goes, stays on the board, and is one step to undo" {
   tab = open_page("/?hat=5")
-  tab.point_at(css("#pegboard"), 2.0, 4.0)
-  tab.pointer_down()
-  tab.point_at(css("#pegboard"), 3.2, 1.9)
+  hold(tab, from: (2.0, 4.0), to: (3.2, 1.9))
   expect peg(tab, "rocker") == "3 2"
   tab.point_at(css("#pegboard"), -4.0, 15.0)
   tab.pointer_up()
@@ -112,10 +103,7 @@ test "the crank pivot can be dragged away from the hole beside the rocker pivot"
   tab = open_page("/?hat=17")
   tab.type("Rocker pivot column", "F")
   tab.type("Rocker pivot row", "3")
-  tab.point_at(css("#pegboard"), 4.0, 2.0)
-  tab.pointer_down()
-  tab.point_at(css("#pegboard"), 1.0, 1.0)
-  tab.pointer_up()
+  drag(tab, from: (4.0, 2.0), to: (1.0, 1.0))
   expect (peg(tab, "crank"), peg(tab, "rocker")) == ("1 1", "5 2")
 }
 
@@ -128,9 +116,7 @@ test "a press picks up the pivot that it's on, however near the other is" {
     tab.type("Rocker pivot row", "{3 + down}")
     apart = F64(across).hypot(F64(down))
     for (pivot, share) in [("crank", 0.4 / apart), ("rocker", 1.0 - 0.4 / apart)] {
-      tab.point_at(css("#pegboard"), 4.0 + F64(across) * share, 2.0 + F64(down) * share)
-      tab.pointer_down()
-      tab.point_at(css("#pegboard"), 10.0, 5.0)
+      hold(tab, from: (4.0 + F64(across) * share, 2.0 + F64(down) * share), to: (10.0, 5.0))
       expect peg(tab, pivot) == "10 5"
       tab.press("escape")
       tab.pointer_up()

@@ -1,7 +1,9 @@
 // Each way in which one game of a save can be damaged, while the others are whole.
 import json
 import test_tabs { BrowserTab, css }
-import ./helpers { mark_at, open_page, open_rack }
+import ./helpers {
+  mark_at, open_page, open_rack, saved_by, set_aside_by, store_save, take_from_rack,
+}
 import ./rules/progress { Progress }
 import ./rules/samples { sample_progress, saved_entries, written }
 
@@ -32,15 +34,13 @@ test "whatever is wrong with one game, the others are shown and go on being save
 
   tab = open_page("/?hat=4", save: if arrival == :before_opening { some(damaged) } else { none })
   was_told = tab.count(css(".damaged")) == 1
-  if arrival != :before_opening {
-    tab.store(:local, "soup-hat", damaged, is_heard: arrival == :heard)
-  }
+  if arrival != :before_opening { store_save(tab, damaged, is_heard: arrival == :heard) }
 
   mark_at(tab, [45])
-  expect tab.count(css(".damaged")) == 0 and tab.stored(:local, "soup-hat.unread") == damaged
-  kept = json.decode<Progress>(tab.stored(:local, "soup-hat") else "")
+  expect tab.count(css(".damaged")) == 0 and set_aside_by(tab) == damaged
+  kept = json.decode<Progress>(saved_by(tab))
   expect kept.games.get(4)?.marks == [45]
-  tab.click("Hat 4 of 20")
+  open_rack(tab)
   for number, game in sample_progress().games {
     expect kept.games.get(number) == if number == victim { none } else { some(game) }
     stars = if number == victim { 0 } else { 4 - number }
@@ -88,18 +88,14 @@ test "whatever a page has seen before, it shows what a reload would, and keeps e
   damaged = save_of(entries[..2] + [entries[2].replace("[90,", "[999,")])
 
   tab = open_with(past, hat)
-  if meeting is :back | :forward {
-    open_rack(tab)
-    tab.click("Hat 5, 0 stars")
-  }
+  if meeting is :back | :forward { take_from_rack(tab, 5) }
 
   if meeting == :forward {
-    open_rack(tab)
-    tab.click("Hat {hat}, 0 stars")
+    take_from_rack(tab, hat)
     tab.back()
   }
 
-  tab.store(:local, "soup-hat", damaged, is_heard: meeting == :heard)
+  store_save(tab, damaged, is_heard: meeting == :heard)
   if meeting == :back { tab.back() }
   if meeting == :forward { tab.forward() }
   if meeting != :unheard {
@@ -109,22 +105,21 @@ test "whatever a page has seen before, it shows what a reload would, and keeps e
 
   // Only a page that hasn't heard of hat 1's dinner can still mark it.
   if hat == 3 or meeting == :unheard { mark_at(tab, [45]) }
-  saved = tab.stored(:local, "soup-hat") else ""
+  saved = saved_by(tab)
   expect saved.contains(entries[0]) and saved.contains(entries[1])
   if hat == 1 {
     expect tab.name_of(css(".dinner .stars")) == "3 of 3 stars"
   } else {
     expect json.decode<Progress>(saved).games[3].marks.has(45)
-    expect tab.count(css(".damaged")) == 0 and tab.stored(:local, "soup-hat.unread") == damaged
+    expect tab.count(css(".damaged")) == 0 and set_aside_by(tab) == damaged
   }
 }
 
 test "a notice lasts until the page's own move, or until it comes back to a save that's whole" {
   set_time_limit(120s)
   tab = open_with(:damaged_save, 4)
-  open_rack(tab)
-  tab.click("Hat 5, 0 stars")
-  tab.store(:local, "soup-hat", json.encode(sample_progress()))
+  take_from_rack(tab, 5)
+  store_save(tab, json.encode(sample_progress()))
   expect tab.count(css(".damaged")) == 1
   tab.back()
   expect tab.count(css(".damaged")) == 0

@@ -1,16 +1,14 @@
 // Changing the draft in the workshop.
 import test_tabs { BrowserTab, css, wait }
-import ./helpers { copy_first_hat, mark_at, notes, open_page, open_rack }
+import ./helpers {
+  copy_first_hat, hold, mark_at, marks, notes, open_page, open_rack, peg, saved_by,
+}
 
 with test_tabs
 
 const first_draft = "E2 I3 1 3 5 8 right"
 
 fn ticked(tab: BrowserTab) -> List<Text> { tab.texts(css(".parts li:has(input:checked) .name")) }
-
-fn drawn_peg(tab: BrowserTab, pivot: Str) -> List<Text?> {
-  ["cx", "cy"].map(name => tab.attribute(css("#draft .peg-{pivot}"), name))
-}
 
 test "the rack leads to the workshop, where the crank turns the first draft with the felt off" {
   tab = open_page()
@@ -19,7 +17,7 @@ test "the rack leads to the workshop, where the crank turns the first draft with
   tab.click("Make a hat")
   expect tab.address() == "/?workshop" and tab.count(css("dialog, .cover")) == 0
   expect notes(tab) == first_draft and ticked(tab) == []
-  expect drawn_peg(tab, "crank") == ["4", "1"] and tab.count(css("#draft .guest")) == 1
+  expect peg(tab, "crank", picture: "#draft") == "4 1" and tab.count(css("#draft .guest")) == 1
   crank_was = tab.attribute(css("#draft .bar-crank"), "d")
   wait(1s)
   expect tab.attribute(css("#draft .bar-crank"), "d") != crank_was
@@ -57,10 +55,8 @@ test "every part can be changed or hidden, undone and redone, and outlasts a rel
 test "a pivot can be dragged or nudged, and Escape puts back one that's held" {
   tab = open_page("/?workshop")
   for is_dropped in [false, true] {
-    tab.point_at(css("#draft"), 4.3, 1.3)
-    tab.pointer_down()
-    tab.point_at(css("#draft"), 2.3, 4.3)
-    expect drawn_peg(tab, "crank") == ["2", "4"] and notes(tab).starts_with("C5 I3")
+    hold(tab, from: (4.3, 1.3), to: (2.3, 4.3), picture: "#draft")
+    expect peg(tab, "crank", picture: "#draft") == "2 4" and notes(tab).starts_with("C5 I3")
     if not is_dropped { tab.press("escape") }
     tab.pointer_up()
     expect notes(tab).starts_with(if is_dropped { "C5 I3" } else { "E2 I3" })
@@ -90,14 +86,14 @@ test "nothing that's pressed in the workshop reaches the hat that was left, or i
   tab = open_page("/?hat=1")
   mark_at(tab, [90])
   copy_first_hat(tab)
-  saved = tab.stored(:local, "soup-hat")
+  saved = saved_by(tab)
   tab.click("Compare a full turn")
   open_rack(tab)
   tab.click("Make a hat")
   for key in ["m", "ctrl+z", "ctrl+z", "ctrl+shift+z"] { tab.press(key) }
   tab.click("Link longer")
   wait(5s)
-  expect tab.stored(:local, "soup-hat") == saved
+  expect saved_by(tab) == saved
   tab.back()
   expect notes(tab) == "F3 A1 1 5 8 6 left" and tab.is_visible("Compare a full turn")
 }
@@ -120,7 +116,7 @@ test "a draft that can't be read gives way to the first, and costs no game" {
   tab.visit("/?workshop")
   expect notes(tab) == first_draft and tab.count(css(".damaged")) == 0
   tab.visit("/?hat=1")
-  expect tab.texts(css(".marks .degrees")) == ["90°"]
+  expect marks(tab) == ["90°"]
 }
 
 test "the key for Undo works from a tick or a pivot's list" {

@@ -2,8 +2,8 @@
 import json
 import test_tabs { BrowserTab, css }
 import ./helpers {
-  crank_hat, hatbox, mark_at, open_matched, open_page, open_rack, rocker_hat, run_trial,
-  serve_first_hat,
+  crank_hat, hatbox, mark_at, marks, open_matched, open_page, open_rack, rocker_hat, run_trial,
+  saved_by, serve_first_hat, set_aside_by, store_save,
 }
 import ./rules/code { Design, code_for }
 import ./rules/dealer { Shelf }
@@ -19,8 +19,6 @@ const elbow_name = "Peppery Cloche 8084"
 const elbow_hat = "/?code=crlqhswwrblv"
 
 fn names(tab: BrowserTab) -> List<Text> { hatbox(tab).map(row => "{row.cut(':').0}") }
-
-fn marks(tab: BrowserTab) -> List<Text> { tab.texts(css(".marks .degrees")) }
 
 fn mark_on(tab: BrowserTab, address: Str, angle: Int) {
   tab.visit(address)
@@ -48,12 +46,12 @@ test "the hatbox lists the latest begun first, and a damaged game there costs on
     "{crank_name}: Homemade, 1 hidden part, 0 of 3 stars",
   ]
 
-  damaged = (tab.stored(:local, "soup-hat") else "").replace("[200]", "[999]")
-  tab.store(:local, "soup-hat", damaged, is_heard: false)
+  damaged = saved_by(tab).replace("[200]", "[999]")
+  store_save(tab, damaged, is_heard: false)
   tab.visit(crank_hat)
   expect tab.count(css(".damaged")) == 1 and marks(tab) == ["90°"] and names(tab) == [crank_name]
   mark_at(tab, [100])
-  expect tab.stored(:local, "soup-hat.unread") == damaged
+  expect set_aside_by(tab) == damaged
   tab.reload()
   open_rack(tab)
   expect tab.is_visible("Hat 1, 3 stars") and marks(tab) == ["90°", "100°"]
@@ -117,23 +115,23 @@ test "neither a move nor a yes overwrites a game that its tab hasn't seen" {
   (tab, newer) = (open_page(crank_hat), open_page(crank_hat, browser: "newer"))
   mark_at(tab, [10])
   mark_at(newer, [33])
-  saved = newer.stored(:local, "soup-hat")
+  saved = saved_by(newer)
   (is_throwing, is_heard) = each((false, false), (true, false), (true, true))
   if is_throwing { ask_to_throw_away(tab, crank_name) }
-  tab.store(:local, "soup-hat", saved, is_heard: is_heard)
+  store_save(tab, saved, is_heard: is_heard)
   if is_throwing { tab.click("Throw it away") } else { mark_at(tab, [20]) }
-  expect tab.stored(:local, "soup-hat") == saved and marks(tab) == ["33°"]
+  expect saved_by(tab) == saved and marks(tab) == ["33°"]
 }
 
 test "a game whose serial is damaged is said to be lost, and isn't taken for another hat's" {
   set_time_limit(120s)
   tab = open_with_three_games()
-  damaged = (tab.stored(:local, "soup-hat") else "").replace("[96087346361772,", "[96087346861772,")
-  tab.store(:local, "soup-hat", damaged, is_heard: false)
+  damaged = saved_by(tab).replace("[96087346361772,", "[96087346861772,")
+  store_save(tab, damaged, is_heard: false)
   tab.reload()
   expect tab.count(css(".damaged")) == 1 and marks(tab) == [] and names(tab) == [crank_name]
   mark_at(tab, [100])
-  expect tab.stored(:local, "soup-hat.unread") == damaged
+  expect set_aside_by(tab) == damaged
   tab.reload()
   expect tab.count(css(".damaged")) == 0 and names(tab) == [rocker_name, crank_name]
 }
@@ -143,10 +141,10 @@ test "a hatbox of twenty thousand games draws only those in sight, and scrolls t
   set_time_limit(120s)
   tab = open_page(crank_hat)
   mark_at(tab, [90])
-  (opening, rest) = (tab.stored(:local, "soup-hat") else "").cut_text("[22565617462256,")
+  (opening, rest) = saved_by(tab).cut_text("[22565617462256,")
   game = rest?.strip_suffix("]]}") else panic("it isn't saved as expected")
   entries = List.filled_by(20_000, index => "[{22_565_617_462_256 + index * 29_501},{game}]")
-  tab.store(:local, "soup-hat", "{opening}{entries.join(",")}]\}")
+  store_save(tab, "{opening}{entries.join(",")}]\}")
   open_rack(tab)
   expect 1 <= tab.count(css(".hatbox button")) < 100
     and tab.count(css(".hatbox [aria-current=page]")) == 0
@@ -159,8 +157,8 @@ test "a game whose address deals no hat isn't offered, and can be thrown away" {
   tab = open_page("/?hat=1")
   mark_at(tab, [90])
   mark_on(tab, crank_hat, 90)
-  saved = tab.stored(:local, "soup-hat") else ""
-  tab.store(:local, "soup-hat", saved.replace("[[1,", "[[29501,"), is_heard: false)
+  saved = saved_by(tab)
+  store_save(tab, saved.replace("[[1,", "[[29501,"), is_heard: false)
   tab.reload()
   open_rack(tab)
   expect tab.count(css(".hatbox a")) == 1 and tab.count(css(".hatbox .stars")) == 1
@@ -170,7 +168,7 @@ test "a game whose address deals no hat isn't offered, and can be thrown away" {
   tab.click("Throw away this game")
   tab.click("Throw it away")
   expect tab.count(css(".hatbox li:has(button)")) == 1
-  left = tab.stored(:local, "soup-hat") else ""
+  left = saved_by(tab)
   expect not left.contains("29501") and saved.ends_with(left[`{"games":[`.size..])
   tab.click(css(".hatbox a"))
   expect tab.address() == crank_hat and marks(tab) == ["90°"]
@@ -195,7 +193,7 @@ test "whatever a game is saved under, it has a link and stars exactly if its add
   is_hat = not tab.is_visible("That address isn't a hat.")
   expect is_hat == ((notes, hidden) == drafts[0])
 
-  tab.store(:local, "soup-hat", json.encode(sample_progress()).replace("[[1,", "[[{serial},"))
+  store_save(tab, json.encode(sample_progress()).replace("[[1,", "[[{serial},"))
   open_rack(tab)
   expect tab.count(css(".hatbox :is(a, .stars)")) == if is_hat { 2 } else { 0 }
   expect tab.is_visible("This isn't a hat.") == not is_hat and tab.count(css(".hatbox button")) == 1

@@ -21,7 +21,7 @@ pub fn open_page(
   tab = open_blank_tab(browser: browser)
   if device == :touch_phone { tab.add_touch_screen() }
   if device != :desktop { tab.resize(390, 800) }
-  if save is not none { tab.store(:local, "soup-hat", save) }
+  if save is not none { store_save(tab, save) }
   tab.set_frame_rate(frame_rate)
   tab.visit(address)
   tab
@@ -48,9 +48,9 @@ pub fn shape(tab: BrowserTab, selector: Str) -> Text {
   tab.attribute(css(selector), "d") else panic("it isn't a path")
 }
 
-// The column and the row in which the pegboard draws a pivot, counting from 0.
-pub fn peg(tab: BrowserTab, pivot: Str) -> Text {
-  target = css("#pegboard .peg-{pivot}")
+// The column and the row in which a picture draws a pivot, counting from 0.
+pub fn peg(tab: BrowserTab, pivot: Str, picture: Str = "#pegboard") -> Text {
+  target = css("{picture} .peg-{pivot}")
   "{tab.attribute(target, "cx") else ""} {tab.attribute(target, "cy") else ""}"
 }
 
@@ -59,6 +59,20 @@ pub fn mark_at(tab: BrowserTab, angles: [Int]) {
     tab.type("Crank angle", "{angle}")
     tab.click(css(".mark"))
   }
+}
+
+pub fn marks(tab: BrowserTab) -> List<Text> { tab.texts(css(".marks .degrees")) }
+
+// Presses on one spot of a picture and moves to another, without letting go.
+pub fn hold(tab: BrowserTab, from: (F64, F64), to: (F64, F64), picture: Str = "#pegboard") {
+  tab.point_at(css(picture), from.0, from.1)
+  tab.pointer_down()
+  tab.point_at(css(picture), to.0, to.1)
+}
+
+pub fn drag(tab: BrowserTab, from: (F64, F64), to: (F64, F64), picture: Str = "#pegboard") {
+  hold(tab, from, to, picture: picture)
+  tab.pointer_up()
 }
 
 pub fn copy_first_hat(tab: BrowserTab) {
@@ -76,14 +90,6 @@ pub fn report(tab: BrowserTab) -> Text { tab.texts(css(".report")).join("") }
 pub fn serve_first_hat(tab: BrowserTab) {
   tab.type("Rocker pivot row", "3")
   run_trial(tab, "Serve dinner")
-}
-
-// Whether the circle that the selector finds is centered here, to a hundredth of a hole.
-pub fn is_centered(tab: BrowserTab, selector: Str, x: F64, y: F64) -> Bool {
-  [("cx", x), ("cy", y)].all(((name, expected)) => {
-    written = tab.attribute(css(selector), name) else return false
-    written.to_float() is some(actual) and actual.is_near(expected, 0.01)
-  })
 }
 
 // E2, I3, crank 1, link 3, rocker 5, spoon 8, right, with the crank hidden.
@@ -121,3 +127,29 @@ pub fn hatbox(tab: BrowserTab) -> List<Text> {
 }
 
 pub fn open_rack(tab: BrowserTab) { tab.click(css(".masthead button:first-of-type")) }
+
+pub fn take_from_rack(tab: BrowserTab, hat: Int, stars: Int = 0) {
+  open_rack(tab)
+  tab.click("Hat {hat}, {stars.with_noun("star", "stars")}")
+}
+
+pub fn stars_on_rack(tab: BrowserTab) -> Text {
+  open_rack(tab)
+  total = tab.texts(css(".total")).join("")
+  tab.click("Close")
+  total.cut('.').0
+}
+
+pub const save_key = "soup-hat"
+
+pub fn saved_by(tab: BrowserTab) -> Text {
+  tab.stored(:local, save_key) else panic("there's no save")
+}
+
+// The damaged save, once a move has set it aside.
+pub fn set_aside_by(tab: BrowserTab) -> Text? { tab.stored(:local, "{save_key}.unread") }
+
+// Saves as another tab would. A tab that's frozen, or kept for the Back button, doesn't hear of it.
+pub fn store_save(tab: BrowserTab, text: Str?, is_heard: Bool = true) {
+  tab.store(:local, save_key, text, is_heard: is_heard)
+}

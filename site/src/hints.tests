@@ -1,5 +1,5 @@
 import test_tabs { css, wait }
-import ./helpers { mark_at, open_matched, open_page, open_stopped, report }
+import ./helpers { mark_at, open_matched, open_page, open_stopped, report, take_from_rack }
 import ./model { along_link, hidden }
 import ./pictures { expect_centered, expect_line, expect_moved_to }
 
@@ -52,8 +52,7 @@ test "sight lines measure with the player's parts, and so don't give away the ha
 
 test "going back to another hat drops the question, and spends no star on either" {
   tab = open_page("/?hat=17")
-  tab.click("Hat 17 of 20")
-  tab.click("Hat 18, 0 stars")
+  take_from_rack(tab, 18)
   tab.click("Peek at the link")
   tab.back()
   expect tab.count(css("dialog")) == 0

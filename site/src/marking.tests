@@ -1,6 +1,7 @@
 // Marking the spoon. The places and gaps were worked out apart from this program.
 import test_tabs { css, wait }
-import ./helpers { is_centered, mark_at, open_stopped, shape }
+import ./helpers { mark_at, marks, open_stopped, shape }
+import ./pictures { expect_centered }
 
 with test_tabs
 
@@ -13,7 +14,7 @@ test "a mark is where the hat's spoon landed, in all three pictures" {
   }
 
   expect shape(tab, "#close-up .string") == "M2.36 12.38L0.54 12.11"
-  expect is_centered(tab, "#close-up .own-spot", 0.54, 12.11)
+  expect_centered(tab, "#close-up .own-spot", (0.54, 12.11))
   tab.click(css(".marks .visit"))
   expect tab.value("Crank angle") == "90"
 }
@@ -22,7 +23,7 @@ test "the gaps follow the pegboard" {
   tab = open_stopped()
   expect tab.has_text(css(".tip"), "No marks yet")
   mark_at(tab, [200, 0, 90])
-  expect tab.texts(css(".marks .degrees")) == ["0°", "90°", "200°"]
+  expect marks(tab) == ["0°", "90°", "200°"]
   expect tab.texts(css(".marks .gap")) == ["0.06", "1.84", "4.82"]
   expect tab.texts(css(".marks .hit .degrees")) == ["0°"]
   expect tab.texts(css("[aria-current=step] strong")) == ["2. Build"]
@@ -41,7 +42,7 @@ test "marking stops a running crank, and the same angle can't be marked twice" {
   wait(1s)
   tab.click(css(".mark"))
   wait(1s)
-  expect tab.texts(css(".marks .degrees")) == tab.texts(css(".angle"))
+  expect marks(tab) == tab.texts(css(".angle"))
   tab.click(css(".mark"))
   expect tab.texts(css(".mark")) == ["Marked. Try another angle"]
     and tab.count(css(".marks li")) == 1
@@ -55,7 +56,7 @@ test "when the pins run out, removing a mark frees one" {
   tab.click("Remove the mark at 30°")
   expect tab.texts(css(".mark")) == ["Mark the spoon (1 pin left)"]
   tab.click(css(".mark"))
-  expect tab.texts(css(".marks .degrees")).join(" ") == "0° 10° 20° 40° 50° 60° 70° 80°"
+  expect marks(tab).join(" ") == "0° 10° 20° 40° 50° 60° 70° 80°"
 }
 
 test "removing the only mark moves the focus to the button that marks the spoon" {
@@ -64,7 +65,7 @@ test "removing the only mark moves the focus to the button that marks the spoon"
   tab.press_in("Remove the mark at 0°", "enter")
   expect tab.is_focused(css(".mark")) and tab.count(css(".marks li")) == 0
   tab.press("enter")
-  expect tab.texts(css(".marks .degrees")) == ["0°"]
+  expect marks(tab) == ["0°"]
 }
 
 test "whichever mark is removed, and however, the focus goes to the list or else to the button" {

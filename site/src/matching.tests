@@ -1,6 +1,6 @@
 import test_tabs { css, wait }
 import ./helpers {
-  copy_first_hat, mark_at, open_page, open_stopped, real_frames, report, run_trial, shape,
+  copy_first_hat, hold, mark_at, open_page, open_stopped, real_frames, report, run_trial, shape,
 }
 import ./model { hidden, start }
 import ./pictures { expect_framed, path_of }
@@ -87,9 +87,7 @@ test "the hat's own path shows only during a trial" {
 test "a trial that's asked for in the middle of dragging a jam free doesn't erase Undo" {
   tab = open_page("/?hat=5")
   tab.type("Rocker pivot column", "A")
-  tab.point_at(css("#pegboard"), 0.0, 4.0)
-  tab.pointer_down()
-  tab.point_at(css("#pegboard"), 3.0, 4.0)
+  hold(tab, from: (0.0, 4.0), to: (3.0, 4.0))
   tab.press_in("Compare a full turn", "enter")
   tab.pointer_up()
   wait(5s)

@@ -1,6 +1,7 @@
 import test_tabs { css, wait }
 import ./helpers {
-  copy_first_hat, mark_at, open_matched, open_page, open_stopped, report, serve_first_hat,
+  copy_first_hat, mark_at, marks, open_matched, open_page, open_rack, open_stopped, report,
+  serve_first_hat, take_from_rack,
 }
 
 with test_tabs
@@ -29,20 +30,18 @@ test "each hat keeps its own marks, and Undo never reaches into another" {
   tab = open_stopped()
   mark_at(tab, [90])
   tab.click("Link longer")
-  tab.click("Hat 1 of 20")
-  tab.click("Hat 5, 0 stars")
+  take_from_rack(tab, 5)
   expect tab.is_visible("Captain Callaloo") and tab.count(css("dialog")) == 0
   expect tab.count(css(".marks li")) == 0 and tab.is_disabled("Undo")
   tab.back()
-  expect tab.texts(css(".marks .degrees")) == ["90°"]
+  expect marks(tab) == ["90°"]
 }
 
 test "leaving a hat calls off its trial" {
   tab = open_stopped()
   copy_first_hat(tab)
   tab.click("Compare a full turn")
-  tab.click("Hat 1 of 20")
-  tab.click("Hat 2, 0 stars")
+  take_from_rack(tab, 2)
   wait(5s)
   expect report(tab).starts_with("To match")
 }
@@ -53,7 +52,7 @@ test "playing again covers the hat and gives up its stars" {
   tab.click("Play again")
   tab.click("Break it")
   expect tab.texts(css(".parts .open .setting")) == ["2", "6"]
-  tab.click("Hat 1 of 20")
+  open_rack(tab)
   expect tab.is_visible("Hat 1, 0 stars")
 }
 
@@ -69,7 +68,7 @@ test "playing again needs a yes, and leaves the other hats alone" {
   tab.click("Play again")
   tab.click("Break it")
   tab.visit("/?hat=2")
-  expect tab.texts(css(".marks .degrees")) == ["90°"]
+  expect marks(tab) == ["90°"]
 }
 
 test "going back to another hat drops the question of playing again, and breaks neither" {
@@ -77,11 +76,10 @@ test "going back to another hat drops the question of playing again, and breaks 
   serve_first_hat(tab)
   tab.visit("/?hat=2")
   mark_at(tab, [90])
-  tab.click("Hat 2 of 20")
-  tab.click("Hat 1, 3 stars")
+  take_from_rack(tab, 1, stars: 3)
   tab.click("Play again")
   tab.back()
-  expect tab.count(css("dialog")) == 0 and tab.texts(css(".marks .degrees")) == ["90°"]
+  expect tab.count(css("dialog")) == 0 and marks(tab) == ["90°"]
   tab.forward()
   expect tab.is_visible("Dinner is served!")
 }

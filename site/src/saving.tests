@@ -1,21 +1,14 @@
 import json
-import test_tabs { BrowserTab, css, wait }
+import test_tabs { css, wait }
 import ./rules/samples { sample_progress, saved_entries }
 import ./helpers {
-  copy_first_hat, mark_at, open_matched, open_page, open_stopped, peg, report, run_trial,
-  serve_first_hat,
+  copy_first_hat, mark_at, marks, open_matched, open_page, open_stopped, peg, report, run_trial,
+  saved_by, serve_first_hat, set_aside_by, stars_on_rack, store_save,
 }
 
 with test_tabs
 
 const notice = "Some saved games couldn't be read, so those hats start afresh."
-
-fn stars_on_rack(tab: BrowserTab) -> Text {
-  tab.click(css(".masthead button", showing: "of 20"))
-  total = tab.texts(css(".total")).join("")
-  tab.click("Close")
-  total.cut('.').0
-}
 
 test "each kind of change outlasts a reload" {
   tab = open_stopped()
@@ -28,7 +21,7 @@ test "each kind of change outlasts a reload" {
   tab.click("Peek at the crank")
   tab.click("Show me")
   tab.reload()
-  expect tab.texts(css(".marks .degrees")) == ["200°"]
+  expect marks(tab) == ["200°"]
   expect tab.texts(css(".parts .open .setting")) == ["7"]
 }
 
@@ -58,16 +51,16 @@ test "a damaged game costs only its own hat, and the page says so until the next
   serve_first_hat(tab)
   tab.visit("/?hat=2")
   mark_at(tab, [90])
-  damaged = (tab.stored(:local, "soup-hat") else "").replace("[90]", "[999]")
-  tab.store(:local, "soup-hat", damaged, is_heard: false)
+  damaged = saved_by(tab).replace("[90]", "[999]")
+  store_save(tab, damaged, is_heard: false)
   tab.visit("/?hat=2")
   expect stars_on_rack(tab) == "You have 3 of 60 stars"
   expect tab.count(css(".marks li")) == 0 and tab.is_visible(notice)
 
   mark_at(tab, [45])
-  expect not tab.is_visible(notice) and tab.stored(:local, "soup-hat.unread") == damaged
+  expect not tab.is_visible(notice) and set_aside_by(tab) == damaged
   tab.reload()
-  expect not tab.is_visible(notice) and tab.texts(css(".marks .degrees")) == ["45°"]
+  expect not tab.is_visible(notice) and marks(tab) == ["45°"]
   tab.visit("/?hat=1")
   expect tab.name_of(css(".dinner .stars")) == "3 of 3 stars"
 }
@@ -75,11 +68,11 @@ test "a damaged game costs only its own hat, and the page says so until the next
 test "a save that's all soup gives a fresh game and the notice, and having no save gives none" {
   tab = open_page("/?hat=1")
   expect not tab.is_visible(notice)
-  tab.store(:local, "soup-hat", "soup", is_heard: false)
+  store_save(tab, "soup", is_heard: false)
   tab.reload()
   expect tab.is_visible(notice) and tab.texts(css(".parts .open .setting")) == ["2", "6"]
   tab.click("Link longer")
-  expect not tab.is_visible(notice) and tab.stored(:local, "soup-hat.unread") == "soup"
+  expect not tab.is_visible(notice) and set_aside_by(tab) == "soup"
 }
 
 // Hats 1 to 3 have three, two and one stars, but one of their games can't be read.
@@ -93,19 +86,19 @@ test "a damaged save that there's no room to set aside is kept, and its games ca
   tab.reload()
   mark_at(tab, [10, 20])
   expect stars_on_rack(tab) == "You have 4 of 60 stars"
-  expect tab.stored(:local, "soup-hat") == sample_without(2)
+  expect saved_by(tab) == sample_without(2)
   tab.set_storage_full(false)
   mark_at(tab, [30])
   tab.reload()
-  expect tab.texts(css(".marks .degrees")) == ["10°", "20°", "30°"]
+  expect marks(tab) == ["10°", "20°", "30°"]
   expect stars_on_rack(tab) == "You have 4 of 60 stars"
-  expect tab.stored(:local, "soup-hat.unread") == sample_without(2)
+  expect set_aside_by(tab) == sample_without(2)
 }
 
 test "an open page follows its save as that's damaged, damaged again and erased" {
   tab = open_page("/?hat=1")
   for (text, stars) in [(some(sample_without(2)), 4), (some(sample_without(1)), 3), (none, 0)] {
-    tab.store(:local, "soup-hat", text)
+    store_save(tab, text)
     expect stars_on_rack(tab) == "You have {stars} of 60 stars"
     expect tab.count(css(".cover.lifted")) == if stars == 4 { 1 } else { 0 }
   }
@@ -114,13 +107,13 @@ test "an open page follows its save as that's damaged, damaged again and erased"
 test "playing again is a move too, and gives up only that hat's stars from a damaged save" {
   tab = open_matched()
   serve_first_hat(tab)
-  damaged = "{tab.stored(:local, "soup-hat") else ""} soup {saved_entries(sample_progress())[2]}"
-  tab.store(:local, "soup-hat", damaged)
+  damaged = "{saved_by(tab)} soup {saved_entries(sample_progress())[2]}"
+  store_save(tab, damaged)
   tab.reload()
   tab.click("Play again")
   expect tab.count(css(".damaged")) == 1
   tab.click("Break it")
-  expect tab.count(css(".damaged")) == 0 and tab.stored(:local, "soup-hat.unread") == damaged
+  expect tab.count(css(".damaged")) == 0 and set_aside_by(tab) == damaged
   tab.reload()
   expect stars_on_rack(tab) == "You have 1 of 60 stars"
 }
@@ -139,7 +132,7 @@ test "a save that an earlier version wrote opens as it was, with no notice" {
   save = `{"games":[[20,{"board":{` + "{pivots},{rods}\},{moves}" + "\}]]\}"
   tab = open_page("/?hat=20", save: save)
   expect tab.texts(css(".parts .setting")) == ["1", "8", "5", "11", "right"]
-  expect tab.texts(css(".marks .degrees")) == ["0°", "130°"] and tab.count(css(".damaged")) == 0
+  expect marks(tab) == ["0°", "130°"] and tab.count(css(".damaged")) == 0
 }
 
 test "work on another hat in another tab doesn't disturb a trial, and both are kept" {
@@ -151,7 +144,7 @@ test "work on another hat in another tab doesn't disturb a trial, and both are k
   wait(4s)
   for tab in [first, second] { tab.reload() }
   expect report(first).starts_with("It's a match!")
-  expect second.texts(css(".marks .degrees")) == ["90°"]
+  expect marks(second) == ["90°"]
 }
 
 test "a change in another tab calls off a trial of the same hat" {
@@ -167,12 +160,11 @@ test "a change in another tab calls off a trial of the same hat" {
   }
 }
 
-// A tab that's frozen, or waiting behind the Back button, doesn't hear what the others save.
 test "a tab that missed a dinner doesn't wipe out its stars" {
   elsewhere = open_matched()
   serve_first_hat(elsewhere)
   tab = open_page("/?hat=1", browser: "sleepy")
-  tab.store(:local, "soup-hat", elsewhere.stored(:local, "soup-hat"), is_heard: false)
+  store_save(tab, saved_by(elsewhere), is_heard: false)
   tab.click(css(".mark"))
   tab.reload()
   expect report(tab) == "The soup has reached the mouth."
@@ -186,7 +178,7 @@ test "a yes to playing again doesn't erase a game that another tab has begun sin
   second.click("Break it")
   mark_at(second, [10, 20])
   first.click("Break it")
-  expect second.texts(css(".marks .degrees")) == ["10°", "20°"]
+  expect marks(second) == ["10°", "20°"]
 }
 
 test "a hat can be played to the end when nothing can be saved" {
@@ -209,15 +201,15 @@ test "moves that couldn't be saved are saved with the next one that can be" {
   tab.set_storage_full(false)
   mark_at(tab, [40])
   tab.reload()
-  expect tab.texts(css(".marks .degrees")) == ["10°", "20°", "30°", "40°"]
+  expect marks(tab) == ["10°", "20°", "30°", "40°"]
 }
 
 test "a tab goes on saving after its save has been erased or spoiled behind its back" {
   tab = open_stopped()
   mark_at(tab, [10])
-  tab.store(:local, "soup-hat", each(none, some("soup")), is_heard: false)
+  store_save(tab, each(none, some("soup")), is_heard: false)
   mark_at(tab, [20, 30])
-  shown = tab.texts(css(".marks .degrees"))
+  shown = marks(tab)
   tab.reload()
-  expect shown.has("30°") and tab.texts(css(".marks .degrees")) == shown
+  expect shown.has("30°") and marks(tab) == shown
 }

@@ -1,8 +1,9 @@
 import test_tabs { css, wait }
 import ./helpers {
-  copy_first_hat, is_centered, open_matched, open_page, open_stopped, peg, report, run_trial,
+  copy_first_hat, hold, open_matched, open_page, open_stopped, peg, report, run_trial,
   serve_first_hat, shape,
 }
+import ./pictures { expect_centered }
 
 with test_tabs
 
@@ -42,11 +43,10 @@ test "the hat follows a pivot that's being dragged, and picking one up calls off
   tab = open_matched()
   tab.type("Rocker pivot row", "3")
   tab.click("Serve dinner")
-  tab.point_at(css("#pegboard"), 0.0, 2.0)
-  tab.pointer_down()
-  tab.point_at(css("#pegboard"), 1.0, 1.0)
+  hold(tab, from: (0.0, 2.0), to: (1.0, 1.0))
   wait(5s)
-  expect is_centered(tab, "#hat .peg-rocker", 1.0, 1.0) and tab.is_visible("Serve dinner")
+  expect_centered(tab, "#hat .peg-rocker", (1.0, 1.0))
+  expect tab.is_visible("Serve dinner")
 }
 
 test "a match lifts the felt, locks the rods and frees both pivots" {
@@ -54,7 +54,7 @@ test "a match lifts the felt, locks the rods and frees both pivots" {
   expect tab.count(css(".cover.lifted")) == 1 and tab.count(css("#hat .bar")) == 3
   expect tab.texts(css(".parts .open .name")) == ["Crank pivot", "Rocker pivot"]
   expect tab.texts(css("[aria-current=step] strong")) == ["3. Repair"]
-  expect is_centered(tab, "#pegboard .target", 6.4, 14.2)
+  expect_centered(tab, "#pegboard .target", (6.4, 14.2))
   expect tab.is_disabled("Undo")
 }
 

@@ -1,6 +1,8 @@
 // Each move that's saved, made in a tab whose game may be out of date.
 import test_tabs { BrowserTab, css }
-import ./helpers { copy_first_hat, mark_at, open_page, peg, report, run_trial, serve_first_hat }
+import ./helpers {
+  copy_first_hat, mark_at, open_page, peg, report, run_trial, saved_by, serve_first_hat, store_save,
+}
 
 with test_tabs
 
@@ -42,10 +44,6 @@ fn agree(tab: BrowserTab, move: Move) {
   if move == :play_again { tab.click("Break it") }
 }
 
-fn saved_by(tab: BrowserTab) -> Text {
-  tab.stored(:local, "soup-hat") else panic("there's no save")
-}
-
 fn game_shown(tab: BrowserTab) -> List<Text> {
   tab.texts(css(".marks li, .parts li, .tip, .dinner")) + [peg(tab, "rocker"), report(tab)]
 }
@@ -56,7 +54,7 @@ test "no move overwrites a game that its tab hasn't seen, and the tab takes up t
   newer = open_page("/?hat=1", browser: "newer")
   mark_at(newer, [33])
   tab = open_before(move, "sleepy")
-  tab.store(:local, "soup-hat", saved_by(newer), is_heard: false)
+  store_save(tab, saved_by(newer), is_heard: false)
 
   begin(tab, move)
   agree(tab, move)
@@ -69,7 +67,7 @@ test "a move is neither lost nor hidden because its tab missed the work on anoth
   move = each(Move.all)
   (sleepy, awake) = (open_before(move, "sleepy"), open_before(move, "awake"))
   mark_at(open_page("/?hat=2", browser: "awake"), [33])
-  sleepy.store(:local, "soup-hat", saved_by(awake), is_heard: false)
+  store_save(sleepy, saved_by(awake), is_heard: false)
   before = saved_by(awake)
 
   for tab in [sleepy, awake] {
@@ -89,7 +87,7 @@ test "a yes does nothing to a game that has changed since the question was asked
   tab = open_before(move, "asking")
   other = open_before(move, "other", mark: 33)
   begin(tab, move)
-  tab.store(:local, "soup-hat", saved_by(other), is_heard: each(true, false))
+  store_save(tab, saved_by(other), is_heard: each(true, false))
 
   agree(tab, move)
   expect saved_by(tab) == saved_by(other) and game_shown(tab) == game_shown(other)

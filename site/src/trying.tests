@@ -1,8 +1,8 @@
 // The best try, and going back to it.
 import test_tabs { BrowserTab, css, wait }
 import ./helpers {
-  copy_first_hat, hatbox, mark_at, notes, open_page, open_parts, open_rack, report, run_trial,
-  serve_first_hat,
+  copy_first_hat, hatbox, mark_at, marks, notes, open_page, open_parts, open_rack, report,
+  run_trial, saved_by, serve_first_hat, store_save, take_from_rack,
 }
 import ./rules/linkage { Rod }
 
@@ -32,11 +32,6 @@ fn expect_no_best(tab: BrowserTab) {
   expect not tab.screen().contains("Best try") and not tab.is_visible(back)
 }
 
-fn take_from_rack(tab: BrowserTab, hat: Int) {
-  open_rack(tab)
-  tab.click("Hat {hat}, 0 stars")
-}
-
 test "the first hat's best try, from its first comparison to playing it again" {
   set_time_limit(120s)
   tab = open_page()
@@ -57,7 +52,7 @@ test "the first hat's best try, from its first comparison to playing it again" {
   mark_at(tab, [90])
   tab.click(back)
   expect notes(tab) == "F3 A1 1 6 8 6 left" and tab.is_disabled(back)
-  expect tab.texts(css(".marks .degrees")) == ["90°"] and report(tab).starts_with("To match")
+  expect marks(tab) == ["90°"] and report(tab).starts_with("To match")
   for (button, link) in [("Undo", 8), ("Redo", 6), ("Undo", 8), (back, 6)] {
     tab.click(button)
     expect notes(tab) == "F3 A1 1 {link} 8 6 left"
@@ -208,7 +203,7 @@ test "the best try outlasts another tab's moves, but not its match or its new ga
   other.click("Crank shorter")
   expect_best(tab, "5.27")
   tab.click(back)
-  expect notes(other) == "F3 A1 2 6 8 6 left" and other.texts(css(".marks .degrees")) == ["90°"]
+  expect notes(other) == "F3 A1 2 6 8 6 left" and marks(other) == ["90°"]
 
   copy_first_hat(other)
   compare(other)
@@ -223,10 +218,10 @@ test "going back doesn't overwrite a game that its tab hasn't seen" {
   tab = open_after_a_try()
   newer = open_page("/?hat=1", browser: "newer")
   newer.click("Crank shorter")
-  save = newer.stored(:local, "soup-hat") else panic("there's no save")
-  tab.store(:local, "soup-hat", save, is_heard: false)
+  save = saved_by(newer)
+  store_save(tab, save, is_heard: false)
   tab.click(back)
-  expect tab.stored(:local, "soup-hat") == save and notes(tab) == notes(newer)
+  expect saved_by(tab) == save and notes(tab) == notes(newer)
   tab.click(back)
   expect notes(tab) == "F3 A1 2 6 8 6 left"
 }

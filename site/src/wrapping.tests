@@ -1,6 +1,6 @@
 // From the workshop to a friend's browser.
 import test_tabs { BrowserTab, css }
-import ./helpers { crank_hat, notes, open_page, open_parts, rocker_hat }
+import ./helpers { crank_hat, notes, open_page, open_parts, rocker_hat, save_key }
 
 with test_tabs
 
@@ -18,7 +18,7 @@ test "a wrapped hat's address can be copied, and gives that hat here and in a ne
   expect wrap_up(tab) == crank_hat
   tab.click("Copy the address")
   expect tab.is_visible("Copied.") and tab.copied() == tab.texts(css("dialog .address"))[0]
-  expect tab.stored(:local, "soup-hat") is none
+  expect tab.stored(:local, save_key) is none
 
   tab.click("Play it")
   for player in [tab, open_page(crank_hat, browser: "friend")] {
