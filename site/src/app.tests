@@ -50,18 +50,6 @@ test "a finger turns the wheel, and doesn't scroll the page" {
   expect tab.value("Crank angle") == "180"
 }
 
-test "a second finger on the guest's face doesn't let go of the wheel" {
-  tab = open_stopped()
-  tab.finger_down(css("#hat"), -3.2, 2.0)
-  tab.finger_move(css("#hat"), -2.0, 3.2)
-  tab.finger_down(css("#hat"), 5.0, 12.0, finger: 2)
-  tab.finger_move(css("#hat"), 6.0, 14.0, finger: 2)
-  tab.finger_up(finger: 2)
-  expect tab.value("Crank angle") == "90"
-  tab.finger_move(css("#hat"), -3.2, 4.4)
-  expect tab.value("Crank angle") == "180"
-}
-
 test "the keys do what the help says" {
   tab = open_stopped()
   tab.click("How to play")

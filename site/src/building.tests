@@ -124,17 +124,6 @@ test "a press picks up the pivot that it's on, however near the other is" {
   }
 }
 
-test "a second finger doesn't disturb a drag, and an interrupted drag is forgotten" {
-  tab = open_page("/?hat=5")
-  tab.finger_down(css("#pegboard"), 2.0, 4.0)
-  tab.finger_move(css("#pegboard"), 4.0, 1.0)
-  tab.finger_down(css("#pegboard"), 9.0, 5.0, finger: 2)
-  tab.finger_up(finger: 2)
-  expect peg(tab, "rocker") == "4 1"
-  tab.cancel_touch()
-  expect peg(tab, "rocker") == "2 4" and tab.is_disabled("Undo")
-}
-
 test "a pivot can be moved without a pointer" {
   tab = open_page("/?hat=5")
   tab.press_in(css(".grip-rocker"), "right")

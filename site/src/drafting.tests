@@ -68,20 +68,6 @@ test "a pivot can be dragged or nudged, and Escape puts back one that's held" {
   expect notes(tab) == first_draft and tab.is_disabled("Undo")
 }
 
-test "while one finger has the wheel or a pivot, another can take neither" {
-  (tab, picture) = (open_page("/?workshop"), css("#draft"))
-  tab.type("Crank angle", "0")
-  is_wheel_first = each(false, true)
-  holds = [(-2.0, 3.2), (4.0, 1.0)]
-  for index, (x, y) in if is_wheel_first { holds.list() } else { holds.reversed() } {
-    tab.finger_down(picture, x, y, finger: index + 1)
-    tab.finger_move(picture, x + 1.0, y, finger: index + 1)
-  }
-
-  expect tab.value("Crank angle") == if is_wheel_first { "90" } else { "0" }
-  expect notes(tab).starts_with(if is_wheel_first { "E2" } else { "F2" })
-}
-
 test "nothing that's pressed in the workshop reaches the hat that was left, or its trial" {
   tab = open_page("/?hat=1")
   mark_at(tab, [90])

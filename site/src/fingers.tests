@@ -1,6 +1,6 @@
 // Whatever has been taken hold of stays with that pointer, whatever another one does.
 import test_tabs { BrowserTab, css }
-import ./helpers { open_stopped, peg }
+import ./helpers { notes, open_page, open_stopped, peg }
 
 with test_tabs
 
@@ -77,4 +77,41 @@ test "a finger on the guest still scrolls the page when the wheel isn't held" {
   tab.finger_move(picture, 7.0, 6.0)
   tab.finger_up()
   expect tab.bounding_box(picture).y < before.y
+}
+
+test "a second finger on the guest's face doesn't let go of the wheel" {
+  tab = open_stopped()
+  tab.finger_down(css("#hat"), -3.2, 2.0)
+  tab.finger_move(css("#hat"), -2.0, 3.2)
+  tab.finger_down(css("#hat"), 5.0, 12.0, finger: 2)
+  tab.finger_move(css("#hat"), 6.0, 14.0, finger: 2)
+  tab.finger_up(finger: 2)
+  expect tab.value("Crank angle") == "90"
+  tab.finger_move(css("#hat"), -3.2, 4.4)
+  expect tab.value("Crank angle") == "180"
+}
+
+test "a second finger doesn't disturb a drag, and an interrupted drag is forgotten" {
+  tab = open_page("/?hat=5")
+  tab.finger_down(css("#pegboard"), 2.0, 4.0)
+  tab.finger_move(css("#pegboard"), 4.0, 1.0)
+  tab.finger_down(css("#pegboard"), 9.0, 5.0, finger: 2)
+  tab.finger_up(finger: 2)
+  expect peg(tab, "rocker") == "4 1"
+  tab.cancel_touch()
+  expect peg(tab, "rocker") == "2 4" and tab.is_disabled("Undo")
+}
+
+test "while one finger has the wheel or a pivot, another can take neither" {
+  (tab, picture) = (open_page("/?workshop"), css("#draft"))
+  tab.type("Crank angle", "0")
+  is_wheel_first = each(false, true)
+  holds = [(-2.0, 3.2), (4.0, 1.0)]
+  for index, (x, y) in if is_wheel_first { holds.list() } else { holds.reversed() } {
+    tab.finger_down(picture, x, y, finger: index + 1)
+    tab.finger_move(picture, x + 1.0, y, finger: index + 1)
+  }
+
+  expect tab.value("Crank angle") == if is_wheel_first { "90" } else { "0" }
+  expect notes(tab).starts_with(if is_wheel_first { "E2" } else { "F2" })
 }
