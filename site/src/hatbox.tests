@@ -8,8 +8,7 @@ import ./helpers {
 import ./rules/code { Design, code_for }
 import ./rules/dealer { Shelf }
 import ./rules/draft { Draft }
-import ./rules/part { Part }
-import ./rules/samples { sample_progress, written }
+import ./rules/samples { Flaw, sample_progress, written }
 
 with test_tabs
 
@@ -174,24 +173,14 @@ test "a game whose address deals no hat isn't offered, and can be thrown away" {
   expect tab.address() == crank_hat and marks(tab) == ["90°"]
 }
 
-// One draft that passes the six checks, and one that fails each alone.
-const drafts: List<(Str, List<Part>)> = [
-  ("E2 I3 1 3 5 8 right", [:bend]),
-  ("E2 I3 3 3 5 8 right", [:bend]),
-  ("F2 I3 1 3 5 8 right", [:bend]),
-  ("E2 I3 1 3 4 8 right", [:bend]),
-  ("E2 I3 1 4 5 8 right", [:bend]),
-  ("E2 I2 1 3 5 8 right", [:bend]),
-  ("E2 I3 1 3 5 8 right", []),
-]
-
 test "whatever a game is saved under, it has a link and stars exactly if its address opens a hat" {
   set_time_limit(120s)
-  ((notes, hidden), shelf) = (each(drafts), each(none, some(Shelf.gumbo)))
-  serial = Design { draft: Draft { linkage: written(notes), hidden }, shelf }.serial()
+  sound = Draft { linkage: written("E2 I3 1 3 5 8 right"), hidden: [:bend] }
+  draft = each([sound] + Flaw.all.map(flaw => flaw.draft()))
+  serial = Design { draft, shelf: each(none, some(Shelf.gumbo)) }.serial()
   tab = open_page("/?code={code_for(serial)}")
   is_hat = not tab.is_visible("That address isn't a hat.")
-  expect is_hat == ((notes, hidden) == drafts[0])
+  expect is_hat == (draft == sound)
 
   store_save(tab, json.encode(sample_progress()).replace("[[1,", "[[{serial},"))
   open_rack(tab)

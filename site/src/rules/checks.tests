@@ -1,7 +1,7 @@
 import ./dealer { deal }
 import ./draft { first_draft }
 import ./linkage { Hole }
-import ./samples { written }
+import ./samples { Flaw, written }
 
 fn findings_for(notes: Str) -> Findings {
   inspect(Draft { linkage: written(notes), hidden: [:rod(:crank)] })
@@ -26,20 +26,15 @@ test "the first draft has five repairs, and only needs a part to be hidden" {
 }
 
 test "each check can fail by itself, and those that depend on it wait" {
-  (notes, expected) = each(
-    ("E2 I3 3 3 5 8 right", "fwwwwp"),
-    ("F2 I3 1 3 5 8 right", "pfpppp"),
-    ("E2 I3 1 3 4 8 right", "ppfppp"),
-    ("E2 I3 1 4 5 8 right", "pppfwp"),
-    ("E2 I2 1 3 5 8 right", "ppppfp"),
-  )
-  expect initials(findings_for(notes)) == expected and not findings_for(notes).are_all_clear()
+  flaw = each(Flaw.all)
+  findings = inspect(flaw.draft(hiding: :rod(:crank)))
+  expect initials(findings) == flaw.outcomes and not findings.are_all_clear()
 }
 
-expect findings_for("E2 I3 3 3 5 8 right").jam == :too_near
-expect findings_for("E2 I3 1 3 4 8 right").ear_miss == 69
+expect inspect(Flaw.jams.draft()).jam == :too_near
+expect inspect(Flaw.misses_ear.draft()).ear_miss == 69
 expect findings_for("E2 I3 1 3 5 8 left").overreach == :rods(0)
-expect initials(inspect(Draft { linkage: written("E2 I3 3 3 5 8 right") })) == "fwwwwf"
+expect initials(inspect(Draft { linkage: written(Flaw.jams.notes) })) == "fwwwwf"
 
 test "the limits are kept at every degree, and not just at the dealer's every tenth" {
   expect milliner.is_wearable(written("D1 J2 1 3 7 10 right"))

@@ -3,7 +3,7 @@ import ./hat { Repair }
 import ./judge
 import ./linkage { Hole, Linkage }
 import ./part { Part, all_parts }
-import ./samples { written }
+import ./samples { Flaw, written }
 
 fn wrapped(notes: Str, hidden: List<Part>) -> Parcel? {
   wrap(Design { draft: Draft { linkage: written(notes), hidden } })
@@ -20,15 +20,7 @@ test "a wrapped hat comes out of its code whole, with the repair that moves a pi
 }
 
 test "a draft that fails a check isn't wrapped, and a code that's forged for it deals nothing" {
-  (notes, hidden): (Str, List<Part>) = each(
-    ("E2 I3 3 3 5 8 right", [:bend]),
-    ("F2 I3 1 3 5 8 right", [:bend]),
-    ("E2 I3 1 3 4 8 right", [:bend]),
-    ("E2 I3 1 4 5 8 right", [:bend]),
-    ("E2 I2 1 3 5 8 right", [:bend]),
-    ("E2 I3 1 3 5 8 right", []),
-  )
-  design = Design { draft: Draft { linkage: written(notes), hidden } }
+  design = Design { draft: each(Flaw.all).draft() }
   expect wrap(design) is none and unwrap(code_for(design.serial())) is none
 }
 

@@ -1,7 +1,8 @@
 import json
+import ./draft { Draft }
 import ./linkage { Column, Hole, Length, Linkage, all_holes }
 import ./motion { pose_at }
-import ./part { all_parts }
+import ./part { Part, all_parts }
 import ./point { Point }
 import ./progress { Progress, SavedGame }
 
@@ -79,4 +80,19 @@ pub fn written(notes: Str) -> Linkage {
     handle: lengths[3],
     bend: if words[6] == "left" { :left } else { :right },
   }
+}
+
+// For each of the six checks, a draft that fails it alone. `outcomes` has the first letter of what
+// each check then says: passed, failed or waiting.
+pub table Flaw  | notes: Str            | outcomes: Str {
+  jams          | "E2 I3 3 3 5 8 right" | "fwwwwp"
+  too_big       | "F2 I3 1 3 5 8 right" | "pfpppp"
+  misses_ear    | "E2 I3 1 3 4 8 right" | "ppfppp"
+  feeds_mouth   | "E2 I3 1 4 5 8 right" | "pppfwp"
+  has_no_repair | "E2 I2 1 3 5 8 right" | "ppppfp"
+  hides_nothing | "E2 I3 1 3 5 8 right" | "pppppf"
+}
+
+pub fn Flaw.draft(self, hiding: Part = :bend) -> Draft {
+  Draft { linkage: written(@notes), hidden: if self == :hides_nothing { [] } else { [hiding] } }
 }
