@@ -2,19 +2,15 @@
 // A page that the browser has kept for Back or Forward, while its save was played on and damaged.
 import { deepEqual, equal } from "node:assert/strict";
 import { inNewBrowser } from "./support/chromium.mjs";
-import { markAt, openRack, serveFirstHat } from "./support/moves.mjs";
+import { damageSave, markAt, openRack, serveFirstHat, setAsideBy } from "./support/moves.mjs";
 
 const notice = "Some saved games couldn't be read, so those hats start afresh.";
-
-const stored = (tab, key) => tab.run((key) => localStorage.getItem(key), key);
 
 async function damageThirdHat(tab) {
   await openRack(tab);
   await tab.click("Hat 3, 0 stars");
   await markAt(tab, 45);
-  const damaged = (await stored(tab, "soup-hat")).replace("[45]", "[999]");
-  await tab.run((text) => localStorage.setItem("soup-hat", text), damaged);
-  return damaged;
+  return damageSave(tab, (text) => text.replace("[45]", "[999]"));
 }
 
 async function starsOnRack(tab) {
@@ -47,7 +43,7 @@ await inNewBrowser("a mark after Back keeps a dinner that was served since", asy
   await expectThreeStarDinner(tab);
   await tab.visit("/?hat=3");
   deepEqual(await tab.texts(".marks li, .damaged"), []);
-  equal(await stored(tab, "soup-hat.unread"), damaged);
+  equal(await setAsideBy(tab), damaged);
 });
 
 for (const [button, pages] of [["Back", -1], ["Forward", 1]]) {

@@ -12,8 +12,7 @@ const sizes = [
 ];
 
 // Runs in the page. The pictures scale as a whole, so their own labels are left out.
-function findFaults() {
-  const scope = [...document.querySelectorAll(":modal")].at(-1) ?? document.querySelector("main");
+function findFaults(scope) {
   const faults = new Set(), slack = 0.6;
   const controls = "button, a, select, input";
   const drawings = ":is(button, a, li) svg, .swatch, .frame, .wood";
@@ -100,7 +99,7 @@ await inNewBrowser("every screen fits, with a mouse or a touch screen", async (o
     await tab.run(finishAnimations);
     for (const device of sizes.flatMap((size) => [size, { ...size, isTouch: true }])) {
       await tab.useScreen(device);
-      const found = (await tab.run(findFaults)).join(", ");
+      const found = (await tab.runInFront(findFaults)).join(", ");
       if (found) faults.push(`${screen}, ${JSON.stringify(device)}: ${found}`);
     }
   }

@@ -7,8 +7,7 @@ import { contrastOf, pixelsIn, useColors } from "./support/pixels.mjs";
 import { tour } from "./support/tour.mjs";
 
 // Runs in the page. A closed list's words are in the half that its arrow isn't.
-function wordsInSight() {
-  const scope = [...document.querySelectorAll(":modal")].at(-1) ?? document.querySelector("main");
+function wordsInSight(scope) {
   const found = [...scope.querySelectorAll("select")].map((list) => {
     const { x, y, width, height } = list.getBoundingClientRect();
     return { words: list.ariaLabel, x: x + 4, y: y + 4, width: width / 2 - 4, height: height - 8 };
@@ -30,8 +29,7 @@ function wordsInSight() {
 }
 
 // Runs in the page. Takes a state from the first element that has it, or gives it back.
-function toggleState(state) {
-  const scope = [...document.querySelectorAll(":modal")].at(-1) ?? document;
+function toggleState(scope, state) {
   const element = scope.querySelector("[data-toggled]") ?? scope.querySelector(state.selector);
   if (!element) return null;
   element.toggleAttribute("data-toggled");
@@ -49,16 +47,16 @@ const states = [
 ];
 
 async function contrastsOfWords(tab) {
-  const found = await tab.run(wordsInSight);
+  const found = await tab.runInFront(wordsInSight);
   const pixels = await pixelsIn(tab, found);
   return found.map((words, at) => ({ ...words, contrast: contrastOf(pixels[at]) }));
 }
 
 async function isUnseen(tab, state) {
-  const box = await tab.run(toggleState, state);
+  const box = await tab.runInFront(toggleState, state);
   if (!box) return false;
   const [without] = await pixelsIn(tab, [box]);
-  await tab.run(toggleState, state);
+  await tab.runInFront(toggleState, state);
   const [shown] = await pixelsIn(tab, [box]);
   return shown.filter((pixel, at) => contrastOf([pixel, without[at]]) >= 3).length < box.width;
 }

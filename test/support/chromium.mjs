@@ -75,6 +75,11 @@ export async function inNewBrowser(title, steps) {
   await rm(profile, { recursive: true, force: true, maxRetries: 5 });
 }
 
+// Runs in the page. Only the topmost dialog can be seen or used, if any is open.
+function frontOfPage() {
+  return [...document.querySelectorAll(":modal")].at(-1) ?? document.querySelector("main");
+}
+
 class Tab {
   constructor(send, port) {
     Object.assign(this, { send, port });
@@ -89,6 +94,11 @@ class Tab {
     });
     if (reply.exceptionDetails) throw Error(reply.exceptionDetails.exception.description);
     return reply.result.value;
+  }
+
+  // The same, but the function is first given the topmost dialog, or else the whole page.
+  runInFront(code, ...values) {
+    return this.run(`(...values) => (${code})((${frontOfPage})(), ...values)`, ...values);
   }
 
   // A page that's being left or loaded can't answer, so it's asked again.
@@ -133,8 +143,7 @@ class Tab {
 
   // A control is named by its label, or by how its words begin.
   async click(name) {
-    await this.run((name) => {
-      const scope = document.querySelector(":modal") ?? document;
+    await this.runInFront((scope, name) => {
       const control = [...scope.querySelectorAll("button, a, input")]
         .find((it) => it.ariaLabel === name || it.innerText.trim().startsWith(name));
       if (!control) throw Error(`there's no "${name}"`);

@@ -23,3 +23,14 @@ export async function openRack(tab) {
   await tab.run(() => document.querySelector(".masthead button").click());
   await tab.settle();
 }
+
+const saveKey = "soup-hat";
+
+export const setAsideBy = (tab) => tab.run((key) => localStorage[`${key}.unread`], saveKey);
+
+// Changes the save's text behind the page's back, and gives the new text.
+export async function damageSave(tab, damage) {
+  const text = damage(await tab.run((key) => localStorage[key], saveKey));
+  await tab.run((key, text) => localStorage.setItem(key, text), saveKey, text);
+  return text;
+}

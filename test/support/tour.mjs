@@ -1,5 +1,5 @@
 // Every kind of screen and dialog that the page has, each with as much on it as it can have.
-import { markAt, openRack, runTrial } from "./moves.mjs";
+import { damageSave, markAt, openRack, runTrial } from "./moves.mjs";
 
 const servedGame = JSON.stringify({
   board: {
@@ -44,8 +44,7 @@ export async function* tour(tab) {
   yield "the question of throwing away";
 
   // This damages the save, and adds a dinner on the first hat and a game that has no hat.
-  const added = `soup [1,${servedGame}] [29501,${servedGame}]`;
-  await tab.run((added) => localStorage["soup-hat"] += added, added);
+  await damageSave(tab, (text) => `${text}soup [1,${servedGame}] [29501,${servedGame}]`);
   await tab.visit("/?hat=1");
   yield "a dinner, and the notice of a damaged save";
   await openRack(tab);
