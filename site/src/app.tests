@@ -1,7 +1,7 @@
 import test_tabs { css, wait }
 import ./helpers {
-  hold, mark_at, marks, open_matched, open_page, open_stopped, peg, real_frames, rocker_hat,
-  saved_by, serve_first_hat, take_from_rack,
+  copy_first_hat, hold, mark_at, marks, notes, open_matched, open_page, open_stopped, peg,
+  real_frames, rocker_hat, run_trial, saved_by, serve_first_hat, take_from_rack,
 }
 
 with test_tabs
@@ -127,4 +127,15 @@ test "the help explains the hats beyond the rack" {
   for topic in ["fresh hat", "workshop", "address", "hatbox"] {
     expect tab.has_text(css("dialog"), topic)
   }
+}
+
+test "the first hat plays as README.md shows" {
+  tab = open_page("/?hat=1")
+  mark_at(tab, [90])
+  expect tab.texts(css(".marks .gap")) == ["1.84"] and notes(tab) == "F3 A1 2 6 8 6 left"
+  copy_first_hat(tab)
+  expect tab.texts(css(".marks .gap")) == ["0.00"] and notes(tab) == "F3 A1 1 5 8 6 left"
+  run_trial(tab, "Compare a full turn")
+  serve_first_hat(tab)
+  expect notes(tab).starts_with("F3 A3") and tab.name_of(css(".dinner .stars")) == "3 of 3 stars"
 }

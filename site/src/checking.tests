@@ -92,3 +92,16 @@ test "a surprise passes the checks, keeps the ticks and can be undone" {
   tab.reload()
   expect notes(tab) == seen[2]
 }
+
+test "the checks follow a pivot that's held, and go back if its touch is interrupted" {
+  tab = open_page("/?workshop")
+  tab.finger_down(css("#draft"), 4.0, 1.0)
+  tab.finger_move(css("#draft"), 5.0, 1.0)
+  expect outcomes(tab) == "Passes Fails Passes Passes Passes Fails"
+  tab.cancel_touch()
+  expect notes(tab).starts_with("E2") and tab.is_disabled("Undo")
+  expect outcomes(tab) == "Passes Passes Passes Passes Passes Fails"
+  tab.click("Link longer")
+  expect detail(tab, 5) == "Move the spoon away from the mouth first."
+  expect detail(tab, 6) == "Tick a part to hide it."
+}

@@ -2,8 +2,8 @@
 import json
 import test_tabs { BrowserTab, css }
 import ./helpers {
-  crank_hat, hatbox, mark_at, marks, open_matched, open_page, open_rack, rocker_hat, run_trial,
-  saved_by, serve_first_hat, set_aside_by, store_save,
+  crank_hat, hatbox, mark_at, marks, notes, open_matched, open_page, open_rack, rocker_hat,
+  run_trial, saved_by, serve_first_hat, set_aside_by, store_save,
 }
 import ./rules/code { Design, code_for }
 import ./rules/dealer { Shelf }
@@ -186,4 +186,21 @@ test "whatever a game is saved under, it has a link and stars exactly if its add
   open_rack(tab)
   expect tab.count(css(".hatbox :is(a, .stars)")) == if is_hat { 2 } else { 0 }
   expect tab.is_visible("This isn't a hat.") == not is_hat and tab.count(css(".hatbox button")) == 1
+}
+
+test "playing a hat again takes it out of the hatbox until its next move, and says so first" {
+  set_time_limit(120s)
+  tab = open_page(crank_hat)
+  tab.click("Crank shorter")
+  run_trial(tab, "Compare a full turn")
+  tab.type("Crank pivot row", "3")
+  run_trial(tab, "Serve dinner")
+  tab.click("Play again")
+  expect tab.texts(css("dialog p")) == [
+    "You'll give up its stars until it's repaired, and it leaves your hatbox until your next move.",
+  ]
+  tab.click("Break it")
+  expect notes(tab) == "E2 I3 2 3 5 8 right" and hatbox(tab) == []
+  mark_at(tab, [90])
+  expect hatbox(tab) == ["{crank_name}: Homemade, 1 hidden part, 0 of 3 stars"]
 }

@@ -1,7 +1,7 @@
 import test_tabs { css, wait }
 import ./helpers {
   copy_first_hat, mark_at, marks, open_matched, open_page, open_rack, open_stopped, report,
-  serve_first_hat, take_from_rack,
+  saved_by, serve_first_hat, stars_on_rack, store_save, take_from_rack,
 }
 
 with test_tabs
@@ -87,4 +87,17 @@ test "going back to another hat drops the question of playing again, and breaks 
 test "an address that names no hat opens the first" {
   tab = open_page("/?hat={each("0", "21", "soup", "")}")
   expect tab.is_visible("Hat 1 of 20") and tab.address() == "/?hat=1"
+}
+
+test "once all twenty are served, the site opens at the first, which offers no next hat" {
+  tab = open_matched()
+  serve_first_hat(tab)
+  (opening, rest) = saved_by(tab).cut_text("[1,")
+  game = rest?.strip_suffix("]]}") else panic("it isn't saved as expected")
+  entries = List.filled_by(20, index => "[{index + 1},{game}]")
+  store_save(tab, "{opening}{entries.join(",")}]\}")
+  tab.visit("/")
+  expect tab.address() == "/?hat=1" and tab.count(css(".dinner a")) == 0
+  expect tab.is_visible("All 20 hats are repaired, and every ear is dry.")
+  expect stars_on_rack(tab) == "You have 60 of 60 stars"
 }

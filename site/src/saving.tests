@@ -116,3 +116,18 @@ test "moves that couldn't be saved are saved with the next one that can be" {
   tab.reload()
   expect marks(tab) == ["10°", "20°", "30°", "40°"]
 }
+
+test "moves that couldn't be saved give way to another tab's later save" {
+  first = open_page("/?hat=1")
+  mark_at(first, [10])
+  first.set_storage_full(true)
+  mark_at(first, [20])
+  expect marks(first) == ["10°", "20°"]
+  first.set_storage_full(false)
+  second = open_page("/?hat=2")
+  mark_at(second, [90])
+  expect marks(first) == ["10°"] and first.count(css(".damaged")) == 0
+  mark_at(first, [30])
+  for tab in [first, second] { tab.reload() }
+  expect marks(first) == ["10°", "30°"] and marks(second) == ["90°"]
+}
