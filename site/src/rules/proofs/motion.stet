@@ -11,8 +11,9 @@ proof fn moving_measures(from: Point, direction: Point, length: F64) {
   claim if from.is_within(23.0) { from.moved(direction, length).is_within(40.0) }
 }
 
-// This is `elbow_never_flattens` for a tip that's been rounded. The test for jams compares whole
-// numbers, so a linkage that passes has far more room than rounding can use up.
+// Wherever the crank points, the link and the rocker make a real triangle with the line from the
+// tip to the rocker pivot. The test for jams compares whole numbers, so a linkage that passes has
+// far more room than rounding can use up.
 proof fn rounded_tip_leaves_room(linkage: Linkage, tip: Point) {
   spec (crank, link, rocker) = (F64(linkage.crank), F64(linkage.link), F64(linkage.rocker))
   spec (hub, pivot) = (center(linkage.crank_pivot), center(linkage.rocker_pivot))
