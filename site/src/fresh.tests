@@ -4,7 +4,7 @@ import ./helpers { hatbox, mark_at, notes, open_page, open_parts, open_rack, run
 
 with test_tabs
 
-// Peeks at every secret part, and does as the inventor says.
+// Peeks at every hidden part, and does as the inventor says.
 fn serve_by_hints(tab: BrowserTab) {
   for part in open_parts(tab) {
     tab.click("Peek at the {part.lower_ascii()}")

@@ -1,6 +1,6 @@
 import test_tabs { css, wait }
 import ./helpers { mark_at, open_matched, open_page, open_stopped, report, take_from_rack }
-import ./model { along_link, hidden }
+import ./model { along_link, original }
 import ./pictures { expect_centered, expect_line, expect_moved_to }
 
 with test_tabs
@@ -46,8 +46,11 @@ test "sight lines measure with the player's parts, and so don't give away the ha
   tab.click("Sight lines")
   expect_centered(tab, ".arc", (9.0, 4.0))
   expect tab.attribute(css(".arc"), "r") == "6"
-  expect_moved_to(tab, ".elbow-dot", along_link(hidden, 90, 2))
-  expect_line(tab, ".sight-lines path", [along_link(hidden, 90, 10), along_link(hidden, 90, -4)])
+  expect_moved_to(tab, ".elbow-dot", along_link(original, 90, 2))
+  expect_line(tab, ".sight-lines path", [
+    along_link(original, 90, 10),
+    along_link(original, 90, -4),
+  ])
 }
 
 test "going back to another hat drops the question, and spends no star on either" {

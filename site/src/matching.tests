@@ -2,7 +2,7 @@ import test_tabs { css, wait }
 import ./helpers {
   copy_first_hat, hold, mark_at, open_page, open_stopped, real_frames, report, run_trial, shape,
 }
-import ./model { hidden, start }
+import ./model { original, start }
 import ./pictures { expect_framed, path_of }
 
 with test_tabs
@@ -81,7 +81,7 @@ test "the hat's own path shows only during a trial" {
   tab.click("Compare a full turn")
   wait(1s)
   expect tab.count(css(".trail")) == 2
-  expect_framed(tab, path_of(start) + path_of(hidden))
+  expect_framed(tab, path_of(start) + path_of(original))
 }
 
 test "a trial that's asked for in the middle of dragging a jam free doesn't erase Undo" {

@@ -1,4 +1,4 @@
-// A plain model of hat 17, whose parts are all secret. It borrows the rules' types but none of
+// A plain model of hat 17, whose parts are all hidden. It borrows the rules' types but none of
 // their code, and finds the joints by angles where the page finds them by a triangle's height.
 import ./rules/game { Stage }
 import ./rules/linkage { Column, Hole, Length, Linkage, Pivot, Rod, Row }
@@ -8,7 +8,7 @@ pub type Spot = (F64, F64)
 
 pub const mouth: Spot = (6.4, 14.2)
 
-pub const hidden = Linkage {
+pub const original = Linkage {
   crank_pivot: Hole { column: 2, row: 2 },
   rocker_pivot: Hole { column: 9, row: 2 },
   crank: 1,
@@ -58,7 +58,7 @@ pub fn spoon(linkage: Linkage, angle: Int) -> Spot {
 
 // In hundredths of a hole.
 pub fn gap(board: Linkage, angle: Int) -> Int {
-  Int((100.0 * distance(spoon(board, angle), spoon(hidden, angle))).round())
+  Int((100.0 * distance(spoon(board, angle), spoon(original, angle))).round())
 }
 
 pub fn widest_gap(board: Linkage) -> Int {
@@ -99,7 +99,7 @@ pub fn Model.build(edit self, board: Linkage) {
 
 pub fn Model.move(edit self, pivot: Pivot, hole: Hole) {
   if hole == hole_of(@board, pivot) { return }
-  @build(with_hole(if @stage == :matching { @board } else { hidden }, pivot, hole))
+  @build(with_hole(if @stage == :matching { @board } else { original }, pivot, hole))
 }
 
 pub fn Model.undo(edit self) {
@@ -130,9 +130,9 @@ pub fn Model.mark(edit self, angle: Int) {
 
 fn put_right(board: Linkage, part: Part) -> Linkage {
   match part {
-    :pivot(pivot) => with_hole(board, pivot, hole_of(hidden, pivot))
-    :rod(rod) => with_rod(board, rod, length_of(hidden, rod))
-    :bend => Linkage { ..board, bend: hidden.bend }
+    :pivot(pivot) => with_hole(board, pivot, hole_of(original, pivot))
+    :rod(rod) => with_rod(board, rod, length_of(original, rod))
+    :bend => Linkage { ..board, bend: original.bend }
   }
 }
 
@@ -146,7 +146,7 @@ pub fn Model.peek(edit self, part: Part) {
 pub fn Model.judge(edit self) {
   angles = List.filled_by(360, angle => angle)
   if @stage == :matching and angles.all(angle => gap(@board, angle) <= 10) {
-    (@board, @stage, @tries) = (hidden, :repairing, [])
+    (@board, @stage, @tries) = (original, :repairing, [])
     @forget_history()
   } else if @stage == :matching {
     @tries.push(@board)

@@ -1,7 +1,7 @@
 // Reads the three pictures back, and compares them with the plain model.
 import test_tabs { BrowserTab, css }
 import ./helpers { shape }
-import ./model { Model, Spot, along_link, distance, hidden, hole_of, jams, mouth, spoon, spot_of }
+import ./model { Model, Spot, along_link, distance, original, hole_of, jams, mouth, spoon, spot_of }
 import ./rules/linkage { Linkage, Pivot }
 
 // Coordinates are written to two places.
@@ -95,9 +95,9 @@ pub fn expect_framed(tab: BrowserTab, spots: [Spot]) {
 // While the felt is on, all that shows of the hat is its spoon and the marks.
 fn expect_covered(tab: BrowserTab, model: Model, angle: Int) {
   expect tab.count(css(".lifted, #hat .bar, #hat .peg, .trail, .target, .vacated, .suggested")) == 0
-  expect_spoon(tab, "#hat", hidden, angle)
+  expect_spoon(tab, "#hat", original, angle)
 
-  marked = model.marks.map(mark => spoon(hidden, mark))
+  marked = model.marks.map(mark => spoon(original, mark))
   for picture in ["#hat", "#pegboard", "#close-up"] {
     expect tab.texts(css("{picture} .pin text")) == List.filled_by(marked.size, i => "{i + 1}")
     for index, spot in marked { expect_moved_to(tab, "{picture} {nth(".pin", index)}", spot) }
@@ -118,10 +118,10 @@ fn expect_uncovered(tab: BrowserTab, model: Model, angle: Int) {
   expect_centered(tab, "#pegboard .target", mouth)
   expect number(tab, "#pegboard .target", "r") == 0.5
 
-  moved = Pivot.all.filter(pivot => hole_of(model.board, pivot) != hole_of(hidden, pivot))
+  moved = Pivot.all.filter(pivot => hole_of(model.board, pivot) != hole_of(original, pivot))
   expect tab.count(css(".vacated")) == moved.size
   for pivot in moved {
-    expect_centered(tab, ".vacated", spot_of(hole_of(hidden, pivot)))
+    expect_centered(tab, ".vacated", spot_of(hole_of(original, pivot)))
   }
 
   is_advised = model.has_asked and model.stage == :repairing

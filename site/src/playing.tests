@@ -2,7 +2,7 @@
 import random { Rng }
 import test_tabs { BrowserTab, css }
 import ./helpers { open_page, peg, run_trial }
-import ./model { Model, gap, hidden, hole_of, jams, length_of, widest_gap, with_rod }
+import ./model { Model, gap, original, hole_of, jams, length_of, widest_gap, with_rod }
 import ./pictures { expect_pictures }
 import ./rules/game { Stage }
 import ./rules/linkage { Column, Hole, Length, Linkage, Pivot, Rod, Row }
@@ -351,5 +351,5 @@ test "each hint costs a star until there's one left, and the felt stays on for a
   asking: List<Step> = if has_asked { [:choose_row(:rocker, 1), :trial, :ask, :reload] } else { [] }
   model =
     play(marking + peeking + copying + [:reload, :trial] + asking + repairing + [:trial, :reload])
-  expect model.stage == :served and model.board.rocker_pivot == hidden.rocker_pivot
+  expect model.stage == :served and model.board.rocker_pivot == original.rocker_pivot
 }

@@ -43,6 +43,5 @@ test "the limits are kept at every degree, and not just at the dealer's every te
 
 test "the rack's twenty pass the six checks too" {
   puzzle = deal(each(1..=20))
-  expect initials(inspect(Draft { linkage: puzzle.hat.linkage, hidden: puzzle.secrets }))
-    == "pppppp"
+  expect initials(inspect(Draft { linkage: puzzle.hat.linkage, hidden: puzzle.hidden })) == "pppppp"
 }

@@ -21,12 +21,13 @@ pub table Shelf | title: Str   | pivots: Size | rods: Size | hides_bend: Bool {
   pea_souper    | "Pea-souper" | 2            | 4          | true
 }
 
-pub fn Shelf.secret_count(self) -> Int {
+pub fn Shelf.hidden_count(self) -> Int {
   @pivots + @rods + if @hides_bend { 1 } else { 0 }
 }
 
-// `start` is what's on the pegboard at first. It's right in every part but the secret ones.
-pub data Puzzle { hat: Hat, secrets: List<Part>, start: Linkage }
+// `hidden` has the parts that the player isn't told. `start` is what's on the pegboard at first,
+// and is right in every other part.
+pub data Puzzle { hat: Hat, hidden: List<Part>, start: Linkage }
 
 // With this seed, no two hats on the rack are alike. Saved games depend on its staying the same.
 const rack_seed = 1
@@ -36,39 +37,37 @@ pub fn shelf_of(number: HatNumber) -> Shelf { Shelf.all[(number - 1) / hats_per_
 pub fn deal(number: HatNumber) -> Puzzle {
   var rng = random.stream(rack_seed, number)
   dealt = milliner.invent_hat(edit rng)
-  secrets = choose_secrets(shelf_of(number), edit rng)
-  start = scramble(dealt, secrets, edit rng)
-  Puzzle { hat: dealt, secrets, start }
+  hidden = choose_hidden(shelf_of(number), edit rng)
+  start = scramble(dealt, hidden, edit rng)
+  Puzzle { hat: dealt, hidden, start }
 }
 
-pub fn choose_secrets(shelf: Shelf, edit rng: Rng) -> List<Part> {
-  var secrets = List<Part>()
-  for pivot in rng.sample(Pivot.all, shelf.pivots) { secrets.push(:pivot(pivot)) }
-  for rod in rng.sample(Rod.all, shelf.rods) { secrets.push(:rod(rod)) }
-  if shelf.hides_bend { secrets.push(:bend) }
-  secrets
+pub fn choose_hidden(shelf: Shelf, edit rng: Rng) -> List<Part> {
+  var hidden = List<Part>()
+  for pivot in rng.sample(Pivot.all, shelf.pivots) { hidden.push(:pivot(pivot)) }
+  for rod in rng.sample(Rod.all, shelf.rods) { hidden.push(:rod(rod)) }
+  if shelf.hides_bend { hidden.push(:bend) }
+  hidden
 }
 
-fn scramble(dealt: Hat, secrets: [Part], edit rng: Rng) -> Linkage {
-  loop { return try_scramble(dealt, secrets, edit rng) else continue }
+fn scramble(dealt: Hat, hidden: [Part], edit rng: Rng) -> Linkage {
+  loop { return try_scramble(dealt, hidden, edit rng) else continue }
 }
 
-// One try at a guess that has every secret rod and pivot wrong, but still turns and keeps its spoon
+// One try at a guess that has every hidden rod and pivot wrong, but still turns and keeps its spoon
 // in sight.
-pub fn try_scramble(dealt: Hat, secrets: [Part], edit rng: Rng) -> Linkage? {
-  claim if result is some(guess) { is_fair_start(guess, dealt, secrets) and guess.turns_fully() }
+pub fn try_scramble(dealt: Hat, hidden: [Part], edit rng: Rng) -> Linkage? {
+  claim if result is some(guess) { is_fair_start(guess, dealt, hidden) and guess.turns_fully() }
 
   spares = milliner.random_linkage(edit rng)
   var guess = dealt.linkage
-  for secret in secrets {
-    invariant every part: Part { secrets.has(part) or part.is_same_in(guess, dealt.linkage) }
+  for part in hidden {
+    invariant every other: Part { hidden.has(other) or other.is_same_in(guess, dealt.linkage) }
 
-    guess = secret.copied(spares, guess)
+    guess = part.copied(spares, guess)
   }
 
-  if secrets.any(secret => secret != :bend and secret.is_same_in(guess, dealt.linkage)) {
-    return none
-  }
+  if hidden.any(part => part != :bend and part.is_same_in(guess, dealt.linkage)) { return none }
 
   if not turns_in_sight(guess) { return none }
   if judge.compare(guess, dealt.linkage) is :strayed(_) { guess } else { none }
@@ -78,14 +77,14 @@ pub fn turns_in_sight(guess: Linkage) -> Bool {
   guess.turns_fully() and path(guess).all(spot => -4.5 < spot.x < 14.5 and 6.0 < spot.y < 19.0)
 }
 
-// Every secret rod and pivot is wrong, every part that isn't secret is right, and it's no match.
-pub spec fn is_fair_start(start: Linkage, hat: Hat, secrets: [Part]) -> Bool {
-  (every part: Part { is_fairly_set(part, start, hat, secrets) })
+// Every hidden rod and pivot is wrong, every part that isn't hidden is right, and it's no match.
+pub spec fn is_fair_start(start: Linkage, hat: Hat, hidden: [Part]) -> Bool {
+  (every part: Part { is_fairly_set(part, start, hat, hidden) })
     and judge.compare(start, hat.linkage) != :matched
 }
 
-spec fn is_fairly_set(part: Part, start: Linkage, hat: Hat, secrets: [Part]) -> Bool {
-  if secrets.has(part) {
+spec fn is_fairly_set(part: Part, start: Linkage, hat: Hat, hidden: [Part]) -> Bool {
+  if hidden.has(part) {
     part == :bend or not part.is_same_in(start, hat.linkage)
   } else {
     part.is_same_in(start, hat.linkage)

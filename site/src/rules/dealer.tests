@@ -9,15 +9,15 @@ test "no two hats on the rack are alike" {
   expect Set.of(linkages).size == 20
 }
 
-test "every pegboard starts wrong, and can be put right by its secret parts alone" {
+test "every pegboard starts wrong, and can be put right by its hidden parts alone" {
   number = each(1..=20)
-  Puzzle { hat: dealt, secrets, start } = deal(number)
-  expect Set.of(secrets).size == [2, 2, 4, 5, 7][(number - 1) / 4]
+  Puzzle { hat: dealt, hidden, start } = deal(number)
+  expect Set.of(hidden).size == [2, 2, 4, 5, 7][(number - 1) / 4]
   expect judge.compare(start, dealt.linkage) is :strayed(_)
-  expect secrets.all(secret => secret == :bend or not secret.is_same_in(start, dealt.linkage))
+  expect hidden.all(part => part == :bend or not part.is_same_in(start, dealt.linkage))
 
   var board = start
-  for secret in secrets { board = secret.copied(dealt.linkage, board) }
+  for part in hidden { board = part.copied(dealt.linkage, board) }
   expect board == dealt.linkage
 }
 
@@ -63,14 +63,14 @@ test "the rack is the one that was first published" {
 }
 
 fn puzzle_summary(puzzle: Puzzle) -> Text {
-  secrets = all_parts.map(part => if puzzle.secrets.has(part) { "?" } else { "-" }).join("")
+  hidden = all_parts.map(part => if puzzle.hidden.has(part) { "?" } else { "-" }).join("")
   Repair { pivot, hole } = puzzle.hat.repair
-  "{secrets} {summary(puzzle.start)}, {pivot.name} to {hole.column},{hole.row}"
+  "{hidden} {summary(puzzle.start)}, {pivot.name} to {hole.column},{hole.row}"
 }
 
-// A saved pegboard or peek is refused if its part is no longer secret, so these can't change
+// A saved pegboard or peek is refused if its part is no longer hidden, so these can't change
 // either.
-test "each hat's secrets, first pegboard and repair are the ones that were first published" {
+test "each hat's hidden parts, first pegboard and repair are the ones that were first published" {
   expect List.filled_by(hat_count, index => puzzle_summary(deal(index + 1))) == [
     "--??--- 5,2 0,0 2 6 8 6 left, rocker to 0,2",
     "--??--- 9,2 5,0 2 4 6 8 left, rocker to 5,1",

@@ -1,7 +1,7 @@
 // Hats that are dealt at random, to the rack's standards.
 import random { Rng }
 import ./code { Design }
-import ./dealer { Shelf, choose_secrets, deal, hat_count, turns_in_sight }
+import ./dealer { Shelf, choose_hidden, deal, hat_count, turns_in_sight }
 import ./draft { Draft }
 import ./milliner { invent_hat }
 import ./parcel { Parcel, wrap }
@@ -15,7 +15,7 @@ pub fn fresh_hat(shelf: Shelf, edit rng: Rng) -> Parcel {
   loop {
     linkage = invent_hat(edit rng).linkage
     if rack_linkages.has(linkage) { continue }
-    draft = Draft { linkage, hidden: choose_secrets(shelf, edit rng) }
+    draft = Draft { linkage, hidden: choose_hidden(shelf, edit rng) }
     parcel = wrap(Design { draft, shelf }) else continue
     if turns_in_sight(parcel.puzzle.start) { return parcel }
   }

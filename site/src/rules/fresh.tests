@@ -14,10 +14,10 @@ test "a fresh hat hides its shelf's kinds of parts, meets the rack's standards a
   )
   var rng = random.stream(each(0..6), Int(shelf))
   parcel = fresh_hat(shelf, edit rng)
-  (secrets, spots) = (parcel.puzzle.secrets, path(parcel.puzzle.hat.linkage))
-  expect secrets.count(part => part is :pivot(_)) == pivots
-  expect secrets.count(part => part is :rod(_)) == rods
-    and secrets.count(part => part == :bend) == bends
+  (hidden, spots) = (parcel.puzzle.hidden, path(parcel.puzzle.hat.linkage))
+  expect hidden.count(part => part is :pivot(_)) == pivots
+  expect hidden.count(part => part is :rod(_)) == rods
+    and hidden.count(part => part == :bend) == bends
   expect spots.any(spot => spot.distance(ear) < 0.3)
     and spots.all(spot => spot.distance(mouth) > 1.5)
   expect path(parcel.puzzle.start).count(spot => -4.5 < spot.x < 14.5 and 6.0 < spot.y < 19.0)

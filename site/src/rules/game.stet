@@ -17,7 +17,7 @@ pub type Rating = Int where 1 <= it <= 3
 pub type Game {
   pub readonly hat: Hat,
   pub readonly board: Linkage,
-  pub readonly secrets: List<Part>,
+  pub readonly hidden: List<Part>,
   pub readonly peeked: List<Part> = [],
   pub readonly marks: List<Angle> = [],
   pub readonly stage: Stage = :matching,
@@ -30,19 +30,19 @@ pub type Game {
   // A part that the player can't change is never wrong, so the hat can always still be matched.
   claim if @stage == :matching {
     every part: Part {
-      (@secrets.has(part) and not @peeked.has(part)) or part.is_same_in(@board, @hat.linkage)
+      (@hidden.has(part) and not @peeked.has(part)) or part.is_same_in(@board, @hat.linkage)
     }
   }
   claim if @stage != :matching { differs_by_one_pivot_at_most(@board, @hat.linkage) }
   claim if @stage == :served { feeds(@board, mouth) }
   // Only a hint that tells the player something is paid for, and only once.
-  claim every part in @peeked { @secrets.has(part) }
+  claim every part in @peeked { @hidden.has(part) }
   claim every later in 0..@peeked.size {
     every earlier in 0..later { @peeked[earlier] != @peeked[later] }
   }
   claim if @is_repair_shown { @stage != :matching }
   // These cover every move, including one that's added later.
-  claim every method { @hat == old @hat and @secrets == old @secrets }
+  claim every method { @hat == old @hat and @hidden == old @hidden }
   claim every method except [try_match] { (@stage == :matching) == (old @stage == :matching) }
   claim every method except [try_serving] { (@stage == :served) == (old @stage == :served) }
   claim every method except [peek, show_repair] { @rating() == old @rating() }
@@ -55,13 +55,13 @@ pub fn Game.new(puzzle: Puzzle) -> Game {
   claim result.stage == :matching and result.marks.is_empty()
   claim result.peeked.is_empty() and not result.is_repair_shown and result.rating() == 3
 
-  var game = Game { hat: puzzle.hat, board: puzzle.hat.linkage, secrets: puzzle.secrets }
+  var game = Game { hat: puzzle.hat, board: puzzle.hat.linkage, hidden: puzzle.hidden }
   _ = game.rebuild(puzzle.start)
   game
 }
 
 pub spec fn Game.is_of(self, puzzle: Puzzle) -> Bool {
-  @hat == puzzle.hat and @secrets == puzzle.secrets
+  @hat == puzzle.hat and @hidden == puzzle.hidden
 }
 
 fn differs_by_one_pivot_at_most(board: Linkage, original: Linkage) -> Bool {
@@ -70,7 +70,7 @@ fn differs_by_one_pivot_at_most(board: Linkage, original: Linkage) -> Bool {
 }
 
 pub fn Game.can_change(self, part: Part) -> Bool {
-  claim if @stage == :matching { result == (@secrets.has(part) and not @peeked.has(part)) }
+  claim if @stage == :matching { result == (@hidden.has(part) and not @peeked.has(part)) }
   claim if @stage == :repairing {
     result == (part == :pivot(:crank) or part == :pivot(:rocker))
   }
@@ -78,7 +78,7 @@ pub fn Game.can_change(self, part: Part) -> Bool {
   claim if @stage == :served { not result }
 
   match @stage {
-    :matching => @secrets.has(part) and not @peeked.has(part)
+    :matching => @hidden.has(part) and not @peeked.has(part)
     :repairing => part is :pivot(_)
     :served => false
   }
@@ -88,7 +88,7 @@ pub fn Game.can_change(self, part: Part) -> Bool {
 pub spec fn Game.is_lawful(self, board: Linkage) -> Bool {
   match @stage {
     :matching => every part: Part {
-      (@secrets.has(part) and not @peeked.has(part)) or part.is_same_in(board, @board)
+      (@hidden.has(part) and not @peeked.has(part)) or part.is_same_in(board, @board)
     }
     :repairing => any pivot: Pivot {
       every part: Part {
@@ -160,9 +160,9 @@ pub fn Game.unmark(edit self, angle: Angle) {
   @marks.retain(other => other != angle)
 }
 
-// Gives away one secret part, and fixes it on the pegboard.
+// Gives away one hidden part, and fixes it on the pegboard.
 pub fn Game.peek(edit self, part: Part) {
-  spec is_hint = old @stage == :matching and old @secrets.has(part) and not old @peeked.has(part)
+  spec is_hint = old @stage == :matching and old @hidden.has(part) and not old @peeked.has(part)
   claim if not is_hint { identical(self, old self) }
   claim if is_hint {
     identical(self, Game { ..old self, board: @board, peeked: @peeked })

@@ -1,7 +1,7 @@
 import ./dealer { deal }
 import ./samples { nearest_approach }
 
-// Every part of this one is secret.
+// Every part of this one is hidden.
 const hardest = deal(17)
 
 fn matched_game() -> Game {
@@ -62,7 +62,7 @@ test "peeks that put the whole pegboard right still leave the felt on" {
   expect game.board == hardest.hat.linkage and game.stage == :matching
 }
 
-test "any linkage can be built on a hat whose parts are all secret" (board: Linkage) {
+test "any linkage can be built on a hat whose parts are all hidden" (board: Linkage) {
   var game = Game(hardest)
   expect game.rebuild(board) and game.board == board
 }

@@ -1,4 +1,5 @@
-// Compares two linkages by where their spoons go, and never by what they're made of.
+// Compares two linkages by where their spoons go, and never by what they're made of. `built` is
+// the one on the pegboard, and `original` is the hat's own.
 import ./linkage { Linkage }
 import ./motion { Angle, spoon_at }
 import ./point { Point, squared_distance }
@@ -27,34 +28,38 @@ proof fn rounding_is_near(value: F64) {
   claim (F64(value.round().to_int_clamped()) - value).abs() <= 0.5000001
 }
 
-pub fn gap_at(built: Linkage, hidden: Linkage, angle: Int) -> Int {
-  proved require built.turns_fully() and hidden.turns_fully()
-  spec squared = squared_distance(spoon_at(built, angle), spoon_at(hidden, angle))
+pub fn gap_at(built: Linkage, original: Linkage, angle: Int) -> Int {
+  proved require built.turns_fully() and original.turns_fully()
+  spec squared = squared_distance(spoon_at(built, angle), spoon_at(original, angle))
   claim (F64(result) - 100.0 * squared.sqrt()).abs() <= 0.500001
-  claim if built == hidden { result == 0 }
+  claim if built == original { result == 0 }
 
-  gap(spoon_at(built, angle), spoon_at(hidden, angle))
+  gap(spoon_at(built, angle), spoon_at(original, angle))
 }
 
-pub fn compare(built: Linkage, hidden: Linkage) -> Verdict {
-  proved require hidden.turns_fully()
-  claim if built == hidden { result == :matched }
+pub fn compare(built: Linkage, original: Linkage) -> Verdict {
+  proved require original.turns_fully()
+  claim if built == original { result == :matched }
   claim (result == :jammed) == not built.turns_fully()
   claim if built.turns_fully() {
-    (result == :matched) == every angle in 0..360 { gap_at(built, hidden, angle) <= 10 }
+    (result == :matched) == every angle in 0..360 { gap_at(built, original, angle) <= 10 }
   }
 
   claim if result is :strayed(at) and built.turns_fully() {
-    every angle in 0..360 { gap_at(built, hidden, angle) <= gap_at(built, hidden, at) }
+    every angle in 0..360 {
+      gap_at(built, original, angle) <= gap_at(built, original, at)
+    }
   }
 
   if not built.turns_fully() { return :jammed }
   var worst: Angle = 0
   for angle in 0..360 {
-    invariant every done in 0..angle { gap_at(built, hidden, done) <= gap_at(built, hidden, worst) }
+    invariant every done in 0..angle {
+      gap_at(built, original, done) <= gap_at(built, original, worst)
+    }
 
-    if gap_at(built, hidden, angle) > gap_at(built, hidden, worst) { worst = angle }
+    if gap_at(built, original, angle) > gap_at(built, original, worst) { worst = angle }
   }
 
-  if gap_at(built, hidden, worst) <= tolerance { :matched } else { :strayed(worst) }
+  if gap_at(built, original, worst) <= tolerance { :matched } else { :strayed(worst) }
 }

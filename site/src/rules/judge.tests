@@ -1,18 +1,18 @@
 import ./samples { level_linkage }
 
-const hidden = level_linkage(ground: 4, crank: 1, link: 4, rocker: 5)
+const original = level_linkage(ground: 4, crank: 1, link: 4, rocker: 5)
 
 expect gap(Point { x: 1.0, y: 1.0 }, Point { x: 1.3, y: 0.6 }) == 50
 expect gap(Point { x: 0.0, y: 0.0 }, Point { x: 0.0, y: 0.106 }) == 11
 
-expect compare(hidden, hidden) == :matched
-expect compare(hidden.flipped(), hidden) is :strayed(_)
-expect compare(hidden.with_length(:rocker, 1), hidden) == :jammed
+expect compare(original, original) == :matched
+expect compare(original.flipped(), original) is :strayed(_)
+expect compare(original.with_length(:rocker, 1), original) == :jammed
 
 test "a handle that's one too long is a whole hole out, all the way round" {
-  longer = hidden.with_length(:handle, 7)
-  expect gap_at(longer, hidden, each(0, 90, 217)) == 100
-  expect compare(longer, hidden) is :strayed(_)
+  longer = original.with_length(:handle, 7)
+  expect gap_at(longer, original, each(0, 90, 217)) == 100
+  expect compare(longer, original) is :strayed(_)
 }
 
 test "agreeing at one angle isn't a match" {

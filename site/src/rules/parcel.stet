@@ -9,10 +9,10 @@ import ./part { Part }
 import ./start { every_start_jams, start_for }
 
 pub type Parcel { pub readonly serial: Serial, pub readonly puzzle: Puzzle }
-  claim is_sound(Draft { linkage: @puzzle.hat.linkage, hidden: @puzzle.secrets })
-  claim Design.of(@serial).draft == Draft { linkage: @puzzle.hat.linkage, hidden: @puzzle.secrets }
-  claim is_fair_start(@puzzle.start, @puzzle.hat, @puzzle.secrets)
-  claim @puzzle.start.turns_fully() or every_start_jams(@puzzle.hat, @puzzle.secrets)
+  claim is_sound(Draft { linkage: @puzzle.hat.linkage, hidden: @puzzle.hidden })
+  claim Design.of(@serial).draft == Draft { linkage: @puzzle.hat.linkage, hidden: @puzzle.hidden }
+  claim is_fair_start(@puzzle.start, @puzzle.hat, @puzzle.hidden)
+  claim @puzzle.start.turns_fully() or every_start_jams(@puzzle.hat, @puzzle.hidden)
   claim is_gentlest(@puzzle.hat.repair, @puzzle.hat.linkage)
 
 // This is the only way to make a Parcel, and all that it has to go on is the serial.
@@ -24,7 +24,7 @@ fn Parcel.of(serial: Serial) -> Parcel? {
   if not inspect(draft).are_all_clear() { return none }
   hat = try Hat.of(draft.linkage, try gentlest_repair(draft.linkage))
   start = start_for(hat, draft.hidden, seed: serial)
-  Parcel { serial, puzzle: Puzzle { hat, secrets: draft.hidden, start } }
+  Parcel { serial, puzzle: Puzzle { hat, hidden: draft.hidden, start } }
 }
 
 pub fn wrap(design: Design) -> Parcel? {
@@ -33,7 +33,7 @@ pub fn wrap(design: Design) -> Parcel? {
     parcel.puzzle.hat.linkage == design.draft.linkage
       and parcel.shelf() == design.shelf
       and every part: Part {
-        parcel.puzzle.secrets.has(part) == design.draft.hidden.has(part)
+        parcel.puzzle.hidden.has(part) == design.draft.hidden.has(part)
       }
   }
 

@@ -15,7 +15,7 @@ test "a wrapped hat comes out of its code whole, with the repair that moves a pi
   parcel = wrapped("E2 I3 1 3 5 8 right", [:rod(:crank)]) else panic("it wasn't wrapped")
   expect unwrap("bdgcmktmdtqv") == parcel and code_for(parcel.serial) == "bdgcmktmdtqv"
   expect parcel.puzzle.hat.linkage == written("E2 I3 1 3 5 8 right")
-  expect parcel.puzzle.secrets == [:rod(:crank)] and parcel.shelf() is none
+  expect parcel.puzzle.hidden == [:rod(:crank)] and parcel.shelf() is none
   expect parcel.puzzle.hat.repair == Repair { pivot: :crank, hole: Hole { column: 4, row: 2 } }
 }
 

@@ -3,7 +3,7 @@ import ./part { Part }
 
 test "every jam has a remedy" (number: HatNumber, spares: Linkage, peeks: List<Part>) {
   var game = Game(deal(number))
-  for part in copy game.secrets { expect game.rebuild(part.copied(spares, game.board)) }
+  for part in copy game.hidden { expect game.rebuild(part.copied(spares, game.board)) }
   expect remedies(game, game.board).is_empty() == game.board.turns_fully()
   for part in peeks {
     game.peek(part)

@@ -6,23 +6,23 @@ import ./judge
 import ./linkage { Linkage, all_holes, longest_rod }
 import ./part { Part, parts_make_the_whole }
 
-pub spec fn every_start_jams(hat: Hat, secrets: [Part]) -> Bool {
+pub spec fn every_start_jams(hat: Hat, hidden: [Part]) -> Bool {
   every start: Linkage {
-    not (is_fair_start(start, hat, secrets) and start.turns_fully())
+    not (is_fair_start(start, hat, hidden) and start.turns_fully())
   }
 }
 
 // The dealer's way gives the best starts, but a hat may have none of that kind.
 const scrambles = 300
 
-pub fn start_for(hat: Hat, secrets: [Part], seed: Int) -> Linkage {
-  claim is_fair_start(result, hat, secrets)
-  claim result.turns_fully() or every_start_jams(hat, secrets)
+pub fn start_for(hat: Hat, hidden: [Part], seed: Int) -> Linkage {
+  claim is_fair_start(result, hat, hidden)
+  claim result.turns_fully() or every_start_jams(hat, hidden)
 
   var rng = random.new(seed)
-  for _ in 0..scrambles { return try_scramble(hat, secrets, edit rng) else continue }
-  first_start(hat, hat.linkage, secrets, must_turn: true)
-    else first_start(hat, hat.linkage, secrets, must_turn: false)
+  for _ in 0..scrambles { return try_scramble(hat, hidden, edit rng) else continue }
+  first_start(hat, hat.linkage, hidden, must_turn: true)
+    else first_start(hat, hat.linkage, hidden, must_turn: false)
     else panic("every wrong guess matches the hat")
 }
 

@@ -10,12 +10,12 @@ pub data Reading { key angle: Angle, spot: Point, lean: Point, own_spot: Point? 
 
 pub fn Reading.gap(self) -> Int? { judge.gap(try @own_spot, @spot) }
 
-pub fn read_marks(marks: [Angle], built: Linkage, hidden: Linkage) -> List<Reading> {
-  proved require hidden.turns_fully()
+pub fn read_marks(marks: [Angle], built: Linkage, original: Linkage) -> List<Reading> {
+  proved require original.turns_fully()
   claim result.size == marks.size
   claim every index, reading in result {
     reading.angle == marks[index]
-      and identical(reading.spot, spoon_at(hidden, reading.angle))
+      and identical(reading.spot, spoon_at(original, reading.angle))
       and if built.turns_fully() {
         identical(reading.own_spot, some(spoon_at(built, reading.angle)))
       } else {
@@ -24,7 +24,7 @@ pub fn read_marks(marks: [Angle], built: Linkage, hidden: Linkage) -> List<Readi
   }
 
   marks.map(angle => {
-    pose = pose_at(hidden, F64(angle))
+    pose = pose_at(original, F64(angle))
     Reading {
       angle,
       spot: pose.spoon,

@@ -5,26 +5,27 @@ import ./linkage { Linkage }
 import ./motion { Angle }
 import ./part { Part }
 
-// A pegboard that strayed from a hidden linkage, and its widest gap in hundredths of a hole.
-pub type Try { pub readonly board: Linkage, hidden: Linkage, pub readonly gap: Int }
-  claim @hidden.turns_fully() and @board.turns_fully()
-  claim compare(@board, @hidden) is :strayed(worst) and @gap == gap_at(@board, @hidden, worst)
+// A pegboard that strayed from a hat's original linkage, and its widest gap in hundredths of a
+// hole.
+pub type Try { pub readonly board: Linkage, original: Linkage, pub readonly gap: Int }
+  claim @original.turns_fully() and @board.turns_fully()
+  claim compare(@board, @original) is :strayed(worst) and @gap == gap_at(@board, @original, worst)
 
-pub fn Try.new(board: Linkage, hidden: Linkage, worst: Angle) -> Try {
-  proved require hidden.turns_fully() and compare(board, hidden) == :strayed(worst)
-  claim result.board == board and result.hidden == hidden
+pub fn Try.new(board: Linkage, original: Linkage, worst: Angle) -> Try {
+  proved require original.turns_fully() and compare(board, original) == :strayed(worst)
+  claim result.board == board and result.original == original
 
-  Try { board, hidden, gap: gap_at(board, hidden, worst) }
+  Try { board, original, gap: gap_at(board, original, worst) }
 }
 
 // A peek locks a part, which rules out the tries that had it wrong.
 fn Try.can_be_restored_in(self, game: Game) -> Bool {
-  game.stage == :matching and @hidden == game.hat.linkage and game.allows(@board)
+  game.stage == :matching and @original == game.hat.linkage and game.allows(@board)
 }
 
 // Which tries count, worded apart from the code that finds them.
 spec fn is_in_play(tried: Try, game: Game) -> Bool {
-  game.stage == :matching and tried.hidden == game.hat.linkage and every part: Part {
+  game.stage == :matching and tried.original == game.hat.linkage and every part: Part {
     game.can_change(part) or part.is_same_in(tried.board, game.hat.linkage)
   }
 }

@@ -1,7 +1,7 @@
 import ./dealer { deal }
 import ./samples { written }
 
-// This hat is F3 A1 1 5 8 6 left, and its crank and link are secret.
+// This hat is F3 A1 1 5 8 6 left, and its crank and link are hidden.
 const first = deal(1)
 
 fn try_of(board: Linkage, game: Game) -> Try {

@@ -16,7 +16,7 @@ pub view Rack(on.close) {
     for index, shelf in Shelf.all key index {
       <div class="shelf">
         <div class="label">
-          <h3>{shelf.title} <small>"{shelf.secret_count()} unknown parts"</small></h3>
+          <h3>{shelf.title} <small>"{shelf.hidden_count()} unknown parts"</small></h3>
           <button
             class="small"
             aria-label="A fresh hat from the {shelf.title} shelf"
