@@ -1,10 +1,11 @@
 // The six checks that a draft has to pass before anyone is given it to play.
 import ./draft { Draft }
 import ./hat { Repair, closest_approach, ear, feeds, mouth }
+import ./limits { Overreach, overreach_at }
 import ./linkage { Jam, Linkage }
-import ./milliner { repairs_of, rod_limits, spoon_limits }
-import ./motion { Angle, Pose, pose_at }
+import ./motion { Pose, pose_at }
 import ./part { Part }
+import ./repairs { repairs_of }
 
 // The six checks, worded apart from the code that makes them.
 pub spec fn is_sound(draft: Draft) -> Bool {
@@ -27,9 +28,6 @@ spec fn is_within_limits(pose: Pose) -> Bool {
 
 pub type Check = turns | fits | feeds_ear | spares_mouth | has_repair | hides_part
 pub type Outcome = passed | failed | waiting
-
-// The first angle at which something is outside the dealer's limits.
-pub type Overreach = rods(Angle) | spoon(Angle)
 
 // What the checks found. One that has to wait finds nothing.
 pub data Findings {
@@ -56,14 +54,13 @@ pub fn inspect(draft: Draft) -> Findings {
   }
 }
 
+// The first whole degree at which something is outside the limits.
 fn overreach_of(linkage: Linkage) -> Overreach? {
   proved require linkage.turns_fully()
   claim (result is none) == every angle in 0..360 { is_within_limits(pose_at(linkage, F64(angle))) }
 
   for angle in 0..360 {
-    pose = pose_at(linkage, F64(angle))
-    if not (rod_limits.has(pose.tip) and rod_limits.has(pose.elbow)) { return :rods(angle) }
-    if not spoon_limits.has(pose.spoon) { return :spoon(angle) }
+    if overreach_at(linkage, angle) is some(overreach) { return overreach }
   }
 
   none

@@ -1,6 +1,7 @@
 import ./dealer { deal }
 import ./draft { first_draft }
 import ./linkage { Hole }
+import ./milliner
 import ./samples { Flaw, written }
 
 fn findings_for(notes: Str) -> Findings {

@@ -2,9 +2,9 @@
 import random { Rng }
 import ./hat { Hat }
 import ./judge
+import ./limits { turns_in_sight }
 import ./linkage { Linkage, Pivot, Rod }
 import ./milliner
-import ./motion { path }
 import ./part { Part }
 
 pub const hats_per_shelf = 4
@@ -71,10 +71,6 @@ pub fn try_scramble(dealt: Hat, hidden: [Part], edit rng: Rng) -> Linkage? {
 
   if not turns_in_sight(guess) { return none }
   if judge.compare(guess, dealt.linkage) is :strayed(_) { guess } else { none }
-}
-
-pub fn turns_in_sight(guess: Linkage) -> Bool {
-  guess.turns_fully() and path(guess).all(spot => -4.5 < spot.x < 14.5 and 6.0 < spot.y < 19.0)
 }
 
 // Every hidden rod and pivot is wrong, every part that isn't hidden is right, and it's no match.

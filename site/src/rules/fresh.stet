@@ -1,8 +1,9 @@
 // Hats that are dealt at random, to the rack's standards.
 import random { Rng }
 import ./code { Design }
-import ./dealer { Shelf, choose_hidden, deal, hat_count, turns_in_sight }
+import ./dealer { Shelf, choose_hidden, deal, hat_count }
 import ./draft { Draft }
+import ./limits { turns_in_sight }
 import ./milliner { invent_hat }
 import ./parcel { Parcel, wrap }
 

@@ -1,3 +1,5 @@
+import ./hat { Repair }
+
 test "an invented hat feeds the ear, and its repair feeds the mouth" {
   var rng = random.new(each(100..130))
   invented = invent_hat(edit rng)

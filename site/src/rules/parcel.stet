@@ -4,8 +4,8 @@ import ./code { Design, Serial, code_for, serial_in }
 import ./dealer { Puzzle, Shelf, is_fair_start }
 import ./draft { Draft }
 import ./hat { Hat }
-import ./milliner { gentlest_repair, is_gentlest }
 import ./part { Part }
+import ./repairs { gentlest_repair, is_gentlest }
 import ./start { every_start_jams, start_for }
 
 pub type Parcel { pub readonly serial: Serial, pub readonly puzzle: Puzzle }

@@ -1,7 +1,7 @@
 // The draft on a guest's head, with the felt off.
 import ../rules/hat { ear, mouth, reach }
+import ../rules/limits { Limits, rod_limits, spoon_limits }
 import ../rules/linkage { Pivot, last_column, last_row }
-import ../rules/milliner { Limits, rod_limits, spoon_limits }
 import ../rules/motion { path }
 import ../state/drafting
 import ./grip { Grip }
