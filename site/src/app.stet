@@ -9,6 +9,7 @@ import ./state/bench
 import ./state/consent
 import ./state/crank
 import ./state/keys
+import ./state/save
 import ./views/bad_address { BadAddress }
 import ./views/close_up { CloseUp }
 import ./views/marks_list { MarksList }
@@ -66,7 +67,7 @@ view Page() {
   <main class="workshop light" on.keydown={keys.press(event)}>
     <Masthead/>
     <div class="guide">
-      if bench.has_lost_games {
+      if save.has_lost_games {
         <p class="damaged alert warning" role="alert">
           "Some saved games couldn't be read, so those hats start afresh."
         </p>

@@ -1,8 +1,6 @@
 // The hat that's on the workbench, and what the player has done with it.
-import browser
 import random
 import router
-import storage
 import extra/undo { History }
 import ../rules/code { Serial }
 import ../rules/dealer { Shelf }
@@ -13,36 +11,26 @@ import ../rules/motion { Angle }
 import ../rules/part { Part }
 import ../rules/pick { Pick }
 import ../rules/point { Point }
-import ../rules/progress { Progress, SavedGame }
+import ../rules/progress { SavedGame }
 import ../rules/shift { Drag, shifted }
 import ../rules/survey { Reading }
 import ../rules/tries { Try, best_of }
 import ./address
 import ./crank
+import ./save
 
 // Where a trial went wrong, and by how many hundredths of a hole.
 pub data Miss { angle: Angle, gap: Int }
 
-const save_key = "soup-hat"
-
-// The slot writes the save, and sets a damaged one aside. It's only read as the page opens, since
-// once the save is damaged, its value stays whatever it last could read.
-live saved = storage.slot(save_key, Progress {}, from_text: text => Progress.read(text))
-live save_watch = storage.watch(save_key, on.outside_change: follow_save())
-
-// The save, as it was when this tab last read or wrote it.
-var text_seen = Storage.get(:local, save_key)
-
-// Every whole game in that text, with any moves that there has been no room to save since.
-pub var progress = @saved.found else Progress.salvage(@text_seen else "")
-
 pub var pick: Pick = if address.place is :hat(asked) {
   asked
 } else {
-  :rack(@progress.next_unserved(0) else 1)
+  :rack(save.progress.next_unserved(0) else 1)
 }
 
-pub var current = @progress.resume(@pick)
+pub var current = save.progress.resume(@pick)
+live saved = save.saved_game(() => @pick.id(), on.replace: load(@pick))
+
 pub var drag: Drag? = none
 pub var miss: Miss? = none
 
@@ -55,12 +43,6 @@ pub var history = History<Linkage>.new()
 var tries = List<Try>()
 
 pub live best_try: Try? = best_of(@tries, @current)
-
-// This is true from finding a damaged save until the next move, or coming back to a whole one.
-pub var has_lost_games = @saved.is_unreadable
-
-// This hat's save, as it was when this tab last read or wrote it.
-var last_seen: SavedGame? = @progress.games.get(@pick.id())
 
 // The linkage that's shown on the pegboard, which follows a drag.
 pub live board = if @drag is some(drag) {
@@ -89,7 +71,6 @@ tested claim if crank.is_on_trial { @board == @current.board and @board.turns_fu
 task follow_address {
   restart on router.url
 
-  if router.arrival == :back_forward { come_back() }
   match address.place {
     :hat(asked) => if asked != @pick {
       load(asked)
@@ -100,47 +81,32 @@ task follow_address {
   }
 }
 
-// The browser may keep a whole page for Back or Forward, and it hears nothing meanwhile.
-task follow_returns {
-  window.on_pageshow(event => if event.persisted { come_back() })
-  await sleep(forever)
-}
-
 pub fn take_fresh_hat(shelf: Shelf) {
   var rng = random.new(Random.bytes(8).load_le64(0))
-  router.push(address.link_to(unplayed_hat(shelf, @progress.games.keys(), edit rng).serial))
+  router.push(address.link_to(unplayed_hat(shelf, save.progress.games.keys(), edit rng).serial))
 }
 
-pub fn start_over() {
-  read_save()
-  @progress.forget(@pick.id(), @last_seen)
-  write_save()
-  load(@pick)
-}
+// Forgetting the game counts as replacing it, so a new one is loaded.
+pub fn start_over() { @saved.forget(@pick.id(), @saved.seen) }
 
 // This does nothing unless the hat's save is still the one that was seen.
-pub fn throw_away(serial: Serial, seen: SavedGame?) {
-  read_save()
-  @progress.forget(serial, seen)
-  write_save()
-  follow_save()
-}
+pub fn throw_away(serial: Serial, seen: SavedGame?) { @saved.forget(serial, seen) }
 
 pub fn mark() {
   crank.stop()
   @current.mark(crank.angle)
-  save()
+  @saved.keep(@current)
 }
 
 pub fn unmark(angle: Angle) {
   @current.unmark(angle)
-  save()
+  @saved.keep(@current)
 }
 
 pub fn peek(part: Part) {
   interrupt()
   @current.peek(part)
-  save()
+  @saved.keep(@current)
 
   // The earlier boards may have had this part wrong, and it can't be changed now.
   @history.clear()
@@ -148,7 +114,7 @@ pub fn peek(part: Part) {
 
 pub fn show_repair() {
   @current.show_repair()
-  save()
+  @saved.keep(@current)
 }
 
 // Runs one whole turn, and then judges it.
@@ -168,7 +134,7 @@ pub action run_trial() {
   if @miss is some(miss) {
     crank.stop_at(miss.angle)
   } else {
-    save()
+    @saved.keep(@current)
     @history.clear()
     crank.show_off()
   }
@@ -245,7 +211,7 @@ fn rebuild(changed: Linkage) {
 
 fn put_on_board(changed: Linkage) -> Bool {
   interrupt()
-  @current.rebuild(changed) and save()
+  @current.rebuild(changed) and @saved.keep(@current)
 }
 
 // A trial only speaks for the linkage that it started with.
@@ -254,56 +220,12 @@ fn interrupt() {
   (@drag, @miss, @has_swapped_parts) = (none, none, false)
 }
 
-// Returns false if another tab has changed this hat without being heard. That tab's game then takes
-// the place of this one.
-fn save() -> ignorable Bool {
-  read_save()
-
-  // If this hat's game is the one that's been damaged, the bench still has it whole.
-  if not @progress.games.has(@pick.id()) and is_save_damaged() { @last_seen = none }
-  if not @progress.keep(@pick.id(), @last_seen, @current) {
-    follow_save()
-    return false
-  }
-
-  @last_seen = SavedGame.of(@current)
-  write_save()
-  true
-}
-
-fn read_save() {
-  text = Storage.get(:local, save_key)
-  if text == @text_seen { return }
-  @text_seen = text
-  whole = if text is some(found) { Progress.read(found) } else { some(Progress {}) }
-  if whole is none { @has_lost_games = true }
-  @progress = whole else Progress.salvage(text else "")
-}
-
-fn write_save() {
-  @saved.set(@progress)
-  (@text_seen, @has_lost_games) = (Storage.get(:local, save_key), false)
-}
-
-fn is_save_damaged() -> Bool { @text_seen is some(text) and Progress.read(text) is none }
-
-fn come_back() {
-  follow_save()
-  @has_lost_games = is_save_damaged()
-}
-
-fn follow_save() {
-  read_save()
-  if @progress.games.get(@pick.id()) != @last_seen { load(@pick) }
-}
-
 fn load(chosen: Pick) {
   interrupt()
   @history.clear()
 
   // The tries outlast another tab's move, but not the game that they were made in.
-  is_same_game = chosen == @pick and @is_matching and @progress.games.has(chosen.id())
+  is_same_game = chosen == @pick and @is_matching and save.progress.games.has(chosen.id())
   if not is_same_game { @tries.clear() }
-  (@pick, @current) = (chosen, @progress.resume(chosen))
-  @last_seen = @progress.games.get(chosen.id())
+  (@pick, @current) = (chosen, save.progress.resume(chosen))
 }

@@ -3,6 +3,7 @@ import ../rules/dealer { HatNumber, Shelf, hat_count }
 import ../state/address
 import ../state/bench
 import ../state/consent
+import ../state/save
 import ./guest { wearer_of }
 import ./stars { Stars }
 
@@ -41,7 +42,7 @@ pub view Dinner() {
 }
 
 view NextOnRack(after: HatNumber) {
-  if bench.progress.next_unserved(after) is some(next) {
+  if save.progress.next_unserved(after) is some(next) {
     <a class="button primary" href="?hat={next}">"Next: {wearer_of(next).title}"</a>
   } else {
     <strong>"All {hat_count} hats are repaired, and every ear is dry."</strong>

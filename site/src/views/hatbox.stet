@@ -5,6 +5,7 @@ import ../rules/code { Design, Serial }
 import ../rules/parcel { deals_a_hat }
 import ../state/address
 import ../state/bench
+import ../state/save
 import ./names { hat_name }
 import ./stars { Stars }
 
@@ -12,7 +13,7 @@ import ./stars { Stars }
 action throw_away(serial: Serial, name: Text, detail: Text) {
   skip if running
 
-  asked_about = copy bench.progress.games.get(serial)
+  asked_about = copy save.progress.games.get(serial)
   is_accepted = await dialog.confirm(
     "Throw away {name}?",
     detail: detail,
@@ -24,7 +25,7 @@ action throw_away(serial: Serial, name: Text, detail: Text) {
 }
 
 pub view Hatbox(on.choose) {
-  live serials = bench.progress.hatbox()
+  live serials = save.progress.hatbox()
 
   <section class="hatbox" aria-label="Your hatbox" tabindex="-1">
     <h3>"Your hatbox"</h3>
@@ -74,7 +75,7 @@ view HatLink(serial: Serial, on.choose) {
   >
     <strong>{hat_name(serial)}</strong>
     <small>"{design.shelf?.title else "Homemade"}, {hidden}"</small>
-    <span class="earnings"><Stars count={bench.progress.rating(serial) else 0}/></span>
+    <span class="earnings"><Stars count={save.progress.rating(serial) else 0}/></span>
   </a>
 }
 

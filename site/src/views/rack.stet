@@ -4,6 +4,7 @@ import widgets/dialog
 import ../rules/dealer { Shelf, hat_count, hats_per_shelf }
 import ../state/address
 import ../state/bench
+import ../state/save
 import ./hatbox { Hatbox }
 import ./stars { Stars }
 
@@ -11,7 +12,7 @@ pub view Rack(on.close) {
   <dialog.Dialog aria-label="The hat rack" on.close={on.close()}>
     <h2>"The hat rack"</h2>
     <p class="total">
-      "You have {bench.progress.stars()} of {hat_count * 3} stars. The thicker the soup, the less you're told."
+      "You have {save.progress.stars()} of {hat_count * 3} stars. The thicker the soup, the less you're told."
     </p>
     for index, shelf in Shelf.all key index {
       <div class="shelf">
@@ -42,7 +43,7 @@ pub view Rack(on.close) {
 }
 
 view HatLink(number: Int, on.choose) {
-  stars: Int = bench.progress.rating(number) else 0
+  stars: Int = save.progress.rating(number) else 0
 
   <a
     href="?hat={number}"
