@@ -115,12 +115,7 @@ view BoardColumn() {
   <section class="board" tabindex="-1">
     <header>
       <hgroup><h2>"Your pegboard"</h2><p>"The same crank turns them both."</p></hgroup>
-      <UndoButtons
-        can_undo={bench.history.can_undo()}
-        can_redo={bench.history.can_redo()}
-        on.undo={bench.undo()}
-        on.redo={bench.redo()}
-      />
+      <UndoButtons history={bench.history}/>
     </header>
     <div class="frame"><Pegboard/></div>
     if not @is_phone { <Aids/> }

@@ -1,22 +1,20 @@
 // The hat that's on the workbench, and what the player has done with it.
 import random
 import router
-import extra/undo { History }
 import ../rules/code { Serial }
 import ../rules/dealer { Shelf }
 import ../rules/fresh { unplayed_hat }
 import ../rules/hat { closest_approach, mouth }
-import ../rules/linkage { Hole, Length, Linkage, Pivot, Rod }
+import ../rules/linkage { Linkage }
 import ../rules/motion { Angle }
 import ../rules/part { Part }
 import ../rules/pick { Pick }
-import ../rules/point { Point }
 import ../rules/progress { SavedGame }
-import ../rules/shift { Drag, shifted }
 import ../rules/survey { Reading }
 import ../rules/tries { Try, best_of }
 import ./address
 import ./crank
+import ./editing { linkage_editor, undoable }
 import ./save
 
 // Where a trial went wrong, and by how many hundredths of a hole.
@@ -31,13 +29,20 @@ pub var pick: Pick = if address.place is :hat(asked) {
 pub var current = save.progress.resume(@pick)
 live saved = save.saved_game(() => @pick.id(), on.replace: load(@pick))
 
-pub var drag: Drag? = none
+pub live history = undoable<Linkage>(() => @current.board, put_on_board)
+
+// In a repair, moving one pivot puts the other back. Even picking one up calls off a trial.
+pub live editor = linkage_editor(
+  () => @current.board,
+  (pivot, hole) => @current.board_with_pivot(pivot, hole),
+  on.pick_up: interrupt(),
+  on.change: @history.change_to(value),
+)
+
 pub var miss: Miss? = none
 
 // This is true from a match that's made of other parts than the hat's, until the next change.
 pub var has_swapped_parts = false
-
-pub var history = History<Linkage>.new()
 
 // Every try is kept, since a peek may rule out the best one.
 var tries = List<Try>()
@@ -45,11 +50,7 @@ var tries = List<Try>()
 pub live best_try: Try? = best_of(@tries, @current)
 
 // The linkage that's shown on the pegboard, which follows a drag.
-pub live board = if @drag is some(drag) {
-  @current.board_with_pivot(drag.pivot, drag.hole)
-} else {
-  @current.board
-}
+pub live board = @editor.shown
 
 pub live board_path = motion.path(@board)
 pub live hat_path = motion.path(@current.hat.linkage)
@@ -161,52 +162,8 @@ fn judge_dinner() {
   @miss = Miss { angle: closest.angle, gap: closest.shortfall() }
 }
 
-pub fn resize(rod: Rod, change: Int) {
-  length = Length.of(@current.board.length(rod) + change) else return
-  rebuild(@current.board.with_length(rod, length))
-}
-
-pub fn flip() { rebuild(@current.board.flipped()) }
-
-pub fn move_pivot(pivot: Pivot, hole: Hole) { rebuild(@current.board_with_pivot(pivot, hole)) }
-
 pub fn go_back_to_best_try() {
-  if @best_try is some(best) { rebuild(best.board) }
-}
-
-pub fn pick_up(pivot: Pivot, pressed_at: Point, pointer: Int) {
-  if @drag is not none { return }
-  interrupt()
-  @drag = Drag { pivot, hole: @current.board.hole(pivot), pointer, pressed_at }
-}
-
-pub fn drag_to(spot: Point, pointer: Int) {
-  if @drag is some(drag) and drag.pointer == pointer {
-    hole = shifted(@current.board.hole(drag.pivot), spot.minus(drag.pressed_at))
-    @drag = Drag { ..drag, hole }
-  }
-}
-
-pub fn drop(pointer: Int) {
-  if @drag is some(drag) and drag.pointer == pointer { move_pivot(drag.pivot, drag.hole) }
-}
-
-pub fn cancel_drag() { @drag = none }
-
-pub fn undo() {
-  var earlier = copy @current.board
-  if @history.undo(edit earlier) { _ = put_on_board(earlier) }
-}
-
-pub fn redo() {
-  var later = copy @current.board
-  if @history.redo(edit later) { _ = put_on_board(later) }
-}
-
-fn rebuild(changed: Linkage) {
-  cancel_drag()
-  before = @current.board
-  if changed != before and put_on_board(changed) { @history.record(before) }
+  if @best_try is some(best) { @editor.rebuild(best.board) }
 }
 
 fn put_on_board(changed: Linkage) -> Bool {
@@ -217,7 +174,8 @@ fn put_on_board(changed: Linkage) -> Bool {
 // A trial only speaks for the linkage that it started with.
 fn interrupt() {
   crank.cancel_trial()
-  (@drag, @miss, @has_swapped_parts) = (none, none, false)
+  @editor.cancel_drag()
+  (@miss, @has_swapped_parts) = (none, false)
 }
 
 fn load(chosen: Pick) {

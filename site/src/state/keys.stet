@@ -24,8 +24,8 @@ pub fn press(event: KeyEvent) {
   match shortcut {
     :turn => crank.toggle()
     :mark => if not is_drafting and bench.is_matching { bench.mark() }
-    :undo => if is_drafting { drafting.undo() } else { bench.undo() }
-    :redo => if is_drafting { drafting.redo() } else { bench.redo() }
-    :cancel => if is_drafting { drafting.cancel_drag() } else { bench.cancel_drag() }
+    :undo => if is_drafting { drafting.history.undo() } else { bench.history.undo() }
+    :redo => if is_drafting { drafting.history.redo() } else { bench.history.redo() }
+    :cancel => if is_drafting { drafting.editor.cancel_drag() } else { bench.editor.cancel_drag() }
   }
 }

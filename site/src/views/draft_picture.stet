@@ -13,7 +13,7 @@ import ./words { column_name }
 pub view DraftPicture() {
   live wheel_hold = winding()
   live linkage = drafting.shown.linkage
-  live is_dragging = drafting.drag is not none
+  live is_dragging = drafting.editor.is_dragging
 
   <svg
     id="draft"
@@ -23,15 +23,15 @@ pub view DraftPicture() {
     on.pointerdown={if not @is_dragging { @wheel_hold.grab(event) }}
     on.pointermove={
       @wheel_hold.wind(event)
-      drafting.drag_to(pointer_place(event), event.id)
+      drafting.editor.drag_to(pointer_place(event), event.id)
     }
     on.pointerup={
       @wheel_hold.let_go(event)
-      drafting.drop(event.id)
+      drafting.editor.drop(event.id)
     }
     on.pointercancel={
       @wheel_hold.let_go(event)
-      if drafting.drag?.pointer == event.id { drafting.cancel_drag() }
+      drafting.editor.lose_pointer(event.id)
     }
     on.touchmove={if @is_dragging or @wheel_hold.is_held { event.prevent_default() }}
   >
@@ -58,8 +58,10 @@ pub view DraftPicture() {
         pivot={pivot}
         board={@linkage}
         picture="#draft"
-        on.press={if not @wheel_hold.is_held { drafting.pick_up(pivot, value.spot, value.pointer) }}
-        on.nudge={drafting.nudge(pivot, value)}
+        on.press={
+          if not @wheel_hold.is_held { drafting.editor.pick_up(pivot, value.spot, value.pointer) }
+        }
+        on.nudge={drafting.editor.nudge(pivot, value)}
       />
     }
   </svg>

@@ -1,11 +1,10 @@
 // Each part of the pegboard's linkage or of the draft, with the controls that change it.
 import icons { Icon }
-import ../rules/linkage {
-  Bend, Hole, Length, Linkage, Pivot, Rod, last_column, last_row, longest_rod,
-}
+import ../rules/linkage { Bend, Hole, Length, Pivot, Rod, last_column, last_row, longest_rod }
 import ../rules/part { Part, all_parts }
 import ../state/bench
 import ../state/drafting
+import ../state/editing { linkage_editor }
 import ./button { Button }
 import ./hints { PeekButton }
 import ./words { column_name, hole_name, part_name }
@@ -25,7 +24,7 @@ pub view PartsList() {
         <Swatch part={part}/>
         <span class="name">{part_name(part)}</span>
         if bench.current.can_change(part) {
-          <Control part={part}/>
+          <Control part={part} editor={bench.editor}/>
           if bench.is_matching { <PeekButton part={part}/> }
         } else {
           <span class="control setting">{setting(part)}</span>
@@ -37,19 +36,17 @@ pub view PartsList() {
 }
 
 pub view DraftPartsList() {
-  draft = drafting.shown
-
   <ul class="parts drafted" tabindex="-1">
     for index, part in all_parts key index {
       <li class="open">
         <Swatch part={part}/>
         <span class="name">{part_name(part)}</span>
-        <DraftControl part={part} linkage={draft.linkage}/>
+        <Control part={part} editor={drafting.editor}/>
         <label class="hide">
           <input
             type="checkbox"
             aria-label="Hide the {part_name(part).lower_ascii()}"
-            checked={draft.hidden.has(part)}
+            checked={drafting.shown.hidden.has(part)}
             on.change={drafting.set_hidden(part, checked)}
           />
           "Hide"
@@ -67,38 +64,22 @@ view Swatch(part: Part) {
   }
 }
 
-view Control(part: Part) {
-  <span class="control">
-    match part {
-      :pivot(pivot) => <HolePicker
-        pivot={pivot}
-        hole={bench.board.hole(pivot)}
-        on.move={bench.move_pivot(pivot, value)}
-      />
-      :rod(rod) => <Stepper
-        rod={rod}
-        length={bench.board.length(rod)}
-        on.resize={bench.resize(rod, value)}
-      />
-      :bend => <Flipper bend={bench.board.bend} on.flip={bench.flip()}/>
-    }
-  </span>
-}
+view Control(part: Part, editor: linkage_editor) {
+  linkage = editor.shown
 
-view DraftControl(part: Part, linkage: Linkage) {
   <span class="control">
     match part {
       :pivot(pivot) => <HolePicker
         pivot={pivot}
         hole={linkage.hole(pivot)}
-        on.move={drafting.move_pivot(pivot, value)}
+        on.move={editor.move_pivot(pivot, value)}
       />
       :rod(rod) => <Stepper
         rod={rod}
         length={linkage.length(rod)}
-        on.resize={drafting.resize(rod, value)}
+        on.resize={editor.resize(rod, value)}
       />
-      :bend => <Flipper bend={linkage.bend} on.flip={drafting.flip()}/>
+      :bend => <Flipper bend={linkage.bend} on.flip={editor.flip()}/>
     }
   </span>
 }

@@ -2,7 +2,6 @@
 import ../rules/hat { ear, mouth }
 import ../rules/linkage { Pivot, all_holes, last_column, last_row }
 import ../rules/remedy { remedies }
-import ../rules/shift { shifted }
 import ../state/bench
 import ../state/crank
 import ./comparison { Comparison }
@@ -23,10 +22,10 @@ pub view Pegboard() {
     viewBox={view_box}
     role="group"
     aria-label="Pegboard"
-    on.pointermove={bench.drag_to(pointer_place(event), event.id)}
-    on.pointerup={bench.drop(event.id)}
-    on.pointercancel={if bench.drag?.pointer == event.id { bench.cancel_drag() }}
-    on.touchmove={if bench.drag is not none { event.prevent_default() }}
+    on.pointermove={bench.editor.drag_to(pointer_place(event), event.id)}
+    on.pointerup={bench.editor.drop(event.id)}
+    on.pointercancel={bench.editor.lose_pointer(event.id)}
+    on.touchmove={if bench.editor.is_dragging { event.prevent_default() }}
   >
     <Backboard/>
     <Comparison pin_radius={0.36}/>
@@ -39,8 +38,8 @@ pub view Pegboard() {
           pivot={pivot}
           board={bench.board}
           picture="#pegboard"
-          on.press={bench.pick_up(pivot, value.spot, value.pointer)}
-          on.nudge={bench.move_pivot(pivot, shifted(bench.current.board.hole(pivot), value))}
+          on.press={bench.editor.pick_up(pivot, value.spot, value.pointer)}
+          on.nudge={bench.editor.nudge(pivot, value)}
         />
       }
     }

@@ -1,11 +1,22 @@
 import icons { Icon }
+import ../state/editing { undoable }
 import ./button { Button }
 
-pub view UndoButtons(can_undo: Bool, can_redo: Bool, on.undo, on.redo) {
-  <Button class="icon ghost" aria-label="Undo" is_disabled={not can_undo} on.click={on.undo()}>
+pub view UndoButtons<T: Copy + Equal + Owned>(history: undoable<T>) {
+  <Button
+    class="icon ghost"
+    aria-label="Undo"
+    is_disabled={not history.can_undo}
+    on.click={history.undo()}
+  >
     <Icon name={icons.undo_2}/>
   </Button>
-  <Button class="icon ghost" aria-label="Redo" is_disabled={not can_redo} on.click={on.redo()}>
+  <Button
+    class="icon ghost"
+    aria-label="Redo"
+    is_disabled={not history.can_redo}
+    on.click={history.redo()}
+  >
     <Icon name={icons.redo_2}/>
   </Button>
 }

@@ -28,12 +28,7 @@ pub view Workshop(is_phone: Bool) {
         if is_phone { <CheckCount findings={drafting.findings}/> }
         <p>"Tick the parts to keep secret."</p>
       </hgroup>
-      <UndoButtons
-        can_undo={drafting.history.can_undo()}
-        can_redo={drafting.history.can_redo()}
-        on.undo={drafting.undo()}
-        on.redo={drafting.redo()}
-      />
+      <UndoButtons history={drafting.history}/>
     </header>
     <DraftPartsList/>
     <button on.click={drafting.surprise()}><Icon name={icons.dices}/>"Surprise me"</button>
