@@ -5,35 +5,25 @@ import ../rules/linkage { Pivot, last_column, last_row }
 import ../rules/motion { path }
 import ../state/drafting
 import ./grip { Grip }
-import ./hat_picture { Diner, winding }
+import ./hat_picture { Diner }
+import ./picture { Picture }
 import ./scenery { Tureen }
-import ./sketch { loop_through, pointer_place, view_box }
+import ./sketch { loop_through }
+import ./wheel { winding }
 import ./words { column_name }
 
+// Only this picture has both the wheel and the pivots. While one is held, the other can't be.
 pub view DraftPicture() {
   live wheel_hold = winding()
   live linkage = drafting.shown.linkage
-  live is_dragging = drafting.editor.is_dragging
 
-  <svg
+  <Picture
     id="draft"
-    viewBox={view_box}
     role="group"
     aria-label="Your draft, on Aunt Vichyssoise"
-    on.pointerdown={if not @is_dragging { @wheel_hold.grab(event) }}
-    on.pointermove={
-      @wheel_hold.wind(event)
-      drafting.editor.drag_to(pointer_place(event), event.id)
-    }
-    on.pointerup={
-      @wheel_hold.let_go(event)
-      drafting.editor.drop(event.id)
-    }
-    on.pointercancel={
-      @wheel_hold.let_go(event)
-      drafting.editor.lose_pointer(event.id)
-    }
-    on.touchmove={if @is_dragging or @wheel_hold.is_held { event.prevent_default() }}
+    on.pointerdown={if not drafting.editor.is_dragging { @wheel_hold.grab(event) }}
+    wheel={@wheel_hold}
+    editor={drafting.editor}
   >
     <Diner wearer={:aunt} worn={@linkage} has_soup={true} is_covered={false}>
       <HoleNames/>
@@ -56,15 +46,12 @@ pub view DraftPicture() {
     for pivot in Pivot.all {
       <Grip
         pivot={pivot}
-        board={@linkage}
+        editor={drafting.editor}
         picture="#draft"
-        on.press={
-          if not @wheel_hold.is_held { drafting.editor.pick_up(pivot, value.spot, value.pointer) }
-        }
-        on.nudge={drafting.editor.nudge(pivot, value)}
+        is_blocked={@wheel_hold.is_held}
       />
     }
-  </svg>
+  </Picture>
 }
 
 view LimitsBox(limits: Limits, label: Str, is_broken: Bool) {

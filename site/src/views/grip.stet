@@ -3,12 +3,11 @@ import page
 import ../rules/linkage { Linkage, Pivot }
 import ../rules/motion { center }
 import ../rules/point { Point }
+import ../state/editing { linkage_editor }
 import ./sketch { place_in, translate }
 import ./words { hole_name, part_name }
 
 const grip_reach = 1.25
-
-pub data Press { spot: Point, pointer: Int }
 
 // Where a press picks up this pivot. It stops halfway to the other, so as not to take its presses.
 view Reach(pivot: Pivot, board: Linkage) {
@@ -27,15 +26,15 @@ view Reach(pivot: Pivot, board: Linkage) {
 
 // The ring by which a pivot is dragged, or moved with the arrow keys. Browsers ignore
 // `touch-action` inside an <svg>, so the ring stops a touch from scrolling the page itself.
-pub view Grip(pivot: Pivot, board: Linkage, picture: Str, on.press: Press, on.nudge: Point) {
-  fn nudge(x: F64, y: F64) { on.nudge(Point { x, y }) }
+pub view Grip(pivot: Pivot, editor: linkage_editor, picture: Str, is_blocked: Bool = false) {
+  fn nudge(x: F64, y: F64) { editor.nudge(pivot, Point { x, y }) }
 
   fn pick_up(event: PointerEvent) {
     frame = page.rect(picture) else panic("a grip is always in its picture")
-    on.press(Press { spot: place_in(frame, event), pointer: event.id })
+    editor.pick_up(pivot, place_in(frame, event), event.id)
   }
 
-  hole = board.hole(pivot)
+  hole = editor.shown.hole(pivot)
 
   <g
     class="grip grip-{pivot.name}"
@@ -43,7 +42,7 @@ pub view Grip(pivot: Pivot, board: Linkage, picture: Str, on.press: Press, on.nu
     tabindex="0"
     role="application"
     aria-label="{part_name(:pivot(pivot))} at {hole_name(hole)}. The arrow keys move it."
-    on.pointerdown={if event.button == 0 { pick_up(event) }}
+    on.pointerdown={if event.button == 0 and not is_blocked { pick_up(event) }}
     on.pointermove={}
     on.touchstart.prevent={}
     on.keydown.left.prevent={nudge(-1.0, 0.0)}
@@ -51,7 +50,7 @@ pub view Grip(pivot: Pivot, board: Linkage, picture: Str, on.press: Press, on.nu
     on.keydown.up.prevent={nudge(0.0, -1.0)}
     on.keydown.down.prevent={nudge(0.0, 1.0)}
   >
-    <Reach pivot={pivot} board={board}/>
+    <Reach pivot={pivot} board={editor.shown}/>
     <circle class="ring" r="0.85" pathLength="24"/>
   </g>
 }

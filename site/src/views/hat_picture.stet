@@ -2,19 +2,18 @@
 import ../rules/hat { closest_approach, ear, feeds, mouth }
 import ../rules/joints { joints_at }
 import ../rules/linkage { Linkage }
-import ../rules/motion { Angle, nearest_angle }
+import ../rules/motion { Angle }
 import ../rules/point { Point }
 import ../state/bench
 import ../state/crank
 import ./comparison { Pins }
 import ./guest { Guest, Mood, Portrait, wearer_of }
 import ./mechanism { Mechanism }
+import ./picture { Picture }
 import ./scenery { Brim, Felt, Lining, Tablecloth, Tureen, Wallpaper }
-import ./sketch { pointer_place, translate, view_box }
+import ./sketch { translate }
 import ./spoon { Spoon }
-
-const wheel = Point { x: -3.2, y: 3.2 }
-const wheel_reach = 2.4
+import ./wheel { Wheel, winding }
 
 // How far the crank turns while a spoonful is being splashed or swallowed.
 const delivery_degrees = 80.0
@@ -37,53 +36,25 @@ live worn = if bench.is_matching { bench.current.hat.linkage } else { bench.boar
 // The soup is turned off while the hat is being repaired.
 live has_soup = bench.current.stage != :repairing or crank.is_on_trial
 
-pub helper winding() {
-  // The pointer that's holding the wheel. Meanwhile, no other may turn it or scroll it away.
-  var winder: Int? = none
-
-  pub live is_held = @winder is not none
-
-  pub fn grab(event: PointerEvent) {
-    if @winder is some(winder) and winder != event.id { return }
-    is_on_wheel = event.button == 0 and pointer_place(event).distance(wheel) < wheel_reach
-    @winder = if is_on_wheel { event.id } else { none }
-    wind(event)
-  }
-
-  pub fn let_go(event: PointerEvent) {
-    if @winder == event.id { @winder = none }
-  }
-
-  pub fn wind(event: PointerEvent) {
-    if @winder == event.id {
-      crank.stop_at(nearest_angle(wheel.degrees_to(pointer_place(event))))
-    }
-  }
-}
-
 pub view HatPicture() {
   live wheel_hold = winding()
 
   wearer = wearer_of(bench.pick.id())
   label = if bench.pick is :rack(number) { "No. {number}" } else { "One-off" }
 
-  <svg
+  <Picture
     id="hat"
-    viewBox={view_box}
     role="img"
     aria-label="{wearer.title}, wearing the soup hat"
     on.pointerdown={@wheel_hold.grab(event)}
-    on.pointermove={@wheel_hold.wind(event)}
-    on.pointerup={@wheel_hold.let_go(event)}
-    on.pointercancel={@wheel_hold.let_go(event)}
-    on.touchmove={if @wheel_hold.is_held { event.prevent_default() }}
+    wheel={@wheel_hold}
   >
     <Diner wearer={wearer} worn={@worn} has_soup={@has_soup} is_covered={bench.is_matching}/>
     <Felt label={label} is_lifted={not bench.is_matching}/>
     <Tureen/>
     if bench.current.stage == :served { <Hearts/> }
     <Pins radius={0.36}/>
-  </svg>
+  </Picture>
 }
 
 // The guest and the machine. The children are drawn on the hat's lining, behind the rods.
@@ -117,20 +88,6 @@ pub view Diner(wearer: Guest, worn: Linkage, has_soup: Bool, is_covered: Bool, c
     <Mechanism linkage={worn} degrees={crank.degrees} is_spoon_full={is_spoon_full}/>
   }
   if @mood == :splashed { <Splash progress={@since_delivery / delivery_degrees}/> }
-}
-
-view Wheel() {
-  <g class="wheel" transform={translate(wheel)} on.touchstart.prevent={}>
-    <path class="bracket" d="M0 -0.3L1.8 -0.7L1.95 0.7L0 0.3Z"/>
-    <circle class="grip" r={wheel_reach}/>
-    <g transform="rotate({crank.degrees})">
-      <circle class="teeth" r="1.38" pathLength="28"/>
-      <circle class="disc" r="1.25"/>
-      <path d="M0 -1.2V1.2M-1.04 -0.6L1.04 0.6M-1.04 0.6L1.04 -0.6"/>
-      <circle class="disc" r="0.3"/>
-      <circle class="knob" cy="-1.1" r="0.48"/>
-    </g>
-  </g>
 }
 
 // Drops fly out of the ear and fall, as `progress` goes from 0 to 1.

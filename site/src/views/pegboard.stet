@@ -9,7 +9,8 @@ import ./grip { Grip }
 import ./hints { RepairMarkers }
 import ./sight_lines { SightLines }
 import ./mechanism { Mechanism }
-import ./sketch { is_in_picture, pointer_place, translate, view_box }
+import ./picture { Picture }
+import ./sketch { is_in_picture, translate }
 import ./words { advice, column_name, jam_text }
 
 const holes = all_holes()
@@ -17,16 +18,7 @@ const holes = all_holes()
 pub view Pegboard() {
   live does_spoon_leave = not bench.board_path.all(is_in_picture)
 
-  <svg
-    id="pegboard"
-    viewBox={view_box}
-    role="group"
-    aria-label="Pegboard"
-    on.pointermove={bench.editor.drag_to(pointer_place(event), event.id)}
-    on.pointerup={bench.editor.drop(event.id)}
-    on.pointercancel={bench.editor.lose_pointer(event.id)}
-    on.touchmove={if bench.editor.is_dragging { event.prevent_default() }}
-  >
+  <Picture id="pegboard" role="group" aria-label="Pegboard" editor={bench.editor}>
     <Backboard/>
     <Comparison pin_radius={0.36}/>
     <Mechanism linkage={bench.board} degrees={crank.degrees}/>
@@ -34,16 +26,10 @@ pub view Pegboard() {
     <RepairMarkers/>
     for pivot in Pivot.all {
       if bench.current.can_change(:pivot(pivot)) {
-        <Grip
-          pivot={pivot}
-          board={bench.board}
-          picture="#pegboard"
-          on.press={bench.editor.pick_up(pivot, value.spot, value.pointer)}
-          on.nudge={bench.editor.nudge(pivot, value)}
-        />
+        <Grip pivot={pivot} editor={bench.editor} picture="#pegboard"/>
       }
     }
-  </svg>
+  </Picture>
   <div aria-live="polite">
     if @does_spoon_leave { <p class="astray">"Your spoon leaves the picture."</p> }
   </div>
