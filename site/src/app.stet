@@ -10,6 +10,7 @@ import ./state/consent
 import ./state/crank
 import ./state/keys
 import ./state/save
+import ./state/trials
 import ./views/bad_address { BadAddress }
 import ./views/close_up { CloseUp }
 import ./views/marks_list { MarksList }
@@ -45,11 +46,11 @@ claim never uses Game.show_repair except [bench.show_repair, Progress.resume]
 claim never uses Progress.forget except [bench.start_over, bench.throw_away]
 
 // A verdict, or a try, comes only at the end of a whole turn.
-claim before bench.judge_match() { crank.turn_once returned true }
-claim before bench.judge_dinner() { crank.turn_once returned true }
-claim never uses Game.try_match except [bench.judge_match, Progress.resume]
-claim never uses Game.try_serving except [bench.judge_dinner, Progress.resume]
-claim never uses Try.new except [bench.judge_match]
+claim before trials.judge_match(_) { crank.turn_once returned true }
+claim before trials.judge_dinner(_) { crank.turn_once returned true }
+claim never uses Game.try_match except [trials.judge_match, Progress.resume]
+claim never uses Game.try_serving except [trials.judge_dinner, Progress.resume]
+claim never uses Try.new except [trials.judge_match]
 
 // This is the width at which style.css goes down to one column.
 const phone_width = "(width <= 40rem)"

@@ -4,21 +4,18 @@ import router
 import ../rules/code { Serial }
 import ../rules/dealer { Shelf }
 import ../rules/fresh { unplayed_hat }
-import ../rules/hat { closest_approach, mouth }
 import ../rules/linkage { Linkage }
 import ../rules/motion { Angle }
 import ../rules/part { Part }
 import ../rules/pick { Pick }
 import ../rules/progress { SavedGame }
 import ../rules/survey { Reading }
-import ../rules/tries { Try, best_of }
+import ../rules/tries { Try }
 import ./address
 import ./crank
 import ./editing { linkage_editor, undoable }
 import ./save
-
-// Where a trial went wrong, and by how many hundredths of a hole.
-pub data Miss { angle: Angle, gap: Int }
+import ./trials
 
 pub var pick: Pick = if address.place is :hat(asked) {
   asked
@@ -39,15 +36,7 @@ pub live editor = linkage_editor(
   on.change: @history.change_to(value),
 )
 
-pub var miss: Miss? = none
-
-// This is true from a match that's made of other parts than the hat's, until the next change.
-pub var has_swapped_parts = false
-
-// Every try is kept, since a peek may rule out the best one.
-var tries = List<Try>()
-
-pub live best_try: Try? = best_of(@tries, @current)
+pub live best_try: Try? = trials.best_try_in(@current)
 
 // The linkage that's shown on the pegboard, which follows a drag.
 pub live board = @editor.shown
@@ -127,39 +116,18 @@ pub action run_trial() {
   if not @board.turns_fully() { return }
   if not await crank.turn_once() { return }
   match @current.stage {
-    :matching => judge_match()
-    :repairing => judge_dinner()
+    :matching => trials.judge_match(edit @current)
+    :repairing => trials.judge_dinner(edit @current)
     :served => {}
   }
 
-  if @miss is some(miss) {
+  if trials.miss is some(miss) {
     crank.stop_at(miss.angle)
   } else {
     @saved.keep(@current)
     @history.clear()
     crank.show_off()
   }
-}
-
-fn judge_match() {
-  built = @current.board
-  match @current.try_match() {
-    :matched => @has_swapped_parts = built != @current.hat.linkage
-    :strayed(angle) => {
-      tried = Try(built, @current.hat.linkage, angle)
-      @miss = Miss { angle, gap: tried.gap }
-      @tries.push(tried)
-    }
-    :jammed => {}
-  }
-}
-
-fn judge_dinner() {
-  @current.try_serving()
-  tried = @current.board
-  if @current.stage == :served or not tried.turns_fully() { return }
-  closest = closest_approach(tried, mouth)
-  @miss = Miss { angle: closest.angle, gap: closest.shortfall() }
 }
 
 pub fn go_back_to_best_try() {
@@ -175,7 +143,7 @@ fn put_on_board(changed: Linkage) -> Bool {
 fn interrupt() {
   crank.cancel_trial()
   @editor.cancel_drag()
-  (@miss, @has_swapped_parts) = (none, false)
+  trials.forget_verdict()
 }
 
 fn load(chosen: Pick) {
@@ -184,6 +152,6 @@ fn load(chosen: Pick) {
 
   // The tries outlast another tab's move, but not the game that they were made in.
   is_same_game = chosen == @pick and @is_matching and save.progress.games.has(chosen.id())
-  if not is_same_game { @tries.clear() }
+  if not is_same_game { trials.forget_tries() }
   (@pick, @current) = (chosen, save.progress.resume(chosen))
 }

@@ -3,13 +3,14 @@ import icons { Icon }
 import ../rules/judge { tolerance }
 import ../state/bench
 import ../state/crank
+import ../state/trials
 import ./button { Button }
 import ./words { gap_text }
 
 fn report() -> Text {
   if crank.is_on_trial { return "Turning…" }
   if not bench.board.turns_fully() { return "Free the jam first." }
-  match (bench.current.stage, bench.miss) {
+  match (bench.current.stage, trials.miss) {
     (:matching, none) =>
       "To match, the spoons must stay within {gap_text(tolerance)} of a hole all the way round."
     (:matching, some(miss)) =>
@@ -40,11 +41,11 @@ pub view Trial() {
     class="report"
     class.sr-only={bench.current.stage == :served}
     class.matched={not bench.is_matching}
-    class.missed={bench.miss is not none}
+    class.missed={trials.miss is not none}
     role="status"
   >
     {report()}
-    if bench.has_swapped_parts {
+    if trials.has_swapped_parts {
       <span class="swapped">" Your parts differ from the hat's, but they move alike."</span>
     }
   </p>
