@@ -1,9 +1,5 @@
-// The hat that's on the workbench, and what the player has done with it.
-import random
-import router
+// The hat that's on the workbench, and the moves that the player makes with it.
 import ../rules/code { Serial }
-import ../rules/dealer { Shelf }
-import ../rules/fresh { unplayed_hat }
 import ../rules/linkage { Linkage }
 import ../rules/motion { Angle }
 import ../rules/part { Part }
@@ -24,6 +20,8 @@ pub var pick: Pick = if address.place is :hat(asked) {
 }
 
 pub var current = save.progress.resume(@pick)
+
+// Another tab's game takes this one's place, even if that's only found out as a move is saved.
 live saved = save.saved_game(() => @pick.id(), on.replace: load(@pick))
 
 pub live history = undoable<Linkage>(() => @current.board, put_on_board)
@@ -35,8 +33,6 @@ pub live editor = linkage_editor(
   on.pick_up: interrupt(),
   on.change: @history.change_to(value),
 )
-
-pub live best_try: Try? = trials.best_try_in(@current)
 
 // The linkage that's shown on the pegboard, which follows a drag.
 pub live board = @editor.shown
@@ -53,28 +49,10 @@ pub live readings: List<Reading> = if @is_matching {
 }
 
 pub live guessed_path = survey.guessed_path(@readings)
+pub live best_try: Try? = trials.best_try_in(@current)
 
 // A trial is always of the board that's shown, and never of one that jams.
 tested claim if crank.is_on_trial { @board == @current.board and @board.turns_fully() }
-
-// The address always names the hat, so that it can be shared, and Back and reloading work.
-task follow_address {
-  restart on router.url
-
-  match address.place {
-    :hat(asked) => if asked != @pick {
-      load(asked)
-      crank.show_off()
-    }
-    :any_hat => router.replace(address.link_to(@pick.id()))
-    :workshop | :bad_code => interrupt()
-  }
-}
-
-pub fn take_fresh_hat(shelf: Shelf) {
-  var rng = random.new(Random.bytes(8).load_le64(0))
-  router.push(address.link_to(unplayed_hat(shelf, save.progress.games.keys(), edit rng).serial))
-}
 
 // Forgetting the game counts as replacing it, so a new one is loaded.
 pub fn start_over() { @saved.forget(@pick.id(), @saved.seen) }
@@ -140,13 +118,13 @@ fn put_on_board(changed: Linkage) -> Bool {
 }
 
 // A trial only speaks for the linkage that it started with.
-fn interrupt() {
+pub fn interrupt() {
   crank.cancel_trial()
   @editor.cancel_drag()
   trials.forget_verdict()
 }
 
-fn load(chosen: Pick) {
+pub fn load(chosen: Pick) {
   interrupt()
   @history.clear()
 

@@ -3,6 +3,7 @@ import ../rules/dealer { HatNumber, Shelf, hat_count }
 import ../state/address
 import ../state/bench
 import ../state/consent
+import ../state/navigation
 import ../state/save
 import ./guest { wearer_of }
 import ./stars { Stars }
@@ -51,7 +52,7 @@ view NextOnRack(after: HatNumber) {
 
 view NextBeyondRack(origin: Shelf?) {
   if origin is some(shelf) {
-    <button class="primary" on.click={bench.take_fresh_hat(shelf)}>
+    <button class="primary" on.click={navigation.take_fresh_hat(shelf)}>
       "Another {shelf.title} hat"
     </button>
   } else {

@@ -3,7 +3,7 @@ import icons { Icon }
 import widgets/dialog
 import ../rules/dealer { Shelf, hat_count, hats_per_shelf }
 import ../state/address
-import ../state/bench
+import ../state/navigation
 import ../state/save
 import ./hatbox { Hatbox }
 import ./stars { Stars }
@@ -22,7 +22,7 @@ pub view Rack(on.close) {
             class="small"
             aria-label="A fresh hat from the {shelf.title} shelf"
             on.click={
-              bench.take_fresh_hat(shelf)
+              navigation.take_fresh_hat(shelf)
               on.close()
             }
           >
