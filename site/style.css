@@ -32,7 +32,7 @@ h2 { font: 700 1.25rem/1.2 var(--font-heading) }
 :is(button, .button):not(.primary, .danger, .ghost, .plain) { background: var(--card-paper); border: 1px solid #a8966f }
 :is(button:enabled, .button):not(.primary, .danger, .ghost, .plain):hover { background: #fff; border-color: var(--ink) }
 
-.workshop {
+.page-layout {
   /* The pictures shrink on a short screen, so that the controls below them stay in sight. */
   --picture: minmax(0, max(20rem, (100dvh - 19.5rem) * 20 / 24.5));
   display: grid;
@@ -47,10 +47,10 @@ h2 { font: 700 1.25rem/1.2 var(--font-heading) }
 .damaged { margin-bottom: 0.7rem }
 .tip { padding: 0.7rem 0.9rem; border: 1px dashed #a8966f; border-radius: var(--radius); color: #65565a }
 
-.workshop > section { display: grid; grid-template-columns: minmax(0, 1fr); gap: 0.6rem; outline: none }
-.workshop header { display: flex; align-items: center }
-.workshop hgroup { flex: 1 }
-.workshop hgroup p { margin: 0; font: italic 0.95rem/1.3 var(--font-heading) }
+.page-layout > section { display: grid; grid-template-columns: minmax(0, 1fr); gap: 0.6rem; outline: none }
+.page-layout header { display: flex; align-items: center }
+.page-layout hgroup { flex: 1 }
+.page-layout hgroup p { margin: 0; font: italic 0.95rem/1.3 var(--font-heading) }
 
 .frame {
   position: relative;
@@ -72,13 +72,13 @@ dialog { background: var(--card-paper) }
 
 /* A draft's parts need the column that doesn't shrink. */
 @media (width > 60rem) {
-  .workshop:has(.drafting) { grid-template-columns: var(--picture) minmax(19rem, 23rem) var(--picture) }
+  .page-layout:has(.drafting) { grid-template-columns: var(--picture) minmax(19rem, 23rem) var(--picture) }
 }
 
 /* On a tablet, the notes go below the two pictures, with the close-up beside them. */
 @media (40rem < width <= 60rem) {
-  .workshop { grid-template-columns: repeat(2, minmax(0, 1fr)) }
-  .workshop > .notes { grid-column: 1 / -1; grid-template-columns: subgrid; column-gap: normal; align-items: start }
+  .page-layout { grid-template-columns: repeat(2, minmax(0, 1fr)) }
+  .page-layout > .notes { grid-column: 1 / -1; grid-template-columns: subgrid; column-gap: normal; align-items: start }
   .notes > * { grid-column: 2 }
   .notes > hgroup { grid-column: 1 / -1 }
   .notes > .parts { grid-column: 1; grid-row: 2 / span 3 }
@@ -89,12 +89,12 @@ dialog { background: var(--card-paper) }
 
 @media (width <= 40rem) {
   main { padding-inline: 0.8rem }
-  .workshop { grid-template-columns: minmax(0, 28rem); row-gap: 1rem }
+  .page-layout { grid-template-columns: minmax(0, 28rem); row-gap: 1rem }
 
   /* The count of checks shares the heading's line, since there's no height to spare. */
   .drafting hgroup { display: flex; flex-wrap: wrap; align-items: baseline; column-gap: 0.7rem }
 
   /* The stars follow straight after the happy guest. */
-  .workshop:has(.dinner) > .board { order: 1 }
+  .page-layout:has(.dinner) > .board { order: 1 }
   .dinner { order: -1 }
 }

@@ -65,7 +65,7 @@ task follow_width {
 }
 
 view Page() {
-  <main class="workshop light" on.keydown={keys.press(event)}>
+  <main class="page-layout light" on.keydown={keys.press(event)}>
     <Masthead/>
     <div class="guide">
       if save.has_lost_games {

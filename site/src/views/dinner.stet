@@ -44,7 +44,7 @@ pub view Dinner() {
 
 view NextOnRack(after: HatNumber) {
   if save.progress.next_unserved(after) is some(next) {
-    <a class="button primary" href="?hat={next}">"Next: {wearer_of(next).title}"</a>
+    <a class="button primary" href={address.link_to(next)}>"Next: {wearer_of(next).title}"</a>
   } else {
     <strong>"All {hat_count} hats are repaired, and every ear is dry."</strong>
   }

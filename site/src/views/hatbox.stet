@@ -46,7 +46,7 @@ view BoxedGame(serial: Serial, on.choose) {
 
   <li>
     if @is_hat {
-      <HatLink serial={serial} on.choose={on.choose()}/>
+      <GameLink serial={serial} on.choose={on.choose()}/>
       <ThrowAwayButton
         serial={serial}
         name={hat_name(serial)}
@@ -63,7 +63,7 @@ view BoxedGame(serial: Serial, on.choose) {
   </li>
 }
 
-view HatLink(serial: Serial, on.choose) {
+view GameLink(serial: Serial, on.choose) {
   design = Design.of(serial)
   hidden = design.draft.hidden_count().with_noun("hidden part", "hidden parts")
   is_open = address.place is :hat(pick) and pick.id() == serial

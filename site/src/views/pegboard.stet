@@ -42,7 +42,7 @@ pub view Pegboard() {
 }
 
 view Backboard() {
-  <rect class="paper" x="-5" y="-4.5" width="20" height="24.5"/>
+  <rect class="paper" x={sketch.left} y={sketch.top} width={sketch.width} height={sketch.height}/>
   <rect class="wood" x="-2.4" y="-2.6" width="14.8" height="9.8" rx="0.6"/>
   for hole in holes key (hole.column, hole.row) {
     <circle class="hole" cx={hole.column} cy={hole.row} r="0.14"/>

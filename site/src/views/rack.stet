@@ -1,7 +1,7 @@
 // The dialog in which another hat is chosen.
 import icons { Icon }
 import widgets/dialog
-import ../rules/dealer { Shelf, hat_count, hats_per_shelf }
+import ../rules/dealer { HatNumber, Shelf, hat_count, hats_per_shelf }
 import ../state/address
 import ../state/navigation
 import ../state/save
@@ -30,7 +30,7 @@ pub view Rack(on.close) {
           </button>
         </div>
         for place in 1..=hats_per_shelf {
-          <HatLink number={index * hats_per_shelf + place} on.choose={on.close()}/>
+          <ShelvedHat number={index * hats_per_shelf + place} on.choose={on.close()}/>
         }
       </div>
     }
@@ -42,11 +42,11 @@ pub view Rack(on.close) {
   </dialog.Dialog>
 }
 
-view HatLink(number: Int, on.choose) {
+view ShelvedHat(number: HatNumber, on.choose) {
   stars: Int = save.progress.rating(number) else 0
 
   <a
-    href="?hat={number}"
+    href={address.link_to(number)}
     aria-label="Hat {number}, {stars.with_noun("star", "stars")}"
     aria-current={if address.place == :hat(:rack(number)) { "page" } else { "false" }}
     on.click={on.choose()}

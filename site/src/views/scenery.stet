@@ -1,19 +1,26 @@
 // The parts of the hat's picture that don't move with the crank.
 import ../rules/linkage { all_holes }
+import ./sketch
 
 const crown = "M-1.3 8.1C-1.1 5 -1.4 1 -1.9 -1.4Q5 -2.5 11.9 -1.4C11.4 1 11.1 5 11.3 8.1Z"
 
 pub view Wallpaper() {
-  <rect class="wall" x="-5" y="-4.5" width="20" height="24.5"/>
+  <rect class="wall" x={sketch.left} y={sketch.top} width={sketch.width} height={sketch.height}/>
   for stripe in 0..10 {
-    <rect class="stripe" x={2.0 * F64(stripe) - 4.5} y="-4.5" width="1" height="24.5"/>
+    left = sketch.left + 0.5 + 2.0 * F64(stripe)
+    <rect class="stripe" x={left} y={sketch.top} width="1" height={sketch.height}/>
   }
 }
 
 pub view Tablecloth() {
   <rect class="cloth" x="-6" y="18.8" width="22" height="2"/>
-  <path class="check" d="M-5 19.4H15" stroke-width="1.2" stroke-dasharray="0.6"/>
-  <path class="check" d="M-5 19.7H15" stroke-width="0.6"/>
+  <path
+    class="check"
+    d="M{sketch.left} 19.4h{sketch.width}"
+    stroke-width="1.2"
+    stroke-dasharray="0.6"
+  />
+  <path class="check" d="M{sketch.left} 19.7h{sketch.width}" stroke-width="0.6"/>
 }
 
 pub view Lining() {

@@ -1,11 +1,12 @@
-// The frame that both pictures share, so that a spot in one is the same spot in the other.
+// The frame that the hat's, the pegboard's and the draft's pictures share, so that a spot in one is
+// the same spot in the others.
 import page { Rect }
 import ../rules/point { Point }
 
-const left = -5.0
-const top = -4.5
-const width = 20.0
-const height = 24.5
+pub const left = -5.0
+pub const top = -4.5
+pub const width = 20.0
+pub const height = 24.5
 
 pub const view_box = "{left} {top} {width} {height}"
 
