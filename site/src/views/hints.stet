@@ -10,8 +10,6 @@ import ./words { hole_name, part_name }
 // try by the time that the inventor can be asked.
 const warning = "If your best try has this part wrong, you won't be able to go back to it."
 
-var last_asked_about: Part? = none
-
 fn agrees_to_pay(question: Str) -> Bool {
   price = if bench.current.rating() > 1 {
     "It costs one of this dinner's stars."
@@ -23,18 +21,33 @@ fn agrees_to_pay(question: Str) -> Bool {
   await consent.agrees(question, detail: detail, accept: "Show me")
 }
 
+// A comparison goes on behind the question, and may end in the first try. The question is then
+// asked again, this time with the warning.
 action peek(part: Part) {
   restart if running
 
-  @last_asked_about = part
+  loop {
+    is_answered = await race(
+      () => {
+        await offer_peek(part)
+        true
+      },
+      () => {
+        await wait_for_first_try()
+        false
+      },
+    )
+    if is_answered { return }
+  }
+}
+
+fn offer_peek(part: Part) {
   if await agrees_to_pay("Peek at the hat's {part_name(part).lower_ascii()}?") { bench.peek(part) }
 }
 
-// A comparison goes on behind the question, and may end in the first try.
-task ask_again_with_warning {
-  run while bench.best_try is not none
-
-  if peek.running and @last_asked_about is some(part) { peek(part) }
+fn wait_for_first_try() {
+  await until bench.best_try is none
+  await until bench.best_try is not none
 }
 
 action ask_inventor() {
