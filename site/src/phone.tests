@@ -79,8 +79,12 @@ test "the workshop's picture, its seven parts and the count of its checks fit to
   expect_count_in_sight(tab, 6)
   for _ in 0..2 { tab.click("Crank longer") }
   expect_count_in_sight(tab, 1)
-  tab.resize(641, 800)
-  expect tab.count(css(".check-count")) == 0
+
+  // The second is the same phone, held sideways.
+  for (width, height) in [(641, 800), (800, 390)] {
+    tab.resize(width, height)
+    expect tab.count(css(".check-count")) == 0
+  }
 }
 
 test "the workshop, a hat's address and the rack with its hatbox fit a narrow screen" {
