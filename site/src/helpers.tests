@@ -6,7 +6,7 @@ pub type Device = desktop | phone | touch_phone
 
 // A test has to run every frame, so it's quickest with few. Four a second are the fewest at which
 // the crank keeps its speed, and only a test that watches it move needs a real screen's sixty.
-pub const few_frames = 4
+const few_frames = 4
 pub const real_frames = 60
 
 // Tabs share their storage if they name the same browser. `save` is put there before the page

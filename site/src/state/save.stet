@@ -22,13 +22,14 @@ pub var progress = @games_found
 // This is true from finding a damaged save until the next move, or coming back to a whole one.
 pub var has_lost_games = @is_damaged
 
-// The slot only writes, and sets a damaged save aside. Its value is no use, since it stays whatever
-// it last could read. It's given what's been read here, so that no text is read twice.
-live slot = storage.slot(save_key, Progress {}, from_text: text => if @text_seen == text {
-  @whole
-} else {
-  Progress.read(text)
-})
+// The slot only writes, and sets a damaged save aside. Its value is no use, since once the save is
+// damaged, that stays whatever it last could read.
+live slot = storage.slot(save_key, Progress {}, from_text: text => read_for_slot(text))
+
+// The slot reads the save too, and a large one would take twice as long to open.
+fn read_for_slot(text: Str) -> Progress? {
+  if @text_seen == text { @whole } else { Progress.read(text) }
+}
 
 fn read() {
   text = Storage.get(:local, save_key)
@@ -76,7 +77,8 @@ pub helper saved_game(hat: fn() -> HatId, on.replace) {
   pub fn keep(played: Game) -> ignorable Bool {
     expected = @seen
     is_kept = change(() => {
-      // If this is the very game that's been damaged, the player still has it whole.
+      // If this is the very game that's been damaged, the player still has it whole. Asking about
+      // damage may read the whole save, so that comes second.
       is_lost = @seen is none and @is_damaged
       @progress.keep(hat(), if is_lost { none } else { expected }, played)
     })
